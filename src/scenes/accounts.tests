@@ -1,5 +1,6 @@
+import json
 import server/scenarios { anonymous }
-import ./plant { log_in, with_server }
+import ./plant { add_person, join, log_in, with_server }
 
 with scenarios
 
@@ -12,5 +13,43 @@ test "the office invites people, and a second invitation is for the same account
     expect office.post("/people", `{"name":"Sam"}`).text_at("id") == invited.text_at("id")
     expect office.post("/people", `{"name":"office"}`).status() == 409
     expect anonymous().post("/people", `{"name":"eve"}`).status() == 401
+  })
+}
+
+test "a code works once" {
+  with_server(() => {
+    office = log_in("office")
+    code = office.post("/people", `{"name":"ann"}`).text_at("code")
+    expect join("ann", code).get("/me").text_at("name") == "ann"
+
+    again = json.object().put("code", code).put("password", "another password").finish()
+    expect anonymous().post("/join", again).status() == 403
+    expect office.post("/people", `{"name":"ann"}`).status() == 409
+  })
+}
+
+test "only the office gives out roles" {
+  with_server(() => {
+    office = log_in("office")
+    ann = add_person(office, "ann")
+    (path, body) = ("/people/{ann.id}/roles", `{"roles":["steward"]}`)
+    expect ann.client.put(path, body).status() == 403
+    expect office.put(path, body).status() == 200
+    expect office.get("/people").text_at("items.0.roles.0") == "steward"
+  })
+}
+
+test "a password can be changed, or reset by the office" {
+  with_server(() => {
+    office = log_in("office")
+    ann = add_person(office, "ann")
+    changed =
+      ann.client.put("/me/password", `{"password":"ann password","new_password":"soon forgotten"}`)
+    client = ann.client.with_login(changed)
+    expect client.get("/me").status() == 200
+
+    code = office.post("/people/{ann.id}/reset", "").text_at("code")
+    expect client.get("/me").status() == 401
+    expect join("ann", code).get("/me").text_at("id") == ann.id
   })
 }
