@@ -12,3 +12,7 @@ pub const week = 7 * day
 
 pub fn Span.minutes(self) -> Int { @end - @start }
 pub fn Span.overlaps(self, other: Span) -> Bool { @start < other.end and other.start < @end }
+
+// The minute that `moment` falls in.
+pub fn minute_of(moment: Moment) -> Minute { Minute(moment.seconds().floor_div(60)) }
+pub fn moment_of(minute: Minute) -> Moment { Moment.from_seconds(minute * 60) }
