@@ -10,9 +10,11 @@ import server/members
 import server/saved_state
 import ./accounts
 import ./state { database, office_role }
+import ./worker_routes
 
 fn add_routes(edit router: http.Router<Text>) {
   accounts.add_routes(edit router)
+  worker_routes.add_routes(edit router)
   router.health("/healthz", () => true)
 }
 

@@ -1,5 +1,7 @@
 // Stretches of time, to the minute.
 
+import json { Json }
+
 // Minutes since 1970 began, in UTC. This reaches a little beyond the year 9999.
 pub type Minute = Int where 0 <= it <= 5_000_000_000
 
@@ -16,3 +18,15 @@ pub fn Span.overlaps(self, other: Span) -> Bool { @start < other.end and other.s
 // The minute that `moment` falls in.
 pub fn minute_of(moment: Moment) -> Minute { Minute(moment.seconds().floor_div(60)) }
 pub fn moment_of(minute: Minute) -> Moment { Moment.from_seconds(minute * 60) }
+
+// A span as clients write it.
+pub data Hours is Json { start: Moment, end: Moment }
+  where is_whole_minute(start) and is_whole_minute(end) and start < end,
+    "has to run forward, in whole minutes"
+
+fn is_whole_minute(moment: Moment) -> Bool {
+  moment.micros() % 60_000_000 == 0 and Minute.of(moment.seconds() / 60) is not none
+}
+
+pub fn Hours.span(self) -> Span { Span { start: minute_of(@start), end: minute_of(@end) } }
+pub fn Span.hours(self) -> Hours { Hours { start: moment_of(@start), end: moment_of(@end) } }

@@ -1,4 +1,5 @@
 // The regular shifts. Three crews each work eight hours by the plant's clock, one after another.
+import json { Json }
 import settings
 import time { Date, TimeOfDay }
 import tzdata
@@ -10,6 +11,8 @@ pub table Crew | hours_after_day_shift: Int {
   evening      | 8
   night        | 16
 }
+
+pub Crew is Json
 
 pub data Shift { crew: Crew, hours: Span }
 

@@ -30,3 +30,22 @@ pub fn add_person(office: TestClient, name: Str, roles: List<Text> = []) -> User
   invited = office.post("/people", json.object().put("name", name).put("roles", roles).finish())
   User { id: invited.text_at("id"), client: join(name, invited.text_at("code")) }
 }
+
+// Enrolls a worker, who has 11 hours of rest. With no `tally`, they start at their crew's average.
+pub fn add_worker(
+  office: TestClient,
+  name: Str,
+  tally: Int? = none,
+  crew: Str = "day",
+  stations: List<Text> = ["weld"],
+  cap: Int = 720,
+) -> User {
+  user = add_person(office, name)
+  terms = json.object().put("stations", stations).put("cap_minutes", cap).put("rest_minutes", 660)
+  var form = json.object().put("person", user.id).put("crew", crew).object("terms", terms)
+  if tally is some(minutes) { form = form.put("starting_minutes", minutes) }
+  expect office.post("/workers", form.finish()).status() == 201
+  user
+}
+
+pub fn tally(worker: User) -> Int { worker.client.get("/workers/{worker.id}").int_at("tally") }

@@ -1,0 +1,18 @@
+// Tallies of charged overtime. A worker has one for each stint, which is their time with one crew.
+import ./timetable { Crew }
+
+pub data Tally { crew: Crew, since: Moment, starting_minutes: Int, minutes: Int }
+
+// The average to the nearest minute, with a half rounded up. An empty crew has none.
+pub fn average(tallies: [Int]) -> Int? {
+  claim (result is none) == tallies.is_empty()
+  claim if result is some(mean) {
+    -tallies.size < 2 * (mean * tallies.size - tallies.sum()) <= tallies.size
+  }
+
+  if tallies.is_empty() { return none }
+  (2 * tallies.sum() + tallies.size).floor_div(2 * tallies.size)
+}
+
+expect average([60, 61]) == 61
+expect average([60, 60, 61]) == 60

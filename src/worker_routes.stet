@@ -1,0 +1,106 @@
+// The routes for workers and their tallies.
+import error
+import json { Json }
+import server/http { Request, Response, SignedIn, Staff }
+import server/verbs { Verbs }
+import ./access
+import ./crews
+import ./spans { Hours }
+import ./state { State, database }
+import ./timetable { Crew }
+import ./workers { CapMinutes, RestMinutes, Station, Terms }
+import ./tallies
+
+pub fn add_routes(edit router: http.Router<Text>) {
+  router.write("POST /workers", enroll)
+  router.read("GET /workers/:id", show)
+  router.read("GET /crews/:crew", show_crew)
+}
+
+type Stations = List<Station> where it.size <= 100
+type Leave = List<Hours> where it.size <= 100
+type StartingMinutes = Int where 0 <= it <= 100_000_000
+
+data TermsForm is Json {
+  stations: Stations,
+  cap_minutes: CapMinutes,
+  rest_minutes: RestMinutes,
+  leave: Leave = [],
+}
+
+fn TermsForm.terms(self) -> Terms {
+  Terms {
+    stations: Set.of(@stations).keys(),
+    cap_minutes: @cap_minutes,
+    rest_minutes: @rest_minutes,
+    leave: @leave.map(hours => hours.span()),
+  }
+}
+
+fn form_of(terms: Terms) -> TermsForm {
+  TermsForm {
+    stations: terms.stations,
+    cap_minutes: terms.cap_minutes,
+    rest_minutes: terms.rest_minutes,
+    leave: terms.leave.map(span => span.hours()),
+  }
+}
+
+data WorkerView is Json {
+  id: Text,
+  name: Text,
+  crew: Crew,
+  tally: Int,
+  terms: TermsForm,
+  has_left: Bool,
+}
+
+fn view(state: State, id: Str) -> WorkerView {
+  worker = error.found(state.workers.get(id))
+  WorkerView {
+    id,
+    name: state.name_of(id),
+    crew: worker.crew,
+    tally: state.tally(id, worker.stint()).minutes,
+    terms: form_of(worker.terms),
+    has_left: worker.has_left,
+  }
+}
+
+data NewWorker is Json {
+  person: Text,
+  crew: Crew,
+  terms: TermsForm,
+  starting_minutes: StartingMinutes?,
+}
+
+fn enroll(office: Staff<Text>, request: Request, new: NewWorker) -> Response {
+  database.write(request, office, (state, tx) => {
+    crews.enroll(edit state, tx.now, new.person, new.crew, new.terms.terms(), new.starting_minutes)
+    http.json_of(201, view(state, new.person))
+  })
+}
+
+fn show(caller: SignedIn<Text>, request: Request, id: Str) -> WorkerView {
+  database.read(request, state => {
+    access.require_self_or_overseer(state, caller, id)
+    view(state, id)
+  })
+}
+
+data Standing is Json { id: Text, name: Text, tally: Int, seniority: Int }
+data CrewView is Json { average: Int?, workers: List<Standing> }
+
+// Like the list on the notice board, this is for everyone to see. The lowest tally comes first.
+fn show_crew(_: SignedIn<Text>, request: Request, crew: Crew) -> CrewView {
+  database.read(request, state => {
+    var standings = state.workers.all_with_key(it => it.crew, crew.name).map(row => {
+      (id, worker) = (row.key(), row.value())
+      tally = state.tally(id, worker.stint()).minutes
+      Standing { id, name: state.name_of(id), tally, seniority: worker.seniority }
+    })
+
+    standings.sort_by(it => (it.tally, it.seniority))
+    CrewView { average: tallies.average(standings.map(it => it.tally)), workers: standings }
+  })
+}
