@@ -1,0 +1,80 @@
+// Whether a worker may work a posting's hours.
+import ./cap
+import ./postings { Posting }
+import ./rest
+import ./spans { Span }
+import ./timetable { Shift }
+import ./workers { Station, Worker }
+
+pub type Obstacle = has_left | other_crew | unqualified | on_leave | on_duty | rest | cap
+
+// Returns none if the worker is eligible. `overtime` is what else they've worked, accepted or been
+// offered, for a week on either side.
+pub fn obstacle(worker: Worker, posting: Posting, station: Station, overtime: [Span]) -> Obstacle? {
+  claim (result is none)
+    == (is_candidate(worker, posting, station) and is_safe(worker, posting, overtime))
+
+  // Whatever else is so, nobody has to be in two places, or works a week that's over their cap.
+  claim if result is none {
+    (every other in overtime {
+      other.end <= posting.hours.start or posting.hours.end <= other.start
+    }) and posting.hours.minutes() <= min(worker.terms.cap_minutes, 720)
+  }
+
+  hours = posting.hours
+  if worker.has_left { return :has_left }
+  if posting.crew is some(crew) and crew != worker.crew { return :other_crew }
+  if not worker.terms.stations.has(station) { return :unqualified }
+  if worker.terms.leave.any(leave => leave.overlaps(hours)) { return :on_leave }
+
+  duties = duties_of(worker, posting, overtime)
+  if duties.any(duty => duty.overlaps(hours)) { return :on_duty }
+  if not rest.is_kept(worker.terms.rest_minutes, duties, hours) { return :rest }
+  if not cap.is_within(worker.terms.cap_minutes, overtime + [hours], hours) { return :cap }
+  none
+}
+
+spec fn is_candidate(worker: Worker, posting: Posting, station: Station) -> Bool {
+  not worker.has_left
+    and (posting.crew is none or posting.crew == worker.crew)
+    and worker.terms.stations.has(station)
+    and every leave in worker.terms.leave {
+      leave.end <= posting.hours.start or posting.hours.end <= leave.start
+    }
+}
+
+spec fn is_safe(worker: Worker, posting: Posting, overtime: [Span]) -> Bool {
+  (hours, terms) = (posting.hours, worker.terms)
+  duties = duties_of(worker, posting, overtime)
+  is_free = every duty in duties { duty.end <= hours.start or hours.end <= duty.start }
+  is_rested = any from: Int {
+    any to: Int {
+      rest.is_rested_day(terms.rest_minutes, duties, hours, from, to)
+    }
+  }
+
+  is_within_cap = every from in hours.start - spans.week + 1..hours.end {
+    cap.minutes_in_week(overtime + [hours], from) <= terms.cap_minutes
+  }
+
+  is_free and is_rested and is_within_cap
+}
+
+fn duties_of(worker: Worker, posting: Posting, overtime: [Span]) -> List<Span> {
+  posting.shifts.filter(shift => works(worker, shift)).map(shift => shift.hours) + overtime
+}
+
+// A shift is a worker's if they were in its crew for any part of it. So the last shift before a
+// transfer still calls for its rest.
+fn works(worker: Worker, shift: Shift) -> Bool {
+  var since = 0
+  for past in worker.past_crews {
+    if past.crew == shift.crew and since < shift.hours.end and shift.hours.start < past.until {
+      return true
+    }
+
+    since = past.until
+  }
+
+  worker.crew == shift.crew and since < shift.hours.end
+}

@@ -1,0 +1,19 @@
+// What's stored about posted overtime.
+import ./spans { Span }
+import ./timetable { Crew, Shift }
+import ./workers { Station }
+
+pub const max_places = 500
+pub type Places = Int where 1 <= it <= max_places
+pub type AnswerMinutes = Int where 1 <= it <= spans.week
+
+pub data Need { station: Station, places: Places }
+
+pub data Posting {
+  hours: Span,
+  needs: List<Need>,
+  crew: Crew?,  // none if it's for the whole plant
+  answer_minutes: AnswerMinutes,
+  shifts: List<Shift>,  // the regular shifts around its hours, as the timetable had them
+  posted_by: Text,
+}
