@@ -7,6 +7,10 @@ pub fn has_role(state: State, id: Str, role: Role) -> Bool {
   state.people.get(id) is some(person) and person.roles.has(role)
 }
 
+pub fn require_role(state: State, id: Str, role: Role) {
+  if not has_role(state, id, role) { fail error.forbidden() }
+}
+
 // The office, supervisors and stewards can see everyone's terms, charges and offers.
 pub fn require_overseer(state: State, caller: SignedIn<Text>) {
   is_overseer = caller.role >= office_role

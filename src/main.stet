@@ -9,12 +9,17 @@ import server/http
 import server/members
 import server/saved_state
 import ./accounts
+import ./offer_routes
+import ./posting_routes
 import ./state { database, office_role }
+import ./timetable
 import ./worker_routes
 
 fn add_routes(edit router: http.Router<Text>) {
   accounts.add_routes(edit router)
   worker_routes.add_routes(edit router)
+  posting_routes.add_routes(edit router)
+  offer_routes.add_routes(edit router)
   router.health("/healthz", () => true)
 }
 
@@ -26,11 +31,12 @@ fn main() {
   system.private_file_modes()  // so that this machine's other users can't read what it saves
   host = settings.host("HOST") else "127.0.0.1"
   port = settings.port("PORT") else 8080
+  shifts = timetable.from_settings()
   http_config = http.Config { max_body: 65_536, staff_role: office_role, logged_params: ["id"] }
 
   // Check the settings first, since opening the data may upgrade it, and that can't be undone.
   http_config.validate(host)
-  with saved_state.Store = database.open() {
+  with saved_state.Store = database.open(), settings.Given = settings.give(shifts) {
     members.add_admin_from_env("OFFICE_NAME", "OFFICE_PASSWORD", database, role: office_role)
     cores.each(config.core_count(port), _ => {
       http.serve(

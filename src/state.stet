@@ -1,8 +1,12 @@
 // The stored data, and the rules that every change has to follow.
 import server/saved_state { Tx }
 import server/store
+import ./eligibility { Obstacle }
+import ./offers { Offer, OfferIndexes }
+import ./postings { Need, Posting }
+import ./spans { Span, day, week }
 import ./tallies { Tally }
-import ./workers { Worker, WorkerIndexes }
+import ./workers { Station, Worker, WorkerIndexes }
 
 // The role of the plant office's account, which enrolls people and sets their terms.
 pub const office_role = 1
@@ -18,6 +22,8 @@ pub type State {
   // the same
   pub workers: store.Table<Text, Worker, store.InMemory, WorkerIndexes> = store.Table(),
   pub tallies: store.Table<(Text, Int), Tally> = store.Table(),  // by worker and stint
+  pub postings: store.Table<Text, Posting> = store.Table(),
+  pub offers: store.Table<(Text, Text), Offer, store.InMemory, OfferIndexes> = store.Table(),
 }
 
 pub State is store.Tables
@@ -29,16 +35,28 @@ pub State is saved_state.Stored {
 
   fn rules(before: State, after: State, edit tx: Tx) {
     // A new table won't compile until it's listed here.
-    State { people, workers, tallies: _ } = after
+    State { people, workers, tallies: _, postings: _, offers } = after
 
     only_the_office = tx.role >= office_role
       or (people.all_changes(before.people, (_, _, _) => false)
         and workers.all_changes(before.workers, (_, _, _) => false))
     tx.guard_rule("only the office sets roles and terms", only_the_office)
+
+    only_if_eligible = offers.all_changes(before.offers, (key, _, offer) => {
+      offer is not some(made) or after.may_work(key, made)
+    })
+
+    tx.guard_rule("nobody is offered hours that they may not work", only_if_eligible)
+
+    no_place_twice = offers.all_changes(before.offers, ((id, _), _, _) => {
+      after.posting(id).needs.all(need => after.vacant_places(id, need) >= 0)
+    })
+
+    tx.guard_rule("a place is never promised to two people", no_place_twice)
   }
 }
 
-// These are for ids that came from another row. People, workers and tallies are never removed.
+// These are for ids that came from another row. Their rows are never removed.
 
 pub fn State.name_of(self, id: Str) -> Text {
   @people.get(id)?.name else panic("a person is missing")
@@ -48,4 +66,44 @@ pub fn State.worker(self, id: Str) -> Worker { @workers.get(id) else panic("a wo
 
 pub fn State.tally(self, id: Str, stint: Int) -> Tally {
   @tallies.get((id, stint)) else panic("each stint has a tally")
+}
+
+pub fn State.posting(self, id: Str) -> Posting {
+  @postings.get(id) else panic("a posting is missing")
+}
+
+pub fn State.vacant_places(self, posting_id: Str, need: Need) -> Int {
+  need.places - @offers.count_by(it => it.place, (posting_id, need.station))
+}
+
+pub fn State.has_had_turn(self, posting_id: Str, worker_id: Str) -> Bool {
+  @offers.has((posting_id, worker_id))
+}
+
+// What keeps a worker from a posting, given all of their other overtime.
+pub fn State.obstacle(
+  self,
+  worker_id: Str,
+  posting_id: Str,
+  posting: Posting,
+  station: Station,
+) -> Obstacle? {
+  overtime = @overtime_near(worker_id, posting.hours, except: posting_id)
+  eligibility.obstacle(@worker(worker_id), posting, station, overtime)
+}
+
+pub fn State.may_work(self, key: (Text, Text), offer: Offer) -> Bool {
+  (posting_id, worker_id) = key
+  posting = @posting(posting_id)
+  offer.hours == posting.hours and @obstacle(worker_id, posting_id, posting, offer.station) is none
+}
+
+// A worker's overtime within a week of `hours`, from every posting but one. No duty is over a day
+// long.
+pub fn State.overtime_near(self, worker_id: Str, hours: Span, except: Str) -> List<Span> {
+  near = @offers
+    .all_by(it => it.duty)
+    .from((worker_id, hours.start - week - day))
+    .before((worker_id, hours.end + week))
+  near.filter_map(row => if row.key().0 == except { none } else { row.value().duty() })
 }

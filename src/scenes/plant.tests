@@ -1,13 +1,14 @@
 // Helpers for the tests that run the real server on a simulated network, disk and clock. A scene
 // begins on Monday 2027-03-01, just after 09:00 UTC.
 import json
+import time
 import server/scenarios { TestClient, anonymous, as_user }
 import ../main
 
 pub fn with_server(scene: fn()) {
   scenarios.run(
     main.main,
-    settings: ["OFFICE_NAME=office", "OFFICE_PASSWORD=office password"],
+    settings: ["OFFICE_NAME=office", "OFFICE_PASSWORD=office password", "PLANT_ZONE=UTC"],
     scene,
   )
 }
@@ -49,3 +50,46 @@ pub fn add_worker(
 }
 
 pub fn tally(worker: User) -> Int { worker.client.get("/workers/{worker.id}").int_at("tally") }
+
+// Runs a scene with the office and a supervisor logged in.
+pub fn with_plant(scene: fn(TestClient, TestClient)) {
+  with_server(() => {
+    office = log_in("office")
+    scene(office, add_person(office, "sam", ["supervisor"]).client)
+  })
+}
+
+// Hours on a day of March 2027, as JSON. The 6th is a Saturday.
+pub fn hours(date: Int, from: Int, to: Int) -> Text {
+  midnight = time.parse("2027-03-{date.zero_pad(2)}T00:00:00Z") else panic("that's a date")
+  json.object().put("start", midnight + 1h * from).put("end", midnight + 1h * to).finish()
+}
+
+// `more` is JSON for any other fields, after a comma.
+pub fn posting(when: Str, stations: Str = `[{"station":"weld"}]`, more: Str = "") -> Text {
+  "\{\"hours\":{when},\"stations\":{stations}{more}}"
+}
+
+// Returns the posting's path.
+pub fn post(
+  supervisor: TestClient,
+  when: Str,
+  stations: Str = `[{"station":"weld"}]`,
+  more: Str = "",
+) -> Text {
+  reply = supervisor.post("/postings", posting(when, stations, more))
+  expect reply.status() == 201
+  "/postings/{reply.text_at("id")}"
+}
+
+// A posting's offers, as in "ann declined, bo open", in the order of the workers' names.
+pub fn offers(supervisor: TestClient, path: Str) -> Text {
+  reply = supervisor.get(path)
+  List
+    .filled_by(
+      reply.int_at("offers.size"),
+      i => "{reply.text_at("offers.{i}.name")} {reply.text_at("offers.{i}.status")}",
+    )
+    .sorted()
+    .join(", ")
+}

@@ -1,0 +1,41 @@
+// What's stored about an offer of one place to one worker.
+import server/store
+import ./spans { Minute, Span }
+import ./workers { Station }
+
+pub type Status = open
+
+// `hours` are the posting's.
+pub data Offer {
+  station: Station,
+  hours: Span,
+  offered_at: Moment,
+  answer_by: Moment,
+  status: Status = :open,
+}
+
+// The hours that count toward the worker's cap and rest. An open offer holds its hours, so that a
+// worker can always accept all that they've been offered.
+pub fn Offer.duty(self) -> Span? {
+  match @status {
+    :open => @hours
+  }
+}
+
+pub fn Offer.holds_place(self) -> Bool { @duty() is not none }
+
+pub data OfferIndexes {
+  place: store.Index<(Text, Text)>,  // by posting and station
+  duty: store.Index<(Text, Int)>,    // by worker and start
+  worker: store.Index<(Text, Int)>,  // the same, whatever came of it
+}
+
+// An offer's key is its posting and its worker, so nobody has two offers of the same posting.
+pub OfferIndexes is store.Indexes<(Text, Text), Offer> {
+  fn add_keys(edit self, key: (Text, Text), offer: Offer) {
+    (posting, worker) = key
+    @worker.add((worker, offer.hours.start))
+    if offer.holds_place() { @place.add((posting, offer.station)) }
+    if offer.duty() is some(duty) { @duty.add((worker, duty.start)) }
+  }
+}

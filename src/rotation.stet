@@ -1,0 +1,55 @@
+// Offers a posting's vacant places to the workers whose turn it is.
+import ./offers { Offer }
+import ./postings { Need, Posting }
+import ./spans { moment_of }
+import ./state { State }
+import ./workers { Station }
+
+data Standing { id: Text, tally: Int, seniority: Int }
+
+pub fn post(edit state: State, now: Moment, id: Str, posting: Posting) {
+  state.postings.insert(id, posting)
+  fill(edit state, now, id)
+}
+
+pub fn fill(edit state: State, now: Moment, id: Str) {
+  posting = state.posting(id)
+
+  // The stations that fewest can work go first, so that those few aren't used up on the others.
+  needs = posting.needs.sorted_by(need => state.workers.count_by(it => it.station, need.station))
+  for need in needs { fill_station(edit state, now, id, posting, need) }
+}
+
+fn fill_station(edit state: State, now: Moment, id: Str, posting: Posting, need: Need) {
+  var vacant = state.vacant_places(id, need)
+  if vacant == 0 { return }
+
+  for standing in line_for(state, id, posting, need.station) {
+    if state.obstacle(standing.id, id, posting, need.station) is not none { continue }
+
+    state.offers.put((id, standing.id), new_offer(now, posting, need.station))
+    vacant -= 1
+    if vacant == 0 { return }
+  }
+}
+
+fn new_offer(now: Moment, posting: Posting, station: Station) -> Offer {
+  answer_by = min(now + 1m * posting.answer_minutes, moment_of(posting.hours.start))
+  Offer { station, hours: posting.hours, offered_at: now, answer_by }
+}
+
+// The qualified workers who haven't had their turn at this posting, in the order that they get it.
+fn line_for(state: State, id: Str, posting: Posting, station: Station) -> List<Standing> {
+  var line = List<Standing>()
+  for row in state.workers.all_with_key(it => it.station, station) {
+    (worker_id, worker) = (row.key(), row.value())
+    if posting.crew is some(crew) and crew != worker.crew { continue }
+    if state.has_had_turn(id, worker_id) { continue }
+
+    tally = state.tally(worker_id, worker.stint()).minutes
+    line.push(Standing { id: worker_id, tally, seniority: worker.seniority })
+  }
+
+  line.sort_by(standing => (standing.tally, standing.seniority))
+  line
+}

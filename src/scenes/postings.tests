@@ -1,0 +1,70 @@
+import server/scenarios
+import ./plant { add_worker, hours, offers, post, posting, with_plant }
+
+with scenarios
+
+test "places go to the lowest qualified tallies on any shift, and a tie goes by seniority" {
+  with_plant((office, sam) => {
+    _ = add_worker(office, "ann", 0, stations: ["paint"])
+    _ = add_worker(office, "di", 60)
+    _ = add_worker(office, "bo", 60)
+    cy = add_worker(office, "cy", 59, crew: "evening")
+    expect offers(sam, post(sam, hours(6, 12, 16), `[{"station":"weld","places":2}]`))
+      == "cy open, di open"
+    expect cy.client.get("/workers/{cy.id}/offers").text_at("items.0.station") == "weld"
+    expect offers(sam, post(sam, hours(7, 8, 12), more: `,"crew":"day"`)) == "di open"
+  })
+}
+
+test "those who are on shift or need their rest aren't offered the hours" {
+  with_plant((office, sam) => {
+    _ = add_worker(office, "ann", 0, crew: "evening")
+    _ = add_worker(office, "bo", 1, crew: "night")
+    _ = add_worker(office, "cy", 2)
+    path = post(sam, hours(2, 14, 18), `[{"station":"weld","places":3}]`)
+    expect offers(sam, path) == "cy open"
+    expect sam.get("/postings").int_at("items.0.stations.0.vacant") == 2
+  })
+}
+
+test "open offers can't add up to more than the cap" {
+  with_plant((office, sam) => {
+    _ = add_worker(office, "ann", 0, cap: 300)
+    _ = add_worker(office, "bo", 900)
+    expect offers(sam, post(sam, hours(13, 8, 12))) == "ann open"
+    expect offers(sam, post(sam, hours(7, 8, 12))) == "bo open"
+    expect offers(sam, post(sam, hours(6, 8, 12))) == "ann open"
+  })
+}
+
+test "the only painter isn't used up on welding" {
+  with_plant((office, sam) => {
+    _ = add_worker(office, "ann", 0, stations: ["weld", "paint"])
+    _ = add_worker(office, "bo", 60)
+    path = post(sam, hours(6, 8, 12), `[{"station":"weld"},{"station":"paint"}]`)
+    expect offers(sam, path) == "ann open, bo open"
+  })
+}
+
+test "only a supervisor posts, and only hours that someone could work" {
+  with_plant((office, sam) => {
+    ann = add_worker(office, "ann")
+    good = posting(hours(6, 8, 12))
+    expect ann.client.post("/postings", good).status() == 403
+    expect office.post("/postings", good).status() == 403
+
+    for bad in [
+      posting(hours(1, 8, 12)),
+      posting(hours(6, 8, 8)),
+      posting(hours(6, 8, 21)),
+      posting(hours(6, 8, 12), "[]"),
+      posting(hours(6, 8, 12), `[{"station":"weld"},{"station":"weld"}]`),
+      posting(hours(6, 8, 12), `[{"station":"weld","places":500},{"station":"paint"}]`),
+      good.replace("08:00:00", "08:00:30"),
+      good.replace("2027", "9999"),
+      good.replace("2027", "1969"),
+    ] {
+      expect sam.post("/postings", bad).status() == 400
+    }
+  })
+}
