@@ -1,15 +1,20 @@
 // The routes for a worker's offers.
 import error
 import json { Json }
-import server/http { Request, SignedIn }
+import server/http { Request, Response, SignedIn }
 import server/verbs { Verbs }
 import ./access
+import ./answers
 import ./offers { Offer }
 import ./pages { Page }
 import ./spans { Hours }
 import ./state { State, database }
 
-pub fn add_routes(edit router: http.Router<Text>) { router.read("GET /workers/:id/offers", list) }
+pub fn add_routes(edit router: http.Router<Text>) {
+  router.read("GET /workers/:id/offers", list)
+  router.write("POST /postings/:id/accept", accept)
+  router.write("POST /postings/:id/decline", decline)
+}
 
 pub data OfferView is Json {
   posting: Text,
@@ -18,6 +23,7 @@ pub data OfferView is Json {
   station: Text,
   hours: Hours,
   status: Text,
+  charged_minutes: Int,
   offered_at: Moment,
   answer_by: Moment,
 }
@@ -31,6 +37,7 @@ pub fn view(state: State, key: (Text, Text), offer: Offer) -> OfferView {
     station: offer.station,
     hours: offer.hours.hours(),
     status: offer.status.name,
+    charged_minutes: offer.charge(),
     offered_at: offer.offered_at,
     answer_by: offer.answer_by,
   }
@@ -50,4 +57,22 @@ fn list(
     rows = state.offers.all_by(it => it.worker).under(id).reversed()
     pages.of(rows.page(wanted.from, wanted.limit, (key, offer) => some(view(state, key, offer))))
   })
+}
+
+fn accept(caller: SignedIn<Text>, request: Request, id: Str) -> Response {
+  database.write(request, caller, (state, tx) => {
+    answers.accept(edit state, edit tx, id)
+    respond_with(state, (id, tx.user_id))
+  })
+}
+
+fn decline(caller: SignedIn<Text>, request: Request, id: Str) -> Response {
+  database.write(request, caller, (state, tx) => {
+    answers.decline(edit state, edit tx, id)
+    respond_with(state, (id, tx.user_id))
+  })
+}
+
+fn respond_with(state: State, key: (Text, Text)) -> Response {
+  http.json_of(200, view(state, key, state.offers.get(key) else panic("the offer is missing")))
 }

@@ -3,7 +3,7 @@ import server/store
 import ./spans { Minute, Span }
 import ./workers { Station }
 
-pub type Status = open
+pub type Status = open | accepted | declined
 
 // `hours` are the posting's.
 pub data Offer {
@@ -12,17 +12,31 @@ pub data Offer {
   offered_at: Moment,
   answer_by: Moment,
   status: Status = :open,
+  stint: Int = 0,  // the worker's when they answered
 }
 
 // The hours that count toward the worker's cap and rest. An open offer holds its hours, so that a
 // worker can always accept all that they've been offered.
 pub fn Offer.duty(self) -> Span? {
   match @status {
-    :open => @hours
+    :open | :accepted => @hours
+    :declined => none
   }
 }
 
-pub fn Offer.holds_place(self) -> Bool { @duty() is not none }
+// The minutes that count toward the worker's tally.
+pub fn Offer.charge(self) -> Int {
+  // Saying no costs just what saying yes does, and brings nobody nearer to their cap.
+  claim if @status is :declined { result == @hours.minutes() and @duty() is none }
+
+  match @status {
+    :open => 0
+    :accepted | :declined => @hours.minutes()
+  }
+}
+
+pub fn Offer.is_taken(self) -> Bool { @status is :accepted }
+pub fn Offer.holds_place(self) -> Bool { @status is :open or @is_taken() }
 
 pub data OfferIndexes {
   place: store.Index<(Text, Text)>,  // by posting and station

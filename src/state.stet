@@ -5,7 +5,7 @@ import ./eligibility { Obstacle }
 import ./offers { Offer, OfferIndexes }
 import ./postings { Need, Posting }
 import ./spans { Span, day, week }
-import ./tallies { Tally }
+import ./tallies { Charge, Tally }
 import ./workers { Station, Worker, WorkerIndexes }
 
 // The role of the plant office's account, which enrolls people and sets their terms.
@@ -21,7 +21,8 @@ pub type State {
   pub people: store.Table<Text, Person> = store.Table(),  // by account id
   // the same
   pub workers: store.Table<Text, Worker, store.InMemory, WorkerIndexes> = store.Table(),
-  pub tallies: store.Table<(Text, Int), Tally> = store.Table(),  // by worker and stint
+  pub tallies: store.Table<(Text, Int), Tally> = store.Table(),    // by worker and stint
+  pub charges: store.Table<(Text, Text), Charge> = store.Table(),  // by worker and id
   pub postings: store.Table<Text, Posting> = store.Table(),
   pub offers: store.Table<(Text, Text), Offer, store.InMemory, OfferIndexes> = store.Table(),
 }
@@ -35,7 +36,7 @@ pub State is saved_state.Stored {
 
   fn rules(before: State, after: State, edit tx: Tx) {
     // A new table won't compile until it's listed here.
-    State { people, workers, tallies: _, postings: _, offers } = after
+    State { people, workers, tallies, charges, postings: _, offers } = after
 
     only_the_office = tx.role >= office_role
       or (people.all_changes(before.people, (_, _, _) => false)
@@ -43,10 +44,55 @@ pub State is saved_state.Stored {
     tx.guard_rule("only the office sets roles and terms", only_the_office)
 
     only_if_eligible = offers.all_changes(before.offers, (key, _, offer) => {
-      offer is not some(made) or after.may_work(key, made)
+      offer is not some(made) or made.status is not :open or after.may_work(key, made)
     })
 
     tx.guard_rule("nobody is offered hours that they may not work", only_if_eligible)
+
+    charged_if_eligible = offers.all_changes(before.offers, (key, old_offer, new_offer) => {
+      (new_offer?.charge() else 0) <= (old_offer?.charge() else 0)
+        or (old_offer is some(offer)
+          and (offer.is_taken() or before.could_accept(key, offer, tx.now)))
+    })
+
+    tx.guard_rule("nobody is charged for an offer that they couldn't accept", charged_if_eligible)
+
+    own_answers = offers.all_changes(before.offers, ((_, worker), old_offer, new_offer) => {
+      is_answer =
+        new_offer?.status is some(:accepted | :declined) and new_offer?.status != old_offer?.status
+      not is_answer or worker == tx.user_id
+    })
+
+    tx.guard_rule("only the worker accepts or declines", own_answers)
+
+    tallies_add_up = charges.totals_match(
+      before.charges,
+      key: charge => (charge.worker, charge.stint),
+      amount: charge => charge.minutes,
+      totals: tallies,
+      totals_before: before.tallies,
+      total: tally => tally.minutes - tally.starting_minutes,
+    )
+    kept_tallies = tx.keeps_rule("a tally is its starting value plus its charges", tallies_add_up)
+    proved require kept_tallies
+
+    history_is_fixed = charges.all_old_rows(before.charges, _ => false)
+      and tallies.all_changes(before.tallies, (_, old_tally, new_tally) => {
+        old_tally is none or new_tally?.starting_minutes == old_tally?.starting_minutes
+      })
+
+    kept_history = tx.keeps_rule("a charge or a starting value never changes", history_is_fixed)
+    proved require kept_history
+
+    charges_match_offers = charges.totals_match(
+      before.charges,
+      key: charge => (charge.posting, charge.worker),
+      amount: charge => charge.minutes,
+      totals: offers,
+      totals_before: before.offers,
+      total: offer => offer.charge(),
+    )
+    tx.guard_rule("an offer's charges add up to what it costs", charges_match_offers)
 
     no_place_twice = offers.all_changes(before.offers, ((id, _), _, _) => {
       after.posting(id).needs.all(need => after.vacant_places(id, need) >= 0)
@@ -96,6 +142,10 @@ pub fn State.may_work(self, key: (Text, Text), offer: Offer) -> Bool {
   (posting_id, worker_id) = key
   posting = @posting(posting_id)
   offer.hours == posting.hours and @obstacle(worker_id, posting_id, posting, offer.station) is none
+}
+
+fn State.could_accept(self, key: (Text, Text), offer: Offer, now: Moment) -> Bool {
+  offer.status is :open and now < offer.answer_by and @may_work(key, offer)
 }
 
 // A worker's overtime within a week of `hours`, from every posting but one. No duty is over a day

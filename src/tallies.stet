@@ -1,7 +1,19 @@
 // Tallies of charged overtime. A worker has one for each stint, which is their time with one crew.
+import ./offers { Status }
 import ./timetable { Crew }
 
 pub data Tally { crew: Crew, since: Moment, starting_minutes: Int, minutes: Int }
+
+// An entry in a worker's ledger. A refund has negative minutes.
+pub data Charge {
+  worker: Text,
+  stint: Int,
+  posting: Text,
+  minutes: Int,
+  status: Status,  // what the offer had just become
+  at: Moment,
+  by: Text,
+}
 
 // The average to the nearest minute, with a half rounded up. An empty crew has none.
 pub fn average(tallies: [Int]) -> Int? {

@@ -5,15 +5,17 @@ import server/http { Request, Response, SignedIn, Staff }
 import server/verbs { Verbs }
 import ./access
 import ./crews
+import ./pages { Page }
 import ./spans { Hours }
 import ./state { State, database }
 import ./timetable { Crew }
 import ./workers { CapMinutes, RestMinutes, Station, Terms }
-import ./tallies
+import ./tallies { Charge, Tally }
 
 pub fn add_routes(edit router: http.Router<Text>) {
   router.write("POST /workers", enroll)
   router.read("GET /workers/:id", show)
+  router.read("GET /workers/:id/charges", list_charges)
   router.read("GET /crews/:crew", show_crew)
 }
 
@@ -46,6 +48,8 @@ fn form_of(terms: Terms) -> TermsForm {
   }
 }
 
+data StintView { stint: Int, crew: Crew, since: Moment, starting_minutes: Int, tally: Int }
+
 data WorkerView is Json {
   id: Text,
   name: Text,
@@ -53,10 +57,16 @@ data WorkerView is Json {
   tally: Int,
   terms: TermsForm,
   has_left: Bool,
+  stints: List<StintView>,
 }
 
 fn view(state: State, id: Str) -> WorkerView {
   worker = error.found(state.workers.get(id))
+  stints = state.tallies.all().under(id).map(row => {
+    Tally { crew, since, starting_minutes, minutes } = row.value()
+    StintView { stint: row.key().1, crew, since, starting_minutes, tally: minutes }
+  })
+
   WorkerView {
     id,
     name: state.name_of(id),
@@ -64,6 +74,7 @@ fn view(state: State, id: Str) -> WorkerView {
     tally: state.tally(id, worker.stint()).minutes,
     terms: form_of(worker.terms),
     has_left: worker.has_left,
+    stints,
   }
 }
 
@@ -85,6 +96,33 @@ fn show(caller: SignedIn<Text>, request: Request, id: Str) -> WorkerView {
   database.read(request, state => {
     access.require_self_or_overseer(state, caller, id)
     view(state, id)
+  })
+}
+
+data ChargeView is Json {
+  stint: Int,
+  posting: Text,
+  minutes: Int,
+  reason: Text,
+  at: Moment,
+  by: Text,
+}
+
+// The oldest comes first.
+fn list_charges(
+  caller: SignedIn<Text>,
+  request: Request,
+  id: Str,
+  wanted: pages.Wanted,
+) -> Page<ChargeView> {
+  database.read(request, state => {
+    access.require_self_or_overseer(state, caller, id)
+    if not state.workers.has(id) { fail error.not_found() }
+
+    pages.of(state.charges.all().under(id).page(wanted.from, wanted.limit, (_, charge) => {
+      Charge { stint, posting, minutes, status, at, by, .. } = charge
+      some(ChargeView { stint, posting, minutes, reason: status.name, at, by })
+    }))
   })
 }
 

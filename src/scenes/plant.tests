@@ -93,3 +93,6 @@ pub fn offers(supervisor: TestClient, path: Str) -> Text {
     .sorted()
     .join(", ")
 }
+
+pub fn User.accept(self, path: Str) -> Int { @client.post("{path}/accept", "").status() }
+pub fn User.decline(self, path: Str) -> Int { @client.post("{path}/decline", "").status() }

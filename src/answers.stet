@@ -1,0 +1,38 @@
+// What becomes of an offer.
+import error
+import server/saved_state { Tx }
+import ./ledger
+import ./rotation
+import ./spans { moment_of }
+import ./state { State }
+
+pub fn accept(edit state: State, edit tx: Tx, posting: Str) {
+  worker = tx.user_id
+  require_answerable(state, tx.now, (posting, worker))
+  ledger.set_status(edit state, edit tx, posting, worker, :accepted)
+}
+
+// A worker who has accepted can still back out until the hours begin, and stays charged for them.
+pub fn decline(edit state: State, edit tx: Tx, posting: Str) {
+  worker = tx.user_id
+  offer = error.found(state.offers.get((posting, worker)))
+  is_backing_out = offer.status is :accepted and tx.now < moment_of(offer.hours.start)
+  if not is_backing_out { require_answerable(state, tx.now, (posting, worker)) }
+
+  ledger.set_status(edit state, edit tx, posting, worker, :declined)
+  rotation.fill(edit state, tx.now, posting)
+}
+
+fn require_answerable(state: State, now: Moment, key: (Text, Text)) {
+  offer = error.found(state.offers.get(key))
+  if offer.status is not :open {
+    fail error.conflict("the offer is no longer open", code: "not_open")
+  }
+
+  if now >= offer.answer_by {
+    fail error.conflict("the time to answer is over", code: "too_late")
+  }
+
+  // An offer is withdrawn as soon as it can't be worked. This is the last check before a charge.
+  if not state.may_work(key, offer) { fail error.conflict(code: "not_eligible") }
+}
