@@ -23,6 +23,13 @@ pub fn decline(edit state: State, edit tx: Tx, posting: Str) {
   rotation.fill(edit state, tx.now, posting)
 }
 
+// Silence isn't charged, since the worker may never have seen the offer.
+pub fn lapse(edit state: State, edit tx: Tx, key: (Text, Text)) {
+  (posting, worker) = key
+  ledger.set_status(edit state, edit tx, posting, worker, :lapsed)
+  rotation.fill_soon(edit state, tx.now, posting)
+}
+
 fn require_answerable(state: State, now: Moment, key: (Text, Text)) {
   offer = error.found(state.offers.get(key))
   if offer.status is not :open {

@@ -6,11 +6,14 @@ import system
 import server/auth
 import server/config
 import server/http
+import server/jobs
 import server/members
 import server/saved_state
 import ./accounts
+import ./answers
 import ./offer_routes
 import ./posting_routes
+import ./rotation
 import ./state { database, office_role }
 import ./timetable
 import ./worker_routes
@@ -21,6 +24,17 @@ fn add_routes(edit router: http.Router<Text>) {
   posting_routes.add_routes(edit router)
   offer_routes.add_routes(edit router)
   router.health("/healthz", () => true)
+
+  router.background(
+    () => jobs.when_due(database, s => s.offers.times(it => it.lapses), answers.lapse)
+  )
+  router.background(
+    () => jobs.when_due(
+      database,
+      s => s.retries.times(it => it.due),
+      (state, tx, id) => rotation.fill(edit state, tx.now, id),
+    )
+  )
 }
 
 fn sign_in(request: http.SignInRequest) -> auth.SignIn<Text> {

@@ -3,7 +3,7 @@ import server/store
 import ./spans { Minute, Span }
 import ./workers { Station }
 
-pub type Status = open | accepted | declined
+pub type Status = open | accepted | declined | lapsed
 
 // `hours` are the posting's.
 pub data Offer {
@@ -20,7 +20,7 @@ pub data Offer {
 pub fn Offer.duty(self) -> Span? {
   match @status {
     :open | :accepted => @hours
-    :declined => none
+    :declined | :lapsed => none
   }
 }
 
@@ -30,7 +30,7 @@ pub fn Offer.charge(self) -> Int {
   claim if @status is :declined { result == @hours.minutes() and @duty() is none }
 
   match @status {
-    :open => 0
+    :open | :lapsed => 0
     :accepted | :declined => @hours.minutes()
   }
 }
@@ -42,6 +42,7 @@ pub data OfferIndexes {
   place: store.Index<(Text, Text)>,  // by posting and station
   duty: store.Index<(Text, Int)>,    // by worker and start
   worker: store.Index<(Text, Int)>,  // the same, whatever came of it
+  lapses: store.Due,
 }
 
 // An offer's key is its posting and its worker, so nobody has two offers of the same posting.
@@ -49,6 +50,7 @@ pub OfferIndexes is store.Indexes<(Text, Text), Offer> {
   fn add_keys(edit self, key: (Text, Text), offer: Offer) {
     (posting, worker) = key
     @worker.add((worker, offer.hours.start))
+    if offer.status is :open { @lapses.add(offer.answer_by) }
     if offer.holds_place() { @place.add((posting, offer.station)) }
     if offer.duty() is some(duty) { @duty.add((worker, duty.start)) }
   }

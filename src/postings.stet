@@ -1,4 +1,5 @@
 // What's stored about posted overtime.
+import server/store
 import ./spans { Span }
 import ./timetable { Crew, Shift }
 import ./workers { Station }
@@ -16,4 +17,11 @@ pub data Posting {
   answer_minutes: AnswerMinutes,
   shifts: List<Shift>,  // the regular shifts around its hours, as the timetable had them
   posted_by: Text,
+}
+
+// A posting with a vacant place has a time at which the service next looks for someone to fill it.
+pub data RetryIndexes { due: store.Due }
+
+pub RetryIndexes is store.Indexes<Text, Moment> {
+  fn add_keys(edit self, _posting: Text, at: Moment) { @due.add(at) }
 }

@@ -5,6 +5,10 @@ import ./spans { moment_of }
 import ./state { State }
 import ./workers { Station }
 
+// Someone may become eligible for a vacant place in many ways, such as by training, a higher cap or
+// declining other hours. Trying again this often covers them all.
+const retry_interval = 1m
+
 data Standing { id: Text, tally: Int, seniority: Int }
 
 pub fn post(edit state: State, now: Moment, id: Str, posting: Posting) {
@@ -13,13 +17,21 @@ pub fn post(edit state: State, now: Moment, id: Str, posting: Posting) {
 }
 
 pub fn fill(edit state: State, now: Moment, id: Str) {
+  state.retries.remove(id)
   posting = state.posting(id)
   if now >= moment_of(posting.hours.start) { return }
 
   // The stations that fewest can work go first, so that those few aren't used up on the others.
   needs = posting.needs.sorted_by(need => state.workers.count_by(it => it.station, need.station))
   for need in needs { fill_station(edit state, now, id, posting, need) }
+
+  if needs.any(need => state.vacant_places(id, need) > 0) {
+    state.retries.put(id, now + retry_interval)
+  }
 }
+
+// Has `fill` run straight after this change. That keeps a change short if it frees many places.
+pub fn fill_soon(edit state: State, now: Moment, id: Str) { state.retries.put(id, now) }
 
 fn fill_station(edit state: State, now: Moment, id: Str, posting: Posting, need: Need) {
   var vacant = state.vacant_places(id, need)

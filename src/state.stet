@@ -3,7 +3,7 @@ import server/saved_state { Tx }
 import server/store
 import ./eligibility { Obstacle }
 import ./offers { Offer, OfferIndexes }
-import ./postings { Need, Posting }
+import ./postings { Need, Posting, RetryIndexes }
 import ./spans { Span, day, week }
 import ./tallies { Charge, Tally }
 import ./workers { Station, Worker, WorkerIndexes }
@@ -24,6 +24,7 @@ pub type State {
   pub tallies: store.Table<(Text, Int), Tally> = store.Table(),    // by worker and stint
   pub charges: store.Table<(Text, Text), Charge> = store.Table(),  // by worker and id
   pub postings: store.Table<Text, Posting> = store.Table(),
+  pub retries: store.Table<Text, Moment, store.InMemory, RetryIndexes> = store.Table(),
   pub offers: store.Table<(Text, Text), Offer, store.InMemory, OfferIndexes> = store.Table(),
 }
 
@@ -36,7 +37,7 @@ pub State is saved_state.Stored {
 
   fn rules(before: State, after: State, edit tx: Tx) {
     // A new table won't compile until it's listed here.
-    State { people, workers, tallies, charges, postings: _, offers } = after
+    State { people, workers, tallies, charges, postings: _, retries: _, offers } = after
 
     only_the_office = tx.role >= office_role
       or (people.all_changes(before.people, (_, _, _) => false)

@@ -1,5 +1,5 @@
 import tasks
-import server/scenarios { move_clock }
+import server/scenarios { kill, move_clock, start, wait }
 import ./plant { add_worker, hours, offers, post, tally, with_plant }
 
 with scenarios
@@ -66,5 +66,38 @@ test "two postings at the same time can't together break a cap" {
     _ = add_worker(office, "ann", cap: 240)
     paths = simulate(only: [], () => tasks.map_index(2, i => post(sam, hours(6 + i, 8, 12))))
     expect paths.map(path => offers(sam, path)).sorted() == ["", "ann open"]
+  })
+}
+
+test "an unanswered offer lapses with no charge, and the next in line gets it" {
+  with_plant((office, sam) => {
+    (ann, _) = (add_worker(office, "ann"), add_worker(office, "bo"))
+    path = post(sam, hours(6, 8, 12), more: `,"answer_minutes":2`)
+    kill()
+    start([])
+    wait(110s)
+    expect offers(sam, path) == "ann open"
+    wait(15s)
+    expect offers(sam, path) == "ann lapsed, bo open" and tally(ann) == 0
+  })
+}
+
+test "nothing is on offer once the hours have begun" {
+  with_plant((office, sam) => {
+    (ann, _) = (add_worker(office, "ann"), add_worker(office, "bo"))
+    path = post(sam, hours(1, 14, 16), more: `,"answer_minutes":600`)
+    move_clock(5h)
+    wait(5s)
+    expect offers(sam, path) == "ann lapsed" and ann.accept(path) == 409
+  })
+}
+
+test "a vacant place is offered once someone becomes eligible" {
+  with_plant((office, sam) => {
+    ann = add_worker(office, "ann", cap: 240)
+    (first, second) = (post(sam, hours(6, 8, 12)), post(sam, hours(7, 8, 12)))
+    expect offers(sam, second) == "" and ann.decline(first) == 200
+    wait(65s)
+    expect offers(sam, first) == "ann declined" and offers(sam, second) == "ann open"
   })
 }
