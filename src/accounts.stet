@@ -7,6 +7,7 @@ import server/http { Anyone, NoLimit, Request, Response, SignedIn, Staff }
 import server/members
 import server/password_reset
 import server/verbs { Verbs }
+import ./crews
 import ./pages { Page }
 import ./state { database, Person, Roles }
 
@@ -15,6 +16,7 @@ pub fn add_routes(edit router: http.Router<Text>) {
   router.read("GET /people", list)
   router.write("PUT /people/:id/roles", set_roles)
   router.write("POST /people/:id/reset", reset_password)
+  router.write("DELETE /people/:id", remove)
   router.read("GET /me", show_me)
   router.write("POST /logout", log_out)
 
@@ -77,6 +79,16 @@ fn reset_password(office: Staff<Text>, request: Request, id: Str) -> Response {
     members.set_password(edit tx, id, members.no_password(), permission, database)
     _ = password_reset.invite_by_hand(edit tx, person.name, code, permission, database)
     http.json_of(200, view(id, person)).with_token("code", code)
+  })
+}
+
+// For someone who leaves the plant. The account is only disabled, since records still name it.
+fn remove(office: Staff<Text>, request: Request, id: Str) -> Response {
+  database.write(request, office, (state, tx) => {
+    state.people.put(id, Person { ..error.found(state.people.get(id)), roles: [] })
+    members.disable(edit tx, id, members.as_staff(office), database)
+    crews.retire(edit state, edit tx, id)
+    http.empty(204)
   })
 }
 

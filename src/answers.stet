@@ -1,6 +1,7 @@
 // What becomes of an offer.
 import error
 import server/saved_state { Tx }
+import ./eligibility
 import ./ledger
 import ./rotation
 import ./spans { moment_of }
@@ -28,6 +29,27 @@ pub fn lapse(edit state: State, edit tx: Tx, key: (Text, Text)) {
   (posting, worker) = key
   ledger.set_status(edit state, edit tx, posting, worker, :lapsed)
   rotation.fill_soon(edit state, tx.now, posting)
+}
+
+// Call this whenever a worker may have become ineligible for something. It withdraws and refunds
+// the hours to come that they can no longer work. Accepted hours are kept before offered ones, and
+// earlier before later.
+pub fn withdraw_unworkable(edit state: State, edit tx: Tx, worker_id: Str) {
+  to_come = state.offers_to_come(worker_id, tx.now).sorted_by(((_, offer)) => offer.status is :open)
+
+  // Each is judged beside only those that have been kept, so that none goes needlessly.
+  var undecided = Set.of(to_come.map(((key, _)) => key.0))
+  for ((posting_id, _), offer) in to_come {
+    posting = state.posting(posting_id)
+    overtime = state.overtime_near(worker_id, posting.hours, except: undecided)
+    _ = undecided.swap_remove(posting_id)
+    if eligibility.obstacle(state.worker(worker_id), posting, offer.station, overtime) is none {
+      continue
+    }
+
+    ledger.set_status(edit state, edit tx, posting_id, worker_id, :withdrawn)
+    rotation.fill_soon(edit state, tx.now, posting_id)
+  }
 }
 
 fn require_answerable(state: State, now: Moment, key: (Text, Text)) {

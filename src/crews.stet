@@ -1,22 +1,19 @@
 // Changes to who is in each crew, and on what terms.
 import error
+import server/saved_state { Tx }
+import ./answers
+import ./spans { minute_of }
 import ./state { State }
 import ./tallies { Tally }
 import ./timetable { Crew }
-import ./workers { Terms, Worker }
+import ./workers { PastCrew, Terms, Worker }
 
 const max_workers = 10_000
 
 // `carried_over` is for a tally that the plant kept before it had this service.
-pub fn enroll(
-  edit state: State,
-  now: Moment,
-  id: Str,
-  crew: Crew,
-  terms: Terms,
-  carried_over: Int?,
-) {
+pub fn enroll(edit state: State, tx: Tx, id: Str, crew: Crew, terms: Terms, carried_over: Int?) {
   if not state.people.has(id) { fail error.not_found("there's no such person") }
+  if tx.members.get(id)?.disabled == true { fail error.conflict(code: "has_left") }
   if state.workers.has(id) { fail error.conflict(code: "already_enrolled") }
   if Crew.all.sum(each_crew => state.workers.count_by(it => it.crew, each_crew.name))
       >= max_workers {
@@ -25,7 +22,43 @@ pub fn enroll(
 
   minutes = carried_over else average_of(state, crew) else 0
   state.workers.insert(id, Worker { seniority: state.workers.size(), crew, terms })
-  state.tallies.insert((id, 0), Tally { crew, since: now, starting_minutes: minutes, minutes })
+  state.tallies.insert((id, 0), Tally { crew, since: tx.now, starting_minutes: minutes, minutes })
+}
+
+pub fn set_terms(edit state: State, edit tx: Tx, id: Str, terms: Terms) {
+  save(edit state, edit tx, id, Worker { ..error.found(state.workers.get(id)), terms })
+}
+
+// The old tally is kept, and a new one starts at the new crew's average. A crew with nobody in it
+// has no average, so the first to join it brings their own tally.
+pub fn transfer(edit state: State, edit tx: Tx, id: Str, crew: Crew) {
+  var worker = error.found(state.workers.get(id))
+  if worker.has_left { fail error.conflict(code: "has_left") }
+  if worker.crew == crew { fail error.conflict(code: "same_crew") }
+
+  minutes = average_of(state, crew) else state.tally(id, worker.stint()).minutes
+  worker.past_crews.push(PastCrew { crew: worker.crew, until: minute_of(tx.now) })
+  worker.crew = crew
+  state.tallies.insert((id, worker.stint()), Tally {
+    crew,
+    since: tx.now,
+    starting_minutes: minutes,
+    minutes,
+  })
+
+  save(edit state, edit tx, id, worker)
+}
+
+// Someone who leaves the plant keeps their records, but is no longer in any line or any average.
+pub fn retire(edit state: State, edit tx: Tx, id: Str) {
+  if state.workers.get(id) is some(worker) {
+    save(edit state, edit tx, id, Worker { ..worker, has_left: true })
+  }
+}
+
+fn save(edit state: State, edit tx: Tx, id: Str, worker: Worker) {
+  state.workers.put(id, worker)
+  answers.withdraw_unworkable(edit state, edit tx, id)
 }
 
 fn average_of(state: State, crew: Crew) -> Int? {

@@ -50,6 +50,12 @@ pub State is saved_state.Stored {
 
     tx.guard_rule("nobody is offered hours that they may not work", only_if_eligible)
 
+    still_eligible = workers.all_changes(before.workers, (id, _, _) => {
+      after.offers_to_come(id, tx.now).all(((key, offer)) => after.may_work(key, offer))
+    })
+
+    tx.guard_rule("no offer outlasts the terms that allowed it", still_eligible)
+
     charged_if_eligible = offers.all_changes(before.offers, (key, old_offer, new_offer) => {
       (new_offer?.charge() else 0) <= (old_offer?.charge() else 0)
         or (old_offer is some(offer)
@@ -123,8 +129,9 @@ pub fn State.vacant_places(self, posting_id: Str, need: Need) -> Int {
   need.places - @offers.count_by(it => it.place, (posting_id, need.station))
 }
 
+// An offer that was withdrawn doesn't use up a turn, so it can be made again.
 pub fn State.has_had_turn(self, posting_id: Str, worker_id: Str) -> Bool {
-  @offers.has((posting_id, worker_id))
+  @offers.get((posting_id, worker_id)) is some(offer) and offer.status is not :withdrawn
 }
 
 // What keeps a worker from a posting, given all of their other overtime.
@@ -135,7 +142,7 @@ pub fn State.obstacle(
   posting: Posting,
   station: Station,
 ) -> Obstacle? {
-  overtime = @overtime_near(worker_id, posting.hours, except: posting_id)
+  overtime = @overtime_near(worker_id, posting.hours, except: Set.of([Text(posting_id)]))
   eligibility.obstacle(@worker(worker_id), posting, station, overtime)
 }
 
@@ -149,12 +156,21 @@ fn State.could_accept(self, key: (Text, Text), offer: Offer, now: Moment) -> Boo
   offer.status is :open and now < offer.answer_by and @may_work(key, offer)
 }
 
-// A worker's overtime within a week of `hours`, from every posting but one. No duty is over a day
+// A worker's open and accepted offers whose hours haven't begun, with the earliest first.
+pub fn State.offers_to_come(self, worker_id: Str, now: Moment) -> List<((Text, Text), Offer)> {
+  @offers
+    .all_by(it => it.duty)
+    .under(worker_id)
+    .from((worker_id, spans.minute_of(now) + 1))
+    .to_list()
+}
+
+// A worker's overtime within a week of `hours`, apart from some postings. No duty is over a day
 // long.
-pub fn State.overtime_near(self, worker_id: Str, hours: Span, except: Str) -> List<Span> {
+pub fn State.overtime_near(self, worker_id: Str, hours: Span, except: Set<Text>) -> List<Span> {
   near = @offers
     .all_by(it => it.duty)
     .from((worker_id, hours.start - week - day))
     .before((worker_id, hours.end + week))
-  near.filter_map(row => if row.key().0 == except { none } else { row.value().duty() })
+  near.filter_map(row => if except.has(row.key().0) { none } else { row.value().duty() })
 }

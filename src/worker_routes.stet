@@ -16,6 +16,8 @@ pub fn add_routes(edit router: http.Router<Text>) {
   router.write("POST /workers", enroll)
   router.read("GET /workers/:id", show)
   router.read("GET /workers/:id/charges", list_charges)
+  router.write("PATCH /workers/:id/terms", change_terms)
+  router.write("POST /workers/:id/transfer", transfer)
   router.read("GET /crews/:crew", show_crew)
 }
 
@@ -87,8 +89,30 @@ data NewWorker is Json {
 
 fn enroll(office: Staff<Text>, request: Request, new: NewWorker) -> Response {
   database.write(request, office, (state, tx) => {
-    crews.enroll(edit state, tx.now, new.person, new.crew, new.terms.terms(), new.starting_minutes)
+    crews.enroll(edit state, tx, new.person, new.crew, new.terms.terms(), new.starting_minutes)
     http.json_of(201, view(state, new.person))
+  })
+}
+
+fn change_terms(
+  office: Staff<Text>,
+  request: Request,
+  id: Str,
+  patch: http.Patch<TermsForm>,
+) -> Response {
+  database.write(request, office, (state, tx) => {
+    form = patch.applied_to(form_of(error.found(state.workers.get(id)).terms))
+    crews.set_terms(edit state, edit tx, id, form.terms())
+    http.json_of(200, view(state, id))
+  })
+}
+
+data Transfer is Json { crew: Crew }
+
+fn transfer(office: Staff<Text>, request: Request, id: Str, to: Transfer) -> Response {
+  database.write(request, office, (state, tx) => {
+    crews.transfer(edit state, edit tx, id, to.crew)
+    http.json_of(200, view(state, id))
   })
 }
 

@@ -96,3 +96,11 @@ pub fn offers(supervisor: TestClient, path: Str) -> Text {
 
 pub fn User.accept(self, path: Str) -> Int { @client.post("{path}/accept", "").status() }
 pub fn User.decline(self, path: Str) -> Int { @client.post("{path}/decline", "").status() }
+
+pub fn set_terms(office: TestClient, worker: User, changes: Str) {
+  expect office.patch("/workers/{worker.id}/terms", changes).status() == 200
+}
+
+pub fn transfer(office: TestClient, worker: User, crew: Str) -> Int {
+  office.post("/workers/{worker.id}/transfer", json.object().put("crew", crew).finish()).status()
+}

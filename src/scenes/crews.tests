@@ -1,0 +1,80 @@
+import server/scenarios { wait }
+import ./plant {
+  add_person, add_worker, hours, offers, post, set_terms, tally, transfer, with_plant,
+}
+
+with scenarios
+
+test "a transfer enters at the new crew's average, and the old tally is kept" {
+  with_plant((office, _) => {
+    ann = add_worker(office, "ann", 900)
+    _ = add_worker(office, "bo", 100, crew: "night")
+    _ = add_worker(office, "cy", 201, crew: "night")
+    expect transfer(office, ann, "day") == 409
+    expect transfer(office, ann, "night") == 200 and tally(ann) == 151
+    expect office.get("/workers/{ann.id}").int_at("stints.0.tally") == 900
+    expect transfer(office, ann, "evening") == 200 and tally(ann) == 151
+  })
+}
+
+test "hours that clash with the new shift are refunded, to the tally that was charged" {
+  with_plant((office, sam) => {
+    (ann, _) = (add_worker(office, "ann", 10), add_worker(office, "bo", 60))
+    _ = add_worker(office, "cy", 500, crew: "evening")
+    (tuesday, sunday) = (post(sam, hours(2, 14, 18)), post(sam, hours(7, 8, 12)))
+    expect ann.accept(tuesday) == 200 and transfer(office, ann, "evening") == 200
+    wait(3s)
+    expect offers(sam, tuesday) == "ann withdrawn, bo open"
+    expect office.get("/workers/{ann.id}").int_at("stints.0.tally") == 10
+    expect tally(ann) == 500 and ann.accept(sunday) == 200 and tally(ann) == 740
+  })
+}
+
+test "a lower cap withdraws what no longer fits, and keeps what was accepted" {
+  with_plant((office, sam) => {
+    ann = add_worker(office, "ann")
+    (saturday, sunday) = (post(sam, hours(6, 8, 12)), post(sam, hours(7, 8, 12)))
+    expect ann.accept(sunday) == 200
+    set_terms(office, ann, `{"cap_minutes":479}`)
+    expect offers(sam, saturday) == "ann withdrawn" and offers(sam, sunday) == "ann accepted"
+    expect ann.decline(saturday) == 409 and tally(ann) == 240
+
+    set_terms(office, ann, `{"cap_minutes":480}`)
+    wait(65s)
+    expect offers(sam, saturday) == "ann open"
+  })
+}
+
+test "hours that are withdrawn for leave don't take others with them" {
+  with_plant((office, sam) => {
+    ann = add_worker(office, "ann")
+    (saturday, sunday) = (post(sam, hours(6, 8, 12)), post(sam, hours(7, 8, 12)))
+    expect ann.accept(saturday) == 200 and ann.accept(sunday) == 200
+    set_terms(office, ann, "\{\"cap_minutes\":240,\"leave\":[{hours(6, 0, 24)}]}")
+    expect offers(sam, saturday) == "ann withdrawn" and offers(sam, sunday) == "ann accepted"
+
+    set_terms(office, ann, `{"stations":["paint"]}`)
+    expect offers(sam, sunday) == "ann withdrawn" and tally(ann) == 0
+  })
+}
+
+test "someone who leaves the plant loses their offers and their place in the average" {
+  with_plant((office, sam) => {
+    (ann, _) = (add_worker(office, "ann", 0), add_worker(office, "bo", 60))
+    path = post(sam, hours(6, 8, 12))
+    expect office.delete("/people/{ann.id}").status() == 204
+    wait(3s)
+    expect offers(sam, path) == "ann withdrawn, bo open" and ann.accept(path) == 401
+    expect sam.get("/crews/day").int_at("average") == 60 and transfer(office, ann, "night") == 409
+  })
+}
+
+test "someone who has left can't be enrolled" {
+  with_plant((office, _) => {
+    ann = add_person(office, "ann")
+    expect office.delete("/people/{ann.id}").status() == 204
+    form =
+      `{"person":"ID","crew":"day","terms":{"stations":[],"cap_minutes":60,"rest_minutes":660}}`
+    expect office.post("/workers", form.replace("ID", ann.id)).status() == 409
+  })
+}
