@@ -3,6 +3,7 @@ import error
 import server/saved_state { Tx }
 import ./eligibility
 import ./ledger
+import ./postings { Posting }
 import ./rotation
 import ./spans { moment_of }
 import ./state { State }
@@ -29,6 +30,22 @@ pub fn lapse(edit state: State, edit tx: Tx, key: (Text, Text)) {
   (posting, worker) = key
   ledger.set_status(edit state, edit tx, posting, worker, :lapsed)
   rotation.fill_soon(edit state, tx.now, posting)
+}
+
+// Declines are refunded too, or posting and canceling would push up the tallies of those who said
+// no.
+pub fn cancel(edit state: State, edit tx: Tx, id: Str) {
+  posting = error.found(state.postings.get(id))
+  if posting.is_canceled { fail error.conflict(code: "already_canceled") }
+  if tx.now >= moment_of(posting.hours.start) {
+    fail error.conflict("the hours have begun", code: "too_late")
+  }
+
+  state.postings.put(id, Posting { ..posting, is_canceled: true })
+  state.retries.remove(id)
+  for (_, worker) in state.offers.all().under(id).keys() {
+    ledger.set_status(edit state, edit tx, id, worker, :canceled)
+  }
 }
 
 // Call this whenever a worker may have become ineligible for something. It withdraws and refunds

@@ -3,7 +3,7 @@ import server/store
 import ./spans { Minute, Span }
 import ./workers { Station }
 
-pub type Status = open | accepted | declined | lapsed | withdrawn
+pub type Status = open | accepted | declined | lapsed | withdrawn | canceled
 
 // `hours` are the posting's.
 pub data Offer {
@@ -20,7 +20,7 @@ pub data Offer {
 pub fn Offer.duty(self) -> Span? {
   match @status {
     :open | :accepted => @hours
-    :declined | :lapsed | :withdrawn => none
+    :declined | :lapsed | :withdrawn | :canceled => none
   }
 }
 
@@ -30,7 +30,7 @@ pub fn Offer.charge(self) -> Int {
   claim if @status is :declined { result == @hours.minutes() and @duty() is none }
 
   match @status {
-    :open | :lapsed | :withdrawn => 0
+    :open | :lapsed | :withdrawn | :canceled => 0
     :accepted | :declined => @hours.minutes()
   }
 }

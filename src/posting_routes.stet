@@ -6,6 +6,7 @@ import settings
 import server/http { Request, Response, SignedIn }
 import server/verbs { Verbs }
 import ./access
+import ./answers
 import ./offer_routes { OfferView }
 import ./pages { Page }
 import ./postings { AnswerMinutes, Need, Places, Posting, max_places }
@@ -20,6 +21,7 @@ pub fn add_routes(edit router: http.Router<Text>) {
   router.write("POST /postings", post)
   router.read("GET /postings", list)
   router.read("GET /postings/:id", show)
+  router.write("POST /postings/:id/cancel", cancel)
 }
 
 const max_days_ahead = 366
@@ -79,6 +81,14 @@ fn post(caller: SignedIn<Text>, request: Request, new: NewPosting) -> Response {
   })
 }
 
+fn cancel(caller: SignedIn<Text>, request: Request, id: Str) -> Response {
+  database.write(request, caller, (state, tx) => {
+    access.require_role(state, tx.user_id, :supervisor)
+    answers.cancel(edit state, edit tx, id)
+    http.json_of(200, view(state, id, state.posting(id)))
+  })
+}
+
 data NeedView { station: Text, places: Int, vacant: Int }
 
 data PostingView is Json {
@@ -86,6 +96,7 @@ data PostingView is Json {
   hours: Hours,
   crew: Crew?,
   posted_by: Text,
+  is_canceled: Bool,
   stations: List<NeedView>,
 }
 
@@ -103,6 +114,7 @@ fn view(state: State, id: Str, posting: Posting) -> PostingView {
     hours: posting.hours.hours(),
     crew: posting.crew,
     posted_by: state.name_of(posting.posted_by),
+    is_canceled: posting.is_canceled,
     stations,
   }
 }

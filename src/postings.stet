@@ -17,6 +17,7 @@ pub data Posting {
   answer_minutes: AnswerMinutes,
   shifts: List<Shift>,  // the regular shifts around its hours, as the timetable had them
   posted_by: Text,
+  is_canceled: Bool = false,
 }
 
 // A posting with a vacant place has a time at which the service next looks for someone to fill it.

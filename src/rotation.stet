@@ -19,7 +19,7 @@ pub fn post(edit state: State, now: Moment, id: Str, posting: Posting) {
 pub fn fill(edit state: State, now: Moment, id: Str) {
   state.retries.remove(id)
   posting = state.posting(id)
-  if now >= moment_of(posting.hours.start) { return }
+  if posting.is_canceled or now >= moment_of(posting.hours.start) { return }
 
   // The stations that fewest can work go first, so that those few aren't used up on the others.
   needs = posting.needs.sorted_by(need => state.workers.count_by(it => it.station, need.station))

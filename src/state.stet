@@ -101,8 +101,11 @@ pub State is saved_state.Stored {
     )
     tx.guard_rule("an offer's charges add up to what it costs", charges_match_offers)
 
-    no_place_twice = offers.all_changes(before.offers, ((id, _), _, _) => {
-      after.posting(id).needs.all(need => after.vacant_places(id, need) >= 0)
+    no_place_twice = offers.all_changes(before.offers, ((id, _), _, offer) => {
+      offer is not some(made)
+        or not made.holds_place()
+        or after.posting(id).needs
+          .any(need => need.station == made.station and after.vacant_places(id, need) >= 0)
     })
 
     tx.guard_rule("a place is never promised to two people", no_place_twice)

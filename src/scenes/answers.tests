@@ -101,3 +101,24 @@ test "a vacant place is offered once someone becomes eligible" {
     expect offers(sam, first) == "ann declined" and offers(sam, second) == "ann open"
   })
 }
+
+test "canceling refunds everyone, and frees their hours" {
+  with_plant((office, sam) => {
+    (ann, bo) = (add_worker(office, "ann", 0), add_worker(office, "bo", 60))
+    path = post(sam, hours(6, 8, 12), `[{"station":"weld","places":3}]`)
+    expect ann.decline(path) == 200 and bo.accept(path) == 200
+    expect bo.client.post("{path}/cancel", "").status() == 403
+    expect sam.post("{path}/cancel", "").status() == 200
+    expect sam.post("{path}/cancel", "").status() == 409
+    expect tally(ann) == 0 and tally(bo) == 60
+
+    _ = add_worker(office, "cy", 900)
+    wait(65s)
+    expect offers(sam, path) == "ann canceled, bo canceled"
+    again = post(sam, hours(6, 8, 12), `[{"station":"weld","places":2}]`)
+    expect offers(sam, again) == "ann open, bo open"
+
+    move_clock(120h)
+    expect sam.post("{again}/cancel", "").status() == 409
+  })
+}
