@@ -5,15 +5,17 @@ import server/http { Request, Response, SignedIn }
 import server/verbs { Verbs }
 import ./access
 import ./answers
-import ./offers { Offer }
+import ./offers { Offer, Timesheet }
 import ./pages { Page }
 import ./spans { Hours }
 import ./state { State, database }
+import ./timesheets
 
 pub fn add_routes(edit router: http.Router<Text>) {
   router.read("GET /workers/:id/offers", list)
   router.write("POST /postings/:id/accept", accept)
   router.write("POST /postings/:id/decline", decline)
+  router.write("PUT /postings/:id/timesheets/:worker", record)
 }
 
 pub data OfferView is Json {
@@ -23,6 +25,7 @@ pub data OfferView is Json {
   station: Text,
   hours: Hours,
   status: Text,
+  worked: Hours?,
   charged_minutes: Int,
   offered_at: Moment,
   answer_by: Moment,
@@ -36,7 +39,8 @@ pub fn view(state: State, key: (Text, Text), offer: Offer) -> OfferView {
     name: state.name_of(worker),
     station: offer.station,
     hours: offer.hours.hours(),
-    status: offer.status.name,
+    status: offer.status.word(),
+    worked: if offer.status is :recorded(timesheet) { timesheet.worked?.hours() } else { none },
     charged_minutes: offer.charge(),
     offered_at: offer.offered_at,
     answer_by: offer.answer_by,
@@ -70,6 +74,25 @@ fn decline(caller: SignedIn<Text>, request: Request, id: Str) -> Response {
   database.write(request, caller, (state, tx) => {
     answers.decline(edit state, edit tx, id)
     respond_with(state, (id, tx.user_id))
+  })
+}
+
+// `worked` has to be sent, and is null for an absence.
+data TimesheetForm is Json { worked: Hours??, is_excused: Bool = false }
+
+fn record(
+  caller: SignedIn<Text>,
+  request: Request,
+  id: Str,
+  worker: Str,
+  form: TimesheetForm,
+) -> Response {
+  worked = error.check_field("worked", form.worked, "is needed")
+  timesheet = Timesheet { worked: worked?.span(), is_excused: form.is_excused }
+  database.write(request, caller, (state, tx) => {
+    access.require_role(state, tx.user_id, :supervisor)
+    timesheets.record(edit state, edit tx, id, worker, timesheet)
+    respond_with(state, (id, worker))
   })
 }
 

@@ -3,7 +3,21 @@ import server/store
 import ./spans { Minute, Span }
 import ./workers { Station }
 
-pub type Status = open | accepted | declined | lapsed | withdrawn | canceled
+// `worked` is none for an absence. Missed minutes that are excused, as when the line stops early,
+// aren't charged.
+pub data Timesheet { worked: Span?, is_excused: Bool }
+
+pub type Status = open | accepted | declined | lapsed | withdrawn | canceled | recorded(Timesheet)
+
+pub table Status.word(self) -> Str {
+  :open        => "open"
+  :accepted    => "accepted"
+  :declined    => "declined"
+  :lapsed      => "lapsed"
+  :withdrawn   => "withdrawn"
+  :canceled    => "canceled"
+  :recorded(_) => "recorded"
+}
 
 // `hours` are the posting's.
 pub data Offer {
@@ -20,6 +34,7 @@ pub data Offer {
 pub fn Offer.duty(self) -> Span? {
   match @status {
     :open | :accepted => @hours
+    :recorded(timesheet) => timesheet.worked
     :declined | :lapsed | :withdrawn | :canceled => none
   }
 }
@@ -32,10 +47,14 @@ pub fn Offer.charge(self) -> Int {
   match @status {
     :open | :lapsed | :withdrawn | :canceled => 0
     :accepted | :declined => @hours.minutes()
+    :recorded(timesheet) => {
+      worked = timesheet.worked?.minutes() else 0
+      if timesheet.is_excused { worked } else { max(worked, @hours.minutes()) }
+    }
   }
 }
 
-pub fn Offer.is_taken(self) -> Bool { @status is :accepted }
+pub fn Offer.is_taken(self) -> Bool { @status is :accepted | :recorded(_) }
 pub fn Offer.holds_place(self) -> Bool { @status is :open or @is_taken() }
 
 pub data OfferIndexes {

@@ -50,11 +50,15 @@ pub State is saved_state.Stored {
 
     tx.guard_rule("nobody is offered hours that they may not work", only_if_eligible)
 
-    still_eligible = workers.all_changes(before.workers, (id, _, _) => {
-      after.offers_to_come(id, tx.now).all(((key, offer)) => after.may_work(key, offer))
-    })
+    still_eligible = workers.all_changes(
+      before.workers,
+      (id, _, _) => after.may_work_all(id, tx.now),
+    )
+      and offers.all_changes(before.offers, ((_, worker), _, offer) => {
+        offer?.status is not some(:recorded(_)) or after.may_work_all(worker, tx.now)
+      })
 
-    tx.guard_rule("no offer outlasts the terms that allowed it", still_eligible)
+    tx.guard_rule("no offer stands once it can't be worked", still_eligible)
 
     charged_if_eligible = offers.all_changes(before.offers, (key, old_offer, new_offer) => {
       (new_offer?.charge() else 0) <= (old_offer?.charge() else 0)
@@ -153,6 +157,10 @@ pub fn State.may_work(self, key: (Text, Text), offer: Offer) -> Bool {
   (posting_id, worker_id) = key
   posting = @posting(posting_id)
   offer.hours == posting.hours and @obstacle(worker_id, posting_id, posting, offer.station) is none
+}
+
+fn State.may_work_all(self, worker_id: Str, now: Moment) -> Bool {
+  @offers_to_come(worker_id, now).all(((key, offer)) => @may_work(key, offer))
 }
 
 fn State.could_accept(self, key: (Text, Text), offer: Offer, now: Moment) -> Bool {

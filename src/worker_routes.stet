@@ -145,7 +145,7 @@ fn list_charges(
 
     pages.of(state.charges.all().under(id).page(wanted.from, wanted.limit, (_, charge) => {
       Charge { stint, posting, minutes, status, at, by, .. } = charge
-      some(ChargeView { stint, posting, minutes, reason: status.name, at, by })
+      some(ChargeView { stint, posting, minutes, reason: status.word(), at, by })
     }))
   })
 }

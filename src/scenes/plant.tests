@@ -104,3 +104,17 @@ pub fn set_terms(office: TestClient, worker: User, changes: Str) {
 pub fn transfer(office: TestClient, worker: User, crew: Str) -> Int {
   office.post("/workers/{worker.id}/transfer", json.object().put("crew", crew).finish()).status()
 }
+
+// `worked` is JSON for some hours, or null.
+pub fn record(
+  supervisor: TestClient,
+  path: Str,
+  worker: User,
+  worked: Str,
+  is_excused: Bool = false,
+) -> Int {
+  supervisor.put(
+    "{path}/timesheets/{worker.id}",
+    "\{\"worked\":{worked},\"is_excused\":{is_excused}}",
+  ).status()
+}
