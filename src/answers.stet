@@ -29,6 +29,7 @@ pub fn decline(edit state: State, edit tx: Tx, posting: Str) {
 pub fn lapse(edit state: State, edit tx: Tx, key: (Text, Text)) {
   (posting, worker) = key
   ledger.set_status(edit state, edit tx, posting, worker, :lapsed)
+  rotation.record_skip(edit state, tx.now, posting, worker, state.offer(key).station, :no_answer)
   rotation.fill_soon(edit state, tx.now, posting)
 }
 

@@ -5,7 +5,7 @@ import ./state { State }
 import ./tallies { Charge, Tally }
 
 pub fn set_status(edit state: State, edit tx: Tx, posting: Str, worker: Str, status: Status) {
-  was = state.offers.get((posting, worker)) else panic("the offer is missing")
+  was = state.offer((posting, worker))
 
   // All of an offer's charges go to one tally, so a refund after a transfer leaves the new one
   // alone.

@@ -14,6 +14,7 @@ import ./answers
 import ./offer_routes
 import ./posting_routes
 import ./rotation
+import ./skip_routes
 import ./state { database, office_role }
 import ./timetable
 import ./worker_routes
@@ -23,6 +24,7 @@ fn add_routes(edit router: http.Router<Text>) {
   worker_routes.add_routes(edit router)
   posting_routes.add_routes(edit router)
   offer_routes.add_routes(edit router)
+  skip_routes.add_routes(edit router)
   router.health("/healthz", () => true)
 
   router.background(

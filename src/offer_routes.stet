@@ -97,5 +97,5 @@ fn record(
 }
 
 fn respond_with(state: State, key: (Text, Text)) -> Response {
-  http.json_of(200, view(state, key, state.offers.get(key) else panic("the offer is missing")))
+  http.json_of(200, view(state, key, state.offer(key)))
 }

@@ -1,6 +1,7 @@
 // Offers a posting's vacant places to the workers whose turn it is.
 import ./offers { Offer }
 import ./postings { Need, Posting }
+import ./skips { Reason, Skip }
 import ./spans { moment_of }
 import ./state { State }
 import ./workers { Station }
@@ -37,13 +38,38 @@ fn fill_station(edit state: State, now: Moment, id: Str, posting: Posting, need:
   var vacant = state.vacant_places(id, need)
   if vacant == 0 { return }
 
+  // Someone who isn't eligible has only been skipped once an offer goes to someone behind them.
+  var passed = List<(Text, Reason)>()
   for standing in line_for(state, id, posting, need.station) {
-    if state.obstacle(standing.id, id, posting, need.station) is not none { continue }
+    if state.obstacle(standing.id, id, posting, need.station) is some(obstacle) {
+      passed.push((standing.id, :ineligible(obstacle)))
+      continue
+    }
+
+    for (worker, reason) in passed {
+      record_skip(edit state, now, id, worker, need.station, reason)
+    }
+
+    passed.clear()
 
     state.offers.put((id, standing.id), new_offer(now, posting, need.station))
     vacant -= 1
     if vacant == 0 { return }
   }
+}
+
+// A worker is listed once for each posting, with the first reason that they were skipped.
+pub fn record_skip(
+  edit state: State,
+  now: Moment,
+  id: Str,
+  worker: Str,
+  station: Station,
+  reason: Reason,
+) {
+  if state.skips.has((id, worker)) { return }
+  tally = state.tally(worker, state.worker(worker).stint()).minutes
+  state.skips.insert((id, worker), Skip { station, reason, tally, at: now })
 }
 
 fn new_offer(now: Moment, posting: Posting, station: Station) -> Offer {

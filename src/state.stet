@@ -4,6 +4,7 @@ import server/store
 import ./eligibility { Obstacle }
 import ./offers { Offer, OfferIndexes }
 import ./postings { Need, Posting, RetryIndexes }
+import ./skips { Skip }
 import ./spans { Span, day, week }
 import ./tallies { Charge, Tally }
 import ./workers { Station, Worker, WorkerIndexes }
@@ -26,6 +27,7 @@ pub type State {
   pub postings: store.Table<Text, Posting> = store.Table(),
   pub retries: store.Table<Text, Moment, store.InMemory, RetryIndexes> = store.Table(),
   pub offers: store.Table<(Text, Text), Offer, store.InMemory, OfferIndexes> = store.Table(),
+  pub skips: store.Table<(Text, Text), Skip> = store.Table(),  // by posting and worker, like offers
 }
 
 pub State is store.Tables
@@ -37,7 +39,7 @@ pub State is saved_state.Stored {
 
   fn rules(before: State, after: State, edit tx: Tx) {
     // A new table won't compile until it's listed here.
-    State { people, workers, tallies, charges, postings: _, retries: _, offers } = after
+    State { people, workers, tallies, charges, postings: _, retries: _, offers, skips } = after
 
     only_the_office = tx.role >= office_role
       or (people.all_changes(before.people, (_, _, _) => false)
@@ -113,6 +115,9 @@ pub State is saved_state.Stored {
     })
 
     tx.guard_rule("a place is never promised to two people", no_place_twice)
+
+    skips_stay = skips.all_changes(before.skips, (_, _, skip) => skip is not none)
+    tx.guard_rule("nobody is taken off the stewards' list", skips_stay)
   }
 }
 
@@ -130,6 +135,10 @@ pub fn State.tally(self, id: Str, stint: Int) -> Tally {
 
 pub fn State.posting(self, id: Str) -> Posting {
   @postings.get(id) else panic("a posting is missing")
+}
+
+pub fn State.offer(self, key: (Text, Text)) -> Offer {
+  @offers.get(key) else panic("an offer is missing")
 }
 
 pub fn State.vacant_places(self, posting_id: Str, need: Need) -> Int {
