@@ -25,6 +25,7 @@ pub data Offer {
   hours: Span,
   offered_at: Moment,
   answer_by: Moment,
+  is_pick: Bool = false,  // the supervisor named the worker
   status: Status = :open,
   stint: Int = 0,  // the worker's when they answered
 }

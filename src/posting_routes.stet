@@ -25,8 +25,11 @@ pub fn add_routes(edit router: http.Router<Text>) {
 }
 
 const max_days_ahead = 366
+const max_picks = 20
 
-data NeedForm { station: Station, places: Places = 1 }
+data NeedForm { station: Station, places: Places = 1, picks: List<Text> = [] }
+  where picks.size <= places, "has more picks than places"
+
 type NeedForms = List<NeedForm> where 1 <= it.size <= 50
 
 data NewPosting is Json {
@@ -58,6 +61,14 @@ fn NewPosting.check(self, now: Moment) {
     "a posting has at most {max_places} places",
     code: "too_many_places",
   )
+
+  picks = @stations.flat_map(it => it.picks)
+  error.check(
+    picks.size <= max_picks,
+    "a posting has at most {max_picks} picks",
+    code: "too_many_picks",
+  )
+  error.check(Set.of(picks).size == picks.size, "a worker is picked twice", code: "repeated_pick")
 }
 
 fn post(caller: SignedIn<Text>, request: Request, new: NewPosting) -> Response {
@@ -68,7 +79,11 @@ fn post(caller: SignedIn<Text>, request: Request, new: NewPosting) -> Response {
 
     posting = Posting {
       hours: new.hours.span(),
-      needs: new.stations.map(it => Need { station: it.station, places: it.places }),
+      needs: new.stations.map(it => Need {
+        station: it.station,
+        places: it.places,
+        picks: it.picks,
+      }),
       crew: new.crew,
       answer_minutes: new.answer_minutes,
       shifts: timetable.shifts_near(new.hours.span()),
@@ -89,7 +104,7 @@ fn cancel(caller: SignedIn<Text>, request: Request, id: Str) -> Response {
   })
 }
 
-data NeedView { station: Text, places: Int, vacant: Int }
+data NeedView { station: Text, places: Int, vacant: Int, picks: List<Text> }
 
 data PostingView is Json {
   id: Text,
@@ -107,6 +122,7 @@ fn view(state: State, id: Str, posting: Posting) -> PostingView {
     station: need.station,
     places: need.places,
     vacant: state.vacant_places(id, need),
+    picks: need.picks,
   })
 
   PostingView {

@@ -8,7 +8,8 @@ pub const max_places = 500
 pub type Places = Int where 1 <= it <= max_places
 pub type AnswerMinutes = Int where 1 <= it <= spans.week
 
-pub data Need { station: Station, places: Places }
+// `picks` are workers whom the supervisor wants asked first, whatever their tallies.
+pub data Need { station: Station, places: Places, picks: List<Text> = [] }
 
 pub data Posting {
   hours: Span,

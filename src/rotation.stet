@@ -1,10 +1,11 @@
 // Offers a posting's vacant places to the workers whose turn it is.
+import error
 import ./offers { Offer }
 import ./postings { Need, Posting }
 import ./skips { Reason, Skip }
 import ./spans { moment_of }
 import ./state { State }
-import ./workers { Station }
+import ./workers { Station, Worker }
 
 // Someone may become eligible for a vacant place in many ways, such as by training, a higher cap or
 // declining other hours. Trying again this often covers them all.
@@ -12,9 +13,57 @@ const retry_interval = 1m
 
 data Standing { id: Text, tally: Int, seniority: Int }
 
+fn Standing.rank(self) -> (Int, Int) { (@tally, @seniority) }
+
+fn standing_of(state: State, id: Str, worker: Worker) -> Standing {
+  Standing { id, tally: state.tally(id, worker.stint()).minutes, seniority: worker.seniority }
+}
+
 pub fn post(edit state: State, now: Moment, id: Str, posting: Posting) {
   state.postings.insert(id, posting)
+  for need in posting.needs {
+    for pick in need.picks {
+      offer_to_pick(edit state, now, id, posting, need.station, pick)
+    }
+  }
+
   fill(edit state, now, id)
+  for need in posting.needs { record_out_of_turn(edit state, now, id, posting, need) }
+}
+
+// A supervisor can overrule the order, but not who is eligible.
+fn offer_to_pick(
+  edit state: State,
+  now: Moment,
+  id: Str,
+  posting: Posting,
+  station: Station,
+  pick: Str,
+) {
+  if not state.workers.has(pick) { fail error.not_found("a pick isn't a worker") }
+  if state.obstacle(pick, id, posting, station) is some(obstacle) {
+    fail error.conflict("a pick isn't eligible: {obstacle}", code: "not_eligible")
+  }
+
+  state.offers.put((id, pick), Offer { ..new_offer(now, posting, station), is_pick: true })
+}
+
+// Lists those who were ahead of a pick, and didn't get one of the posting's other places.
+fn record_out_of_turn(edit state: State, now: Moment, id: Str, posting: Posting, need: Need) {
+  if need.picks.is_empty() { return }
+
+  picks = need.picks.map(pick => standing_of(state, pick, state.worker(pick)))
+  for standing in line_for(state, id, posting, need.station) {
+    behind = picks.filter(pick => standing.rank() < pick.rank()).map(pick => pick.id)
+    if behind.is_empty() { return }
+
+    reason: Reason = match state.obstacle(standing.id, id, posting, need.station) {
+      some(obstacle) => :ineligible(obstacle)
+      none => :out_of_turn(behind)
+    }
+
+    record_skip(edit state, now, id, standing.id, need.station, reason)
+  }
 }
 
 pub fn fill(edit state: State, now: Moment, id: Str) {
@@ -67,7 +116,15 @@ pub fn record_skip(
   station: Station,
   reason: Reason,
 ) {
-  if state.skips.has((id, worker)) { return }
+  if state.skips.get((id, worker)) is some(skip) {
+    // They may be ahead of picks at several stations.
+    if skip.reason is :out_of_turn(picks) and reason is :out_of_turn(more) {
+      state.skips.put((id, worker), Skip { ..skip, reason: :out_of_turn(picks + more) })
+    }
+
+    return
+  }
+
   tally = state.tally(worker, state.worker(worker).stint()).minutes
   state.skips.insert((id, worker), Skip { station, reason, tally, at: now })
 }
@@ -85,10 +142,9 @@ fn line_for(state: State, id: Str, posting: Posting, station: Station) -> List<S
     if posting.crew is some(crew) and crew != worker.crew { continue }
     if state.has_had_turn(id, worker_id) { continue }
 
-    tally = state.tally(worker_id, worker.stint()).minutes
-    line.push(Standing { id: worker_id, tally, seniority: worker.seniority })
+    line.push(standing_of(state, worker_id, worker))
   }
 
-  line.sort_by(standing => (standing.tally, standing.seniority))
+  line.sort_by(standing => standing.rank())
   line
 }

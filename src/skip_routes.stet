@@ -1,14 +1,18 @@
-// The stewards' list of who was skipped.
+// The stewards' list of who was skipped, and the hours that they're owed.
+import error
 import json { Json }
-import server/http { Request, SignedIn }
+import server/http { Request, Response, SignedIn }
 import server/verbs { Verbs }
 import ./access
 import ./pages { Page, PageSize }
-import ./skips { Skip }
+import ./skips { Settlement, Skip }
 import ./spans { Hours }
 import ./state { State, database }
 
-pub fn add_routes(edit router: http.Router<Text>) { router.read("GET /skips", list) }
+pub fn add_routes(edit router: http.Router<Text>) {
+  router.read("GET /skips", list)
+  router.write("POST /postings/:id/skips/:worker/settle", settle)
+}
 
 data SkipView is Json {
   posting: Text,
@@ -19,6 +23,8 @@ data SkipView is Json {
   tally: Int,
   reason: Text,
   at: Moment,
+  minutes_owed: Int,
+  settlement: Settlement?,
   offer: Text?,  // the status of their own offer, if they came to have one
 }
 
@@ -33,17 +39,48 @@ fn view(state: State, key: (Text, Text), skip: Skip) -> SkipView {
     tally: skip.tally,
     reason: skip.reason.word(),
     at: skip.at,
+    minutes_owed: state.minutes_owed(key, skip),
+    settlement: skip.settlement,
     offer: state.offers.get(key).map(offer => Text(offer.status.word())),
   }
 }
 
-data Wanted is http.Query { from: Text = "", limit: PageSize = 100 }
+data Wanted is http.Query { owed: Bool = false, from: Text = "", limit: PageSize = 100 }
 
 // The newest posting comes first.
 fn list(caller: SignedIn<Text>, request: Request, wanted: Wanted) -> Page<SkipView> {
   database.read(request, state => {
     access.require_role(state, caller.id, :steward)
+    if wanted.owed {
+      unsettled = state.skips.all_by(it => it.unsettled).reversed()
+      return pages.of(unsettled.page(wanted.from, wanted.limit, (key, skip) => {
+        if state.minutes_owed(key, skip) > 0 { view(state, key, skip) } else { none }
+      }))
+    }
+
     rows = state.skips.all().reversed()
     pages.of(rows.page(wanted.from, wanted.limit, (key, skip) => some(view(state, key, skip))))
+  })
+}
+
+type Note = Text where not it.is_blank() and it.char_count() <= 500
+data SettlementForm is Json { note: Note }
+
+// The remedy, such as pay or a make-up shift, is agreed elsewhere. It doesn't change a tally.
+fn settle(
+  caller: SignedIn<Text>,
+  request: Request,
+  id: Str,
+  worker: Str,
+  form: SettlementForm,
+) -> Response {
+  database.write(request, caller, (state, tx) => {
+    access.require_role(state, tx.user_id, :steward)
+    var skip = error.found(state.skips.get((id, worker)))
+    if state.minutes_owed((id, worker), skip) == 0 { fail error.conflict(code: "nothing_owed") }
+
+    skip.settlement = Settlement { note: form.note, by: tx.user_id, at: tx.now }
+    state.skips.put((id, worker), skip)
+    http.json_of(200, view(state, (id, worker), skip))
   })
 }

@@ -1,13 +1,33 @@
 // The stewards' record of each worker whose turn went by.
+import server/store
 import ./eligibility { Obstacle }
 import ./workers { Station }
 
-pub type Reason = ineligible(Obstacle) | no_answer
+// `out_of_turn` has the workers behind them in the line whom the supervisor picked.
+pub type Reason = ineligible(Obstacle) | no_answer | out_of_turn(List<Text>)
 
 pub table Reason.word(self) -> Str {
   :ineligible(obstacle) => obstacle.name
   :no_answer            => "no_answer"
+  :out_of_turn(_)       => "out_of_turn"
 }
 
+pub data Settlement { note: Text, by: Text, at: Moment }
+
 // `tally` is the worker's at that time.
-pub data Skip { station: Station, reason: Reason, tally: Int, at: Moment }
+pub data Skip {
+  station: Station,
+  reason: Reason,
+  tally: Int,
+  at: Moment,
+  settlement: Settlement? = none,
+}
+
+// The few skips for which hours may be owed, by posting.
+pub data SkipIndexes { unsettled: store.Index<Text> }
+
+pub SkipIndexes is store.Indexes<(Text, Text), Skip> {
+  fn add_keys(edit self, key: (Text, Text), skip: Skip) {
+    if skip.reason is :out_of_turn(_) and skip.settlement is none { @unsettled.add(key.0) }
+  }
+}

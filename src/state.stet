@@ -4,7 +4,7 @@ import server/store
 import ./eligibility { Obstacle }
 import ./offers { Offer, OfferIndexes }
 import ./postings { Need, Posting, RetryIndexes }
-import ./skips { Skip }
+import ./skips { Skip, SkipIndexes }
 import ./spans { Span, day, week }
 import ./tallies { Charge, Tally }
 import ./workers { Station, Worker, WorkerIndexes }
@@ -26,8 +26,10 @@ pub type State {
   pub charges: store.Table<(Text, Text), Charge> = store.Table(),  // by worker and id
   pub postings: store.Table<Text, Posting> = store.Table(),
   pub retries: store.Table<Text, Moment, store.InMemory, RetryIndexes> = store.Table(),
+
+  // These two are by posting and worker.
   pub offers: store.Table<(Text, Text), Offer, store.InMemory, OfferIndexes> = store.Table(),
-  pub skips: store.Table<(Text, Text), Skip> = store.Table(),  // by posting and worker, like offers
+  pub skips: store.Table<(Text, Text), Skip, store.InMemory, SkipIndexes> = store.Table(),
 }
 
 pub State is store.Tables
@@ -148,6 +150,19 @@ pub fn State.vacant_places(self, posting_id: Str, need: Need) -> Int {
 // An offer that was withdrawn doesn't use up a turn, so it can be made again.
 pub fn State.has_had_turn(self, posting_id: Str, worker_id: Str) -> Bool {
   @offers.get((posting_id, worker_id)) is some(offer) and offer.status is not :withdrawn
+}
+
+// A posting's hours are owed to someone who was skipped for a pick, once that pick has taken them.
+// Nothing is owed if they came to have their own turn after all.
+pub fn State.minutes_owed(self, key: (Text, Text), skip: Skip) -> Int {
+  (posting_id, worker_id) = key
+  :out_of_turn(picks) = skip.reason else return 0
+  if skip.settlement is not none or @has_had_turn(posting_id, worker_id) { return 0 }
+
+  taken = picks
+    .map(pick => @offer((posting_id, pick)))
+    .filter(offer => offer.is_pick and offer.is_taken())
+  taken.first()?.hours.minutes() else 0
 }
 
 // What keeps a worker from a posting, given all of their other overtime.

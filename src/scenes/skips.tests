@@ -1,5 +1,6 @@
+import json
 import server/scenarios { TestClient, wait }
-import ./plant { add_person, add_worker, hours, post, with_plant }
+import ./plant { User, add_person, add_worker, hours, offers, post, posting, with_plant }
 
 with scenarios
 
@@ -30,5 +31,68 @@ test "stewards see who was passed over, and why" {
     wait(65s)
     expect skips(stu) == "ann cap, bo rest, di no_answer"
     expect sam.get("/skips").status() == 403
+  })
+}
+
+fn picking(worker: User, places: Int = 1, station: Str = "weld") -> Text {
+  json.object().put("station", station).put("places", places).put("picks", [worker.id]).finish()
+}
+
+// Who is owed what, as in "ann 240".
+fn owed(steward: TestClient) -> Text {
+  reply = steward.get("/skips?owed=true")
+  List
+    .filled_by(
+      reply.int_at("items.size"),
+      i => "{reply.text_at("items.{i}.name")} {reply.int_at("items.{i}.minutes_owed")}",
+    )
+    .sorted()
+    .join(", ")
+}
+
+test "those who were skipped for a pick are owed the hours, until a steward settles them" {
+  with_plant((office, sam) => {
+    stu = add_person(office, "stu", ["steward"]).client
+    (ann, _) = (add_worker(office, "ann", 0), add_worker(office, "bo", 1, cap: 0))
+    (cy, di) = (add_worker(office, "cy", 2), add_worker(office, "di", 3))
+    (ed, _) = (add_worker(office, "ed", 4), add_worker(office, "flo", 5))
+    path = post(sam, hours(6, 8, 12), "[{picking(ed, places: 2)}]")
+    expect offers(sam, path) == "ann open, ed open"
+    expect skips(stu) == "bo cap, cy out_of_turn, di out_of_turn" and owed(stu) == ""
+    expect ed.accept(path) == 200 and owed(stu) == "cy 240, di 240"
+
+    // Cy gets a turn after all.
+    expect ann.decline(path) == 200 and owed(stu) == "di 240"
+
+    note = `{"note":"paid four hours"}`
+    expect sam.post("{path}/skips/{di.id}/settle", note).status() == 403
+    expect stu.post("{path}/skips/{cy.id}/settle", note).status() == 409
+    expect stu.post("{path}/skips/{di.id}/settle", note).text_at("settlement.note")
+      == "paid four hours"
+    expect owed(stu) == ""
+  })
+}
+
+test "hours are owed once, if any pick takes them, and not if the posting is canceled" {
+  with_plant((office, sam) => {
+    stu = add_person(office, "stu", ["steward"]).client
+    _ = add_worker(office, "ann", 0, stations: ["weld", "paint"])
+    (bo, cy) = (add_worker(office, "bo", 1), add_worker(office, "cy", 2, stations: ["paint"]))
+    path = post(sam, hours(6, 8, 12), "[{picking(bo)},{picking(cy, station: "paint")}]")
+    expect cy.accept(path) == 200 and owed(stu) == "ann 240"
+    expect bo.accept(path) == 200 and owed(stu) == "ann 240"
+    expect sam.post("{path}/cancel", "").status() == 200 and owed(stu) == ""
+  })
+}
+
+test "a pick has to be eligible, and fills one place" {
+  with_plant((office, sam) => {
+    ann = add_worker(office, "ann", stations: ["weld", "paint"], cap: 120)
+    refused = sam.post("/postings", posting(hours(6, 8, 12), "[{picking(ann)}]"))
+    expect refused.status() == 409 and refused.text_at("message").ends_with("cap")
+
+    twice = "[{picking(ann)},{picking(ann, station: "paint")}]"
+    expect sam.post("/postings", posting(hours(6, 8, 9), twice)).status() == 400
+    expect sam.get("/postings").int_at("items.size") == 0
   })
 }
