@@ -1,0 +1,120 @@
+// These break each of `State.rules` on purpose. The routes never do, so nothing else would notice
+// if a rule were weakened.
+import ./crews
+import ./ledger
+import ./rotation
+
+import ./workers { CapMinutes, Terms }
+
+const now = Moment.epoch()
+
+// Ann has an open offer of the only place in posting "p". Bo is eligible, and Cy has no room.
+fn plant() -> State {
+  var state = State {}
+  for (name, cap_minutes) in [("cy", 0), ("ann", 600), ("bo", 600)] {
+    state.people.insert(name, Person { name, roles: [] })
+    terms = Terms { stations: ["weld"], cap_minutes: CapMinutes(cap_minutes), rest_minutes: 660 }
+    crews.enroll(edit state, saved_state.fake_tx("office", now), name, :day, terms, 0)
+  }
+
+  posting = Posting {
+    hours: Span { start: 600, end: 840 },
+    needs: [Need { station: "weld", places: 1 }],
+    crew: none,
+    answer_minutes: 60,
+    shifts: [],
+    posted_by: "sam",
+  }
+
+  rotation.post(edit state, now, "p", posting)
+  state
+}
+
+// The name of the rule that `user` breaks by this edit, or "" if it's allowed.
+fn broken_by(
+  user: Str,
+  change: fn(edit State, edit Tx),
+  from: State? = none,
+  at: Moment = now,
+) -> Text {
+  before = from else plant()
+  var after = copy before
+  var tx = saved_state.fake_tx(user, at, role: if user == "office" { office_role } else { 0 })
+  change(edit after, edit tx)
+  saved_state.run_rules(before, after, edit tx)
+  tx.broken_rule.map(rule => "{rule}") else ""
+}
+
+fn decline(edit state: State, edit tx: Tx) {
+  ledger.set_status(edit state, edit tx, "p", "ann", :declined)
+}
+
+fn lower_cap(edit state: State, edit _tx: Tx) {
+  _ = state.workers.update("ann", ann => { ann.terms.cap_minutes = 239 })
+}
+
+test "only the office sets roles and terms" {
+  for user in ["office", "bo"] {
+    promoted = broken_by(user, (state, _) => state.people.put("bo", Person {
+      name: "bo",
+      roles: [:steward],
+    }))
+
+    raised = broken_by(user, (state, _) => {
+      _ = state.workers.update("bo", bo => { bo.terms.cap_minutes = 900 })
+    })
+
+    expect promoted == raised and (raised == "") == (user == "office")
+  }
+}
+
+test "an offer has to be workable, now and after a change of terms" {
+  expect broken_by("sam", (state, _) => state.offers.put(("p", "cy"), state.offer(("p", "ann"))))
+    .contains("may not work")
+  expect broken_by("office", lower_cap).contains("can't be worked")
+}
+
+test "a place is never promised to two people" {
+  expect broken_by("sam", (state, _) => state.offers.put(("p", "bo"), state.offer(("p", "ann"))))
+    .contains("two people")
+}
+
+test "a charge needs the worker's own answer, in time, to an offer that they could accept" {
+  expect broken_by("ann", decline) == ""
+  expect broken_by("sam", decline).contains("only the worker")
+  expect broken_by("ann", decline, at: now + 1h).contains("couldn't accept")
+
+  var ineligible = plant(), tx = saved_state.fake_tx("office", now)
+  lower_cap(edit ineligible, edit tx)
+  expect broken_by("ann", decline, from: ineligible).contains("couldn't accept")
+}
+
+test "tallies, charges and offers have to agree, and the past is fixed" {
+  expect broken_by("office", (state, _) => {
+    _ = state.tallies.update(("ann", 0), tally => { tally.minutes += 1 })
+  }).contains("plus its charges")
+
+  expect broken_by("office", (state, _) => {
+    state.tallies.put(("ann", 0), Tally {
+      ..state.tally("ann", 0),
+      starting_minutes: 1,
+      minutes: 1,
+    })
+  }).contains("never changes")
+
+  expect broken_by("ann", (state, _) => {
+    _ = state.offers.update(("p", "ann"), offer => { offer.status = :declined })
+  }).contains("what it costs")
+
+  var charged = plant(), tx = saved_state.fake_tx("ann", now)
+  decline(edit charged, edit tx)
+  expect broken_by("office", from: charged, change: (state, _) => {
+    for key in state.charges.all().keys() {
+      _ = state.charges.update(key, charge => { charge.by = "bo" })
+    }
+  }).contains("never changes")
+}
+
+test "nobody is taken off the stewards' list" {
+  expect broken_by("sam", (state, _) => state.skips.remove(("p", "cy"))).contains("stewards' list")
+}
