@@ -36,7 +36,7 @@ pub fn transfer(edit state: State, edit tx: Tx, id: Str, crew: Crew) {
   if worker.has_left { fail error.conflict(code: "has_left") }
   if worker.crew == crew { fail error.conflict(code: "same_crew") }
 
-  minutes = average_of(state, crew) else state.tally(id, worker.stint()).minutes
+  minutes = average_of(state, crew) else state.rank(id).tally
   worker.past_crews.push(PastCrew { crew: worker.crew, until: minute_of(tx.now) })
   worker.crew = crew
   state.tallies.insert((id, worker.stint()), Tally {
@@ -62,6 +62,7 @@ fn save(edit state: State, edit tx: Tx, id: Str, worker: Worker) {
 }
 
 fn average_of(state: State, crew: Crew) -> Int? {
-  members = state.workers.all_with_key(it => it.crew, crew.name)
-  tallies.average(members.map(row => state.tally(row.key(), row.value().stint()).minutes))
+  tallies.average(
+    state.workers.all_with_key(it => it.crew, crew.name).map(row => state.rank(row.key()).tally)
+  )
 }

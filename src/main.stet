@@ -21,11 +21,15 @@ import ./worker_routes
 
 fn add_routes(edit router: http.Router<Text>) {
   accounts.add_routes(edit router)
-  worker_routes.add_routes(edit router)
-  posting_routes.add_routes(edit router)
-  offer_routes.add_routes(edit router)
   skip_routes.add_routes(edit router)
   router.health("/healthz", () => true)
+
+  // One of these may have to go through every worker in the plant.
+  router.with(http.Options { cpu: 2s }, group => {
+    worker_routes.add_routes(edit group)
+    posting_routes.add_routes(edit group)
+    offer_routes.add_routes(edit group)
+  })
 
   router.background(
     () => jobs.when_due(database, s => s.offers.times(it => it.lapses), answers.lapse)

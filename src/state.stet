@@ -6,7 +6,7 @@ import ./offers { Offer, OfferIndexes }
 import ./postings { Need, Posting, RetryIndexes }
 import ./skips { Skip, SkipIndexes }
 import ./spans { Span, day, week }
-import ./tallies { Charge, Tally }
+import ./tallies { Charge, Rank, Tally }
 import ./workers { Station, Worker, WorkerIndexes }
 
 // The role of the plant office's account, which enrolls people and sets their terms.
@@ -135,6 +135,13 @@ pub fn State.tally(self, id: Str, stint: Int) -> Tally {
   @tallies.get((id, stint)) else panic("each stint has a tally")
 }
 
+pub fn State.rank(self, id: Str) -> Rank {
+  @workers.read(id, worker => Rank {
+    tally: @tally(id, worker.stint()).minutes,
+    seniority: worker.seniority,
+  }) else panic("a worker is missing")
+}
+
 pub fn State.posting(self, id: Str) -> Posting {
   @postings.get(id) else panic("a posting is missing")
 }
@@ -174,7 +181,8 @@ pub fn State.obstacle(
   station: Station,
 ) -> Obstacle? {
   overtime = @overtime_near(worker_id, posting.hours, except: Set.of([Text(posting_id)]))
-  eligibility.obstacle(@worker(worker_id), posting, station, overtime)
+  @workers.read(worker_id, worker => eligibility.obstacle(worker, posting, station, overtime))
+    else panic("a worker is missing")
 }
 
 pub fn State.may_work(self, key: (Text, Text), offer: Offer) -> Bool {

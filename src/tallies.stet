@@ -4,6 +4,10 @@ import ./timetable { Crew }
 
 pub data Tally { crew: Crew, since: Moment, starting_minutes: Int, minutes: Int }
 
+// A worker's place in line. The lower tally goes first, and then whoever was enrolled first.
+pub data Rank { tally: Int, seniority: Int }
+pub Rank is Ordered
+
 // An entry in a worker's ledger. A refund has negative minutes.
 pub data Charge {
   worker: Text,

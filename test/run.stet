@@ -1,26 +1,130 @@
-// Runs the built server, for what a simulation can't show: real sockets, files and speed.
+// Runs the built server at its largest sizes, and kills it to see that its data is on the disk.
 import exec
+import json { Json }
 import settings
+import tasks
+import time
 import web
+
+const plant_size = 10_000
+
+data Login is Json { token: Text }
+data Created is Json { id: Text }
+data Invited is Json { id: Text, code: Text }
+data Offer is Json { worker: Text, status: Text }
+data Posting is Json { offers: List<Offer> }
+data Skip is Json { minutes_owed: Int }
+data Skips is Json { items: List<Skip>, next: Text? }
+data Worker is Json { tally: Int }
+data Need is Json { station: Text, places: Int, picks: List<Text> = [] }
 
 // Starts the server, and waits until it says that it's ready.
 fn start() -> exec.Child {
   program = settings.program("PROGRAM") else panic("PROGRAM isn't set")
-  options = exec.Start {
-    output: :pipe,
-    error: :inherit,
-    env: [exec.Variable { name: "PLANT_ZONE", value: "UTC" }],
-    overrides: exec.any_environment(),
-  }
-
+  env: List<exec.Variable> = [
+    exec.Variable { name: "PLANT_ZONE", value: "America/Detroit" },
+    exec.Variable { name: "WORK_DAYS", value: "1" },
+    exec.Variable { name: "OFFICE_NAME", value: "office" },
+    exec.Variable { name: "OFFICE_PASSWORD", value: "office password" },
+  ]
+  options = exec.Start { output: :pipe, error: :discard, env, overrides: exec.any_environment() }
   :started(server) = exec.start(program, options) else panic("the server didn't start")
   if Exec.stream(server, :output)?.next() is none { panic("the server didn't start") }
   server
 }
 
+fn guest() -> web.Client { web.Client { site: web.site(url()) } }
+fn url() -> Url { settings.url("URL") else panic("URL isn't set") }
+
+fn log_in(name: Str) -> web.Client {
+  form = json.object().put("name", name).put("password", "{name} password").finish()
+  token = guest().post_json<Login>("/login", form).token
+  web.Client { ..guest(), auth: web.bearer_from_secret(token, url()) }
+}
+
+fn invite(office: web.Client, name: Str, roles: List<Text> = []) -> Invited {
+  office.post_json<Invited>("/people", json.object().put("name", name).put("roles", roles).finish())
+}
+
+fn join(name: Str, invited: Invited) -> web.Client {
+  form = json.object().put("code", invited.code).put("password", "{name} password").finish()
+  _ = guest().post("/join", :json(form))
+  log_in(name)
+}
+
+fn stations(count: Int) -> List<Text> { List.filled_by(count, i => "station-{i}") }
+
+// Everyone can work 100 stations. Their caps rise with their tallies, so that long hours have to go
+// past nearly all of them.
+fn enroll(office: web.Client, number: Int) -> Invited {
+  invited = invite(office, "worker{number}")
+  cap = if number < plant_size - 100 { 240 } else { 2400 }
+  terms =
+    json.object().put("stations", stations(100)).put("cap_minutes", cap).put("rest_minutes", 660)
+  form = json.object().put("person", invited.id).put("crew", "day").put("starting_minutes", number)
+  _ = office.post("/workers", :json(form.object("terms", terms).finish()))
+  invited
+}
+
+// Posts 500 places at 50 stations, on a day of next week when nobody has a shift.
+fn post(supervisor: web.Client, weekday: Int, length: Duration, picks: [Text]) -> Text {
+  date = time.date(Clock.now()).monday().plus_days(6 + weekday) else panic("that's a date")
+  from = date.start_of_day() + 15h
+  needs = List.filled_by(50, i => Need {
+    station: "station-{i}",
+    places: 10,
+    picks: picks.get(i).map(pick => List.filled(1, Text(pick))) else [],
+  })
+
+  form = json
+    .object()
+    .object("hours", json.object().put("start", from).put("end", from + length))
+    .put("stations", needs)
+  body = form.finish()
+  timed("posting {length}", () => supervisor.post_json<Created>("/postings", body).id)
+}
+
+fn timed<T: Owned, E>(what: Str, work: fn() -> T fails E) -> T {
+  began = Clock.monotonic()
+  answer = work()
+  Console.print("{what}: {Clock.monotonic() - began}")
+  answer
+}
+
+fn count_owed(steward: web.Client) -> Int {
+  var count = 0, from = ""
+  loop {
+    page = steward.get_json<Skips>("/skips?owed=true&limit=500&from={from}")
+    count += page.items.count(skip => skip.minutes_owed == 240)
+    from = page.next else return count
+  }
+}
+
 fn main() {
-  url = settings.url("URL") else panic("URL isn't set")
-  server = start()
-  _ = web.Client { site: web.site(url) }.get("/healthz")
+  var server = start()
+  office = log_in("office")
+  sam = join("sam", invite(office, "sam", ["supervisor", "steward"]))
+  workers =
+    timed("enrolling", () => tasks.map_index(plant_size, 32, number => enroll(office, number)))
+  last = workers[plant_size - 1]
+  (first_client, last_client) = (join("worker0", workers[0]), join("worker{plant_size - 1}", last))
+
+  // The 20 highest tallies are picked, so nearly the whole plant is skipped.
+  picked = post(sam, 4, 4h, workers.last_items(20).map(worker => worker.id))
+  _ = timed("declining", () => first_client.post("/postings/{picked}/decline", :json(`{}`)))
+  _ = last_client.post("/postings/{picked}/accept", :json(`{}`))
+
+  // Only 100 can work these hours, so every line is tried to its end.
+  short = post(sam, 5, 8h, [])
+  _ = timed("a crew's list", () => sam.get("/crews/day"))
+
+  _ = exec.stop(server, :kill, 0s)
+  server = timed("restarting", start)
+  if sam.get_json<Posting>("/postings/{short}").offers.size != 100 { panic("offers are lost") }
+  if timed("the hours owed", () => count_owed(sam)) != plant_size - 501 { panic("skips are lost") }
+  if sam.get_json<Worker>("/workers/{workers[0].id}").tally != 240 { panic("a charge is lost") }
+
+  _ = timed("canceling", () => sam.post("/postings/{picked}/cancel", :json(`{}`)))
+  if sam.get_json<Worker>("/workers/{workers[0].id}").tally != 0 { panic("a refund is lost") }
   if exec.stop(server, :term, 10s) is not :exited(0) { panic("the server didn't stop cleanly") }
 }
