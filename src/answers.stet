@@ -7,6 +7,7 @@ import ./postings { Posting }
 import ./rotation
 import ./spans { moment_of }
 import ./state { State }
+import ./timetable { Timetable }
 
 pub fn accept(edit state: State, edit tx: Tx, posting: Str) {
   worker = tx.user_id
@@ -47,6 +48,23 @@ pub fn cancel(edit state: State, edit tx: Tx, id: Str) {
   for (_, worker) in state.offers.all().under(id).keys() {
     ledger.set_status(edit state, edit tx, id, worker, :canceled)
   }
+}
+
+// The timetable is a setting, so it may have changed since the last start. This brings the postings
+// to come up to date with it, and withdraws what it has made unworkable.
+pub fn follow_timetable(edit state: State, edit tx: Tx, timetable: Timetable) {
+  var affected = Set<Text>()
+  for id in state.postings.all().keys() {
+    posting = state.posting(id)
+    if tx.now >= moment_of(posting.hours.start) { continue }
+    shifts = timetable.shifts_near(posting.hours)
+    if shifts == posting.shifts { continue }
+
+    state.postings.put(id, Posting { ..posting, shifts })
+    for (_, worker) in state.offers.all().under(id).keys() { affected.add(worker) }
+  }
+
+  for worker in affected { withdraw_unworkable(edit state, edit tx, worker) }
 }
 
 // Call this whenever a worker may have become ineligible for something. It withdraws and refunds

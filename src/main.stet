@@ -8,6 +8,7 @@ import server/config
 import server/http
 import server/jobs
 import server/members
+import server/rules
 import server/saved_state
 import ./accounts
 import ./answers
@@ -58,6 +59,11 @@ fn main() {
   http_config.validate(host)
   with saved_state.Store = database.open(), settings.Given = settings.give(shifts) {
     members.add_admin_from_env("OFFICE_NAME", "OFFICE_PASSWORD", database, role: office_role)
+    database.change(rules.no_caller(), (state, tx) => {
+      tx.allow_when_full()
+      answers.follow_timetable(edit state, edit tx, shifts)
+    })
+
     cores.each(config.core_count(port), _ => {
       http.serve(
         host,

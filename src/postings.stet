@@ -16,7 +16,7 @@ pub data Posting {
   needs: List<Need>,
   crew: Crew?,  // none if it's for the whole plant
   answer_minutes: AnswerMinutes,
-  shifts: List<Shift>,  // the regular shifts around its hours, as the timetable had them
+  shifts: List<Shift>,  // the regular shifts around its hours, from the timetable
   posted_by: Text,
   is_canceled: Bool = false,
 }

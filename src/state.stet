@@ -19,9 +19,10 @@ pub type Roles = List<Role> where it.size <= 2
 pub data Person { name: Text, roles: Roles }
 
 pub type State {
-  pub people: store.Table<Text, Person> = store.Table(),  // by account id
-  // the same
+  // These two are by account id.
+  pub people: store.Table<Text, Person> = store.Table(),
   pub workers: store.Table<Text, Worker, store.InMemory, WorkerIndexes> = store.Table(),
+
   pub tallies: store.Table<(Text, Int), Tally> = store.Table(),    // by worker and stint
   pub charges: store.Table<(Text, Text), Charge> = store.Table(),  // by worker and id
   pub postings: store.Table<Text, Posting> = store.Table(),

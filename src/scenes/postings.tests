@@ -1,5 +1,5 @@
-import server/scenarios
-import ./plant { add_worker, hours, offers, post, posting, with_plant }
+import server/scenarios { kill, start, wait }
+import ./plant { add_worker, hours, offers, post, posting, tally, with_plant }
 
 with scenarios
 
@@ -66,5 +66,19 @@ test "only a supervisor posts, and only hours that someone could work" {
     ] {
       expect sam.post("/postings", bad).status() == 400
     }
+  })
+}
+
+test "postings to come follow a change of timetable" {
+  with_plant((office, sam) => {
+    ann = add_worker(office, "ann")
+    (tuesday, saturday) = (post(sam, hours(2, 8, 12)), post(sam, hours(6, 8, 12)))
+    expect offers(sam, tuesday) == "" and ann.accept(saturday) == 200
+
+    kill()
+    start(["WORK_DAYS=6", "HOLIDAYS=2027-03-02"])
+    wait(65s)
+    expect offers(sam, tuesday) == "ann open"
+    expect offers(sam, saturday) == "ann withdrawn" and tally(ann) == 0
   })
 }
