@@ -3,6 +3,7 @@ import ./offers { Status }
 import ./timetable { Crew }
 
 pub data Tally { crew: Crew, since: Moment, starting_minutes: Int, minutes: Int }
+  where starting_minutes >= 0 and minutes >= 0
 
 // A worker's place in line. The lower tally goes first, and then whoever was enrolled first.
 pub data Rank { tally: Int, seniority: Int }
