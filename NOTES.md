@@ -24,3 +24,30 @@
 5. A decline counts toward my tally, and never toward my cap.
 6. Nobody else can accept or decline for me.
 7. A place is never promised to two people.
+
+## Other rules
+- Equal tallies go in the order that the workers were enrolled. An open offer isn't in a tally yet.
+- A posting's stations are filled in order of how few are qualified for them.
+- A worker gets one offer of a posting, unless it's withdrawn. Each posting that they decline is
+  charged, even if two are for the same hours.
+- An offer is open for 60 minutes unless the posting says otherwise, and never once its hours begin.
+- A vacant place is tried again each minute until its hours begin.
+- Accepting is charged at once. A worker may back out until the hours begin, and stays charged.
+- A timesheet's hours replace the accepted ones for the cap and for rest, even if they broke either.
+  Extra minutes are charged. Missed ones stay charged unless they're excused. A second timesheet
+  corrects the first.
+- New terms, a transfer, a timesheet or leaving the plant withdraws and refunds any open or accepted
+  hours to come that the worker can't now work. Earlier declines stay charged.
+- Canceling a posting refunds everyone, including those who declined. It can't be done once it begins.
+- A new worker starts at their crew's average too, unless the office gives a tally, and at 0 in an
+  empty crew. A transfer to an empty crew keeps their tally. Tallies are never reset.
+- A transfer takes effect at once. A later refund or correction goes to the tally that was charged.
+- A pick has to be eligible. The hours are owed only while a pick has accepted them, and not to
+  someone who then gets an offer of that posting. Settling a debt doesn't change a tally.
+- Those who were passed over as ineligible, or didn't answer, are listed with nothing owed.
+- A change to the timetable's settings applies, at the next start, to every posting that hasn't begun.
+  Hours that it makes unworkable are withdrawn and refunded.
+- The office hands out each person's code, so it could sign in as them. Someone who has been removed
+  can't be brought back, and needs a new name. The office's own account has no `/me`.
+- A plant has at most 10,000 workers, each with 100 stations and 100 periods of leave. A posting has
+  at most 50 stations, 500 places and 20 picks, and begins within 366 days.

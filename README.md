@@ -1,3 +1,94 @@
 # Fair Overtime Shares
 
-An HTTP service that spreads a car plant's overtime evenly over its three shifts. See SPEC.md.
+An HTTP service that spreads a car plant's overtime evenly over its three shifts. A supervisor posts
+hours and stations. Each place is offered to the qualified worker with the lowest tally who can work
+it within their cap and their rest, and passes down the line if they decline or don't answer.
+Stewards see who was skipped and the hours owed. NOTES.md has the open questions and the finer rules.
+
+## Running it
+
+    stet build
+    PLANT_ZONE=America/Detroit OFFICE_NAME=office OFFICE_PASSWORD='a long password' tmp/main
+
+| Setting | Meaning | Default |
+|-|-|-|
+| `PLANT_ZONE` | The plant's time zone | required |
+| `OFFICE_NAME`, `OFFICE_PASSWORD` | The office's account, which is made at the first start | |
+| `DAY_SHIFT_STARTS` | The `day`, `evening` and `night` crews each work eight hours, in turn, from this time | `06:00` |
+| `WORK_DAYS` | How many days a week they work, from Monday | `5` |
+| `HOLIDAYS` | Dates without shifts, as in `2027-12-24,2027-12-31` | |
+| `HOST`, `PORT`, `DATA` | Where it listens, and its data's folder | `127.0.0.1`, `8080`, `data` |
+
+This enrolls Ann, posts four hours next Saturday, and has her accept them:
+
+```sh
+api() { curl -s "127.0.0.1:8080$2" -H "Authorization: Bearer $1" ${3:+--json "$3"}; }
+field() { python3 -c "import json, sys; print(json.load(sys.stdin)['$1'])"; }
+log_in() { curl -s 127.0.0.1:8080/login -d "name=$1&password=a+long+password" | field token; }
+join() {
+  code=$(api "$office" /people "{\"name\": \"$1\", \"roles\": $2}" | field code)
+  curl -s 127.0.0.1:8080/join --json "{\"code\": \"$code\", \"password\": \"a long password\"}"
+  log_in "$1"
+}
+
+office=$(log_in office); sam=$(join sam '["supervisor"]'); ann=$(join ann '[]')
+id=$(api "$ann" /me | field id)
+api "$office" /workers '{"person": "'$id'", "crew": "day",
+  "terms": {"stations": ["weld"], "cap_minutes": 720, "rest_minutes": 660}}'
+
+day=$(date -d 'next saturday' +%F)
+posting=$(api "$sam" /postings '{"stations": [{"station": "weld", "places": 2}],
+  "hours": {"start": "'$day'T13:00:00Z", "end": "'$day'T17:00:00Z"}}' | field id)
+api "$ann" /postings/$posting/accept '{}'
+api "$ann" /crews/day
+```
+
+## Routes
+
+Bodies are JSON, and amounts are minutes. Hours are `{start, end}`, in RFC 3339 and whole minutes.
+A `?` marks an optional field. A list is `{items, next}`, and takes `?from=NEXT&limit=N`. A write
+may have an `idempotency-key` header. *Overseers* are the office, supervisors and stewards.
+
+| Route | Who | Body or result |
+|-|-|-|
+| `POST /people` | office | `{name, roles?}`, of `supervisor` and `steward`. Returns a `code` to hand over |
+| `GET /people`, `PUT /people/:id/roles` | office | `{roles}` |
+| `POST /people/:id/reset` | office | Returns a new `code`, for a forgotten password |
+| `DELETE /people/:id` | office | For someone who leaves the plant |
+| `POST /join`, `POST /login` | anyone | `{code, password}`, and `{name, password}`, which returns a `token` |
+| `GET /me`, `PUT /me/password`, `POST /logout` | signed in | `{password, new_password}` |
+| `POST /workers` | office | `{person, crew, terms, starting_minutes?}` |
+| `PATCH /workers/:id/terms` | office | Any of `{stations, cap_minutes, rest_minutes, leave}`. Leave is a list of hours |
+| `POST /workers/:id/transfer` | office | `{crew}` |
+| `GET /crews/:crew` | signed in | Its tallies, lowest first, and their average |
+| `GET /workers/:id`, and its `/offers` and `/charges` | that worker, overseers | A tally for each stint with a crew, and the charges to each |
+| `POST /postings` | supervisor | `{hours, stations: [{station, places?, picks?}], crew?, answer_minutes?}` |
+| `GET /postings`, `GET /postings/:id` | overseers | Vacant places, and for one posting its offers |
+| `POST /postings/:id/accept` or `/decline` | the worker | |
+| `POST /postings/:id/cancel` | supervisor | |
+| `PUT /postings/:id/timesheets/:worker` | supervisor | `{worked, is_excused?}`. `worked` is hours, or null for an absence |
+| `GET /skips`, `GET /skips?owed=true` | steward | Who was skipped, why, and `minutes_owed` |
+| `POST /postings/:id/skips/:worker/settle` | steward | `{note}` |
+| `GET /healthz` | anyone | |
+
+The service sends no messages, so workers have to look at their offers.
+
+## How sure it is
+
+**Proved:**
+- Given a worker's shifts and other overtime, they're found eligible exactly when they're still
+  employed, qualified, in the crew, not on leave or on duty, left with their rest, and within their
+  cap in every 168 hours that touch the posting. Finding those shifts and that overtime is only tested.
+- No route or job can make a tally differ from its starting value plus its recorded charges, or edit
+  or remove a charge or a starting value. This takes the store's own code on trust.
+- A declined offer costs its full length, and holds no hours against the cap.
+- An average is right to the nearest minute. Whose tallies go into it is only tested.
+
+**Checked on every change,** which isn't saved if it fails: an offer is made, and a decline or an
+acceptance charged, only if the worker is eligible. Nothing that they can't work is left standing
+after new terms, a transfer or a timesheet. Only the worker answers, an offer's charges add up to
+what it costs, no place goes to two people, and nobody is taken off the stewards' list.
+
+**Only tested:** the order of offers, who is listed as skipped and what they're owed, timesheets,
+the timetable and changes to it, and who may use each route. The tests include an hour-by-hour model, callers at the
+same time, crashes and disk faults, and the built server with 10,000 workers.
