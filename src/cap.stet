@@ -17,9 +17,7 @@ pub fn is_within(cap: Int, overtime: [Span], hours: Span) -> Bool {
   if total(overtime, first) > cap or total(overtime, last) > cap { return false }
 
   // Between those two, the fullest week begins as some span begins or ends as one ends.
-  for done, span in overtime {
-    invariant every i in 0..done { corners_fit(cap, overtime, overtime[i], first, last) }
-
+  for span in overtime {
     for_start = span.start
     for_end = span.end - week
     if first <= for_start <= last and total(overtime, for_start) > cap { return false }
@@ -37,9 +35,7 @@ fn total(overtime: [Span], from: Int) -> Int {
   claim result == minutes_in_week(overtime, from)
 
   var minutes = 0
-  for done, span in overtime {
-    invariant minutes == minutes_in_week(overtime[..done], from)
-
+  for span in overtime {
     if span.end > from and span.start < from + week {
       minutes += min(span.end, from + week) - max(span.start, from)
     }

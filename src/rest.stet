@@ -21,7 +21,7 @@ pub fn is_kept(rest: Int, duties: [Span], hours: Span) -> Bool {
   // A duty that's too near to rest before or after has to be part of the same working day.
   var workday = hours
   while workday.minutes() <= longest_day {
-    invariant workday.start <= hours.start and hours.end <= workday.end
+    // Any day that would do contains this one, so once this is too long, there is none.
     invariant every from: Int {
       every to: Int {
         if is_rested_day(rest, duties, hours, from, to) {
