@@ -94,6 +94,18 @@ pub fn offers(supervisor: TestClient, path: Str) -> Text {
     .join(", ")
 }
 
+// The stewards' list, as in "ann cap, bo rest", in the order of the workers' names.
+pub fn skips(steward: TestClient) -> Text {
+  reply = steward.get("/skips")
+  List
+    .filled_by(
+      reply.int_at("items.size"),
+      i => "{reply.text_at("items.{i}.name")} {reply.text_at("items.{i}.reason")}",
+    )
+    .sorted()
+    .join(", ")
+}
+
 pub fn User.accept(self, path: Str) -> Int { @client.post("{path}/accept", "").status() }
 pub fn User.decline(self, path: Str) -> Int { @client.post("{path}/decline", "").status() }
 

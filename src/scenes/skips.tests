@@ -1,20 +1,8 @@
 import json
 import server/scenarios { TestClient, wait }
-import ./plant { User, add_person, add_worker, hours, offers, post, posting, with_plant }
+import ./plant { User, add_person, add_worker, hours, offers, post, posting, skips, with_plant }
 
 with scenarios
-
-// The list, as in "ann cap, bo rest", in the order of the workers' names.
-fn skips(steward: TestClient) -> Text {
-  reply = steward.get("/skips")
-  List
-    .filled_by(
-      reply.int_at("items.size"),
-      i => "{reply.text_at("items.{i}.name")} {reply.text_at("items.{i}.reason")}",
-    )
-    .sorted()
-    .join(", ")
-}
 
 test "stewards see who was passed over, and why" {
   with_plant((office, sam) => {
