@@ -110,6 +110,18 @@ fn has_offer(state: State, id: Str, name: Str) -> Bool {
   state.offers.get((id, name)) is some(offer) and offer.status != :withdrawn
 }
 
+// Tries every way of giving each worker one of their choices, with no place used twice.
+fn can_all_sit(choices: [List<Station>], places: [Station]) -> Bool {
+  first = choices.first() else return true
+  for at, place in places {
+    if first.has(place) and can_all_sit(choices[1..], places[..at] + places[at + 1..]) {
+      return true
+    }
+  }
+
+  false
+}
+
 // ## The service beside it
 
 type Plant {
@@ -140,16 +152,79 @@ fn Plant.change(edit self, user: Str, act: fn(edit State, edit Tx) fails error.E
     }
   }
 
+  var offered = Map<Text, List<Text>>()
   for ((id, name), offer) in @state.offers.all().to_list() {
     if offer.status == :open and before.offers.get((id, name))?.status != :open {
       @check_turn(id, name, offer)
+      offered.get_or_insert(id, []).push(name)
     }
   }
+
+  for id, newcomers in offered {
+    @check_chosen(id, newcomers.filter(name => not @state.offer((id, name)).is_pick))
+    @check_listed(before, id, newcomers)
+  }
+}
+
+// Workers are enrolled in the order of their names.
+fn Plant.line(self) -> List<Text> {
+  @members.keys().sorted_by(name => (@members[name].tally(), name[..]))
+}
+
+// Each in turn gets an offer exactly when they and all who were chosen before them can have
+// separate vacant places. `offered` has those who were just offered a place, apart from picks.
+fn Plant.check_chosen(self, id: Str, offered: [Text]) {
+  var vacant = List<Station>()
+  for need in @state.posting(id).needs {
+    kept = @holders(id, need.station).count(name => not offered.has(name))
+    vacant.grow_by(need.places - kept, need.station)
+  }
+
+  var chosen = List<Text>(), choices = List<List<Station>>()
+  for name in @line() {
+    if has_offer(@state, id, name) and not offered.has(name) { continue }
+    choices.push(vacant.filter(station => is_eligible(@state, @members[name], name, id, station)))
+    if can_all_sit(choices, vacant) { chosen.push(name) } else { _ = choices.pop() }
+  }
+
+  expect offered.sorted() == chosen.sorted()
+}
+
+// Someone without an offer is listed exactly when one of their stations goes to someone behind
+// them.
+fn Plant.check_listed(self, before: State, id: Str, offered: [Text]) {
+  (line, crew) = (@line(), @state.posting(id).crew)
+  for position, name in line {
+    is_in_line = not has_offer(@state, id, name)
+      and (crew is none or crew == @members[name].crew_at[horizon - 1])
+    gone_past = line[position + 1..]
+      .filter(other => is_in_line and offered.has(other))
+      .map(other => @state.offer((id, other)).station)
+      .filter(station => @state.worker(name).terms.stations.has(station))
+
+    if gone_past.is_empty() or before.skips.has((id, name)) {
+      expect @state.skips.get((id, name)) == before.skips.get((id, name))
+      continue
+    }
+
+    skip = @state.skips.get((id, name)) else panic("someone was passed over, and isn't listed")
+    expect gone_past.has(skip.station)
+    expect (skip.reason is :out_of_turn(_))
+      == is_eligible(@state, @members[name], name, id, skip.station)
+  }
+}
+
+fn Plant.holders(self, id: Str, station: Station) -> List<Text> {
+  @members.keys().filter(name => {
+    @state.offers.get((id, name)) is some(offer)
+      and offer.station == station
+      and offer.status is :open | :accepted
+  })
 }
 
 // Whoever was ahead of a new offer has had one too, or is on the stewards' list with good reason.
 fn Plant.check_turn(self, id: Str, name: Str, offer: Offer) {
-  for other in names {
+  for other in @members.keys() {
     is_ahead = (@members[other].tally(), other) < (@members[name].tally(), Text(name))
     if not is_ahead or has_offer(@state, id, other) { continue }
 
@@ -171,18 +246,13 @@ fn Plant.check(self) {
   for (id, posting) in @state.postings.all().to_list() {
     if posting.is_canceled or hour_of(posting.hours.start) <= @now { continue }
     for need in posting.needs {
-      holders = names.filter(name => {
-        @state.offers.get((id, name)) is some(offer)
-          and offer.station == need.station
-          and offer.status is :open | :accepted
-      })
-
+      holders = @holders(id, need.station)
       expect holders.size <= need.places
       expect holders.all(name => is_eligible(@state, @members[name], name, id, need.station))
 
       // A place is only left vacant if there's nobody to ask.
       if holders.size < need.places {
-        expect names.all(
+        expect @members.keys().all(
           name => has_offer(@state, id, name)
             or not is_eligible(@state, @members[name], name, id, need.station)
         )
@@ -214,13 +284,24 @@ fn any_terms(edit rng: Rng) -> Terms {
   }
 }
 
+fn Plant.enroll(edit self, name: Str, crew: Crew, terms: Terms, starting: Int) {
+  @members[name] = Member { crew_at: List.filled(horizon, crew), starting }
+  @change("office", (state, tx) => {
+    state.people.insert(name, Person { name, roles: [] })
+    crews.enroll(edit state, tx, name, crew, terms, starting)
+  })
+}
+
 fn Plant.post(edit self, edit rng: Rng, id: Str) {
   from = @now + 1 + rng.below(72)
   hours = span(from, from + 1 + rng.below(5))
   picks: List<Text> = if rng.below(4) == 0 { [one_of(edit rng, names)] } else { [] }
   var needs: List<Need> = [Need { station: "weld", places: 1 + rng.below(2), picks }]
   if rng.below(2) == 0 { needs.push(Need { station: "paint", places: 1 }) }
+  @post_needs(edit rng, id, hours, needs)
+}
 
+fn Plant.post_needs(edit self, edit rng: Rng, id: Str, hours: Span, needs: [Need]) {
   day_shift_starts = time.TimeOfDay { hour: 6, minute: 0, second: 0, ms: 0 }
   shifts = Timetable {
     zone: zone.Zone.new_utc(),
@@ -280,11 +361,7 @@ test "the service agrees with a slow model of the rules" {
   var rng = random.new(each(0..40)), plant = Plant {}
   for name in names {
     (crew, terms, starting) = (one_of(edit rng, Crew.all), any_terms(edit rng), 61 * rng.below(3))
-    plant.members[name] = Member { crew_at: List.filled(horizon, crew), starting }
-    plant.change("office", (state, tx) => {
-      state.people.insert(name, Person { name, roles: [] })
-      crews.enroll(edit state, tx, name, crew, terms, starting)
-    })
+    plant.enroll(name, crew, terms, starting)
   }
 
   for step in 0..80 {
@@ -298,6 +375,53 @@ test "the service agrees with a slow model of the rules" {
         plant.change("office", (state, tx) => crews.set_terms(edit state, edit tx, name, terms))
       }
       else => plant.act_on_offer(edit rng)
+    }
+
+    plant.catch_up()
+    plant.check()
+  }
+}
+
+// Each worker has only a few of the stations, so making room for one often means moving several.
+test "the service agrees with the model however qualifications overlap" {
+  set_time_limit(120s)
+  all_stations: List<Station> = ["weld", "paint", "trim", "press", "glass"]
+  var rng = random.new(each(0..200)), plant = Plant {}
+  for number in 0..6 + rng.below(12) {
+    terms = Terms {
+      stations: all_stations.filter(_ => rng.below(5) < 2),
+      cap_minutes: if rng.below(5) == 0 { 0 } else { 720 },
+      rest_minutes: 660,
+    }
+
+    plant.enroll("worker {number.zero_pad(2)}", one_of(edit rng, Crew.all), terms, rng.below(8))
+  }
+
+  pick = one_of(edit rng, plant.line())
+  var needs = all_stations.map(station => Need { station, places: 1 + rng.below(4) / 3 })
+  rng.shuffle(edit needs)
+  needs.truncate(2 + rng.below(4))
+  if plant.state.worker(pick).terms.stations.has(needs[0].station) { needs[0].picks = [pick] }
+
+  sunday = 24 * 13
+  plant.post_needs(edit rng, "posting", span(sunday + 8, sunday + 12), needs)
+  plant.check()
+
+  // Places come free singly by a decline or new terms, and several at once by lapsing.
+  for _ in 0..10 {
+    name = one_of(edit rng, plant.line())
+    match rng.below(4) {
+      0 => plant.now += 10
+      1 => plant.change(name, (state, tx) => answers.accept(edit state, edit tx, "posting"))
+      2 => plant.change(name, (state, tx) => answers.decline(edit state, edit tx, "posting"))
+      else => {
+        terms = Terms {
+          ..any_terms(edit rng),
+          stations: all_stations.filter(_ => rng.below(5) < 2),
+        }
+
+        plant.change("office", (state, tx) => crews.set_terms(edit state, edit tx, name, terms))
+      }
     }
 
     plant.catch_up()
