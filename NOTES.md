@@ -16,18 +16,21 @@
    names a crew. There is one crew for each of the three shifts.
 
 ## Rules that must always hold
-1. Nobody is offered hours that would break their cap or their rest between shifts.
+1. Nobody is offered a station that they aren't qualified for, or hours that would break their cap or
+   their rest between shifts.
 2. A worker is never charged for an offer they weren't eligible to accept.
 3. Each tally equals its starting value plus the recorded charges, to the minute, and no charge is
    ever edited or removed.
-4. Hours go to the lowest tally first. Anyone who is passed over is on the stewards' list.
+4. Hours go to the lowest tally first. Apart from picks, nobody goes without an offer while a higher
+   tally gets one, if seating the new offers differently would fit them in instead. Anyone who is
+   passed over for a station that they're qualified for is on the stewards' list.
 5. A decline counts toward my tally, and never toward my cap.
 6. Nobody else can accept or decline for me.
 7. A place is never promised to two people.
+8. No place stays vacant that a different seating of the new offers would fill.
 
 ## Other rules
 - Equal tallies go in the order that the workers were enrolled. An open offer isn't in a tally yet.
-- A posting's stations are filled in order of how few are qualified for them.
 - A worker gets one offer of a posting, unless it's withdrawn. Each posting that they decline is
   charged, even if two are for the same hours.
 - An offer is open for 60 minutes unless the posting says otherwise, and never once its hours begin.
@@ -44,7 +47,9 @@
 - A transfer takes effect at once. A later refund or correction goes to the tally that was charged.
 - A pick has to be eligible. The hours are owed only while a pick has accepted them, and not to
   someone who then gets an offer of that posting. Settling a debt doesn't change a tally.
-- Those who were passed over as ineligible, or didn't answer, are listed with nothing owed.
+- An ineligible worker is listed, with nothing owed, when a station that they're qualified for is
+  offered to someone behind them. So is a worker who didn't answer. An eligible worker with no place
+  left for them isn't listed, except for a pick.
 - A change to the timetable's settings applies, at the next start, to every posting that hasn't begun.
   Hours that it makes unworkable are withdrawn and refunded.
 - The office hands out each person's code, so it could sign in as them. Someone who has been removed

@@ -1,9 +1,17 @@
 # Fair Overtime Shares
 
 An HTTP service that spreads a car plant's overtime evenly over its three shifts. A supervisor posts
-hours and stations. Each place is offered to the qualified worker with the lowest tally who can work
-it within their cap and their rest, and passes down the line if they decline or don't answer.
+hours and stations. The places are offered to the qualified workers with the lowest tallies who can
+work them within their cap and their rest, and pass down the line if they decline or don't answer.
 Stewards see who was skipped and the hours owed. NOTES.md has the open questions and the finer rules.
+
+Whenever a posting's vacant places are offered, the eligible workers who haven't had their turn are
+taken by tally and then enrollment. Each gets an offer exactly when they and everyone chosen before
+them can all have separate vacant places that they're qualified for. If they can be seated in several
+ways, any may be used.
+
+**Picks, and offers that are already open or accepted, keep their stations.** So a place may go to a
+higher tally, or stay vacant, even though moving one of those would have let a lower tally in.
 
 ## Running it
 

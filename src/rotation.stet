@@ -3,6 +3,7 @@ import error
 import ./eligibility { Obstacle }
 import ./offers { Offer }
 import ./postings { Need, Posting }
+import ./seating { Seat, Seating }
 import ./skips { Reason, Skip }
 import ./spans { moment_of }
 import ./state { State }
@@ -30,15 +31,8 @@ pub fn fill(edit state: State, now: Moment, id: Str) {
   posting = state.posting(id)
   if posting.is_canceled or now >= moment_of(posting.hours.start) { return }
 
-  // The stations that fewest can work go first, so that those few aren't used up on the others.
-  needs = posting.needs
-    .filter(need => state.vacant_places(id, need) > 0)
-    .sorted_by(need => state.workers.count_by(it => it.station, need.station))
-  var line = line_for(state, id, posting, needs)
-  for at, need in needs {
-    fill_station(edit state, now, id, posting, need, at, edit line)
-  }
-
+  needs = posting.needs.filter(need => state.vacant_places(id, need) > 0)
+  offer_places(edit state, now, id, posting, needs)
   if needs.any(need => state.vacant_places(id, need) > 0) {
     state.retries.put(id, now + retry_interval)
   }
@@ -47,39 +41,35 @@ pub fn fill(edit state: State, now: Moment, id: Str) {
 // Has `fill` run straight after this change. That keeps a change short if it frees many places.
 pub fn fill_soon(edit state: State, now: Moment, id: Str) { state.retries.put(id, now) }
 
-// `need` is at position `at` in the needs that `line` was made for.
-fn fill_station(
-  edit state: State,
-  now: Moment,
-  id: Str,
-  posting: Posting,
-  need: Need,
-  at: Size,
-  edit line: List<Candidate>,
-) {
-  // Someone who isn't eligible has only been skipped once an offer goes to someone behind them.
-  var vacant = state.vacant_places(id, need), passed = List<(Size, Obstacle)>()
-  for position in 0..line.size {
-    edit candidate = line[position]
-    if candidate.is_dealt_with or not candidate.is_qualified[at] { continue }
-
-    candidate.obstacle =
-      candidate.obstacle else state.obstacle(candidate.id, id, posting, need.station)
-    if candidate.obstacle is some(obstacle) {
-      passed.push((position, obstacle))
-      continue
+// Each eligible worker in turn is chosen if there's room for them beside those chosen already.
+// Their stations aren't settled until the whole line has been tried.
+fn offer_places(edit state: State, now: Moment, id: Str, posting: Posting, needs: [Need]) {
+  line = line_for(state, id, posting, needs)
+  var seating = Seating(needs.map(need => Size(state.vacant_places(id, need))))
+  var ineligible = List<(Size, Obstacle)>()
+  for position, candidate in line {
+    // For someone who is qualified, an obstacle is the same at every station.
+    at = seating.station_for(candidate.is_qualified) else continue
+    match state.obstacle(candidate.id, id, posting, needs[at].station) {
+      some(obstacle) => ineligible.push((position, obstacle))
+      none => seating.add(Seat { who: position, is_qualified: candidate.is_qualified, station: at })
     }
+  }
 
-    state.offers.put((id, candidate.id), new_offer(now, posting, need.station))
-    candidate.is_dealt_with = true
-    for (earlier, obstacle) in passed {
-      record_skip(edit state, now, id, line[earlier].id, need.station, :ineligible(obstacle))
-      line[earlier].is_dealt_with = true
+  var reached = List.filled(needs.size, 0)  // how far down the line each station went
+  for seat in seating.seats {
+    state.offers.put((id, line[seat.who].id), new_offer(now, posting, needs[seat.station].station))
+    reached[seat.station] = max(reached[seat.station], seat.who)
+  }
+
+  // Someone who isn't eligible has only been skipped if their station went to someone behind them.
+  for (position, obstacle) in ineligible {
+    for at, need in needs {
+      if line[position].is_qualified[at] and position < reached[at] {
+        record_skip(edit state, now, id, line[position].id, need.station, :ineligible(obstacle))
+        break
+      }
     }
-
-    passed.clear()
-    vacant -= 1
-    if vacant == 0 { return }
   }
 }
 
@@ -150,14 +140,11 @@ data Pick { id: Text, rank: Rank, at: Size }
 
 // ## The line
 
-// One line serves all of a posting's stations. For someone who is qualified, an obstacle is the
-// same at each of them, so it's only looked for once.
+// One line serves all of a posting's stations.
 data Candidate {
   id: Text,
   rank: Rank,
   is_qualified: List<Bool>,  // for each of the needs
-  obstacle: Obstacle? = none,
-  is_dealt_with: Bool = false,  // they have an offer, or are on the stewards' list
 }
 
 // Those who are qualified for any of `needs` and haven't had their turn, in the order that they get
