@@ -115,3 +115,19 @@ test "places whose offers lapse together are offered together" {
     expect seats(sam, path) == "ann paint, bo weld"
   })
 }
+
+test "lapsed places are offered together whatever order the jobs run in, and whatever fails" {
+  silent = each(["weld", "paint"], ["paint", "weld"])
+  with_plant((office, sam) => {
+    for station in silent {
+      _ = add_worker(office, "silent-{station}", 0, stations: [station])
+    }
+
+    _ = add_four(office)
+    path = post(sam, hours(6, 8, 12), weld_and_paint)
+    wait(1h - 1s)
+    simulate(() => wait(5s))
+    wait(65s)
+    expect seats(sam, path) == "ann paint, bo weld"
+  })
+}
