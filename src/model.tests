@@ -176,7 +176,10 @@ fn Plant.line(self) -> List<Text> {
 fn Plant.check_chosen(self, id: Str, offered: [Text]) {
   var vacant = List<Station>()
   for need in @state.posting(id).needs {
-    kept = @holders(id, need.station).count(name => not offered.has(name))
+    kept = @holders(id, need.station).count(name => {
+      not offered.has(name) and not @is_overdue(@state.offer((id, name)))
+    })
+
     vacant.grow_by(need.places - kept, need.station)
   }
 
@@ -261,17 +264,24 @@ fn Plant.check(self) {
   }
 }
 
-// Does what the background jobs would.
+fn Plant.is_overdue(self, offer: Offer) -> Bool {
+  offer.status == :open and offer.answer_by <= moment(@now)
+}
+
+// Does what the background jobs would. They run side by side, so a retry can follow any lapse.
 fn Plant.catch_up(edit self) {
-  for (key, offer) in @state.offers.all().to_list() {
-    if offer.status == :open and offer.answer_by <= moment(@now) {
+  for key in @state.offers.all().keys() {
+    if @is_overdue(@state.offer(key)) {
       @change("", (state, tx) => answers.lapse(edit state, edit tx, key))
+      @retry(key.0)
     }
   }
 
-  for id in @state.retries.all().keys() {
-    @change("", (state, tx) => rotation.fill(edit state, tx.now, id))
-  }
+  for id in @state.retries.all().keys() { @retry(id) }
+}
+
+fn Plant.retry(edit self, id: Str) {
+  @change("", (state, tx) => rotation.fill(edit state, tx.now, id))
 }
 
 // ## Random events
