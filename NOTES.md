@@ -34,7 +34,8 @@
 - A worker gets one offer of a posting, unless it's withdrawn. Each posting that they decline is
   charged, even if two are for the same hours.
 - An offer is open for 60 minutes unless the posting says otherwise, and never once its hours begin.
-- A vacant place is tried again each minute until its hours begin.
+- A vacant place is tried again each minute until its hours begin. Places whose offers lapse at the
+  same time are offered together.
 - Accepting is charged at once. A worker may back out until the hours begin, and stays charged.
 - A timesheet's hours replace the accepted ones for the cap and for rest, even if they broke either.
   Extra minutes are charged. Missed ones stay charged unless they're excused. A second timesheet

@@ -26,11 +26,16 @@ pub fn decline(edit state: State, edit tx: Tx, posting: Str) {
   rotation.fill(edit state, tx.now, posting)
 }
 
-// Silence isn't charged, since the worker may never have seen the offer.
+// Silence isn't charged, since the worker may never have seen the offer. All of the posting's
+// overdue offers lapse along with this one, so that their places are offered together.
 pub fn lapse(edit state: State, edit tx: Tx, key: (Text, Text)) {
-  (posting, worker) = key
-  ledger.set_status(edit state, edit tx, posting, worker, :lapsed)
-  rotation.record_skip(edit state, tx.now, posting, worker, state.offer(key).station, :no_answer)
+  (posting, _) = key
+  for ((_, worker), offer) in state.offers.all_by(it => it.place).under(posting).to_list() {
+    if offer.status is not :open or tx.now < offer.answer_by { continue }
+    ledger.set_status(edit state, edit tx, posting, worker, :lapsed)
+    rotation.record_skip(edit state, tx.now, posting, worker, offer.station, :no_answer)
+  }
+
   rotation.fill_soon(edit state, tx.now, posting)
 }
 
