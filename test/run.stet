@@ -54,24 +54,39 @@ fn join(name: Str, invited: Invited) -> web.Client {
 
 fn stations(count: Int) -> List<Text> { List.filled_by(count, i => "station-{i}") }
 
+// The first 480 workers can each work two neighboring links of a chain. The next 10 can only work
+// the first link, so each of them needs someone to move along at every link. There's no room for
+// the thousands after them, until the 10 who alone can work the last link.
+fn links(number: Int) -> List<Text> {
+  if number < 480 { return List.filled_by(2, i => "link-{number / 10 + i}") }
+  if number < 490 { return ["link-0"] }
+  if number < plant_size - 10 { List.filled_by(49, i => "link-{i}") } else { ["link-49"] }
+}
+
 // Everyone can work 100 stations. Their caps rise with their tallies, so that long hours have to go
 // past nearly all of them.
 fn enroll(office: web.Client, number: Int) -> Invited {
   invited = invite(office, "worker{number}")
   cap = if number < plant_size - 100 { 240 } else { 2400 }
-  terms =
-    json.object().put("stations", stations(100)).put("cap_minutes", cap).put("rest_minutes", 660)
+  qualified = links(number) + stations(100 - links(number).size)
+  terms = json.object().put("stations", qualified).put("cap_minutes", cap).put("rest_minutes", 660)
   form = json.object().put("person", invited.id).put("crew", "day").put("starting_minutes", number)
   _ = office.post("/workers", :json(form.object("terms", terms).finish()))
   invited
 }
 
 // Posts 500 places at 50 stations, on a day of next week when nobody has a shift.
-fn post(supervisor: web.Client, weekday: Int, length: Duration, picks: [Text]) -> Text {
+fn post(
+  supervisor: web.Client,
+  weekday: Int,
+  length: Duration,
+  picks: [Text],
+  kind: Str = "station",
+) -> Text {
   date = time.date(Clock.now()).monday().plus_days(6 + weekday) else panic("that's a date")
   from = date.start_of_day() + 15h
   needs = List.filled_by(50, i => Need {
-    station: "station-{i}",
+    station: "{kind}-{i}",
     places: 10,
     picks: picks.get(i).map(pick => List.filled(1, Text(pick))) else [],
   })
@@ -126,5 +141,12 @@ fn main() {
 
   _ = timed("canceling", () => sam.post("/postings/{picked}/cancel", :json(`{}`)))
   if sam.get_json<Worker>("/workers/{workers[0].id}").tally != 0 { panic("a refund is lost") }
+
+  chained = sam.get_json<Posting>("/postings/{post(sam, 4, 3h, [], kind: "link")}")
+  due = workers[..490] + workers.last_items(10)
+  if chained.offers.map(offer => offer.worker).sorted() != due.map(worker => worker.id).sorted() {
+    panic("the wrong workers have offers")
+  }
+
   if exec.stop(server, :term, 10s) is not :exited(0) { panic("the server didn't stop cleanly") }
 }
