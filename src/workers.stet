@@ -31,13 +31,12 @@ pub data Worker {
 // Stints are numbered from 0, and each transfer begins a new one.
 pub fn Worker.stint(self) -> Int { @past_crews.size }
 
-// Those who have left the plant are in neither.
-pub data WorkerIndexes { crew: store.Index<Text>, station: store.Index<Text> }
+// Those who have left the plant aren't in any crew.
+pub data WorkerIndexes { crew: store.Index<Text> }
 
 pub WorkerIndexes is store.Indexes<Text, Worker> {
   fn add_keys(edit self, _id: Text, worker: Worker) {
     if worker.has_left { return }
     @crew.add(worker.crew.name)
-    for station in worker.terms.stations { @station.add(station) }
   }
 }
