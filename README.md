@@ -87,6 +87,10 @@ The service sends no messages, so workers have to look at their offers.
 - Given a worker's shifts and other overtime, they're found eligible exactly when they're still
   employed, qualified, in the crew, not on leave or on duty, left with their rest, and within their
   cap in every 168 hours that touch the posting. Finding those shifts and that overtime is only tested.
+- As a posting's new offers are seated, there's found to be room for a worker exactly when they and
+  all who were chosen before them can have separate places that they're qualified for. Making room
+  never unseats anyone. Finding the line, its qualifications and the vacant places, going down the
+  line, and saving the seats as offers are only tested.
 - No route or job can make a tally differ from its starting value plus its recorded charges, or edit
   or remove a charge or a starting value. This takes the store's own code on trust.
 - A declined offer costs its full length, and holds no hours against the cap.
@@ -98,5 +102,6 @@ after new terms, a transfer or a timesheet. Only the worker answers, an offer's 
 what it costs, no place goes to two people, and nobody is taken off the stewards' list.
 
 **Only tested:** the order of offers, who is listed as skipped and what they're owed, timesheets,
-the timetable and changes to it, and who may use each route. The tests include an hour-by-hour model, callers at the
-same time, crashes and disk faults, and the built server with 10,000 workers.
+the timetable and changes to it, and who may use each route. The tests include an hour-by-hour model
+that tries every seating, callers at the same time, crashes and disk faults, and the built server with
+10,000 workers.
