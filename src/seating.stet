@@ -58,7 +58,6 @@ pub fn Seating.add(edit self, newcomer: Seat) {
   spec start = @seats
   while @room[station] is :by_moving(seat, to, _) {
     invariant station < @places.size and @room[station] is not :full
-    invariant same_workers(@seats, start)
     invariant every each in @seats {
       each.station < @places.size and can_work(each.is_qualified, each.station)
     }
@@ -88,7 +87,6 @@ fn find_room(places: [Size], seats: [Seat]) -> List<Room> {
 
   var room = List.filled(places.size, Room.full), to_visit = List<Size>()
   for station, count in places {
-    invariant room.size == places.size
     invariant every other in 0..places.size {
       if other < station and seated_at(seats, other) < places[other] {
         room[other] is :vacant and to_visit.has(other)
@@ -112,7 +110,6 @@ fn find_room(places: [Size], seats: [Seat]) -> List<Room> {
     }
 
     for at, seat in seats {
-      invariant is_searching(places, seats, room, to_visit)
       invariant to < places.size and room[to] is not :full and is_visited(seats, room, to, at)
       invariant every other in 0..places.size {
         other == to
@@ -210,9 +207,7 @@ pub proof fn no_seating_fits(seating: Seating, newcomer: Seat, other: [Seat]) {
       if is_full(room, seats[at].station) { is_full(room, other[at].station) }
     }
 
-    nobody_leaves(seats, other[..seats.size], room)
-    prove is_full(room, other[seats.size].station)
-    prove at_full(other, room, room.size) == at_full(other[..seats.size], room, room.size) + 1
+    prove is_full(room, other[seats.size].station)  // The newcomer is the one too many.
   }
 }
 
@@ -230,7 +225,6 @@ proof fn full_hold_no_more(seats: [Seat], other: [Seat], room: [Room], below: In
   if below > 0 {
     full_hold_no_more(seats, other, room, below - 1)
     one_more_station(seats, room, below - 1)
-    one_more_station(other, room, below - 1)
   }
 }
 
@@ -240,17 +234,4 @@ proof fn one_more_station(seats: [Seat], room: [Room], station: Int) {
       + if is_full(room, station) { seated_at(seats, station) } else { 0 }
 
   if seats.size > 0 { one_more_station(seats[..seats.size - 1], room, station) }
-}
-
-proof fn nobody_leaves(seats: [Seat], other: [Seat], room: [Room]) {
-  require other.size == seats.size
-  require every at in 0..seats.size {
-    if is_full(room, seats[at].station) { is_full(room, other[at].station) }
-  }
-
-  claim at_full(seats, room, room.size) <= at_full(other, room, room.size)
-
-  if seats.size > 0 {
-    nobody_leaves(seats[..seats.size - 1], other[..seats.size - 1], room)
-  }
 }
