@@ -1,19 +1,7 @@
 # Notes
 
 ## Open questions
-1. **Is silence a decline?** SPEC.md charges declined offers and doesn't mention unanswered ones. They
-   lapse with no charge, since the worker may never have seen them. So a worker can keep a low tally
-   by not answering.
-2. **Who is owed when a supervisor picks someone out of turn?** Everyone eligible who was ahead of
-   that person is owed the posting's hours, since any of them might have got them. That can add up to
-   more hours than were posted.
-3. **What is the cap measured over?** Any 168 hours in a row, and not a calendar week. It counts
-   overtime only. Hours that are on offer or accepted are held against it until they're declined or
-   worked, or two offers could together break it.
-4. **What is rest?** Overtime may join a regular shift to make one working day of up to 12 hours,
-   breaks included. The worker's rest has to come before and after that day.
-5. **Is overtime shared within a crew or across the plant?** Across the plant, unless the posting
-   names a crew. There is one crew for each of the three shifts.
+None.
 
 ## Rules that must always hold
 1. Nobody is offered a station that they aren't qualified for, or hours that would break their cap or
@@ -30,6 +18,17 @@
 8. No place stays vacant that a different seating of the new offers would fill.
 
 ## Other rules
+- Overtime is shared across the plant, unless the posting names a crew. There is one crew for each of
+  the three shifts.
+- The cap is measured over any 168 hours in a row, and not a calendar week. It counts overtime only.
+  Hours that are on offer or accepted are held against it until they're declined or worked, or two
+  offers could together break it.
+- Overtime may join a regular shift to make one working day of up to 12 hours, breaks included. The
+  worker's rest has to come before and after that day.
+- An unanswered offer lapses with no charge, since the worker may never have seen it. So a worker can
+  keep a low tally by not answering.
+- When a supervisor picks someone out of turn, everyone eligible who was ahead of that person is owed
+  the posting's hours. That can add up to more hours than were posted.
 - Equal tallies go in the order that the workers were enrolled. An open offer isn't in a tally yet.
 - A worker gets one offer of a posting, unless it's withdrawn. Each posting that they decline is
   charged, even if two are for the same hours.

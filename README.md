@@ -3,7 +3,7 @@
 An HTTP service that spreads a car plant's overtime evenly over its three shifts. A supervisor posts
 hours and stations. The places are offered to the qualified workers with the lowest tallies who can
 work them within their cap and their rest, and pass down the line if they decline or don't answer.
-Stewards see who was skipped and the hours owed. NOTES.md has the open questions and the finer rules.
+Stewards see who was skipped and the hours owed. NOTES.md has the finer rules.
 
 Whenever a posting's vacant places are offered, the eligible workers who haven't had their turn are
 taken by tally and then enrollment. Each gets an offer exactly when they and everyone chosen before
