@@ -124,8 +124,8 @@ test "lapsed places are offered together whatever order the jobs run in, and wha
     }
 
     _ = add_four(office)
-    path = post(sam, hours(6, 8, 12), weld_and_paint)
-    wait(1h - 1s)
+    path = post(sam, hours(6, 8, 12), weld_and_paint, `,"answer_minutes":5`)
+    wait(5m - 1s)
     simulate(() => wait(5s))
     wait(65s)
     expect seats(sam, path) == "ann paint, bo weld"
