@@ -52,6 +52,8 @@ None.
   left for them isn't listed, except for a pick.
 - A change to the timetable's settings applies, at the next start, to every posting that hasn't begun.
   Hours that it makes unworkable are withdrawn and refunded.
+- Shifts go by the plant's clock, so one is an hour longer or shorter when the clocks change. A change
+  of shift in the hour that's skipped or repeated happens as if the clocks hadn't changed yet.
 - The office hands out each person's code, so it could sign in as them. Someone who has been removed
   can't be brought back, and needs a new name. The office's own account has no `/me`.
 - A plant has at most 10,000 workers, each with 100 stations and 100 periods of leave. A posting has

@@ -6,12 +6,13 @@ import ../offers { Offer }
 import ../rotation
 import ../state { State }
 import ../workers { Station }
-import ./rules { Member, can_all_sit, cost, has_offer, horizon, hour_of, is_eligible, moment }
+import ./calendar { moment }
+import ./rules { Model, can_all_sit, cost, has_offer }
 
 pub type Plant {
   pub state: State = State {},
-  pub members: Map<Text, Member> = Map(),
-  pub now: Int = 24 * 8,
+  pub model: Model = Model {},
+  pub now: Int,
   pub changes: Int = 0,
 }
 
@@ -26,13 +27,13 @@ pub fn Plant.change(edit self, user: Str, act: fn(edit State, edit Tx) fails err
   before = replace(edit @state, after)
   for ((id, name), offer) in @state.offers.all().to_list() {
     was = before.offers.get((id, name))
-    edit member = @members.get(name) else panic("that's a member")
+    edit member = @model.members.get(name) else panic("that's a member")
     if (was?.status == :open and cost(offer) > 0) or member.charged.has(id) {
       member.charged[id] = cost(offer)
     }
 
     if was?.status == :open and cost(offer) > 0 {
-      expect is_eligible(before, member, name, id, offer.station)
+      expect @model.is_eligible(before, name, id, offer.station)
     }
   }
 
@@ -52,7 +53,7 @@ pub fn Plant.change(edit self, user: Str, act: fn(edit State, edit Tx) fails err
 
 // Workers are enrolled in the order of their names.
 pub fn Plant.line(self) -> List<Text> {
-  @members.keys().sorted_by(name => (@members[name].tally(), name[..]))
+  @model.members.keys().sorted_by(name => (@model.members[name].tally(), name[..]))
 }
 
 // Each in turn gets an offer exactly when they and all who were chosen before them can have
@@ -70,7 +71,7 @@ fn Plant.check_chosen(self, id: Str, offered: [Text]) {
   var chosen = List<Text>(), choices = List<List<Station>>()
   for name in @line() {
     if has_offer(@state, id, name) and not offered.has(name) { continue }
-    choices.push(vacant.filter(station => is_eligible(@state, @members[name], name, id, station)))
+    choices.push(vacant.filter(station => @model.is_eligible(@state, name, id, station)))
     if can_all_sit(choices, vacant) { chosen.push(name) } else { _ = choices.pop() }
   }
 
@@ -82,8 +83,8 @@ fn Plant.check_chosen(self, id: Str, offered: [Text]) {
 fn Plant.check_listed(self, before: State, id: Str, offered: [Text]) {
   (line, crew) = (@line(), @state.posting(id).crew)
   for position, name in line {
-    is_in_line = not has_offer(@state, id, name)
-      and (crew is none or crew == @members[name].crew_at[horizon - 1])
+    is_in_line =
+      not has_offer(@state, id, name) and (crew is none or crew == @model.members[name].crew())
     gone_past = line[position + 1..]
       .filter(other => is_in_line and offered.has(other))
       .map(other => @state.offer((id, other)).station)
@@ -96,13 +97,12 @@ fn Plant.check_listed(self, before: State, id: Str, offered: [Text]) {
 
     skip = @state.skips.get((id, name)) else panic("someone was passed over, and isn't listed")
     expect gone_past.has(skip.station)
-    expect (skip.reason is :out_of_turn(_))
-      == is_eligible(@state, @members[name], name, id, skip.station)
+    expect (skip.reason is :out_of_turn(_)) == @model.is_eligible(@state, name, id, skip.station)
   }
 }
 
 fn Plant.holders(self, id: Str, station: Station) -> List<Text> {
-  @members.keys().filter(name => {
+  @model.members.keys().filter(name => {
     @state.offers.get((id, name)) is some(offer)
       and offer.station == station
       and offer.status is :open | :accepted
@@ -111,12 +111,12 @@ fn Plant.holders(self, id: Str, station: Station) -> List<Text> {
 
 // Whoever was ahead of a new offer has had one too, or is on the stewards' list with good reason.
 fn Plant.check_turn(self, id: Str, name: Str, offer: Offer) {
-  for other in @members.keys() {
-    is_ahead = (@members[other].tally(), other) < (@members[name].tally(), Text(name))
+  for other in @model.members.keys() {
+    is_ahead = (@model.members[other].tally(), other) < (@model.members[name].tally(), Text(name))
     if not is_ahead or has_offer(@state, id, other) { continue }
 
     skip = @state.skips.get((id, other))
-    if is_eligible(@state, @members[other], other, id, offer.station) {
+    if @model.is_eligible(@state, other, id, offer.station) {
       expect offer.is_pick and skip?.reason is some(:out_of_turn(picks)) and picks.has(name)
     } else if @state.posting(id).crew is none
         and @state.worker(other).terms.stations.has(offer.station) {
@@ -126,22 +126,22 @@ fn Plant.check_turn(self, id: Str, name: Str, offer: Offer) {
 }
 
 pub fn Plant.check(self) {
-  for name, member in @members {
+  for name, member in @model.members {
     expect @state.tally(name, @state.worker(name).stint()).minutes == member.tally()
   }
 
   for (id, posting) in @state.postings.all().to_list() {
-    if posting.is_canceled or hour_of(posting.hours.start) <= @now { continue }
+    if posting.is_canceled or posting.hours.start <= @now { continue }
     for need in posting.needs {
       holders = @holders(id, need.station)
       expect holders.size <= need.places
-      expect holders.all(name => is_eligible(@state, @members[name], name, id, need.station))
+      expect holders.all(name => @model.is_eligible(@state, name, id, need.station))
 
       // A place is only left vacant if there's nobody to ask.
       if holders.size < need.places {
-        expect @members.keys().all(
+        expect @model.members.keys().all(
           name => has_offer(@state, id, name)
-            or not is_eligible(@state, @members[name], name, id, need.station)
+            or not @model.is_eligible(@state, name, id, need.station)
         )
       }
     }

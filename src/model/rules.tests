@@ -1,53 +1,43 @@
-// A slow model of the plant's rules. It's written from SPEC.md and NOTES.md, counts hour by hour,
-// and shares no code with the service.
-import time
+// A slow model of the plant's rules. It's written from SPEC.md and NOTES.md, counts minute by
+// minute, and shares no code with the service.
 import ../offers { Offer }
-import ../spans { Span }
 import ../state { State }
 import ../timetable { Crew }
 import ../workers { Station }
+import ./calendar { Calendar }
 
-// Hour 0 is the start of a Monday in UTC, and everything happens on the hour.
-const monday = 29_000 * 24 + 5 * 24
-pub const horizon = 24 * 42
-
-pub fn span(from: Int, to: Int) -> Span {
-  Span { start: (monday + from) * 60, end: (monday + to) * 60 }
-}
-
-pub fn hour_of(minute: Int) -> Int { minute / 60 - monday }
-pub fn moment(hour: Int) -> Moment { Moment.from_seconds((monday + hour) * 3600) }
-
-expect time.date(moment(0)).weekday() == 1
-
-// `crew_at` has the worker's crew in each hour, and `charged` their minutes for each posting since
-// they joined the present one.
-pub data Member { crew_at: List<Crew>, starting: Int, charged: Map<Text, Int> = Map() }
+// `joined` has each crew that they've been in, and since when. `charged` has their minutes for each
+// posting since they joined the last.
+pub data Member { joined: List<(Int, Crew)>, starting: Int, charged: Map<Text, Int> = Map() }
 
 pub fn Member.tally(self) -> Int { @starting + @charged.values().sum() }
+pub fn Member.crew(self) -> Crew { @joined[@joined.size - 1].1 }
 
-fn regular_hours(member: Member) -> List<Bool> {
-  var busy = List.filled(horizon, false)
-  for date in 0..horizon / 24 - 2 {
-    if date % 7 >= 5 { continue }
-    for (crew, from) in [(Crew.day, 6), (Crew.evening, 14), (Crew.night, 22)] {
-      start = date * 24 + from
-      if member.crew_at[start..start + 8].has(crew) {
-        for hour in start..start + 8 { busy[hour] = true }
-      }
+fn Member.was_in(self, crew: Crew, from: Int, to: Int) -> Bool {
+  @joined.last_where(((since, _)) => since <= from)?.1 == crew
+    or @joined.any(((since, joined)) => joined == crew and from < since < to)
+}
+
+pub data Model { calendar: Calendar = Calendar {}, members: Map<Text, Member> = Map() }
+
+// Only this many minutes on each side of a posting's start are looked at.
+const reach = 8 * 1440
+
+pub fn Model.is_eligible(self, state: State, name: Str, id: Str, station: Station) -> Bool {
+  (posting, terms, member) = (state.posting(id), state.worker(name).terms, @members[name])
+  if not terms.stations.has(station) { return false }
+  if posting.crew is some(crew) and crew != member.crew() { return false }
+
+  origin = posting.hours.start - reach
+  var busy = List.filled(2 * reach, false), overtime = List.filled(2 * reach, 0)
+  for date in origin / 1440 + 1..origin / 1440 + 13 {
+    for crew in Crew.all {
+      (start, end) = @calendar.shift(date, crew) else continue
+      if not member.was_in(crew, start, end) { continue }
+      for minute in start - origin..end - origin { busy[minute] = true }
     }
   }
 
-  busy
-}
-
-pub fn is_eligible(state: State, member: Member, name: Str, id: Str, station: Station) -> Bool {
-  (posting, terms) = (state.posting(id), state.worker(name).terms)
-  (from, to) = (hour_of(posting.hours.start), hour_of(posting.hours.end))
-  if not terms.stations.has(station) { return false }
-  if posting.crew is some(crew) and crew != member.crew_at[horizon - 1] { return false }
-
-  var busy = regular_hours(member), overtime = List.filled(horizon, 0)
   for ((other, worker), offer) in state.offers.all().to_list() {
     if worker != name or other == id { continue }
     hours = match offer.status {
@@ -56,27 +46,36 @@ pub fn is_eligible(state: State, member: Member, name: Str, id: Str, station: St
       :declined | :lapsed | :withdrawn | :canceled => continue
     }
 
-    for hour in hour_of(hours.start)..hour_of(hours.end) {
-      busy[hour] = true
-      overtime[hour] += 60
+    for minute in max(hours.start - origin, 0)..min(hours.end - origin, 2 * reach) {
+      busy[minute] = true
+      overtime[minute] += 1
     }
   }
 
-  for hour in from..to {
-    if busy[hour] { return false }
-    overtime[hour] += 60
-  }
-
-  for start in from - 167..to {
-    if overtime[start..start + 168].sum() > terms.cap_minutes { return false }
+  (from, to) = (reach, posting.hours.end - origin)
+  for minute in from..to {
+    if busy[minute] { return false }
+    overtime[minute] += 1
   }
 
   // The working day runs on in each direction until there's a whole rest.
-  rest = terms.rest_minutes / 60
+  rest = Int(terms.rest_minutes)
   var first = from, last = to
-  while busy[first - rest..first].has(true) and last - first <= 12 { first -= 1 }
-  while busy[last..last + rest].has(true) and last - first <= 12 { last += 1 }
-  last - first <= 12
+  while last - first <= 720 and busy[first - rest..first].find(true) is some(at) {
+    first -= rest - at
+  }
+
+  while last - first <= 720 and busy[last..last + rest].find(true) is some(at) { last += at + 1 }
+  if last - first > 720 { return false }
+
+  week = 168 * 60
+  var in_week = overtime[from - week..from].sum()
+  for start in from - week + 1..to {
+    in_week += overtime[start + week - 1] - overtime[start - 1]
+    if in_week > terms.cap_minutes { return false }
+  }
+
+  true
 }
 
 pub fn cost(offer: Offer) -> Int {
