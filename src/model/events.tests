@@ -15,9 +15,10 @@ import ../timetable { Crew, Shift, Timetable }
 import ../workers { CapMinutes, RestMinutes, Station, Terms }
 import ./calendar { Calendar, fall, moment, spring }
 import ./plant { Plant }
-import ./rules { Member }
+import ./rules { Member, Stint }
 
-const names: List<Text> = ["ann", "bo", "cy", "di", "ed"]
+// These are out of order, so that a tie which went by name would show.
+const names: List<Text> = ["cy", "ann", "ed", "bo", "di"]
 const stations: List<Station> = ["weld", "paint"]
 
 fn one_of<T: Copy + Owned>(edit rng: Rng, choices: [T]) -> T { choices[rng.below(choices.size)] }
@@ -45,18 +46,44 @@ fn any_terms(edit rng: Rng) -> Terms {
   }
 }
 
-fn Plant.enroll(edit self, name: Str, crew: Crew, terms: Terms, starting: Int) {
-  @model.members[name] = Member { joined: [(0, crew)], starting }
+fn Plant.enroll(edit self, name: Str, crew: Crew, terms: Terms, carried_over: Int?) {
+  starting = carried_over else @model.average(crew) else 0
+  @model.members[name] = Member { stints: [Stint { crew, since: 0, starting }], terms }
   @change("office", (state, tx) => {
     state.people.insert(name, Person { name, roles: [] })
-    crews.enroll(edit state, tx, name, crew, terms, starting)
+    crews.enroll(edit state, tx, name, crew, terms, carried_over)
   })
+}
+
+fn Plant.set_terms(edit self, name: Str, terms: Terms) {
+  @model.members[name].terms = terms
+  @model.withdraw_unworkable(name, @now)
+  @change("office", (state, tx) => crews.set_terms(edit state, edit tx, name, terms))
+}
+
+// Half of all leave begins about when some posting ends, or ends about when one begins.
+fn Plant.give_leave(edit self, edit rng: Rng, name: Str) {
+  length = about(edit rng, 1 + rng.below(30))
+  var start = @hours_on(edit rng, rng.below(72)), terms = copy @model.members[name].terms
+  if rng.below(2) == 0 and @model.postings.values().last() is some(posting) {
+    start =
+      one_of(edit rng, [Int(posting.hours.end), posting.hours.start - length]) + rng.below(3) - 1
+  }
+
+  terms.leave.insert(0, span(start, start + length))
+  @set_terms(name, terms)
+}
+
+fn Plant.retire(edit self, name: Str) {
+  @model.members[name].has_left = true
+  @model.withdraw_unworkable(name, @now)
+  @change("office", (state, tx) => crews.retire(edit state, edit tx, name))
 }
 
 fn Plant.post(edit self, edit rng: Rng, id: Str) {
   from = @hours_on(edit rng, 1 + rng.below(one_of(edit rng, [72, 72, 72, 240])))
   hours = span(from, from + about(edit rng, 1 + rng.below(5)))
-  picks: List<Text> = if rng.below(4) == 0 { [one_of(edit rng, names)] } else { [] }
+  picks: List<Text> = if rng.below(4) == 0 { [one_of(edit rng, @model.members.keys())] } else { [] }
   var needs: List<Need> = [Need { station: "weld", places: 1 + rng.below(2), picks }]
   if rng.below(2) == 0 { needs.push(Need { station: "paint", places: 1 }) }
   @post_needs(edit rng, id, hours, needs)
@@ -66,7 +93,10 @@ fn Plant.post_needs(edit self, edit rng: Rng, id: Str, hours: Span, needs: [Need
   shifts = @timetable().shifts_near(hours)
   crew = if rng.below(5) == 0 { some(one_of(edit rng, Crew.all)) } else { none }
   posting = Posting { hours, needs, crew, answer_minutes: 600, shifts, posted_by: "sam" }
-  @change("sam", (state, tx) => rotation.post(edit state, tx.now, id, posting))
+  @model.postings[id] = posting
+  is_allowed = needs.all(need => need.picks.all(pick => @model.is_eligible(pick, id, need.station)))
+  if not is_allowed { _ = @model.postings.swap_remove(id) }
+  @change("sam", (state, tx) => rotation.post(edit state, tx.now, id, posting), is_allowed)
 }
 
 fn Plant.timetable(self) -> Timetable {
@@ -90,48 +120,67 @@ fn any_calendar(edit rng: Rng, today: Int) -> Calendar {
 
 fn Plant.change_timetable(edit self, edit rng: Rng) {
   @model.calendar = any_calendar(edit rng, @now / 1440)
+  for name in @model.members.keys() { @model.withdraw_unworkable(name, @now) }
   shifts = @timetable()
   @change("", (state, tx) => answers.follow_timetable(edit state, edit tx, shifts))
 }
 
 fn Plant.transfer(edit self, name: Str, crew: Crew) {
-  if @model.members[name].crew() == crew { return }
-  tallies = @model.members.values().filter(it => it.crew() == crew).map(it => it.tally())
-  starting = if tallies.is_empty() {
-    @model.members[name].tally()
-  } else {
-    (F64(tallies.sum()) / F64(tallies.size)).round().to_int() else panic("that's a number")
+  is_allowed = not @model.members[name].has_left and @model.members[name].crew() != crew
+  if is_allowed {
+    starting = @model.average(crew) else @model.tally(name)
+    @model.members[name].stints.push(Stint { crew, since: @now, starting })
+    @model.withdraw_unworkable(name, @now)
   }
 
-  @model.members[name] = Member { joined: @model.members[name].joined + [(@now, crew)], starting }
-  @change("office", (state, tx) => crews.transfer(edit state, edit tx, name, crew))
+  @change("office", (state, tx) => crews.transfer(edit state, edit tx, name, crew), is_allowed)
 }
 
+fn Plant.accept(edit self, id: Str, name: Str) {
+  is_allowed = @model.answer(id, name, :accepted, @clock())
+  @change(name, (state, tx) => answers.accept(edit state, edit tx, id), is_allowed)
+}
+
+fn Plant.decline(edit self, id: Str, name: Str) {
+  is_allowed = @model.answer(id, name, :declined, @clock())
+  @change(name, (state, tx) => answers.decline(edit state, edit tx, id), is_allowed)
+}
+
+fn Plant.cancel(edit self, id: Str) {
+  is_allowed = @model.cancel(id, @now)
+  @change("sam", (state, tx) => answers.cancel(edit state, edit tx, id), is_allowed)
+}
+
+fn Plant.record(edit self, edit rng: Rng, id: Str, name: Str) {
+  hours = @model.postings[id].hours
+  start = hours.start + about(edit rng, one_of(edit rng, [0, 0, 0, -1, -15]))
+  end = max(start + 1, hours.end + about(edit rng, rng.below(6) - 2))
+  worked = if rng.below(4) == 0 { none } else { some(span(start, end)) }
+  timesheet = Timesheet { worked, is_excused: rng.below(2) == 0 }
+  is_allowed = @model.record(id, name, timesheet, @now)
+  @change(
+    "sam",
+    (state, tx) => timesheets.record(edit state, edit tx, id, name, timesheet),
+    is_allowed,
+  )
+}
+
+// Most of these suit the offer and the time. The rest show what's refused.
 fn Plant.act_on_offer(edit self, edit rng: Rng) {
-  live = @state.offers.all()
-    .to_list()
-    .filter(((_, offer)) => offer.status is :open | :accepted | :recorded(_))
-  if live.is_empty() { return }
+  is_careless = rng.below(6) == 0
+  keys = @model.offers.keys()
+    .filter(key => is_careless or @model.offers[key].status is :open | :accepted | :recorded(_))
+  if keys.is_empty() { return }
 
-  ((id, name), offer) = one_of(edit rng, live)
-  (from, to) = (offer.hours.start, offer.hours.end)
-  if from <= @now {
-    worked = if rng.below(4) == 0 {
-      none
-    } else {
-      start = from + about(edit rng, one_of(edit rng, [0, 0, -1]))
-      some(span(start, max(start + 1, to + about(edit rng, rng.below(6) - 2))))
-    }
-
-    timesheet = Timesheet { worked, is_excused: rng.below(2) == 0 }
-    @change("sam", (state, tx) => timesheets.record(edit state, edit tx, id, name, timesheet))
-    return
-  }
+  (id, name) = one_of(edit rng, keys)
+  has_begun = @model.postings[id].hours.start <= @now
+  is_timesheet = if is_careless { rng.below(3) == 0 } else { has_begun }
+  if is_timesheet { return @record(edit rng, id, name) }
 
   match rng.below(10) {
-    0 => @change("sam", (state, tx) => answers.cancel(edit state, edit tx, id))
-    1..=3 => @change(name, (state, tx) => answers.decline(edit state, edit tx, id))
-    else => @change(name, (state, tx) => answers.accept(edit state, edit tx, id))
+    0 => @cancel(id)
+    1..=3 => @decline(id, name)
+    else => @accept(id, name)
   }
 }
 
@@ -165,17 +214,19 @@ test "the service agrees with a slow model of the rules" {
     plant.enroll(name, crew, terms, starting)
   }
 
-  for step in 0..80 {
-    name = one_of(edit rng, names)
-    match rng.below(17) {
+  for step in 0..120 {
+    name = one_of(edit rng, plant.model.members.keys())
+    match rng.below(20) {
       0..=3 => plant.post(edit rng, "posting {step}")
       4..=6 => plant.now = plant.hours_on(edit rng, 1 + rng.below(12))
       7 => plant.transfer(name, one_of(edit rng, Crew.all))
-      8 => {
-        terms = any_terms(edit rng)
-        plant.change("office", (state, tx) => crews.set_terms(edit state, edit tx, name, terms))
-      }
+      8 => plant.set_terms(name, any_terms(edit rng))
       9 => plant.change_timetable(edit rng)
+      10 => plant.give_leave(edit rng, name)
+      11 if step % 3 == 0 => {
+        plant.retire(name)
+        plant.enroll("hire {step}", one_of(edit rng, Crew.all), any_terms(edit rng), none)
+      }
       else => plant.act_on_offer(edit rng)
     }
 
@@ -199,7 +250,7 @@ test "the service agrees with the model however qualifications overlap" {
     plant.enroll("worker {number.zero_pad(2)}", one_of(edit rng, Crew.all), terms, rng.below(8))
   }
 
-  pick = one_of(edit rng, plant.line())
+  pick = one_of(edit rng, plant.model.line())
   var needs = all_stations.map(station => Need { station, places: 1 + rng.below(4) / 3 })
   rng.shuffle(edit needs)
   needs.truncate(2 + rng.below(4))
@@ -211,18 +262,18 @@ test "the service agrees with the model however qualifications overlap" {
 
   // Places come free singly by a decline or new terms, and several at once by lapsing.
   for _ in 0..10 {
-    name = one_of(edit rng, plant.line())
+    name = one_of(edit rng, plant.model.line())
     match rng.below(4) {
       0 => plant.now += 600
-      1 => plant.change(name, (state, tx) => answers.accept(edit state, edit tx, "posting"))
-      2 => plant.change(name, (state, tx) => answers.decline(edit state, edit tx, "posting"))
+      1 => plant.accept("posting", name)
+      2 => plant.decline("posting", name)
       else => {
         terms = Terms {
           ..any_terms(edit rng),
           stations: all_stations.filter(_ => rng.below(5) < 2),
         }
 
-        plant.change("office", (state, tx) => crews.set_terms(edit state, edit tx, name, terms))
+        plant.set_terms(name, terms)
       }
     }
 

@@ -4,10 +4,10 @@ import server/saved_state { Tx }
 import ../answers
 import ../offers { Offer }
 import ../rotation
-import ../state { State }
+import ../state { State, office_role }
 import ../workers { Station }
 import ./calendar { moment }
-import ./rules { Model, can_all_sit, cost, has_offer }
+import ./rules { Model, can_all_sit }
 
 pub type Plant {
   pub state: State = State {},
@@ -16,62 +16,79 @@ pub type Plant {
   pub changes: Int = 0,
 }
 
-// Makes one change as the store does, so that one which fails saves nothing.
-pub fn Plant.change(edit self, user: Str, act: fn(edit State, edit Tx) fails error.Error) {
-  @changes += 1  // A fake change makes its ids from its time, so each gets its own millisecond.
-  var after = copy @state, tx = saved_state.fake_tx(user, moment(@now) + 1ms * @changes, role: 1)
-  act(edit after, edit tx) catch _ { return }
-  saved_state.run_rules(@state, after, edit tx)
-  expect tx.broken_rule is none
+// The time of the next change. A fake change makes its ids from its time, so each gets its own
+// millisecond.
+pub fn Plant.clock(self) -> Moment { moment(@now) + 1ms * @changes }
 
-  before = replace(edit @state, after)
-  for ((id, name), offer) in @state.offers.all().to_list() {
-    was = before.offers.get((id, name))
-    edit member = @model.members.get(name) else panic("that's a member")
-    if (was?.status == :open and cost(offer) > 0) or member.charged.has(id) {
-      member.charged[id] = cost(offer)
-    }
-
-    if was?.status == :open and cost(offer) > 0 {
-      expect @model.is_eligible(before, name, id, offer.station)
-    }
+// Has the service make a change that the model has just made, or refuse one that it refused. The
+// service may seat new offers in any way that the rules allow, so the model takes those from it.
+pub fn Plant.change(
+  edit self,
+  user: Str,
+  act: fn(edit State, edit Tx) fails error.Error,
+  is_allowed: Bool = true,
+) {
+  before = copy @state
+  var tx = saved_state.fake_tx(user, @clock(), role: if user == "office" { office_role } else { 0 })
+  act(edit @state, edit tx) catch _ {
+    expect not is_allowed
+    @state = before
+    return
   }
+
+  expect is_allowed
+  saved_state.run_rules(before, @state, edit tx)
+  expect tx.broken_rule is none
 
   var offered = Map<Text, List<Text>>()
   for ((id, name), offer) in @state.offers.all().to_list() {
-    if offer.status == :open and before.offers.get((id, name))?.status != :open {
-      @check_turn(id, name, offer)
+    if offer.status == :open and not @model.has_offer(id, name) {
+      @add_offer(id, name, offer.station)
       offered.get_or_insert(id, []).push(name)
     }
   }
 
+  expect @state.offers.all().to_map() == @model.offers
   for id, newcomers in offered {
-    @check_chosen(id, newcomers.filter(name => not @state.offer((id, name)).is_pick))
+    for name in newcomers { @check_turn(id, name, @model.offers[(id, name)]) }
+    @check_chosen(id, newcomers.filter(name => not @model.offers[(id, name)].is_pick))
     @check_listed(before, id, newcomers)
   }
+
+  @changes += 1
 }
 
-// Workers are enrolled in the order of their names.
-pub fn Plant.line(self) -> List<Text> {
-  @model.members.keys().sorted_by(name => (@model.members[name].tally(), name[..]))
+fn Plant.add_offer(edit self, id: Text, name: Text, station: Station) {
+  expect @model.is_eligible(name, id, station)
+  posting = @model.postings[id]
+  expect not posting.is_canceled and @now < posting.hours.start
+  @model.offers[(id, name)] = Offer {
+    station,
+    hours: posting.hours,
+    offered_at: @clock(),
+    answer_by: min(@clock() + 1m * posting.answer_minutes, moment(posting.hours.start)),
+    is_pick: @model.offer(id, name) is none
+      and posting.needs.any(need => need.station == station and need.picks.has(name)),
+  }
 }
 
 // Each in turn gets an offer exactly when they and all who were chosen before them can have
 // separate vacant places. `offered` has those who were just offered a place, apart from picks.
-fn Plant.check_chosen(self, id: Str, offered: [Text]) {
+fn Plant.check_chosen(self, id: Text, offered: [Text]) {
   var vacant = List<Station>()
-  for need in @state.posting(id).needs {
-    kept = @holders(id, need.station).count(name => {
-      not offered.has(name) and not @is_overdue(@state.offer((id, name)))
+  for need in @model.postings[id].needs {
+    expect need.picks.all(pick => @model.offer(id, pick) is not none)
+    kept = @model.holders(id, need.station).count(name => {
+      not offered.has(name) and not @is_overdue(@model.offers[(id, name)])
     })
 
     vacant.grow_by(need.places - kept, need.station)
   }
 
   var chosen = List<Text>(), choices = List<List<Station>>()
-  for name in @line() {
-    if has_offer(@state, id, name) and not offered.has(name) { continue }
-    choices.push(vacant.filter(station => @model.is_eligible(@state, name, id, station)))
+  for name in @model.line() {
+    if @model.has_offer(id, name) and not offered.has(name) { continue }
+    choices.push(vacant.filter(station => @model.is_eligible(name, id, station)))
     if can_all_sit(choices, vacant) { chosen.push(name) } else { _ = choices.pop() }
   }
 
@@ -80,15 +97,15 @@ fn Plant.check_chosen(self, id: Str, offered: [Text]) {
 
 // Someone without an offer is listed exactly when one of their stations goes to someone behind
 // them.
-fn Plant.check_listed(self, before: State, id: Str, offered: [Text]) {
-  (line, crew) = (@line(), @state.posting(id).crew)
+fn Plant.check_listed(self, before: State, id: Text, offered: [Text]) {
+  (line, crew) = (@model.line(), @model.postings[id].crew)
   for position, name in line {
-    is_in_line =
-      not has_offer(@state, id, name) and (crew is none or crew == @model.members[name].crew())
+    member = @model.members[name]
+    is_in_line = not @model.has_offer(id, name) and (crew is none or crew == member.crew())
     gone_past = line[position + 1..]
       .filter(other => is_in_line and offered.has(other))
-      .map(other => @state.offer((id, other)).station)
-      .filter(station => @state.worker(name).terms.stations.has(station))
+      .map(other => @model.offers[(id, other)].station)
+      .filter(station => member.terms.stations.has(station))
 
     if gone_past.is_empty() or before.skips.has((id, name)) {
       expect @state.skips.get((id, name)) == before.skips.get((id, name))
@@ -97,29 +114,21 @@ fn Plant.check_listed(self, before: State, id: Str, offered: [Text]) {
 
     skip = @state.skips.get((id, name)) else panic("someone was passed over, and isn't listed")
     expect gone_past.has(skip.station)
-    expect (skip.reason is :out_of_turn(_)) == @model.is_eligible(@state, name, id, skip.station)
+    expect (skip.reason is :out_of_turn(_)) == @model.is_eligible(name, id, skip.station)
   }
-}
-
-fn Plant.holders(self, id: Str, station: Station) -> List<Text> {
-  @model.members.keys().filter(name => {
-    @state.offers.get((id, name)) is some(offer)
-      and offer.station == station
-      and offer.status is :open | :accepted
-  })
 }
 
 // Whoever was ahead of a new offer has had one too, or is on the stewards' list with good reason.
 fn Plant.check_turn(self, id: Str, name: Str, offer: Offer) {
-  for other in @model.members.keys() {
-    is_ahead = (@model.members[other].tally(), other) < (@model.members[name].tally(), Text(name))
-    if not is_ahead or has_offer(@state, id, other) { continue }
+  for other in @model.line() {
+    if other == name { return }
+    if @model.has_offer(id, other) { continue }
 
     skip = @state.skips.get((id, other))
-    if @model.is_eligible(@state, other, id, offer.station) {
+    if @model.is_eligible(other, id, offer.station) {
       expect offer.is_pick and skip?.reason is some(:out_of_turn(picks)) and picks.has(name)
-    } else if @state.posting(id).crew is none
-        and @state.worker(other).terms.stations.has(offer.station) {
+    } else if @model.postings[id].crew is none
+        and @model.members[other].terms.stations.has(offer.station) {
       expect skip is not none
     }
   }
@@ -127,38 +136,42 @@ fn Plant.check_turn(self, id: Str, name: Str, offer: Offer) {
 
 pub fn Plant.check(self) {
   for name, member in @model.members {
-    expect @state.tally(name, @state.worker(name).stint()).minutes == member.tally()
+    expect @state.rank(name).tally == @model.tally(name)
+    for stint in 0..member.stints.size {
+      expect @state.tally(name, stint).minutes == @model.tally_of(name, stint)
+    }
   }
 
-  for (id, posting) in @state.postings.all().to_list() {
+  for id, posting in @model.postings {
     if posting.is_canceled or posting.hours.start <= @now { continue }
     for need in posting.needs {
-      holders = @holders(id, need.station)
+      holders = @model.holders(id, need.station)
       expect holders.size <= need.places
-      expect holders.all(name => @model.is_eligible(@state, name, id, need.station))
+      expect holders.all(name => @model.is_eligible(name, id, need.station))
 
       // A place is only left vacant if there's nobody to ask.
       if holders.size < need.places {
-        expect @model.members.keys().all(
-          name => has_offer(@state, id, name)
-            or not @model.is_eligible(@state, name, id, need.station)
-        )
+        expect @model.members.keys()
+          .all(name => @model.has_offer(id, name) or not @model.is_eligible(name, id, need.station))
       }
     }
   }
 }
 
 fn Plant.is_overdue(self, offer: Offer) -> Bool {
-  offer.status == :open and offer.answer_by <= moment(@now)
+  offer.status == :open and offer.answer_by <= @clock()
 }
 
 // Does what the background jobs would. They run side by side, so a retry can follow any lapse.
 pub fn Plant.catch_up(edit self) {
-  for key in @state.offers.all().keys() {
-    if @is_overdue(@state.offer(key)) {
-      @change("", (state, tx) => answers.lapse(edit state, edit tx, key))
-      @retry(key.0)
+  for key in @model.offers.keys() {
+    if not @is_overdue(@model.offers[key]) { continue }
+    for (id, name), offer in copy @model.offers {
+      if id == key.0 and @is_overdue(offer) { @model.set_status(id, name, :lapsed) }
     }
+
+    @change("", (state, tx) => answers.lapse(edit state, edit tx, key))
+    if @state.retries.has(key.0) { @retry(key.0) }
   }
 
   for id in @state.retries.all().keys() { @retry(id) }

@@ -1,32 +1,55 @@
 // A slow model of the plant's rules. It's written from SPEC.md and NOTES.md, counts minute by
-// minute, and shares no code with the service.
-import ../offers { Offer }
-import ../state { State }
+// minute, keeps its own records, and shares only their types with the service.
+import ../eligibility { Obstacle }
+import ../offers { Offer, Status, Timesheet }
+import ../postings { Posting }
+import ../spans { Span }
 import ../timetable { Crew }
-import ../workers { Station }
+import ../workers { Station, Terms }
 import ./calendar { Calendar }
 
-// `joined` has each crew that they've been in, and since when. `charged` has their minutes for each
-// posting since they joined the last.
-pub data Member { joined: List<(Int, Crew)>, starting: Int, charged: Map<Text, Int> = Map() }
+pub data Stint { crew: Crew, since: Int, starting: Int }
+pub data Member { stints: List<Stint>, terms: Terms, has_left: Bool = false }
 
-pub fn Member.tally(self) -> Int { @starting + @charged.values().sum() }
-pub fn Member.crew(self) -> Crew { @joined[@joined.size - 1].1 }
+pub fn Member.crew(self) -> Crew { @stints[@stints.size - 1].crew }
 
 fn Member.was_in(self, crew: Crew, from: Int, to: Int) -> Bool {
-  @joined.last_where(((since, _)) => since <= from)?.1 == crew
-    or @joined.any(((since, joined)) => joined == crew and from < since < to)
+  @stints.last_where(stint => stint.since <= from)?.crew == crew
+    or @stints.any(stint => stint.crew == crew and from < stint.since < to)
 }
 
-pub data Model { calendar: Calendar = Calendar {}, members: Map<Text, Member> = Map() }
+pub data Model {
+  calendar: Calendar = Calendar {},
+  members: Map<Text, Member> = Map(),  // in the order that they were enrolled
+  postings: Map<Text, Posting> = Map(),
+  offers: Map<(Text, Text), Offer> = Map(),
+}
+
+pub fn Model.offer(self, id: Str, name: Str) -> Offer? { @offers.get((Text(id), Text(name))) }
+
+pub fn Model.has_offer(self, id: Str, name: Str) -> Bool {
+  @offer(id, name) is some(offer) and offer.status != :withdrawn
+}
+
+// ## Who is eligible
+
+fn share_a_minute(a: Span, b: Span) -> Bool { max(a.start, b.start) < min(a.end, b.end) }
 
 // Only this many minutes on each side of a posting's start are looked at.
 const reach = 8 * 1440
 
-pub fn Model.is_eligible(self, state: State, name: Str, id: Str, station: Station) -> Bool {
-  (posting, terms, member) = (state.posting(id), state.worker(name).terms, @members[name])
-  if not terms.stations.has(station) { return false }
-  if posting.crew is some(crew) and crew != member.crew() { return false }
+pub fn Model.is_eligible(self, name: Str, id: Str, station: Station) -> Bool {
+  @obstacle(name, id, station) is none
+}
+
+pub fn Model.obstacle(self, name: Str, id: Str, station: Station) -> Obstacle? {
+  posting = @postings[id]
+  member = @members[name]
+  terms = member.terms
+  if member.has_left { return :has_left }
+  if posting.crew is some(crew) and crew != member.crew() { return :other_crew }
+  if not terms.stations.has(station) { return :unqualified }
+  if terms.leave.any(leave => share_a_minute(leave, posting.hours)) { return :on_leave }
 
   origin = posting.hours.start - reach
   var busy = List.filled(2 * reach, false), overtime = List.filled(2 * reach, 0)
@@ -38,7 +61,7 @@ pub fn Model.is_eligible(self, state: State, name: Str, id: Str, station: Statio
     }
   }
 
-  for ((other, worker), offer) in state.offers.all().to_list() {
+  for (other, worker), offer in @offers {
     if worker != name or other == id { continue }
     hours = match offer.status {
       :open | :accepted => offer.hours
@@ -54,7 +77,7 @@ pub fn Model.is_eligible(self, state: State, name: Str, id: Str, station: Statio
 
   (from, to) = (reach, posting.hours.end - origin)
   for minute in from..to {
-    if busy[minute] { return false }
+    if busy[minute] { return :on_duty }
     overtime[minute] += 1
   }
 
@@ -66,19 +89,21 @@ pub fn Model.is_eligible(self, state: State, name: Str, id: Str, station: Statio
   }
 
   while last - first <= 720 and busy[last..last + rest].find(true) is some(at) { last += at + 1 }
-  if last - first > 720 { return false }
+  if last - first > 720 { return :rest }
 
   week = 168 * 60
   var in_week = overtime[from - week..from].sum()
   for start in from - week + 1..to {
     in_week += overtime[start + week - 1] - overtime[start - 1]
-    if in_week > terms.cap_minutes { return false }
+    if in_week > terms.cap_minutes { return :cap }
   }
 
-  true
+  none
 }
 
-pub fn cost(offer: Offer) -> Int {
+// ## Tallies and turns
+
+fn cost(offer: Offer) -> Int {
   posted = offer.hours.end - offer.hours.start
   match offer.status {
     :accepted | :declined => posted
@@ -90,8 +115,33 @@ pub fn cost(offer: Offer) -> Int {
   }
 }
 
-pub fn has_offer(state: State, id: Str, name: Str) -> Bool {
-  state.offers.get((id, name)) is some(offer) and offer.status != :withdrawn
+pub fn Model.tally_of(self, name: Str, stint: Int) -> Int {
+  var tally = @members[name].stints[stint].starting
+  for (_, worker), offer in @offers {
+    if worker == name and offer.stint == stint { tally += cost(offer) }
+  }
+
+  tally
+}
+
+pub fn Model.tally(self, name: Str) -> Int { @tally_of(name, @members[name].stints.size - 1) }
+
+pub fn Model.average(self, crew: Crew) -> Int? {
+  tallies = @line().filter(name => @members[name].crew() == crew).map(name => @tally(name))
+  if tallies.is_empty() { none } else { (F64(tallies.sum()) / F64(tallies.size)).round().to_int() }
+}
+
+// The sort is stable, so equal tallies stay in the order of enrollment.
+pub fn Model.line(self) -> List<Text> {
+  @members.keys().filter(name => not @members[name].has_left).sorted_by(name => @tally(name))
+}
+
+pub fn Model.holders(self, id: Str, station: Station) -> List<Text> {
+  @members.keys().filter(name => {
+    @offer(id, name) is some(offer)
+      and offer.station == station
+      and offer.status is :open | :accepted
+  })
 }
 
 // Tries every way of giving each worker one of their choices, with no place used twice.
@@ -104,4 +154,69 @@ pub fn can_all_sit(choices: [List<Station>], places: [Station]) -> Bool {
   }
 
   false
+}
+
+// ## What becomes of an offer
+// Those that return a Bool return false, and change nothing, if the service has to refuse.
+
+pub fn Model.set_status(edit self, id: Str, name: Str, status: Status) {
+  edit offer = @offers.get((Text(id), Text(name))) else panic("that's an offer")
+  if offer.status == :open { offer.stint = @members[name].stints.size - 1 }
+  offer.status = status
+}
+
+pub fn Model.answer(edit self, id: Str, name: Str, answer: Status, now: Moment) -> Bool {
+  offer = @offer(id, name) else return false
+  is_allowed = match offer.status {
+    :open => now < offer.answer_by
+    :accepted => answer == :declined and now < calendar.moment(offer.hours.start)
+    else => false
+  }
+
+  if is_allowed { @set_status(id, name, answer) }
+  is_allowed
+}
+
+pub fn Model.cancel(edit self, id: Str, now: Int) -> Bool {
+  edit posting = @postings.get(id) else return false
+  if posting.is_canceled or posting.hours.start <= now { return false }
+  posting.is_canceled = true
+  for (other, name) in @offers.keys() {
+    if other == id { @set_status(id, name, :canceled) }
+  }
+
+  true
+}
+
+pub fn Model.record(edit self, id: Str, name: Str, timesheet: Timesheet, now: Int) -> Bool {
+  offer = @offer(id, name) else return false
+  if offer.status is not (:accepted | :recorded(_)) or now < offer.hours.start { return false }
+  if timesheet.worked is some(worked) {
+    if now < worked.end or not share_a_minute(worked, offer.hours) { return false }
+    for (other, worker), earlier in @offers {
+      :recorded(Timesheet { worked: some(hours), .. }) = earlier.status else continue
+      if other != id and worker == name and share_a_minute(hours, worked) { return false }
+    }
+  }
+
+  @set_status(id, name, :recorded(timesheet))
+  @withdraw_unworkable(name, now)
+  true
+}
+
+// Takes back all of a worker's hours to come, and returns those that fit: accepted before offered,
+// and earlier before later.
+pub fn Model.withdraw_unworkable(edit self, name: Str, now: Int) {
+  var to_come = List<(Text, Offer)>()
+  for (id, worker), offer in @offers {
+    if worker == name and offer.status is :open | :accepted and now < offer.hours.start {
+      to_come.push((id, offer))
+    }
+  }
+
+  to_come.sort_by(((_, offer)) => (offer.status == :open, offer.hours.start))
+  for (id, _) in to_come { @set_status(id, name, :withdrawn) }
+  for (id, offer) in to_come {
+    if @is_eligible(name, id, offer.station) { @offers[(id, Text(name))] = offer }
+  }
 }
