@@ -46,10 +46,12 @@ None.
   empty crew. A transfer to an empty crew keeps their tally. Tallies are never reset.
 - A transfer takes effect at once. A later refund or correction goes to the tally that was charged.
 - A pick has to be eligible. The hours are owed only while a pick has accepted them, and not to
-  someone who then gets an offer of that posting. Settling a debt doesn't change a tally.
+  someone who then gets an offer of that posting, unless it's withdrawn. Settling a debt doesn't
+  change a tally.
 - An ineligible worker is listed, with nothing owed, when a station that they're qualified for is
   offered to someone behind them. So is a worker who didn't answer. An eligible worker with no place
-  left for them isn't listed, except for a pick.
+  left for them isn't listed, except for a pick. A worker is listed once for each posting, with the
+  first reason.
 - A change to the timetable's settings applies, at the next start, to every posting that hasn't begun.
   Hours that it makes unworkable are withdrawn and refunded.
 - Shifts go by the plant's clock, so one is an hour longer or shorter when the clocks change. A change

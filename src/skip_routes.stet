@@ -2,6 +2,7 @@
 import error
 import json { Json }
 import server/http { Request, Response, SignedIn }
+import server/saved_state { Tx }
 import server/verbs { Verbs }
 import ./access
 import ./pages { Page, PageSize }
@@ -66,7 +67,6 @@ fn list(caller: SignedIn<Text>, request: Request, wanted: Wanted) -> Page<SkipVi
 type Note = Text where not it.is_blank() and it.char_count() <= 500
 data SettlementForm is Json { note: Note }
 
-// The remedy, such as pay or a make-up shift, is agreed elsewhere. It doesn't change a tally.
 fn settle(
   caller: SignedIn<Text>,
   request: Request,
@@ -76,11 +76,17 @@ fn settle(
 ) -> Response {
   database.write(request, caller, (state, tx) => {
     access.require_role(state, tx.user_id, :steward)
-    var skip = error.found(state.skips.get((id, worker)))
-    if state.minutes_owed((id, worker), skip) == 0 { fail error.conflict(code: "nothing_owed") }
-
-    skip.settlement = Settlement { note: form.note, by: tx.user_id, at: tx.now }
-    state.skips.put((id, worker), skip)
+    skip = settle_debt(edit state, tx, (id, worker), form.note)
     http.json_of(200, view(state, (id, worker), skip))
   })
+}
+
+// The remedy, such as pay or a make-up shift, is agreed elsewhere. It doesn't change a tally.
+pub fn settle_debt(edit state: State, tx: Tx, key: (Text, Text), note: Str) -> Skip {
+  var skip = error.found(state.skips.get(key))
+  if state.minutes_owed(key, skip) == 0 { fail error.conflict(code: "nothing_owed") }
+
+  skip.settlement = Settlement { note, by: tx.user_id, at: tx.now }
+  state.skips.put(key, skip)
+  skip
 }

@@ -8,6 +8,8 @@ import ../crews
 import ../offers { Timesheet }
 import ../postings { Need, Posting }
 import ../rotation
+import ../skip_routes
+import ../skips { Settlement }
 import ../spans { Span }
 import ../state { Person }
 import ../timesheets
@@ -83,9 +85,18 @@ fn Plant.retire(edit self, name: Str) {
 fn Plant.post(edit self, edit rng: Rng, id: Str) {
   from = @hours_on(edit rng, 1 + rng.below(one_of(edit rng, [72, 72, 72, 240])))
   hours = span(from, from + about(edit rng, 1 + rng.below(5)))
-  picks: List<Text> = if rng.below(4) == 0 { [one_of(edit rng, @model.members.keys())] } else { [] }
-  var needs: List<Need> = [Need { station: "weld", places: 1 + rng.below(2), picks }]
+  var needs: List<Need> = [Need { station: "weld", places: 1 + rng.below(2) }]
   if rng.below(2) == 0 { needs.push(Need { station: "paint", places: 1 }) }
+
+  var unpicked = @model.members.keys()
+  rng.shuffle(edit unpicked)
+  has_picks = rng.below(2) == 0
+  for edit need in needs {
+    for _ in 0..need.places {
+      if has_picks and rng.below(2) == 0 { need.picks.push(unpicked.pop() else break) }
+    }
+  }
+
   @post_needs(edit rng, id, hours, needs)
 }
 
@@ -165,6 +176,19 @@ fn Plant.record(edit self, edit rng: Rng, id: Str, name: Str) {
   )
 }
 
+fn Plant.settle(edit self, edit rng: Rng) {
+  is_careless = rng.below(2) == 0
+  keys =
+    @model.skips.keys().filter(((id, name)) => is_careless or @model.minutes_owed(id, name) > 0)
+  if keys.is_empty() { return }
+
+  (id, name) = one_of(edit rng, keys)
+  is_allowed = @model.settle(id, name, Settlement { note: "paid", by: "stu", at: @clock() })
+  @change("stu", (state, tx) => {
+    _ = skip_routes.settle_debt(edit state, tx, (id, name), "paid")
+  }, is_allowed)
+}
+
 // Most of these suit the offer and the time. The rest show what's refused.
 fn Plant.act_on_offer(edit self, edit rng: Rng) {
   is_careless = rng.below(6) == 0
@@ -206,7 +230,7 @@ test "a posting has the model's shifts, as far as any could bear on it" {
 
 test "the service agrees with a slow model of the rules" {
   set_time_limit(120s)
-  var rng = random.new(each(0..40))
+  var rng = random.new(each(0..160))
   var plant = Plant { now: 1440 * (one_of(edit rng, [spring, fall]) - 1 - rng.below(6)) }
   if rng.below(2) == 0 { plant.change_timetable(edit rng) }
   for name in names {
@@ -216,8 +240,8 @@ test "the service agrees with a slow model of the rules" {
 
   for step in 0..120 {
     name = one_of(edit rng, plant.model.members.keys())
-    match rng.below(20) {
-      0..=3 => plant.post(edit rng, "posting {step}")
+    match rng.below(22) {
+      0..=3 | 13 => plant.post(edit rng, "posting {step}")
       4..=6 => plant.now = plant.hours_on(edit rng, 1 + rng.below(12))
       7 => plant.transfer(name, one_of(edit rng, Crew.all))
       8 => plant.set_terms(name, any_terms(edit rng))
@@ -227,6 +251,7 @@ test "the service agrees with a slow model of the rules" {
         plant.retire(name)
         plant.enroll("hire {step}", one_of(edit rng, Crew.all), any_terms(edit rng), none)
       }
+      12 => plant.settle(edit rng)
       else => plant.act_on_offer(edit rng)
     }
 
@@ -260,9 +285,13 @@ test "the service agrees with the model however qualifications overlap" {
   plant.post_needs(edit rng, "posting", span(sunday, sunday + 240), needs)
   plant.check()
 
+  // Hours are only owed once a pick accepts.
+  if rng.below(2) == 0 { plant.accept("posting", pick) }
+
   // Places come free singly by a decline or new terms, and several at once by lapsing.
   for _ in 0..10 {
     name = one_of(edit rng, plant.model.line())
+    if rng.below(4) == 0 { plant.settle(edit rng) }
     match rng.below(4) {
       0 => plant.now += 600
       1 => plant.accept("posting", name)

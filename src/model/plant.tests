@@ -4,6 +4,7 @@ import server/saved_state { Tx }
 import ../answers
 import ../offers { Offer }
 import ../rotation
+import ../skips { Reason, Skip }
 import ../state { State, office_role }
 import ../workers { Station }
 import ./calendar { moment }
@@ -52,9 +53,10 @@ pub fn Plant.change(
   for id, newcomers in offered {
     for name in newcomers { @check_turn(id, name, @model.offers[(id, name)]) }
     @check_chosen(id, newcomers.filter(name => not @model.offers[(id, name)].is_pick))
-    @check_listed(before, id, newcomers)
+    @list_passed_over(id, newcomers)
   }
 
+  expect @state.skips.all().to_map() == @model.skips
   @changes += 1
 }
 
@@ -97,25 +99,31 @@ fn Plant.check_chosen(self, id: Text, offered: [Text]) {
 
 // Someone without an offer is listed exactly when one of their stations goes to someone behind
 // them.
-fn Plant.check_listed(self, before: State, id: Text, offered: [Text]) {
+fn Plant.list_passed_over(edit self, id: Text, offered: [Text]) {
   (line, crew) = (@model.line(), @model.postings[id].crew)
   for position, name in line {
     member = @model.members[name]
     is_in_line = not @model.has_offer(id, name) and (crew is none or crew == member.crew())
-    gone_past = line[position + 1..]
-      .filter(other => is_in_line and offered.has(other))
-      .map(other => @model.offers[(id, other)].station)
-      .filter(station => member.terms.stations.has(station))
+    gone_to = line[position + 1..].filter(other => {
+      offered.has(other) and member.terms.stations.has(@model.offers[(id, other)].station)
+    })
 
-    if gone_past.is_empty() or before.skips.has((id, name)) {
-      expect @state.skips.get((id, name)) == before.skips.get((id, name))
-      continue
-    }
+    if not is_in_line or gone_to.is_empty() or @model.skips.has((id, name)) { continue }
 
+    // The service may name any of the stations that went past them.
     skip = @state.skips.get((id, name)) else panic("someone was passed over, and isn't listed")
-    expect gone_past.has(skip.station)
-    expect (skip.reason is :out_of_turn(_)) == @model.is_eligible(name, id, skip.station)
+    expect gone_to.any(other => @model.offers[(id, other)].station == skip.station)
+    picks = @model.postings[id].needs.flat_map(need => need.picks).filter(pick => gone_to.has(pick))
+    @list(id, name, skip.station, match @model.obstacle(name, id, skip.station) {
+      some(obstacle) => :ineligible(obstacle)
+      none => :out_of_turn(picks)
+    })
   }
+}
+
+fn Plant.list(edit self, id: Text, name: Text, station: Station, reason: Reason) {
+  if @model.skips.has((id, name)) { return }
+  @model.skips[(id, name)] = Skip { station, reason, tally: @model.tally(name), at: @clock() }
 }
 
 // Whoever was ahead of a new offer has had one too, or is on the stewards' list with good reason.
@@ -140,6 +148,13 @@ pub fn Plant.check(self) {
     for stint in 0..member.stints.size {
       expect @state.tally(name, stint).minutes == @model.tally_of(name, stint)
     }
+  }
+
+  unsettled = @state.skips.all_by(it => it.unsettled).keys()
+  for (id, name), skip in @model.skips {
+    owed = @model.minutes_owed(id, name)
+    expect @state.minutes_owed((id, name), skip) == owed
+    expect owed == 0 or unsettled.has((id, name))
   }
 
   for id, posting in @model.postings {
@@ -167,7 +182,9 @@ pub fn Plant.catch_up(edit self) {
   for key in @model.offers.keys() {
     if not @is_overdue(@model.offers[key]) { continue }
     for (id, name), offer in copy @model.offers {
-      if id == key.0 and @is_overdue(offer) { @model.set_status(id, name, :lapsed) }
+      if id != key.0 or not @is_overdue(offer) { continue }
+      @model.set_status(id, name, :lapsed)
+      @list(id, name, offer.station, :no_answer)
     }
 
     @change("", (state, tx) => answers.lapse(edit state, edit tx, key))

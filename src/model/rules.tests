@@ -3,6 +3,7 @@
 import ../eligibility { Obstacle }
 import ../offers { Offer, Status, Timesheet }
 import ../postings { Posting }
+import ../skips { Settlement, Skip }
 import ../spans { Span }
 import ../timetable { Crew }
 import ../workers { Station, Terms }
@@ -23,6 +24,7 @@ pub data Model {
   members: Map<Text, Member> = Map(),  // in the order that they were enrolled
   postings: Map<Text, Posting> = Map(),
   offers: Map<(Text, Text), Offer> = Map(),
+  skips: Map<(Text, Text), Skip> = Map(),
 }
 
 pub fn Model.offer(self, id: Str, name: Str) -> Offer? { @offers.get((Text(id), Text(name))) }
@@ -219,4 +221,22 @@ pub fn Model.withdraw_unworkable(edit self, name: Str, now: Int) {
   for (id, offer) in to_come {
     if @is_eligible(name, id, offer.station) { @offers[(id, Text(name))] = offer }
   }
+}
+
+// ## The hours owed
+
+pub fn Model.minutes_owed(self, id: Text, name: Text) -> Int {
+  skip = @skips.get((id, name)) else return 0
+  :out_of_turn(picks) = skip.reason else return 0
+  is_owed = skip.settlement is none and not @has_offer(id, name) and picks.any(pick => {
+    @offer(id, pick) is some(Offer { is_pick: true, status: :accepted | :recorded(_), .. })
+  })
+
+  if is_owed { @postings[id].hours.end - @postings[id].hours.start } else { 0 }
+}
+
+pub fn Model.settle(edit self, id: Text, name: Text, settlement: Settlement) -> Bool {
+  if @minutes_owed(id, name) == 0 { return false }
+  @skips[(id, name)].settlement = settlement
+  true
 }
