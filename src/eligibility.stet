@@ -3,7 +3,7 @@ import ./cap
 import ./postings { Posting }
 import ./rest
 import ./spans { Span }
-import ./timetable { Shift }
+import ./timetable { Crew, Shift }
 import ./workers { Station, Worker }
 
 pub type Obstacle = has_left | other_crew | unqualified | on_leave | on_duty | rest | cap
@@ -45,7 +45,7 @@ spec fn is_candidate(worker: Worker, posting: Posting, station: Station) -> Bool
 
 spec fn is_safe(worker: Worker, posting: Posting, overtime: [Span]) -> Bool {
   (hours, terms) = (posting.hours, worker.terms)
-  duties = duties_of(worker, posting, overtime)
+  duties = all_duties(worker, posting, overtime)
   is_free = every duty in duties { duty.end <= hours.start or hours.end <= duty.start }
   is_rested = any from: Int {
     any to: Int {
@@ -61,20 +61,61 @@ spec fn is_safe(worker: Worker, posting: Posting, overtime: [Span]) -> Bool {
 }
 
 fn duties_of(worker: Worker, posting: Posting, overtime: [Span]) -> List<Span> {
+  claim result == all_duties(worker, posting, overtime)
+
   posting.shifts.filter(shift => works(worker, shift)).map(shift => shift.hours) + overtime
 }
 
 // A shift is a worker's if they were in its crew for any part of it. So the last shift before a
 // transfer still calls for its rest.
 fn works(worker: Worker, shift: Shift) -> Bool {
+  claim result == has_shift(worker, shift)
+
+  // Nobody is taken to be off duty while their crew is at work, even if the clock was set back
+  // between two of their transfers.
+  claim every minute in shift.hours.start..shift.hours.end {
+    if crew_at(worker, minute) == shift.crew { result }
+  }
+
   var since = 0
-  for past in worker.past_crews {
+  for stint, past in worker.past_crews {
+    invariant since == if stint == 0 { 0 } else { worker.past_crews[stint - 1].until }
+    invariant every earlier in 0..stint { not is_in_stint(worker, earlier, shift) }
+
     if past.crew == shift.crew and since < shift.hours.end and shift.hours.start < past.until {
+      prove is_in_stint(worker, stint, shift)
       return true
     }
 
     since = past.until
   }
 
+  prove is_in_stint(worker, worker.past_crews.size, shift)
+    == (worker.crew == shift.crew and since < shift.hours.end)
   worker.crew == shift.crew and since < shift.hours.end
+}
+
+spec fn all_duties(worker: Worker, posting: Posting, overtime: [Span]) -> [Span] {
+  posting.shifts.filter(shift => has_shift(worker, shift)).map(shift => shift.hours) + overtime
+}
+
+spec fn has_shift(worker: Worker, shift: Shift) -> Bool {
+  any stint in 0..worker.past_crews.size + 1 { is_in_stint(worker, stint, shift) }
+}
+
+// The first stint has no beginning, and the present one has no end.
+spec fn is_in_stint(worker: Worker, stint: Int, shift: Shift) -> Bool {
+  if worker.past_crews.get(stint - 1) is some(last) and shift.hours.end <= last.until {
+    return false
+  }
+
+  match worker.past_crews.get(stint) {
+    some(past) => past.crew == shift.crew and shift.hours.start < past.until
+    none => worker.crew == shift.crew
+  }
+}
+
+spec fn crew_at(worker: Worker, minute: Int) -> Crew {
+  at = worker.past_crews.find_where(past => minute < past.until) else return worker.crew
+  worker.past_crews[at].crew
 }
