@@ -34,7 +34,7 @@ pub fn obstacle(worker: Worker, posting: Posting, station: Station, overtime: [S
   none
 }
 
-spec fn is_candidate(worker: Worker, posting: Posting, station: Station) -> Bool {
+pub spec fn is_candidate(worker: Worker, posting: Posting, station: Station) -> Bool {
   not worker.has_left
     and (posting.crew is none or posting.crew == worker.crew)
     and worker.terms.stations.has(station)
@@ -43,7 +43,7 @@ spec fn is_candidate(worker: Worker, posting: Posting, station: Station) -> Bool
     }
 }
 
-spec fn is_safe(worker: Worker, posting: Posting, overtime: [Span]) -> Bool {
+pub spec fn is_safe(worker: Worker, posting: Posting, overtime: [Span]) -> Bool {
   (hours, terms) = (posting.hours, worker.terms)
   duties = all_duties(worker, posting, overtime)
   is_free = every duty in duties { duty.end <= hours.start or hours.end <= duty.start }
@@ -118,4 +118,41 @@ spec fn is_in_stint(worker: Worker, stint: Int, shift: Shift) -> Bool {
 spec fn crew_at(worker: Worker, minute: Int) -> Crew {
   at = worker.past_crews.find_where(past => minute < past.until) else return worker.crew
   worker.past_crews[at].crew
+}
+
+// ## Why overtime that's over a week away can be left out
+
+// `near` is part of `all`, and has whatever is within a week of `hours`.
+pub spec fn is_all_that_matters(near: [Span], all: [Span], hours: Span) -> Bool {
+  is_part = every span in near { all.has(span) }
+  misses_none = every span in all {
+    span.end <= hours.start - spans.week or hours.end + spans.week <= span.start or near.has(span)
+  }
+
+  is_part and misses_none and every from in hours.start - spans.week + 1..hours.end {
+    cap.minutes_in_week(near, from) == cap.minutes_in_week(all, from)
+  }
+}
+
+pub proof fn near_is_enough(worker: Worker, posting: Posting, near: [Span], all: [Span]) {
+  require is_all_that_matters(near, all, posting.hours)
+  claim is_safe(worker, posting, near) == is_safe(worker, posting, all)
+
+  (few, many) = (all_duties(worker, posting, near), all_duties(worker, posting, all))
+  (hours, needed) = (posting.hours, worker.terms.rest_minutes)
+  prove every duty in few { many.has(duty) }
+  prove every duty in many {
+    duty.end <= hours.start - spans.week or hours.end + spans.week <= duty.start or few.has(duty)
+  }
+
+  prove every from: Int {
+    every to: Int {
+      rest.is_rested_day(needed, few, hours, from, to)
+        == rest.is_rested_day(needed, many, hours, from, to)
+    }
+  }
+
+  prove every from in hours.start - spans.week + 1..hours.end {
+    cap.minutes_in_week(near + [hours], from) == cap.minutes_in_week(all + [hours], from)
+  }
 }

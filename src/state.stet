@@ -1,6 +1,9 @@
 // The stored data, and the rules that every change has to follow.
+part overtime
+
 import server/saved_state { Tx }
 import server/store
+import ./cap
 import ./eligibility { Obstacle }
 import ./offers { Offer, OfferIndexes }
 import ./postings { Need, Posting, RetryIndexes }
@@ -48,6 +51,12 @@ pub State is saved_state.Stored {
       or (people.all_changes(before.people, (_, _, _) => false)
         and workers.all_changes(before.workers, (_, _, _) => false))
     tx.guard_rule("only the office sets roles and terms", only_the_office)
+
+    short_duties = offers.all_changes(before.offers, (_, _, offer) => {
+      offer is not some(saved) or (saved.duty()?.minutes() else 0) <= day
+    })
+
+    tx.guard_rule("no duty is over a day long", short_duties)
 
     only_if_eligible = offers.all_changes(before.offers, (key, _, offer) => {
       offer is not some(made) or made.status is not :open or after.may_work(key, made)
@@ -173,19 +182,6 @@ pub fn State.minutes_owed(self, key: (Text, Text), skip: Skip) -> Int {
   taken.first()?.hours.minutes() else 0
 }
 
-// What keeps a worker from a posting, given all of their other overtime.
-pub fn State.obstacle(
-  self,
-  worker_id: Str,
-  posting_id: Str,
-  posting: Posting,
-  station: Station,
-) -> Obstacle? {
-  overtime = @overtime_near(worker_id, posting.hours, except: Set.of([Text(posting_id)]))
-  @workers.read(worker_id, worker => eligibility.obstacle(worker, posting, station, overtime))
-    else panic("a worker is missing")
-}
-
 pub fn State.may_work(self, key: (Text, Text), offer: Offer) -> Bool {
   (posting_id, worker_id) = key
   posting = @posting(posting_id)
@@ -207,14 +203,4 @@ pub fn State.offers_to_come(self, worker_id: Str, now: Moment) -> List<((Text, T
     .under(worker_id)
     .from((worker_id, spans.minute_of(now) + 1))
     .to_list()
-}
-
-// A worker's overtime within a week of `hours`, apart from some postings. No duty is over a day
-// long.
-pub fn State.overtime_near(self, worker_id: Str, hours: Span, except: Set<Text>) -> List<Span> {
-  near = @offers
-    .all_by(it => it.duty)
-    .from((worker_id, hours.start - week - day))
-    .before((worker_id, hours.end + week))
-  near.filter_map(row => if except.has(row.key().0) { none } else { row.value().duty() })
 }

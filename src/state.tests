@@ -2,8 +2,8 @@
 // if a rule were weakened.
 import ./crews
 import ./ledger
+import ./offers { Timesheet }
 import ./rotation
-
 import ./workers { CapMinutes, Terms }
 
 const now = Moment.epoch()
@@ -65,6 +65,17 @@ test "only the office sets roles and terms" {
     })
 
     expect promoted == raised and (raised == "") == (user == "office")
+  }
+}
+
+test "no duty is over a day long" {
+  for minutes in [1440, 1441] {
+    timesheet = Timesheet { worked: Span { start: 600, end: 600 + minutes }, is_excused: false }
+    broken = broken_by("sam", (state, tx) => {
+      ledger.set_status(edit state, edit tx, "p", "ann", :recorded(timesheet))
+    })
+
+    expect if minutes == 1440 { broken == "" } else { broken.contains("over a day") }
   }
 }
 

@@ -1,0 +1,183 @@
+// Finding a worker's other overtime. The code reads two weeks of an index, and its claims are about
+// every offer that's stored.
+part of state
+
+// What keeps a worker from a posting, given all of their other overtime.
+pub fn State.obstacle(
+  self,
+  worker_id: Str,
+  posting_id: Str,
+  posting: Posting,
+  station: Station,
+) -> Obstacle? {
+  claim if @has_short_duties() {
+    (result is none) == @is_eligible(worker_id, posting_id, posting, station)
+  }
+
+  overtime = @overtime_near(worker_id, posting.hours, except: Set.of([Text(posting_id)]))
+  proof {
+    if @has_short_duties() and @workers.row(worker_id) is some(worker) {
+      all = @all_overtime(worker_id, Set.of([Text(posting_id)]))
+      eligibility.near_is_enough(worker, posting, overtime, all)
+    }
+  }
+
+  @workers.read(worker_id, worker => eligibility.obstacle(worker, posting, station, overtime))
+    else panic("a worker is missing")
+}
+
+// A worker's overtime within a week of `hours`, apart from some postings.
+pub fn State.overtime_near(self, worker_id: Str, hours: Span, except: Set<Text>) -> List<Span> {
+  claim if @has_short_duties() {
+    eligibility.is_all_that_matters(result, @all_overtime(worker_id, except), hours)
+  }
+
+  keys = @duties_beginning(worker_id, hours.start - week - day, hours.end + week)
+  near = keys.map(key => (key, @offer(key)))
+  found = near.filter_map(row => if except.has(row.0.0) { none } else { row.1.duty() })
+  prove if @has_short_duties() {
+    eligibility.is_all_that_matters(found, @all_overtime(worker_id, except), hours)
+  } by {
+    rows = @offers.entries()
+    prove every row in near { row.0.1 == worker_id }
+    prove every row in near { rows.has(row) }
+    prove has_no_repeats(near)
+    prove has_no_repeats(rows)
+    prove every row in rows {
+      if duty_in(row, worker_id, except) is some(duty)
+          and hours.start - week < duty.end
+          and duty.start < hours.end + week {
+        near.has(row)
+      }
+    }
+
+    prove found == duties_in(near, worker_id, except)
+    rows_are_enough(near, rows, worker_id, except, hours)
+  }
+
+  found
+}
+
+// The keys of a worker's offers that hold hours which begin in `from..before`.
+fn State.duties_beginning(self, worker_id: Text, from: Int, before: Int) -> List<(Text, Text)> {
+  claim every key in result { key.1 == worker_id }
+  claim every a in 0..result.size {
+    every b in 0..a { result[a] != result[b] }
+  }
+
+  claim every key: (Text, Text) {
+    if key.1 == worker_id and @begins_in(key, from, before) { result.has(key) }
+  }
+
+  keys = @offers.all_by(it => it.duty).from((worker_id, from)).before((worker_id, before)).keys()
+  prove every key in keys { key.1 == worker_id }
+  prove every key: (Text, Text) {
+    if key.1 == worker_id and @begins_in(key, from, before) { keys.has(key) }
+  } by {
+    if @offers.row(key) is some(offer) and offer.duty() is some(duty) {
+      prove @offers.rows_with(it => it.duty, (worker_id, Int(duty.start))).has(key)
+    }
+  }
+
+  Set.of(keys).keys()  // The store doesn't claim that an index gives each row only once.
+}
+
+// ## What the claims mean
+
+type Row = ((Text, Text), Offer)
+
+// No duty is over a day long, which `State.rules` checks of every offer that's saved.
+pub spec fn State.has_short_duties(self) -> Bool {
+  every key: (Text, Text) {
+    if @offers.row(key) is some(offer) and offer.duty() is some(duty) {
+      duty.end - duty.start <= 1440
+    }
+  }
+}
+
+pub spec fn State.is_eligible(
+  self,
+  worker_id: Str,
+  posting_id: Str,
+  posting: Posting,
+  station: Station,
+) -> Bool {
+  @workers.row(worker_id) is some(worker)
+    and eligibility.is_candidate(worker, posting, station)
+    and eligibility.is_safe(worker, posting, @all_overtime(worker_id, Set.of([Text(posting_id)])))
+}
+
+spec fn State.begins_in(self, key: (Text, Text), from: Int, before: Int) -> Bool {
+  @offers.row(key) is some(offer) and offer.duty() is some(duty) and from <= duty.start < before
+}
+
+spec fn State.all_overtime(self, worker_id: Str, except: Set<Text>) -> [Span] {
+  duties_in(@offers.entries(), worker_id, except)
+}
+
+spec fn duties_in(rows: [Row], worker_id: Str, except: Set<Text>) -> [Span] {
+  rows.filter_map(row => duty_in(row, worker_id, except))
+}
+
+spec fn duty_in(row: Row, worker_id: Str, except: Set<Text>) -> Span? {
+  ((posting, worker), offer) = row
+  if worker != worker_id or except.has(posting) { return none }
+  if offer.status is :recorded(timesheet) { return timesheet.worked }
+  if offer.status is :open | :accepted { offer.hours } else { none }
+}
+
+// ## Why the index finds enough
+
+spec fn has_no_repeats(rows: [Row]) -> Bool {
+  every a in 0..rows.size {
+    every b in 0..a { rows[a].0 != rows[b].0 }
+  }
+}
+
+proof fn rows_are_enough(near: [Row], rows: [Row], worker_id: Str, except: Set<Text>, hours: Span) {
+  require has_no_repeats(near), has_no_repeats(rows), every row in near { rows.has(row) }
+  require every row in rows {
+    if duty_in(row, worker_id, except) is some(duty)
+        and hours.start - week < duty.end
+        and duty.start < hours.end + week {
+      near.has(row)
+    }
+  }
+
+  claim eligibility.is_all_that_matters(
+    duties_in(near, worker_id, except),
+    duties_in(rows, worker_id, except),
+    hours,
+  )
+
+  prove every from in hours.start - week + 1..hours.end {
+    cap.minutes_in_week(duties_in(near, worker_id, except), from)
+      == cap.minutes_in_week(duties_in(rows, worker_id, except), from)
+  } by {
+    week_by_rows(near, worker_id, except, from)
+    week_by_rows(rows, worker_id, except, from)
+    same_total(near, rows, row => share(duty_in(row, worker_id, except), from))
+  }
+}
+
+spec fn share(duty: Span?, from: Int) -> Int {
+  if duty is some(span) { max(0, min(span.end, from + week) - max(span.start, from)) } else { 0 }
+}
+
+proof fn week_by_rows(rows: [Row], worker_id: Str, except: Set<Text>, from: Int) {
+  claim cap.minutes_in_week(duties_in(rows, worker_id, except), from)
+    == rows.sum(row => share(duty_in(row, worker_id, except), from))
+
+  if rows.size > 0 { week_by_rows(rows[..rows.size - 1], worker_id, except, from) }
+}
+
+proof fn same_total(near: [Row], rows: [Row], amount: fn(Row) -> Int) {
+  require has_no_repeats(near), has_no_repeats(rows), every row in near { rows.has(row) }
+  require every row in rows { amount(row) == 0 or near.has(row) }
+  claim near.sum(amount) == rows.sum(amount)
+
+  if near.last() is some(last) and rows.find(last) is some(at) {
+    sum_without(rows, at, amount)
+    same_total(near[..near.size - 1], rows.without(at), amount)
+  }
+}
