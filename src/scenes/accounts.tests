@@ -53,3 +53,20 @@ test "a password can be changed, or reset by the office" {
     expect join("ann", code).get("/me").text_at("id") == ann.id
   })
 }
+
+test "someone who has been removed can't get back in, by an old code or a new one" {
+  with_server(() => {
+    office = log_in("office")
+    ann = add_person(office, "ann", ["supervisor"])
+    invited = office.post("/people", `{"name":"bo"}`)
+    for (name, id) in [("ann", ann.id), ("bo", invited.text_at("id"))] {
+      expect office.delete("/people/{id}").status() == 204
+      expect office.post("/people/{id}/reset", "").status() == 409
+      expect office.post("/people", json.object().put("name", name).finish()).status() == 409
+    }
+
+    form = json.object().put("code", invited.text_at("code")).put("password", "bo password")
+    expect anonymous().post("/join", form.finish()).status() == 403
+    expect ann.client.get("/me").status() == 401
+  })
+}
