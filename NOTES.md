@@ -38,7 +38,7 @@ None.
 - Accepting is charged at once. A worker may back out until the hours begin, and stays charged.
 - A timesheet's hours replace the accepted ones for the cap and for rest, even if they broke either.
   Extra minutes are charged. Missed ones stay charged unless they're excused. A second timesheet
-  corrects the first.
+  corrects the first. Nothing else undoes one, even if the machine's clock is set back.
 - New terms, a transfer, a timesheet or leaving the plant withdraws and refunds any open or accepted
   hours to come that the worker can't now work. Earlier declines stay charged.
 - Canceling a posting refunds everyone, including those who declined. It can't be done once it begins.

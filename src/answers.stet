@@ -44,7 +44,10 @@ pub fn lapse(edit state: State, edit tx: Tx, key: (Text, Text)) {
 pub fn cancel(edit state: State, edit tx: Tx, id: Str) {
   posting = error.found(state.postings.get(id))
   if posting.is_canceled { fail error.conflict(code: "already_canceled") }
-  if tx.now >= moment_of(posting.hours.start) {
+
+  // A timesheet shows that they've begun, even if the clock has since been set back.
+  has_timesheet = state.offers.all().under(id).any(row => row.value().status is :recorded(_))
+  if has_timesheet or tx.now >= moment_of(posting.hours.start) {
     fail error.conflict("the hours have begun", code: "too_late")
   }
 

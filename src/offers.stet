@@ -58,6 +58,10 @@ pub fn Offer.charge(self) -> Int {
 pub fn Offer.is_taken(self) -> Bool { @status is :accepted | :recorded(_) }
 pub fn Offer.holds_place(self) -> Bool { @status is :open or @is_taken() }
 
+pub fn Offer.is_to_come(self, now: Moment) -> Bool {
+  @status is :open | :accepted and now < spans.moment_of(@hours.start)
+}
+
 pub data OfferIndexes {
   place: store.Index<(Text, Text)>,  // by posting and station
   duty: store.Index<(Text, Int)>,    // by worker and start

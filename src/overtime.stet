@@ -58,9 +58,27 @@ pub fn State.overtime_near(self, worker_id: Str, hours: Span, except: Set<Text>)
   found
 }
 
+// A worker's open and accepted offers whose hours haven't begun, with the earliest first. Hours
+// that are on a timesheet were worked, even if the clock has since been set back.
+pub fn State.offers_to_come(self, worker_id: Text, now: Moment) -> List<((Text, Text), Offer)> {
+  claim every (key, offer) in result {
+    key.1 == worker_id and @offers.row(key) == offer and offer.is_to_come(now)
+  }
+
+  claim every key: (Text, Text) {
+    if key.1 == worker_id and @offers.row(key) is some(offer) and offer.is_to_come(now) {
+      result.has((key, offer))
+    }
+  }
+
+  @duties_beginning(worker_id, spans.minute_of(now) + 1, Int.max_value())
+    .map(key => (key, @offer(key)))
+    .filter(((_, offer)) => offer.status is :open | :accepted)
+}
+
 // The keys of a worker's offers that hold hours which begin in `from..before`.
 fn State.duties_beginning(self, worker_id: Text, from: Int, before: Int) -> List<(Text, Text)> {
-  claim every key in result { key.1 == worker_id }
+  claim every key in result { key.1 == worker_id and @begins_in(key, from, before) }
   claim every a in 0..result.size {
     every b in 0..a { result[a] != result[b] }
   }
@@ -71,6 +89,7 @@ fn State.duties_beginning(self, worker_id: Text, from: Int, before: Int) -> List
 
   keys = @offers.all_by(it => it.duty).from((worker_id, from)).before((worker_id, before)).keys()
   prove every key in keys { key.1 == worker_id }
+  prove every key in keys { @begins_in(key, from, before) }
   prove every key: (Text, Text) {
     if key.1 == worker_id and @begins_in(key, from, before) { keys.has(key) }
   } by {

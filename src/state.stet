@@ -195,12 +195,3 @@ fn State.may_work_all(self, worker_id: Str, now: Moment) -> Bool {
 fn State.could_accept(self, key: (Text, Text), offer: Offer, now: Moment) -> Bool {
   offer.status is :open and now < offer.answer_by and @may_work(key, offer)
 }
-
-// A worker's open and accepted offers whose hours haven't begun, with the earliest first.
-pub fn State.offers_to_come(self, worker_id: Str, now: Moment) -> List<((Text, Text), Offer)> {
-  @offers
-    .all_by(it => it.duty)
-    .under(worker_id)
-    .from((worker_id, spans.minute_of(now) + 1))
-    .to_list()
-}

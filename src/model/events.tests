@@ -2,7 +2,6 @@
 import random { Rng }
 import time
 import tzdata
-import zone
 import ../answers
 import ../crews
 import ../offers { Timesheet }

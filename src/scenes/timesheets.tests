@@ -1,5 +1,5 @@
 import server/scenarios { move_clock }
-import ./plant { add_worker, hours, offers, post, record, tally, with_plant }
+import ./plant { add_worker, hours, offers, post, record, set_terms, tally, with_plant }
 
 with scenarios
 
@@ -48,5 +48,20 @@ test "a timesheet is for accepted hours that are over, and no minute is on two" 
     expect record(sam, first, ann, hours(1, 14, 17)) == 200
     expect record(sam, second, ann, hours(1, 16, 18)) == 409
     expect record(sam, second, ann, hours(1, 17, 18), is_excused: true) == 200 and tally(ann) == 240
+  })
+}
+
+test "hours that were worked aren't withdrawn or canceled when the clock is set back" {
+  with_plant((office, sam) => {
+    ann = add_worker(office, "ann")
+    path = post(sam, hours(1, 14, 15))
+    expect ann.accept(path) == 200
+    move_clock(6h)
+    expect record(sam, path, ann, hours(1, 14, 15)) == 200
+
+    move_clock(-2h)
+    set_terms(office, ann, `{"stations":["paint"]}`)
+    expect sam.post("{path}/cancel", "").status() == 409
+    expect offers(sam, path) == "ann recorded" and tally(ann) == 60
   })
 }
