@@ -12,7 +12,9 @@ pub type Obstacle = has_left | other_crew | unqualified | on_leave | on_duty | r
 // offered, for a week on either side.
 pub fn obstacle(worker: Worker, posting: Posting, station: Station, overtime: [Span]) -> Obstacle? {
   claim (result is none)
-    == (is_candidate(worker, posting, station) and is_safe(worker, posting, overtime))
+    == (worker.terms.stations.has(station)
+      and is_candidate(worker, posting)
+      and is_safe(worker, posting, overtime))
 
   // Whatever else is so, nobody has to be in two places, or works a week that's over their cap.
   claim if result is none {
@@ -34,10 +36,9 @@ pub fn obstacle(worker: Worker, posting: Posting, station: Station, overtime: [S
   none
 }
 
-pub spec fn is_candidate(worker: Worker, posting: Posting, station: Station) -> Bool {
+pub spec fn is_candidate(worker: Worker, posting: Posting) -> Bool {
   not worker.has_left
     and (posting.crew is none or posting.crew == worker.crew)
-    and worker.terms.stations.has(station)
     and every leave in worker.terms.leave {
       leave.end <= posting.hours.start or posting.hours.end <= leave.start
     }

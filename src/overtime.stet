@@ -11,7 +11,8 @@ pub fn State.obstacle(
   station: Station,
 ) -> Obstacle? {
   claim if @has_short_duties() {
-    (result is none) == @is_eligible(worker_id, posting_id, posting, station)
+    (result is none)
+      == (@is_qualified(worker_id, station) and @is_available(worker_id, posting_id, posting))
   }
 
   overtime = @overtime_near(worker_id, posting.hours, except: Set.of([Text(posting_id)]))
@@ -114,15 +115,15 @@ pub spec fn State.has_short_duties(self) -> Bool {
   }
 }
 
-pub spec fn State.is_eligible(
-  self,
-  worker_id: Str,
-  posting_id: Str,
-  posting: Posting,
-  station: Station,
-) -> Bool {
+pub spec fn State.is_qualified(self, worker_id: Str, station: Station) -> Bool {
+  @workers.row(worker_id) is some(worker) and worker.terms.stations.has(station)
+}
+
+// They may work any of the posting's stations that they're qualified for.
+pub spec fn State.is_available(self, worker_id: Str, posting_id: Str, posting: Posting) -> Bool {
+  opaque
   @workers.row(worker_id) is some(worker)
-    and eligibility.is_candidate(worker, posting, station)
+    and eligibility.is_candidate(worker, posting)
     and eligibility.is_safe(worker, posting, @all_overtime(worker_id, Set.of([Text(posting_id)])))
 }
 

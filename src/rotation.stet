@@ -1,6 +1,7 @@
 // Offers a posting's vacant places to the workers whose turn it is.
 import error
 import ./eligibility { Obstacle }
+import ./lines { line_for }
 import ./offers { Offer }
 import ./postings { Need, Posting }
 import ./seating { Seat, Seating }
@@ -137,37 +138,3 @@ fn record_out_of_turn(edit state: State, now: Moment, id: Str, posting: Posting)
 }
 
 data Pick { id: Text, rank: Rank, at: Size }
-
-// ## The line
-
-// One line serves all of a posting's stations.
-data Candidate {
-  id: Text,
-  rank: Rank,
-  is_qualified: List<Bool>,  // for each of the needs
-}
-
-// Those who are qualified for any of `needs` and haven't had their turn, in the order that they get
-// it.
-fn line_for(state: State, id: Str, posting: Posting, needs: [Need]) -> List<Candidate> {
-  var line = List<Candidate>(), positions = Map<Text, Size>()
-  if needs.is_empty() { return line }
-  for at, need in needs { positions[need.station] = at }
-
-  for row in state.workers.all() {
-    worker = row.value()
-    if worker.has_left or (posting.crew is some(crew) and crew != worker.crew) { continue }
-
-    var is_qualified = List.filled(needs.size, false)
-    for station in worker.terms.stations {
-      if positions.get(station) is some(at) { is_qualified[at] = true }
-    }
-
-    if is_qualified.has(true) and not state.has_had_turn(id, row.key()) {
-      line.push(Candidate { id: row.key(), rank: state.rank(row.key()), is_qualified })
-    }
-  }
-
-  line.sort_by(candidate => candidate.rank)
-  line
-}

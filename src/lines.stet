@@ -1,0 +1,158 @@
+// The line for a posting's places. One line serves all of its stations.
+import ./postings { Need, Posting }
+import ./state { State }
+import ./tallies { Rank }
+import ./workers { Station }
+
+pub data Candidate {
+  id: Text,
+  rank: Rank,
+  is_qualified: List<Bool>,  // for each of the needs
+}
+
+// Those who are qualified for any of `needs` and haven't had their turn, in the order that they get
+// it.
+pub fn line_for(state: State, id: Str, posting: Posting, needs: [Need]) -> List<Candidate> {
+  claim is_line(state, id, posting, needs, result)
+
+  var line = List<Candidate>()
+  if needs.is_empty() { return line }
+
+  positions = positions_of(needs)
+  for row in state.workers.all() {
+    invariant every candidate in line {
+      belongs(state, id, posting, needs, candidate) and not _rest.rows_left().has(candidate.id)
+    }
+
+    invariant every a in 0..line.size {
+      every b in 0..a { line[a].id != line[b].id }
+    }
+
+    invariant every worker: Text {
+      if is_wanted(state, id, posting, needs, worker) {
+        _rest.rows_left().has(worker) or is_in(line, worker)
+      }
+    }
+
+    worker = row.value()
+    if worker.has_left or (posting.crew is some(crew) and crew != worker.crew) { continue }
+
+    is_qualified = qualifications(worker.terms.stations, needs, positions)
+    if is_qualified.has(true) and not state.has_had_turn(id, row.key()) {
+      line.push(Candidate { id: row.key(), rank: state.rank(row.key()), is_qualified })
+    }
+  }
+
+  line.sort_by(candidate => candidate.rank)
+  line
+}
+
+fn positions_of(needs: [Need]) -> Map<Text, Size> {
+  claim are_positions(result, needs)
+
+  var positions = Map<Text, Size>()
+  for at, need in needs {
+    invariant are_positions(positions, needs[..at])
+
+    if positions.has(need.station) { panic("a posting lists each station once") }
+    positions[need.station] = at
+  }
+
+  positions
+}
+
+fn qualifications(stations: [Station], needs: [Need], positions: Map<Text, Size>) -> List<Bool> {
+  proved require are_positions(positions, needs)
+  claim result.size == needs.size
+  claim every at, need in needs { result[at] == stations.has(need.station) }
+
+  var is_qualified = List.filled(needs.size, false)
+  for done, station in stations {
+    invariant is_qualified.size == needs.size
+    invariant every at, need in needs { is_qualified[at] == stations[..done].has(need.station) }
+
+    if positions.get(station) is some(at) { is_qualified[at] = true }
+  }
+
+  is_qualified
+}
+
+// ## What the claims mean
+
+// It has everyone who should be in it, once each, and nobody is behind someone that they're ahead
+// of.
+pub spec fn is_line(
+  state: State,
+  id: Str,
+  posting: Posting,
+  needs: [Need],
+  line: [Candidate],
+) -> Bool {
+  all_belong = every candidate in line { belongs(state, id, posting, needs, candidate) }
+  misses_nobody = every worker: Text {
+    if is_wanted(state, id, posting, needs, worker) { is_in(line, worker) }
+  }
+
+  all_belong and misses_nobody and every later in 0..line.size {
+    every earlier in 0..later {
+      line[later].id != line[earlier].id and not is_ahead(state, line[later].id, line[earlier].id)
+    }
+  }
+}
+
+// By the tally of each one's present stint, and then by who was enrolled first.
+pub spec fn is_ahead(state: State, a: Text, b: Text) -> Bool {
+  tally(state, a) < tally(state, b)
+    or (tally(state, a) == tally(state, b) and seniority(state, a) < seniority(state, b))
+}
+
+spec fn tally(state: State, id: Text) -> Int {
+  worker = state.workers.row(id) else return 0
+  state.tallies.row((id, worker.past_crews.size))?.minutes else 0
+}
+
+spec fn seniority(state: State, id: Text) -> Int { state.workers.row(id)?.seniority else 0 }
+
+// They work here, in the posting's crew if it has one, and have no offer of it.
+pub spec fn is_waiting(state: State, id: Str, posting: Posting, worker_id: Text) -> Bool {
+  state.workers.row(worker_id) is some(worker)
+    and not worker.has_left
+    and (posting.crew is none or posting.crew == worker.crew)
+    and (state.offers.row((id, worker_id)) is not some(offer) or offer.status is :withdrawn)
+}
+
+pub spec fn is_wanted(
+  state: State,
+  id: Str,
+  posting: Posting,
+  needs: [Need],
+  worker: Text,
+) -> Bool {
+  is_waiting(state, id, posting, worker)
+    and any need in needs { state.is_qualified(worker, need.station) }
+}
+
+spec fn is_in(line: [Candidate], worker: Text) -> Bool {
+  any candidate in line { candidate.id == worker }
+}
+
+spec fn belongs(
+  state: State,
+  id: Str,
+  posting: Posting,
+  needs: [Need],
+  candidate: Candidate,
+) -> Bool {
+  is_waiting(state, id, posting, candidate.id)
+    and candidate.rank.tally == tally(state, candidate.id)
+    and candidate.rank.seniority == seniority(state, candidate.id)
+    and candidate.is_qualified.size == needs.size
+    and every at, need in needs {
+      candidate.is_qualified[at] == state.is_qualified(candidate.id, need.station)
+    }
+}
+
+spec fn are_positions(positions: Map<Text, Size>, needs: [Need]) -> Bool {
+  (every at, need in needs { positions.get(need.station) == at })
+    and every station, at in positions { at < needs.size and needs[at].station == station }
+}
