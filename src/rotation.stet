@@ -9,6 +9,7 @@ import ./skips { Reason, Skip }
 import ./spans { moment_of }
 import ./state { State }
 import ./tallies { Rank }
+import ./turns { Turns }
 import ./workers { Station }
 
 // Someone may become eligible for a vacant place in many ways, such as by training, a higher cap or
@@ -42,23 +43,13 @@ pub fn fill(edit state: State, now: Moment, id: Str) {
 // Has `fill` run straight after this change. That keeps a change short if it frees many places.
 pub fn fill_soon(edit state: State, now: Moment, id: Str) { state.retries.put(id, now) }
 
-// Each eligible worker in turn is chosen if there's room for them beside those chosen already.
-// Their stations aren't settled until the whole line has been tried.
 fn offer_places(edit state: State, now: Moment, id: Str, posting: Posting, needs: [Need]) {
   line = line_for(state, id, posting, needs)
-  var seating = Seating(needs.map(need => Size(state.vacant_places(id, need))))
-  var ineligible = List<(Size, Obstacle)>()
-  for position, candidate in line {
-    // For someone who is qualified, an obstacle is the same at every station.
-    at = seating.station_for(candidate.is_qualified) else continue
-    match state.obstacle(candidate.id, id, posting, needs[at].station) {
-      some(obstacle) => ineligible.push((position, obstacle))
-      none => seating.add(Seat { who: position, is_qualified: candidate.is_qualified, station: at })
-    }
-  }
+  places = needs.map(need => Size(state.vacant_places(id, need)))
+  Turns { seats, ineligible } = turns.choose(state, id, posting, needs, places, line)
 
   var reached = List.filled(needs.size, 0)  // how far down the line each station went
-  for seat in seating.seats {
+  for seat in seats {
     state.offers.put((id, line[seat.who].id), new_offer(now, posting, needs[seat.station].station))
     reached[seat.station] = max(reached[seat.station], seat.who)
   }

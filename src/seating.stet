@@ -139,11 +139,24 @@ spec fn seated_at(seats: [Seat], station: Int) -> Int {
 }
 
 // Everyone has a separate place that they're qualified for.
-spec fn is_valid(places: [Size], seats: [Seat]) -> Bool {
+pub spec fn is_valid(places: [Size], seats: [Seat]) -> Bool {
   (every seat in seats {
     seat.station < places.size and can_work(seat.is_qualified, seat.station)
   }) and every station in 0..places.size { seated_at(seats, station) <= places[station] }
 }
+
+// Whether the worker `who` and those seated who have lower numbers could all have separate places,
+// in any seating at all.
+pub spec fn fits_in(places: [Size], seats: [Seat], who: Int, is_qualified: List<Bool>) -> Bool {
+  opaque
+  any other: List<Seat> {
+    is_valid(places, other)
+      and qualifications(other) == qualifications(ahead_of(seats, who)) + [is_qualified]
+  }
+}
+
+spec fn ahead_of(seats: [Seat], who: Int) -> [Seat] { seats.filter(seat => seat.who < who) }
+spec fn qualifications(seats: [Seat]) -> [List<Bool>] { seats.map(seat => seat.is_qualified) }
 
 spec fn same_workers(a: [Seat], b: [Seat]) -> Bool {
   a.size == b.size and every at in 0..a.size {
@@ -197,11 +210,15 @@ spec fn misses_no_room(places: [Size], seats: [Seat], room: [Room]) -> Bool {
 pub proof fn no_seating_fits(seating: Seating, newcomer: Seat, other: [Seat]) {
   require newcomer.is_qualified.size == seating.places.size
   require seating.station_for(newcomer.is_qualified) is none
-  require same_workers(other, seating.seats + [newcomer])
+  require qualifications(other) == qualifications(seating.seats) + [newcomer.is_qualified]
   claim not is_valid(seating.places, other)
 
   if is_valid(seating.places, other) {
     (seats, room) = (seating.seats, seating.room)
+    prove other.size == seats.size + 1
+    prove every at in 0..seats.size { qualifications(other)[at] == seats[at].is_qualified }
+    prove every at in 0..seats.size { other[at].is_qualified == seats[at].is_qualified }
+    prove qualifications(other)[seats.size] == newcomer.is_qualified
     full_hold_no_more(seats, other, room, room.size)
     prove every at in 0..seats.size {
       if is_full(room, seats[at].station) { is_full(room, other[at].station) }
@@ -209,6 +226,43 @@ pub proof fn no_seating_fits(seating: Seating, newcomer: Seat, other: [Seat]) {
 
     prove is_full(room, other[seats.size].station)  // The newcomer is the one too many.
   }
+}
+
+pub proof fn is_turned_away(seating: Seating, who: Size, is_qualified: List<Bool>) {
+  require is_qualified.size == seating.places.size, seating.station_for(is_qualified) is none
+  require every seat in seating.seats { seat.who < who }
+  claim not fits_in(seating.places, seating.seats, who, is_qualified)
+
+  prove ahead_of(seating.seats, who) == seating.seats
+  prove every other: List<Seat> {
+    if qualifications(other) == qualifications(seating.seats) + [is_qualified] {
+      not is_valid(seating.places, other)
+    }
+  } by {
+    no_seating_fits(seating, Seat { who, is_qualified, station: 0 }, other)
+  }
+}
+
+pub proof fn later_workers_dont_matter(
+  places: [Size],
+  before: [Seat],
+  after: [Seat],
+  newcomer: Seat,
+  who: Int,
+  is_qualified: List<Bool>,
+) {
+  require same_workers(after, before + [newcomer]), who <= newcomer.who
+  claim fits_in(places, after, who, is_qualified) == fits_in(places, before, who, is_qualified)
+
+  same_ahead(after, before + [newcomer], who)
+  prove ahead_of(before + [newcomer], who) == ahead_of(before, who)
+}
+
+proof fn same_ahead(a: [Seat], b: [Seat], who: Int) {
+  require same_workers(a, b)
+  claim qualifications(ahead_of(a, who)) == qualifications(ahead_of(b, who))
+
+  if a.size > 0 { same_ahead(a[..a.size - 1], b[..b.size - 1], who) }
 }
 
 spec fn at_full(seats: [Seat], room: [Room], below: Int) -> Int {
