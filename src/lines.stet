@@ -25,7 +25,7 @@ pub fn line_for(state: State, id: Str, posting: Posting, needs: [Need]) -> List<
     }
 
     invariant every a in 0..line.size {
-      every b in 0..a { line[a].id != line[b].id }
+      every b in 0..a { line[b].id < line[a].id }
     }
 
     invariant every worker: Text {
@@ -94,16 +94,14 @@ pub spec fn is_line(
   }
 
   all_belong and misses_nobody and every later in 0..line.size {
-    every earlier in 0..later {
-      line[later].id != line[earlier].id and not is_ahead(state, line[later].id, line[earlier].id)
-    }
+    every earlier in 0..later { is_ahead(state, line[earlier].id, line[later].id) }
   }
 }
 
-// By the tally of each one's present stint, and then by who was enrolled first.
+// By the tally of each one's present stint, and then by who was enrolled first. No two were
+// enrolled together, but a proof covers any rows at all, so the ids settle such a tie.
 pub spec fn is_ahead(state: State, a: Text, b: Text) -> Bool {
-  tally(state, a) < tally(state, b)
-    or (tally(state, a) == tally(state, b) and seniority(state, a) < seniority(state, b))
+  (tally(state, a), seniority(state, a), a) < (tally(state, b), seniority(state, b), b)
 }
 
 spec fn tally(state: State, id: Text) -> Int {

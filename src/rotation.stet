@@ -1,9 +1,10 @@
 // Offers a posting's vacant places to the workers whose turn it is.
 import error
 import ./eligibility { Obstacle }
-import ./lines { line_for }
+import ./fairness { asks_someone, goes_in_turn, lists_just_the_passed_over }
+import ./lines { Candidate, is_line, line_for }
 import ./offers { Offer }
-import ./postings { Need, Posting }
+import ./postings { Need, Places, Posting }
 import ./seating { Seat, Seating }
 import ./skips { Reason, Skip }
 import ./spans { moment_of }
@@ -29,40 +30,139 @@ pub fn post(edit state: State, now: Moment, id: Str, posting: Posting) {
 }
 
 pub fn fill(edit state: State, now: Moment, id: Str) {
+  claim if (old state).has_short_duties() and state.postings.row(id) is some(posted) {
+    goes_in_turn(old state, state, id, posted)
+      and lists_just_the_passed_over(old state, state, id, posted)
+      and (posted.is_canceled
+        or now >= moment_of(posted.hours.start)
+        or every need in vacant_needs(old state, id, posted) {
+          asks_someone(old state, state, id, posted, need.station)
+        })
+  }
+
   state.retries.remove(id)
   posting = state.posting(id)
   if posting.is_canceled or now >= moment_of(posting.hours.start) { return }
 
-  needs = posting.needs.filter(need => state.vacant_places(id, need) > 0)
+  needs = vacant_needs(state, id, posting)
   offer_places(edit state, now, id, posting, needs)
   if needs.any(need => state.vacant_places(id, need) > 0) {
     state.retries.put(id, now + retry_interval)
   }
 }
 
+fn vacant_needs(state: State, id: Str, posting: Posting) -> List<Need> {
+  posting.needs.filter(need => state.vacant_places(id, need) > 0)
+}
+
 // Has `fill` run straight after this change. That keeps a change short if it frees many places.
 pub fn fill_soon(edit state: State, now: Moment, id: Str) { state.retries.put(id, now) }
 
+// Each of `needs` has a vacant place.
 fn offer_places(edit state: State, now: Moment, id: Str, posting: Posting, needs: [Need]) {
-  line = line_for(state, id, posting, needs)
-  places = needs.map(need => Size(state.vacant_places(id, need)))
-  Turns { seats, ineligible } = turns.choose(state, id, posting, needs, places, line)
+  claim if (old state).has_short_duties() {
+    goes_in_turn(old state, state, id, posting)
+      and lists_just_the_passed_over(old state, state, id, posting)
+      and every need in needs { asks_someone(old state, state, id, posting, need.station) }
+  }
 
-  var reached = List.filled(needs.size, 0)  // how far down the line each station went
-  for seat in seats {
+  line = line_for(state, id, posting, needs)
+  places = needs.map(need => Size(Places(state.vacant_places(id, need))))
+  chosen = turns.choose(state, id, posting, needs, places, line)
+  save_offers(edit state, now, id, posting, needs, line, chosen.seats)
+  list_passed_over(edit state, now, id, needs, line, chosen)
+  proof {
+    if (old state).has_short_duties() {
+      fairness.follows(old state, state, id, posting, needs, places, line, chosen)
+    }
+  }
+}
+
+fn save_offers(
+  edit state: State,
+  now: Moment,
+  id: Str,
+  posting: Posting,
+  needs: [Need],
+  line: [Candidate],
+  seats: [Seat],
+) {
+  proved require is_line(state, id, posting, needs, line) and turns.are_in_order(seats, line.size)
+  proved require every seat in seats { seat.station < needs.size }
+  claim fairness.are_saved(old state, state, id, needs, line, seats)
+
+  for done, seat in seats {
+    invariant fairness.are_saved(old state, state, id, needs, line, seats[..done])
+
+    prove every earlier in seats[..done] { line[earlier.who].id != line[seat.who].id }
+    prove state.offers.row((id, line[seat.who].id))
+      == (old state).offers.row((id, line[seat.who].id))
     state.offers.put((id, line[seat.who].id), new_offer(now, posting, needs[seat.station].station))
+  }
+}
+
+// Someone who isn't eligible has only been skipped if their station went to someone behind them.
+fn list_passed_over(
+  edit state: State,
+  now: Moment,
+  id: Str,
+  needs: [Need],
+  line: [Candidate],
+  chosen: Turns,
+) {
+  proved require every (position, _) in chosen.ineligible { position < line.size }
+  claim fairness.are_listed(old state, state, id, line, chosen.seats, chosen.ineligible)
+
+  reached = furthest(chosen.seats, needs.size)
+  for done, (position, obstacle) in chosen.ineligible {
+    invariant fairness.are_listed(
+      old state,
+      state,
+      id,
+      line,
+      chosen.seats,
+      chosen.ineligible[..done],
+    )
+
+    gone_past = station_gone_past(reached, position, line[position].is_qualified)
+    prove (gone_past is not none) == fairness.has_gone_past(chosen.seats, position, line[position])
+    if gone_past is some(at) {
+      record_skip(edit state, now, id, line[position].id, needs[at].station, :ineligible(obstacle))
+    }
+  }
+}
+
+// How far down the line each station went.
+fn furthest(seats: [Seat], stations: Size) -> List<Int> {
+  claim result.size == stations
+  claim every seat in seats { seat.station < stations and seat.who <= result[seat.station] }
+  claim every at, who in result {
+    who == 0 or any seat in seats { seat.station == at and seat.who == who }
+  }
+
+  var reached = List.filled(stations, 0)
+  for done, seat in seats {
+    invariant reached.size == stations
+    invariant every each in seats[..done] {
+      each.station < stations and each.who <= reached[each.station]
+    }
+
+    invariant every at, who in reached {
+      who == 0 or any each in seats { each.station == at and each.who == who }
+    }
+
     reached[seat.station] = max(reached[seat.station], seat.who)
   }
 
-  // Someone who isn't eligible has only been skipped if their station went to someone behind them.
-  for (position, obstacle) in ineligible {
-    for at, need in needs {
-      if line[position].is_qualified[at] and position < reached[at] {
-        record_skip(edit state, now, id, line[position].id, need.station, :ineligible(obstacle))
-        break
-      }
-    }
+  reached
+}
+
+fn station_gone_past(reached: [Int], position: Size, is_qualified: [Bool]) -> Size? {
+  for at, who in reached {
+    if is_qualified[at] and position < who { return at }
   }
+
+  none
 }
 
 fn new_offer(now: Moment, posting: Posting, station: Station) -> Offer {

@@ -130,11 +130,11 @@ fn find_room(places: [Size], seats: [Seat]) -> List<Room> {
 
 // ## What the claims mean
 
-spec fn can_work(is_qualified: [Bool], station: Int) -> Bool {
+pub spec fn can_work(is_qualified: [Bool], station: Int) -> Bool {
   0 <= station < is_qualified.size and is_qualified[station]
 }
 
-spec fn seated_at(seats: [Seat], station: Int) -> Int {
+pub spec fn seated_at(seats: [Seat], station: Int) -> Int {
   seats.count(seat => seat.station == station)
 }
 
@@ -149,11 +149,13 @@ pub spec fn is_valid(places: [Size], seats: [Seat]) -> Bool {
 // in any seating at all.
 pub spec fn fits_in(places: [Size], seats: [Seat], who: Int, is_qualified: List<Bool>) -> Bool {
   opaque
-  any other: List<Seat> {
-    is_valid(places, other)
-      and qualifications(other) == qualifications(ahead_of(seats, who)) + [is_qualified]
+  any other: AnySeating {
+    is_valid(places, other.seats)
+      and qualifications(other.seats) == qualifications(ahead_of(seats, who)) + [is_qualified]
   }
 }
+
+spec data AnySeating { seats: List<Seat> }
 
 spec fn ahead_of(seats: [Seat], who: Int) -> [Seat] { seats.filter(seat => seat.who < who) }
 spec fn qualifications(seats: [Seat]) -> [List<Bool>] { seats.map(seat => seat.is_qualified) }
@@ -234,12 +236,12 @@ pub proof fn is_turned_away(seating: Seating, who: Size, is_qualified: List<Bool
   claim not fits_in(seating.places, seating.seats, who, is_qualified)
 
   prove ahead_of(seating.seats, who) == seating.seats
-  prove every other: List<Seat> {
-    if qualifications(other) == qualifications(seating.seats) + [is_qualified] {
-      not is_valid(seating.places, other)
+  prove every other: AnySeating {
+    if qualifications(other.seats) == qualifications(seating.seats) + [is_qualified] {
+      not is_valid(seating.places, other.seats)
     }
   } by {
-    no_seating_fits(seating, Seat { who, is_qualified, station: 0 }, other)
+    no_seating_fits(seating, Seat { who, is_qualified, station: 0 }, other.seats)
   }
 }
 
@@ -256,6 +258,39 @@ pub proof fn later_workers_dont_matter(
 
   same_ahead(after, before + [newcomer], who)
   prove ahead_of(before + [newcomer], who) == ahead_of(before, who)
+}
+
+// A worker fits in if a place that they could work is vacant, or has gone to someone behind them.
+pub proof fn could_take_place(
+  places: [Size],
+  seats: [Seat],
+  who: Size,
+  is_qualified: List<Bool>,
+  station: Size,
+) {
+  require is_valid(places, seats), station < places.size, can_work(is_qualified, station)
+  require seated_at(seats, station) < places[station]
+    or any seat in seats { seat.station == station and who < seat.who }
+  claim fits_in(places, seats, who, is_qualified)
+
+  ahead = ahead_of(seats, who)
+  other = AnySeating { seats: ahead + [Seat { who, is_qualified, station }] }
+  prove every each in 0..places.size {
+    seated_at(ahead, each) + Int(each == station) <= places[each]
+  } by {
+    fewer_ahead(seats, who, each)
+  }
+
+  prove is_valid(places, other.seats)
+  prove qualifications(other.seats) == qualifications(ahead) + [is_qualified]
+}
+
+proof fn fewer_ahead(seats: [Seat], who: Int, station: Int) {
+  claim seated_at(ahead_of(seats, who), station)
+      + Int(any seat in seats { seat.station == station and who < seat.who })
+    <= seated_at(seats, station)
+
+  if seats.size > 0 { fewer_ahead(seats[..seats.size - 1], who, station) }
 }
 
 proof fn same_ahead(a: [Seat], b: [Seat], who: Int) {

@@ -19,24 +19,23 @@ pub fn choose(
   line: [Candidate],
 ) -> Turns {
   proved require places.size == needs.size and is_line(state, id, posting, needs, line)
-  claim is_valid(places, result.seats) and are_in_order(result.seats, line.size)
+  claim are_seated(result.seats, places, line)
   claim every (position, _) in result.ineligible { position < line.size }
+  claim if state.has_short_duties() { are_fair(state, id, posting, places, line, result) }
+
+  // No place stays vacant while someone who could work it goes without.
   claim if state.has_short_duties() {
     every position, candidate in line {
-      is_fair(
-        result.seats,
-        result.ineligible,
-        places,
-        position,
-        candidate,
-        state.is_available(candidate.id, id, posting),
-      )
+      if state.is_available(candidate.id, id, posting) and not is_chosen(result.seats, position) {
+        has_no_vacancy(places, result.seats, candidate)
+      }
     }
   }
 
   var plan = Seating(places), ineligible = List<(Size, Obstacle)>()
   for position, candidate in line {
     invariant plan.places == places and are_in_order(plan.seats, position)
+    invariant every seat in plan.seats { seat.is_qualified == line[seat.who].is_qualified }
     invariant every (earlier, _) in ineligible { earlier < position }
     invariant if state.has_short_duties() {
       every earlier in 0..position {
@@ -86,14 +85,45 @@ pub fn choose(
     prove plan.seats[before.size].who == position
   }
 
+  prove every position in 0..line.size {
+    every at in 0..places.size {
+      if line[position].is_qualified[at] and seating.seated_at(plan.seats, at) < places[at] {
+        fits_in(places, plan.seats, position, line[position].is_qualified)
+      }
+    }
+  } by {
+    seating.could_take_place(places, plan.seats, position, line[position].is_qualified, at)
+  }
+
   Turns { seats: plan.seats, ineligible }
 }
 
 // ## What the claims mean
 
+// Those who are chosen have separate places that they're qualified for, and one each.
+pub spec fn are_seated(seats: [Seat], places: [Size], line: [Candidate]) -> Bool {
+  is_valid(places, seats)
+    and are_in_order(seats, line.size)
+    and every seat in seats { seat.is_qualified == line[seat.who].is_qualified }
+}
+
+pub spec fn are_fair(
+  state: State,
+  id: Str,
+  posting: Posting,
+  places: [Size],
+  line: [Candidate],
+  chosen: Turns,
+) -> Bool {
+  every position, candidate in line {
+    is_available = state.is_available(candidate.id, id, posting)
+    is_fair(chosen.seats, chosen.ineligible, places, position, candidate, is_available)
+  }
+}
+
 // Only an eligible worker is chosen, and only an ineligible one is noted as such. Anyone who would
 // fit in beside those who are chosen ahead of them is one or the other.
-pub spec fn is_fair(
+spec fn is_fair(
   seats: [Seat],
   ineligible: [(Size, Obstacle)],
   places: [Size],
@@ -105,6 +135,12 @@ pub spec fn is_fair(
   is_noted = any (noted, _) in ineligible { noted == position }
   (if is_available { not is_noted } else { not has_seat })
     and (has_seat or is_noted or not fits_in(places, seats, position, candidate.is_qualified))
+}
+
+spec fn has_no_vacancy(places: [Size], seats: [Seat], candidate: Candidate) -> Bool {
+  every at, count in places {
+    if seating.can_work(candidate.is_qualified, at) { seating.seated_at(seats, at) == count }
+  }
 }
 
 pub spec fn is_chosen(seats: [Seat], position: Int) -> Bool {

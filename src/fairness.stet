@@ -1,0 +1,250 @@
+// What workers can count on when places are offered, in terms of the rows that are stored `before`
+// and `after`. None of this runs. rotation.stet claims it.
+import ./eligibility { Obstacle }
+import ./lines { Candidate, is_ahead, is_line, is_waiting }
+import ./postings { Need, Posting }
+import ./seating { Seat, can_work, seated_at }
+import ./state { State }
+import ./turns { Turns }
+import ./workers { Station }
+
+// A new offer is for someone eligible who hadn't had their turn, and passes over nobody who is
+// eligible. No other offer changes.
+pub spec fn goes_in_turn(before: State, after: State, id: Str, posting: Posting) -> Bool {
+  only_to_eligible = every key: (Text, Text) {
+    after.offers.row(key) == before.offers.row(key)
+      or (key.0 == id
+        and is_waiting(before, id, posting, key.1)
+        and before.is_available(key.1, id, posting)
+        and after.offers.row(key) is some(offer)
+        and offer.status is :open
+        and before.is_qualified(key.1, offer.station))
+  }
+
+  only_to_eligible and every worker: Text {
+    if is_passed_over(before, after, id, posting, worker) {
+      not before.is_available(worker, id, posting)
+    }
+  }
+}
+
+// Everyone who is passed over is on the stewards' list, and it changes in no other way.
+pub spec fn lists_just_the_passed_over(
+  before: State,
+  after: State,
+  id: Str,
+  posting: Posting,
+) -> Bool {
+  every key: (Text, Text) {
+    if before.skips.row(key) is none
+        and key.0 == id
+        and is_passed_over(before, after, id, posting, key.1) {
+      after.skips.row(key)?.reason is some(:ineligible(_))
+    } else {
+      after.skips.row(key) == before.skips.row(key)
+    }
+  }
+}
+
+// If someone who is eligible for the station is left waiting, there's a new offer of it. So
+// offering nothing won't do.
+pub spec fn asks_someone(
+  before: State,
+  after: State,
+  id: Str,
+  posting: Posting,
+  station: Station,
+) -> Bool {
+  every worker: Text {
+    if is_left_waiting(before, after, id, posting, station, worker) {
+      any other: Text { has_new_offer(before, after, (id, other), station) }
+    }
+  }
+}
+
+spec fn is_left_waiting(
+  before: State,
+  after: State,
+  id: Str,
+  posting: Posting,
+  station: Station,
+  worker: Text,
+) -> Bool {
+  is_waiting(after, id, posting, worker)
+    and before.is_qualified(worker, station)
+    and before.is_available(worker, id, posting)
+}
+
+spec fn has_new_offer(before: State, after: State, key: (Text, Text), station: Station) -> Bool {
+  after.offers.row(key)?.station == station and after.offers.row(key) != before.offers.row(key)
+}
+
+// They have no offer, and someone behind them has a new one, of a station that they're qualified
+// for.
+spec fn is_passed_over(
+  before: State,
+  after: State,
+  id: Str,
+  posting: Posting,
+  worker: Text,
+) -> Bool {
+  is_waiting(after, id, posting, worker)
+    and any other: Text { went_to(before, after, id, worker, other) }
+}
+
+spec fn went_to(before: State, after: State, id: Str, worker: Text, other: Text) -> Bool {
+  after.offers.row((id, other)) is some(offer)
+    and before.offers.row((id, other)) != offer
+    and before.is_qualified(worker, offer.station)
+    and is_ahead(before, worker, other)
+}
+
+// ## How that follows from the line and the seats
+
+// Each seat has become an open offer, and no other offer has changed.
+pub spec fn are_saved(
+  before: State,
+  after: State,
+  id: Str,
+  needs: [Need],
+  line: [Candidate],
+  seats: [Seat],
+) -> Bool {
+  has_each = every seat in seats {
+    seat.who < line.size
+      and seat.station < needs.size
+      and after.offers.row((id, line[seat.who].id)) is some(offer)
+      and offer.status is :open
+      and offer.station == needs[seat.station].station
+  }
+
+  has_no_others = every key: (Text, Text) {
+    after.offers.row(key) == before.offers.row(key)
+      or (key.0 == id and any seat in seats { line.get(seat.who)?.id == key.1 })
+  }
+
+  has_each and has_no_others
+}
+
+pub spec fn has_gone_past(seats: [Seat], position: Int, candidate: Candidate) -> Bool {
+  any seat in seats {
+    position < seat.who and can_work(candidate.is_qualified, seat.station)
+  }
+}
+
+pub spec fn are_listed(
+  before: State,
+  after: State,
+  id: Str,
+  line: [Candidate],
+  seats: [Seat],
+  ineligible: [(Size, Obstacle)],
+) -> Bool {
+  every key: (Text, Text) {
+    if before.skips.row(key) is none
+        and key.0 == id
+        and is_skipped(line, seats, ineligible, key.1) {
+      after.skips.row(key)?.reason is some(:ineligible(_))
+    } else {
+      after.skips.row(key) == before.skips.row(key)
+    }
+  }
+}
+
+spec fn is_skipped(
+  line: [Candidate],
+  seats: [Seat],
+  ineligible: [(Size, Obstacle)],
+  worker: Text,
+) -> Bool {
+  any (position, _) in ineligible {
+    position < line.size
+      and line[position].id == worker
+      and has_gone_past(seats, position, line[position])
+  }
+}
+
+pub proof fn follows(
+  before: State,
+  after: State,
+  id: Str,
+  posting: Posting,
+  needs: [Need],
+  places: [Size],
+  line: [Candidate],
+  chosen: Turns,
+) {
+  require identical(after.workers, before.workers), is_line(before, id, posting, needs, line)
+  require places.size == needs.size
+  require turns.are_seated(chosen.seats, places, line),
+    turns.are_fair(before, id, posting, places, line, chosen)
+  require are_saved(before, after, id, needs, line, chosen.seats)
+  require are_listed(before, after, id, line, chosen.seats, chosen.ineligible)
+  claim goes_in_turn(before, after, id, posting)
+  claim lists_just_the_passed_over(before, after, id, posting)
+  claim every at, need in needs {
+    places[at] == 0 or asks_someone(before, after, id, posting, need.station)
+  }
+
+  seats = chosen.seats
+  prove every worker: Text {
+    if is_waiting(after, id, posting, worker) { is_waiting(before, id, posting, worker) }
+  }
+
+  prove every position, candidate in line {
+    is_waiting(after, id, posting, candidate.id) == not turns.is_chosen(seats, position)
+  }
+
+  prove every worker: Text {
+    if is_passed_over(before, after, id, posting, worker) {
+      not before.is_available(worker, id, posting)
+        and is_skipped(line, seats, chosen.ineligible, worker)
+    }
+  } by {
+    prove any seat in seats { went_to(before, after, id, worker, line[seat.who].id) }
+    if seats.first_where(each => went_to(before, after, id, worker, line[each.who].id))
+        is some(seat) {
+      prove before.is_qualified(worker, needs[seat.station].station)
+      prove lines.is_wanted(before, id, posting, needs, worker)
+      if line.find_where(candidate => candidate.id == worker) is some(position) {
+        prove position < seat.who
+        seating.could_take_place(places, seats, position, line[position].is_qualified, seat.station)
+        prove has_gone_past(seats, position, line[position])
+      }
+    }
+  }
+
+  prove every worker: Text {
+    if is_skipped(line, seats, chosen.ineligible, worker) {
+      is_passed_over(before, after, id, posting, worker)
+    }
+  } by {
+    if line.find_where(candidate => candidate.id == worker) is some(position) {
+      prove has_gone_past(seats, position, line[position]) and not turns.is_chosen(seats, position)
+      if seats.first_where(
+        each => position < each.who and can_work(line[position].is_qualified, each.station)
+      ) is some(seat) {
+        prove went_to(before, after, id, worker, line[seat.who].id)
+      }
+    }
+  }
+
+  prove every at in 0..needs.size {
+    every worker: Text {
+      if places[at] > 0 and is_left_waiting(before, after, id, posting, needs[at].station, worker) {
+        any other: Text { has_new_offer(before, after, (id, other), needs[at].station) }
+      }
+    }
+  } by {
+    prove lines.is_wanted(before, id, posting, needs, worker)
+    if line.find_where(candidate => candidate.id == worker) is some(position)
+        and seated_at(seats, at) == 0 {
+      seating.could_take_place(places, seats, position, line[position].is_qualified, at)
+    }
+
+    prove seated_at(seats, at) > 0
+    if seats.first_where(each => each.station == at) is some(seat) {
+      prove has_new_offer(before, after, (id, line[seat.who].id), needs[at].station)
+    }
+  }
+}
