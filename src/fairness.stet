@@ -4,6 +4,7 @@ import ./eligibility { Obstacle }
 import ./lines { Candidate, is_ahead, is_line, is_waiting }
 import ./postings { Need, Posting }
 import ./seating { Seat, can_work, seated_at }
+import ./skips { Skip }
 import ./state { State }
 import ./turns { Turns }
 import ./workers { Station }
@@ -97,6 +98,43 @@ spec fn went_to(before: State, after: State, id: Str, worker: Text, other: Text)
     and before.offers.row((id, other)) != offer
     and before.is_qualified(worker, offer.station)
     and is_ahead(before, worker, other)
+}
+
+// ## Picks
+
+// `skip` is the row that `key` should have once a posting's picks are accounted for. Anyone who was
+// jumped is listed. If they're eligible, the row names just the picks who jumped them.
+pub spec fn is_listed_for_picks(
+  before: State,
+  id: Str,
+  posting: Posting,
+  key: (Text, Text),
+  skip: Skip?,
+) -> Bool {
+  (posting_id, worker) = key
+  if before.skips.row(key) is not none
+      or posting_id != id
+      or not was_jumped(before, id, posting, worker) {
+    return skip == before.skips.row(key)
+  }
+
+  listed = skip else return false
+  if not before.is_available(worker, id, posting) { return listed.reason is :ineligible(_) }
+  :out_of_turn(picks) = listed.reason else return false
+  listed.settlement is none and every pick: Text {
+    picks.has(pick) == is_picked_over(before, posting.needs, worker, pick)
+  }
+}
+
+pub spec fn was_jumped(state: State, id: Str, posting: Posting, worker: Text) -> Bool {
+  is_waiting(state, id, posting, worker)
+    and any pick: Text { is_picked_over(state, posting.needs, worker, pick) }
+}
+
+pub spec fn is_picked_over(state: State, needs: [Need], worker: Text, pick: Text) -> Bool {
+  lines.outranks(state, worker, pick) and any need in needs {
+    need.picks.has(pick) and state.is_qualified(worker, need.station)
+  }
 }
 
 // ## How that follows from the line and the seats

@@ -98,10 +98,18 @@ pub spec fn is_line(
   }
 }
 
-// By the tally of each one's present stint, and then by who was enrolled first. No two were
-// enrolled together, but a proof covers any rows at all, so the ids settle such a tie.
+// No two workers were enrolled together, but a proof covers any rows at all. Ids settle such a tie.
 pub spec fn is_ahead(state: State, a: Text, b: Text) -> Bool {
-  (tally(state, a), seniority(state, a), a) < (tally(state, b), seniority(state, b), b)
+  outranks(state, a, b) or (not outranks(state, b, a) and a < b)
+}
+
+// By the tally of each one's present stint, and then by who was enrolled first.
+pub spec fn outranks(state: State, a: Text, b: Text) -> Bool {
+  (tally(state, a), seniority(state, a)) < (tally(state, b), seniority(state, b))
+}
+
+pub spec fn is_rank(state: State, id: Text, rank: Rank) -> Bool {
+  rank.tally == tally(state, id) and rank.seniority == seniority(state, id)
 }
 
 spec fn tally(state: State, id: Text) -> Int {
@@ -130,7 +138,7 @@ pub spec fn is_wanted(
     and any need in needs { state.is_qualified(worker, need.station) }
 }
 
-spec fn is_in(line: [Candidate], worker: Text) -> Bool {
+pub spec fn is_in(line: [Candidate], worker: Text) -> Bool {
   any candidate in line { candidate.id == worker }
 }
 
@@ -142,8 +150,7 @@ spec fn belongs(
   candidate: Candidate,
 ) -> Bool {
   is_waiting(state, id, posting, candidate.id)
-    and candidate.rank.tally == tally(state, candidate.id)
-    and candidate.rank.seniority == seniority(state, candidate.id)
+    and is_rank(state, candidate.id, candidate.rank)
     and candidate.is_qualified.size == needs.size
     and every at, need in needs {
       candidate.is_qualified[at] == state.is_qualified(candidate.id, need.station)

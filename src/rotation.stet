@@ -1,7 +1,9 @@
 // Offers a posting's vacant places to the workers whose turn it is.
 import error
 import ./eligibility { Obstacle }
-import ./fairness { asks_someone, goes_in_turn, lists_just_the_passed_over }
+import ./fairness {
+  asks_someone, goes_in_turn, is_listed_for_picks, is_picked_over, lists_just_the_passed_over,
+}
 import ./lines { Candidate, is_line, line_for }
 import ./offers { Offer }
 import ./postings { Need, Places, Posting }
@@ -209,23 +211,88 @@ fn offer_to_pick(
 
 // Lists those who were ahead of a pick, and didn't get one of the posting's other places.
 fn record_out_of_turn(edit state: State, now: Moment, id: Str, posting: Posting) {
-  needs = posting.needs.filter(need => not need.picks.is_empty())
-  var picks = List<Pick>()
-  for at, need in needs {
-    for pick in need.picks { picks.push(Pick { id: pick, rank: state.rank(pick), at }) }
+  claim if (old state).has_short_duties() {
+    every key: (Text, Text) {
+      is_listed_for_picks(old state, id, posting, key, state.skips.row(key))
+    }
   }
 
-  for candidate in line_for(state, id, posting, needs) {
+  needs = posting.needs.filter(need => not need.picks.is_empty())
+  picks = picks_of(state, needs)
+  line = line_for(state, id, posting, needs)
+  for done, candidate in line {
+    invariant every key: (Text, Text) {
+      if key.0 == id and lines.is_in(line[..done], key.1) {
+        not (old state).has_short_duties()
+          or is_listed_for_picks(old state, id, posting, key, state.skips.row(key))
+      } else {
+        state.skips.row(key) == (old state).skips.row(key)
+      }
+    }
+
+    prove not lines.is_in(line[..done], candidate.id)
     behind = picks.filter(pick => candidate.is_qualified[pick.at] and candidate.rank < pick.rank)
+    names = behind.map(pick => pick.id)
+    prove every pick: Text {
+      names.has(pick) == is_picked_over(old state, needs, candidate.id, pick)
+    }
+
+    prove every pick: Text {
+      names.has(pick) == is_picked_over(old state, posting.needs, candidate.id, pick)
+    }
+
     first = behind.first() else continue
+    prove names.has(first.id)
     station = needs[first.at].station
+    prove state.is_available(candidate.id, id, posting)
+      == (old state).is_available(candidate.id, id, posting)
     reason: Reason = match state.obstacle(candidate.id, id, posting, station) {
       some(obstacle) => :ineligible(obstacle)
-      none => :out_of_turn(behind.map(pick => pick.id))
+      none => :out_of_turn(names)
     }
 
     record_skip(edit state, now, id, candidate.id, station, reason)
   }
+
+  prove every worker: Text {
+    if fairness.was_jumped(old state, id, posting, worker) {
+      lines.is_wanted(old state, id, posting, needs, worker)
+    }
+  }
 }
 
+// `at` is the position of their station in the needs.
 data Pick { id: Text, rank: Rank, at: Size }
+
+fn picks_of(state: State, needs: [Need]) -> List<Pick> {
+  claim every pick in result { is_pick(state, needs, pick) }
+  claim every at, need in needs { has_picks(result, at, need.picks) }
+
+  var picks = List<Pick>()
+  for at, need in needs {
+    invariant every pick in picks { is_pick(state, needs, pick) }
+    invariant every earlier in 0..at { has_picks(picks, earlier, needs[earlier].picks) }
+
+    for done, id in need.picks {
+      invariant every pick in picks { is_pick(state, needs, pick) }
+      invariant every earlier in 0..at { has_picks(picks, earlier, needs[earlier].picks) }
+      invariant has_picks(picks, at, need.picks[..done])
+
+      picks.push(Pick { id, rank: state.rank(id), at })
+    }
+  }
+
+  picks
+}
+
+spec fn is_pick(state: State, needs: [Need], pick: Pick) -> Bool {
+  pick.at < needs.size
+    and needs[pick.at].picks.has(pick.id)
+    and lines.is_rank(state, pick.id, pick.rank)
+}
+
+spec fn has_picks(picks: [Pick], at: Int, ids: [Text]) -> Bool {
+  every id in ids {
+    any pick in picks { pick.id == id and pick.at == at }
+  }
+}

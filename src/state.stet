@@ -172,6 +172,13 @@ pub fn State.has_had_turn(self, posting_id: Str, worker_id: Str) -> Bool {
 // A posting's hours are owed to someone who was skipped for a pick, once that pick has taken them.
 // Nothing is owed if they came to have their own turn after all.
 pub fn State.minutes_owed(self, key: (Text, Text), skip: Skip) -> Int {
+  claim (result != 0) == any pick: Text { @is_owed_for(key, skip, pick) }
+  claim result == 0 or any pick: Text {
+    @is_owed_for(key, skip, pick)
+      and @offers.row((key.0, pick)) is some(offer)
+      and result == offer.hours.end - offer.hours.start
+  }
+
   (posting_id, worker_id) = key
   :out_of_turn(picks) = skip.reason else return 0
   if skip.settlement is not none or @has_had_turn(posting_id, worker_id) { return 0 }
@@ -180,6 +187,15 @@ pub fn State.minutes_owed(self, key: (Text, Text), skip: Skip) -> Int {
     .map(pick => @offer((posting_id, pick)))
     .filter(offer => offer.is_pick and offer.is_taken())
   taken.first()?.hours.minutes() else 0
+}
+
+spec fn State.is_owed_for(self, key: (Text, Text), skip: Skip, pick: Text) -> Bool {
+  skip.reason is :out_of_turn(picks)
+    and picks.has(pick)
+    and skip.settlement is none
+    and @offers.row(key)?.status is none | some(:withdrawn)
+    and @offers.row((key.0, pick))
+      is some(Offer { is_pick: true, status: :accepted | :recorded(_), .. })
 }
 
 pub fn State.may_work(self, key: (Text, Text), offer: Offer) -> Bool {
