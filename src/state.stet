@@ -45,7 +45,7 @@ pub State is saved_state.Stored {
 
   fn rules(before: State, after: State, edit tx: Tx) {
     // A new table won't compile until it's listed here.
-    State { people, workers, tallies, charges, postings: _, retries: _, offers, skips } = after
+    State { people, workers, tallies, charges, postings, retries: _, offers, skips } = after
 
     only_the_office = tx.role >= office_role
       or (people.all_changes(before.people, (_, _, _) => false)
@@ -57,6 +57,17 @@ pub State is saved_state.Stored {
     })
 
     tx.guard_rule("no duty is over a day long", short_duties)
+
+    offers_match = offers.all_changes(before.offers, ((id, _), _, offer) => {
+      offer is not some(saved) or after.matches_posting(id, saved)
+    })
+      and after.all_under_edited_postings(
+        before,
+        ((id, _), offer) => after.matches_posting(id, offer),
+      )
+
+    tx.guard_rule("an offer has its posting's hours, and is canceled with it", offers_match)
+    if not offers_match { return }  // The rules below need each offer's posting.
 
     only_if_eligible = offers.all_changes(before.offers, (key, _, offer) => {
       offer is not some(made) or made.status is not :open or after.may_work(key, made)
@@ -70,6 +81,9 @@ pub State is saved_state.Stored {
     )
       and offers.all_changes(before.offers, ((_, worker), _, offer) => {
         offer?.status is not some(:recorded(_)) or after.may_work_all(worker, tx.now)
+      })
+      and after.all_under_edited_postings(before, (key, offer) => {
+        not offer.is_to_come(tx.now) or after.may_work(key, offer)
       })
 
     tx.guard_rule("no offer stands once it can't be worked", still_eligible)
@@ -120,11 +134,12 @@ pub State is saved_state.Stored {
     tx.guard_rule("an offer's charges add up to what it costs", charges_match_offers)
 
     no_place_twice = offers.all_changes(before.offers, ((id, _), _, offer) => {
-      offer is not some(made)
-        or not made.holds_place()
-        or after.posting(id).needs
-          .any(need => need.station == made.station and after.vacant_places(id, need) >= 0)
+      offer is not some(made) or after.has_place_for(id, made)
     })
+      and after.all_under_edited_postings(
+        before,
+        ((id, _), offer) => after.has_place_for(id, offer),
+      )
 
     tx.guard_rule("a place is never promised to two people", no_place_twice)
 
@@ -202,6 +217,29 @@ pub fn State.may_work(self, key: (Text, Text), offer: Offer) -> Bool {
   (posting_id, worker_id) = key
   posting = @posting(posting_id)
   offer.hours == posting.hours and @obstacle(worker_id, posting_id, posting, offer.station) is none
+}
+
+// Whether every offer of a posting that was edited passes `rule`.
+fn State.all_under_edited_postings(
+  self,
+  before: State,
+  rule: fn((Text, Text), Offer) -> Bool,
+) -> Bool {
+  @postings.all_changes(before.postings, (id, old_posting, _) => {
+    old_posting is none or @offers.all().under(id).all(row => rule(row.key(), row.value()))
+  })
+}
+
+fn State.matches_posting(self, id: Str, offer: Offer) -> Bool {
+  @postings.read(id, posting => {
+    offer.hours == posting.hours and posting.is_canceled == (offer.status is :canceled)
+  }) else false
+}
+
+fn State.has_place_for(self, id: Str, offer: Offer) -> Bool {
+  not offer.holds_place()
+    or @posting(id).needs
+      .any(need => need.station == offer.station and @vacant_places(id, need) >= 0)
 }
 
 fn State.may_work_all(self, worker_id: Str, now: Moment) -> Bool {

@@ -4,6 +4,7 @@ import ./crews
 import ./ledger
 import ./offers { Timesheet }
 import ./rotation
+import ./timetable { Shift }
 import ./workers { CapMinutes, Terms }
 
 const now = Moment.epoch()
@@ -51,6 +52,12 @@ fn decline(edit state: State, edit tx: Tx) {
 
 fn lower_cap(edit state: State, edit _tx: Tx) {
   _ = state.workers.update("ann", ann => { ann.terms.cap_minutes = 239 })
+}
+
+fn accepted() -> State {
+  var state = plant(), tx = saved_state.fake_tx("ann", now)
+  ledger.set_status(edit state, edit tx, "p", "ann", :accepted)
+  state
 }
 
 test "only the office sets roles and terms" {
@@ -128,4 +135,39 @@ test "tallies, charges and offers have to agree, and the past is fixed" {
 
 test "nobody is taken off the stewards' list" {
   expect broken_by("sam", (state, _) => state.skips.remove(("p", "cy"))).contains("stewards' list")
+}
+
+fn broken_by_posting(from: State, change: fn(edit Posting)) -> Text {
+  broken_by("sam", (state, _) => { _ = state.postings.update("p", change) }, copy from)
+}
+
+fn with_shift(from: State, start: Int) -> Text {
+  broken_by_posting(from, p => p.shifts.push(Shift {
+    crew: :day,
+    hours: Span { start, end: start + 480 },
+  }))
+}
+
+test "a posting can't change under its open or accepted offers" {
+  from = each(plant(), accepted())
+  expect with_shift(from, 840) == ""
+  expect with_shift(from, 839).contains("can't be worked")
+  expect with_shift(from, 841).contains("can't be worked")
+  expect broken_by_posting(from, p => { p.crew = :night }).contains("can't be worked")
+  expect broken_by_posting(from, p => { p.needs[0].station = "paint" }).contains("two people")
+  expect broken_by_posting(from, p => { p.hours.end -= 1 }).contains("posting's hours")
+  expect broken_by_posting(from, p => { p.is_canceled = true }).contains("canceled with it")
+  expect broken_by("sam", (state, _) => state.postings.remove("p"), from)
+    .contains("posting's hours")
+}
+
+test "an offer can't be moved or canceled apart from its posting" {
+  expect broken_by("sam", from: accepted(), change: (state, _) => {
+    _ = state.offers.update(("p", "ann"), offer => { offer.hours = Span { start: 601, end: 841 } })
+  }).contains("posting's hours")
+
+  expect broken_by(
+    "sam",
+    (state, tx) => ledger.set_status(edit state, edit tx, "p", "ann", :canceled),
+  ).contains("canceled with it")
 }
