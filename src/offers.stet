@@ -62,6 +62,28 @@ pub fn Offer.is_to_come(self, now: Moment) -> Bool {
   @status is :open | :accepted and now < spans.moment_of(@hours.start)
 }
 
+// Whether this may be saved in place of `earlier`. A withdrawn offer can be made again, on new
+// terms.
+pub fn Offer.can_follow(self, earlier: Offer?) -> Bool {
+  was = earlier else return @status is :open
+  if @status is :open { return was.status is :withdrawn }
+  self == Offer {
+    ..was,
+    status: @status,
+    stint: if was.status is :open { @stint } else { was.stint },
+  } and leads_to(was.status, @status)
+}
+
+table leads_to(from: Status, to: Status) -> Bool {
+  :accepted or :recorded(_) | :recorded(_)            => true
+  _                         | :recorded(_)            => false
+  :recorded(_)              | _                       => false
+  :open                     | _                       => true
+  :accepted                 | :declined or :withdrawn => true
+  _                         | :canceled               => true
+  _                         | _                       => false
+}
+
 pub data OfferIndexes {
   place: store.Index<(Text, Text)>,  // by posting and station
   duty: store.Index<(Text, Int)>,    // by worker and start

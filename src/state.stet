@@ -45,7 +45,7 @@ pub State is saved_state.Stored {
 
   fn rules(before: State, after: State, edit tx: Tx) {
     // A new table won't compile until it's listed here.
-    State { people, workers, tallies, charges, postings, retries: _, offers, skips } = after
+    State { people, workers, tallies, charges, postings: _, retries: _, offers, skips } = after
 
     only_the_office = tx.role >= office_role
       or (people.all_changes(before.people, (_, _, _) => false)
@@ -104,6 +104,12 @@ pub State is saved_state.Stored {
 
     tx.guard_rule("only the worker accepts or declines", own_answers)
 
+    moves_on = offers.all_changes(before.offers, (_, old_offer, new_offer) => {
+      new_offer is some(offer) and offer.can_follow(old_offer)
+    })
+
+    tx.guard_rule("an offer begins open, keeps its terms and never goes back", moves_on)
+
     tallies_add_up = charges.totals_match(
       before.charges,
       key: charge => (charge.worker, charge.stint),
@@ -145,6 +151,16 @@ pub State is saved_state.Stored {
 
     skips_stay = skips.all_changes(before.skips, (_, _, skip) => skip is not none)
     tx.guard_rule("nobody is taken off the stewards' list", skips_stay)
+
+    only_settled = skips.all_changes(before.skips, (_, old_skip, new_skip) => {
+      (some(was), some(skip)) = (old_skip, new_skip) else return true
+      skip == Skip { ..was, settlement: skip.settlement }
+        and was.settlement is none
+        and before.people.get(tx.user_id) is some(person)
+        and person.roles.has(:steward)
+    })
+
+    tx.guard_rule("a skip only changes when a steward settles it", only_settled)
   }
 }
 

@@ -2,8 +2,9 @@
 // if a rule were weakened.
 import ./crews
 import ./ledger
-import ./offers { Timesheet }
+import ./offers { Status, Timesheet }
 import ./rotation
+import ./skips { Settlement }
 import ./timetable { Shift }
 import ./workers { CapMinutes, Terms }
 
@@ -78,7 +79,7 @@ test "only the office sets roles and terms" {
 test "no duty is over a day long" {
   for minutes in [1440, 1441] {
     timesheet = Timesheet { worked: Span { start: 600, end: 600 + minutes }, is_excused: false }
-    broken = broken_by("sam", (state, tx) => {
+    broken = broken_by("sam", from: accepted(), at: now + 48h, change: (state, tx) => {
       ledger.set_status(edit state, edit tx, "p", "ann", :recorded(timesheet))
     })
 
@@ -170,4 +171,58 @@ test "an offer can't be moved or canceled apart from its posting" {
     "sam",
     (state, tx) => ledger.set_status(edit state, edit tx, "p", "ann", :canceled),
   ).contains("canceled with it")
+}
+
+test "an offer never goes back, and only accepted hours get a timesheet" {
+  recorded = Status.recorded(Timesheet { worked: none, is_excused: true })
+  statuses = [Status.open, :accepted, :declined, :lapsed, :withdrawn, recorded]
+  var allowed = List<Text>()
+  for first in statuses {
+    var from = plant(), setting_up = saved_state.fake_tx("ann", now)
+    ledger.set_status(edit from, edit setting_up, "p", "ann", first)
+    for second in statuses {
+      broken = broken_by("ann", from: copy from, at: now + 1s, change: (state, tx) => {
+        ledger.set_status(edit state, edit tx, "p", "ann", second)
+      })
+
+      if first != second and broken == "" { allowed.push("{first.word()} {second.word()}") }
+    }
+  }
+
+  expect allowed == [
+    "open accepted", "open declined", "open lapsed", "open withdrawn", "accepted declined",
+    "accepted withdrawn", "accepted recorded", "withdrawn open",
+  ]
+}
+
+test "an offer begins open, keeps its terms and is never removed" {
+  expect broken_by("sam", (state, _) => {
+    state.offers.put(("p", "bo"), Offer { ..state.offer(("p", "ann")), status: :lapsed })
+  }).contains("begins open")
+
+  expect broken_by("sam", from: accepted(), change: (state, _) => {
+    _ = state.offers.update(("p", "ann"), offer => { offer.is_pick = true })
+  }).contains("keeps its terms")
+
+  expect broken_by("sam", (state, _) => state.offers.remove(("p", "ann")))
+    .contains("never goes back")
+}
+
+fn settle(edit state: State, edit tx: Tx) {
+  _ = state.skips.update(("p", "cy"), skip => {
+    skip.settlement = Settlement { note: "paid", by: tx.user_id, at: tx.now }
+  })
+}
+
+test "a skip only changes when a steward settles it, and that's once" {
+  var from = plant(), tx = saved_state.fake_tx("stu", now)
+  from.people.insert("stu", Person { name: "stu", roles: [:steward] })
+  expect broken_by("stu", settle, copy from) == ""
+  expect broken_by("bo", settle, copy from).contains("steward settles")
+  expect broken_by("stu", from: copy from, change: (state, _) => {
+    _ = state.skips.update(("p", "cy"), skip => { skip.reason = :no_answer })
+  }).contains("steward settles")
+
+  settle(edit from, edit tx)
+  expect broken_by("stu", settle, from, now + 1s).contains("steward settles")
 }

@@ -5,16 +5,22 @@ import ../answers
 import ../offers { Offer }
 import ../rotation
 import ../skips { Reason, Skip }
-import ../state { State, office_role }
+import ../state { Person, State, office_role }
 import ../workers { Station }
 import ./calendar { moment }
 import ./rules { Model, can_all_sit }
 
 pub type Plant {
-  pub state: State = State {},
+  pub state: State = with_steward(),
   pub model: Model = Model {},
   pub now: Int,
   pub changes: Int = 0,
+}
+
+fn with_steward() -> State {
+  var state = State {}
+  state.people.insert("stu", Person { name: "stu", roles: [:steward] })
+  state
 }
 
 // The time of the next change. A fake change makes its ids from its time, so each gets its own
