@@ -69,6 +69,7 @@ pub fn follow_timetable(edit state: State, edit tx: Tx, timetable: Timetable) {
     if shifts == posting.shifts { continue }
 
     state.postings.put(id, Posting { ..posting, shifts })
+    rotation.fill_soon(edit state, tx.now, id)
     for (_, worker) in state.offers.all().under(id).keys() { affected.add(worker) }
   }
 

@@ -1,5 +1,5 @@
 // The stored data, and the rules that every change has to follow.
-part overtime
+part overtime, rule_checks
 
 import server/saved_state { Tx }
 import server/store
@@ -45,7 +45,7 @@ pub State is saved_state.Stored {
 
   fn rules(before: State, after: State, edit tx: Tx) {
     // A new table won't compile until it's listed here.
-    State { people, workers, tallies, charges, postings: _, retries: _, offers, skips } = after
+    State { people, workers, tallies, charges, postings, retries, offers, skips } = after
 
     only_the_office = tx.role >= office_role
       or (people.all_changes(before.people, (_, _, _) => false)
@@ -161,6 +161,21 @@ pub State is saved_state.Stored {
     })
 
     tx.guard_rule("a skip only changes when a steward settles it", only_settled)
+
+    tx.guard_rule(
+      "whoever is passed over is on the stewards' list",
+      after.lists_all_passed_over(before),
+    )
+
+    is_tried_again = offers.all_changes(before.offers, ((id, _), old_offer, new_offer) => {
+      old_offer?.holds_place() != true
+        or new_offer?.holds_place() == true
+        or after.is_in_hand(id, tx.now)
+    })
+      and postings.all_changes(before.postings, (id, _, _) => after.is_in_hand(id, tx.now))
+      and retries.all_changes(before.retries, (id, _, _) => after.is_in_hand(id, tx.now))
+
+    tx.guard_rule("a vacant place is tried again", is_tried_again)
   }
 }
 
@@ -233,35 +248,4 @@ pub fn State.may_work(self, key: (Text, Text), offer: Offer) -> Bool {
   (posting_id, worker_id) = key
   posting = @posting(posting_id)
   offer.hours == posting.hours and @obstacle(worker_id, posting_id, posting, offer.station) is none
-}
-
-// Whether every offer of a posting that was edited passes `rule`.
-fn State.all_under_edited_postings(
-  self,
-  before: State,
-  rule: fn((Text, Text), Offer) -> Bool,
-) -> Bool {
-  @postings.all_changes(before.postings, (id, old_posting, _) => {
-    old_posting is none or @offers.all().under(id).all(row => rule(row.key(), row.value()))
-  })
-}
-
-fn State.matches_posting(self, id: Str, offer: Offer) -> Bool {
-  @postings.read(id, posting => {
-    offer.hours == posting.hours and posting.is_canceled == (offer.status is :canceled)
-  }) else false
-}
-
-fn State.has_place_for(self, id: Str, offer: Offer) -> Bool {
-  not offer.holds_place()
-    or @posting(id).needs
-      .any(need => need.station == offer.station and @vacant_places(id, need) >= 0)
-}
-
-fn State.may_work_all(self, worker_id: Str, now: Moment) -> Bool {
-  @offers_to_come(worker_id, now).all(((key, offer)) => @may_work(key, offer))
-}
-
-fn State.could_accept(self, key: (Text, Text), offer: Offer, now: Moment) -> Bool {
-  offer.status is :open and now < offer.answer_by and @may_work(key, offer)
 }

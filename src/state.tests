@@ -49,6 +49,7 @@ fn broken_by(
 
 fn decline(edit state: State, edit tx: Tx) {
   ledger.set_status(edit state, edit tx, "p", "ann", :declined)
+  rotation.fill_soon(edit state, tx.now, "p")
 }
 
 fn lower_cap(edit state: State, edit _tx: Tx) {
@@ -183,6 +184,8 @@ test "an offer never goes back, and only accepted hours get a timesheet" {
     for second in statuses {
       broken = broken_by("ann", from: copy from, at: now + 1s, change: (state, tx) => {
         ledger.set_status(edit state, edit tx, "p", "ann", second)
+        rotation.record_skip(edit state, tx.now, "p", "ann", "weld", :no_answer)
+        rotation.fill_soon(edit state, tx.now, "p")
       })
 
       if first != second and broken == "" { allowed.push("{first.word()} {second.word()}") }
@@ -225,4 +228,34 @@ test "a skip only changes when a steward settles it, and that's once" {
 
   settle(edit from, edit tx)
   expect broken_by("stu", settle, from, now + 1s).contains("steward settles")
+}
+
+test "whoever is passed over, or doesn't answer, has to be listed" {
+  listed = ["cy", "ann"].filter(_ => each(false, true))
+  broken = broken_by("sam", (state, _) => {
+    state.postings.insert("q", state.posting("p"))
+    state.offers.insert(("q", "bo"), state.offer(("p", "ann")))
+    for name in listed {
+      rotation.record_skip(edit state, now, "q", name, "weld", :ineligible(:cap))
+    }
+  })
+
+  expect if listed.size == 2 { broken == "" } else { broken.contains("passed over") }
+  expect broken_by("", (state, tx) => ledger.set_status(edit state, edit tx, "p", "ann", :lapsed))
+    .contains("passed over")
+}
+
+test "a vacant place is tried again until its hours begin" {
+  expect broken_by(
+    "",
+    (state, tx) => ledger.set_status(edit state, edit tx, "p", "ann", :withdrawn),
+  ).contains("tried again")
+  expect broken_by("sam", (state, _) => state.postings.insert("q", state.posting("p")))
+    .contains("tried again")
+
+  var vacant = plant(), answering = saved_state.fake_tx("ann", now)
+  decline(edit vacant, edit answering)
+  expect broken_by("", (state, _) => state.retries.remove("p"), copy vacant, now + 599m)
+    .contains("tried again")
+  expect broken_by("", (state, _) => state.retries.remove("p"), vacant, now + 600m) == ""
 }

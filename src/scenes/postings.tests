@@ -1,4 +1,4 @@
-import server/scenarios { kill, start, wait }
+import server/scenarios { kill, move_clock, start, wait }
 import ./plant { add_worker, hours, offers, post, posting, tally, with_plant }
 
 with scenarios
@@ -80,5 +80,20 @@ test "postings to come follow a change of timetable" {
     wait(65s)
     expect offers(sam, tuesday) == "ann open"
     expect offers(sam, saturday) == "ann withdrawn" and tally(ann) == 0
+  })
+}
+
+test "the server starts on a new timetable after the clock is set back to before a vacant posting" {
+  with_plant((office, sam) => {
+    _ = add_worker(office, "ann")
+    path = post(sam, hours(1, 10, 12))
+    move_clock(2h)
+    wait(5s)
+
+    kill()
+    move_clock(-2h)
+    start(["HOLIDAYS=2027-03-01"])
+    wait(5s)
+    expect offers(sam, path) == "ann open"
   })
 }
