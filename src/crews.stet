@@ -2,6 +2,7 @@
 import error
 import server/saved_state { Tx }
 import ./answers
+import ./lines
 import ./spans { minute_of }
 import ./state { State }
 import ./tallies { Tally }
@@ -32,6 +33,15 @@ pub fn set_terms(edit state: State, edit tx: Tx, id: Str, terms: Terms) {
 // The old tally is kept, and a new one starts at the new crew's average. A crew with nobody in it
 // has no average, so the first to join it brings their own tally.
 pub fn transfer(edit state: State, edit tx: Tx, id: Str, crew: Crew) {
+  claim if succeeds and tallies_in(old state, crew).size > 0 {
+    state.workers.row(id) is some(moved)
+      and moved.crew == crew
+      and is_average(
+        state.tallies.row((id, moved.stint()))?.starting_minutes,
+        tallies_in(old state, crew),
+      )
+  }
+
   var worker = error.found(state.workers.get(id))
   if worker.has_left { fail error.conflict(code: "has_left") }
   if worker.crew == crew { fail error.conflict(code: "same_crew") }
@@ -62,7 +72,35 @@ fn save(edit state: State, edit tx: Tx, id: Str, worker: Worker) {
 }
 
 fn average_of(state: State, crew: Crew) -> Int? {
-  tallies.average(
-    state.workers.all_with_key(it => it.crew, crew.name).map(row => state.rank(row.key()).tally)
-  )
+  claim is_average(result, tallies_in(state, crew))
+
+  ids = state.workers.all_with_key(it => it.crew, crew.name).keys()
+  prove every id in ids { is_member(state, crew, id) }
+  prove every id: Text {
+    if is_member(state, crew, id) { ids.has(id) }
+  }
+
+  proof same_members_sorted(ids, members(state, crew), (a, b) => a < b)
+  prove ids == members(state, crew)
+  minutes = ids.map(id => state.rank(id).tally)
+  prove minutes == tallies_in(state, crew)
+  tallies.average(minutes)
+}
+
+// To the nearest minute. An empty crew has none.
+spec fn is_average(average: Int?, all: [Int]) -> Bool {
+  mean = average else return all.size == 0
+  -all.size < 2 * (mean * all.size - all.sum()) <= all.size
+}
+
+spec fn tallies_in(state: State, crew: Crew) -> [Int] {
+  members(state, crew).map(id => lines.tally(state, id))
+}
+
+spec fn members(state: State, crew: Crew) -> [Text] {
+  state.workers.entries().map(row => row.0).filter(id => is_member(state, crew, id))
+}
+
+spec fn is_member(state: State, crew: Crew, id: Text) -> Bool {
+  state.workers.row(id) is some(worker) and worker.crew == crew and not worker.has_left
 }

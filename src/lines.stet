@@ -112,7 +112,7 @@ pub spec fn is_rank(state: State, id: Text, rank: Rank) -> Bool {
   rank.tally == tally(state, id) and rank.seniority == seniority(state, id)
 }
 
-spec fn tally(state: State, id: Text) -> Int {
+pub spec fn tally(state: State, id: Text) -> Int {
   worker = state.workers.row(id) else return 0
   state.tallies.row((id, worker.past_crews.size))?.minutes else 0
 }
