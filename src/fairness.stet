@@ -47,6 +47,12 @@ pub spec fn lists_just_the_passed_over(
   }
 }
 
+pub spec fn keeps_skips(before: State, after: State) -> Bool {
+  every key: (Text, Text) {
+    before.skips.row(key) is none or after.skips.row(key) == before.skips.row(key)
+  }
+}
+
 // If someone who is eligible for the station is left waiting, there's a new offer of it. So
 // offering nothing won't do.
 pub spec fn asks_someone(

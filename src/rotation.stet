@@ -2,7 +2,8 @@
 import error
 import ./eligibility { Obstacle }
 import ./fairness {
-  asks_someone, goes_in_turn, is_listed_for_picks, is_picked_over, lists_just_the_passed_over,
+  asks_someone, goes_in_turn, is_listed_for_picks, is_picked_over, keeps_skips,
+  lists_just_the_passed_over,
 }
 import ./lines { Candidate, is_line, line_for }
 import ./offers { Offer }
@@ -32,6 +33,7 @@ pub fn post(edit state: State, now: Moment, id: Str, posting: Posting) {
 }
 
 pub fn fill(edit state: State, now: Moment, id: Str) {
+  claim keeps_skips(old state, state)
   claim if (old state).has_short_duties() and state.postings.row(id) is some(posted) {
     goes_in_turn(old state, state, id, posted)
       and lists_just_the_passed_over(old state, state, id, posted)
@@ -62,6 +64,7 @@ pub fn fill_soon(edit state: State, now: Moment, id: Str) { state.retries.put(id
 
 // Each of `needs` has a vacant place.
 fn offer_places(edit state: State, now: Moment, id: Str, posting: Posting, needs: [Need]) {
+  claim keeps_skips(old state, state)
   claim if (old state).has_short_duties() {
     goes_in_turn(old state, state, id, posting)
       and lists_just_the_passed_over(old state, state, id, posting)
@@ -211,6 +214,7 @@ fn offer_to_pick(
 
 // Lists those who were ahead of a pick, and didn't get one of the posting's other places.
 fn record_out_of_turn(edit state: State, now: Moment, id: Str, posting: Posting) {
+  claim keeps_skips(old state, state)
   claim if (old state).has_short_duties() {
     every key: (Text, Text) {
       is_listed_for_picks(old state, id, posting, key, state.skips.row(key))
@@ -221,6 +225,7 @@ fn record_out_of_turn(edit state: State, now: Moment, id: Str, posting: Posting)
   picks = picks_of(state, needs)
   line = line_for(state, id, posting, needs)
   for done, candidate in line {
+    invariant keeps_skips(old state, state)
     invariant every key: (Text, Text) {
       if key.0 == id and lines.is_in(line[..done], key.1) {
         not (old state).has_short_duties()

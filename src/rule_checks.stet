@@ -19,9 +19,10 @@ fn State.matches_posting(self, id: Str, offer: Offer) -> Bool {
 }
 
 fn State.has_place_for(self, id: Str, offer: Offer) -> Bool {
-  not offer.holds_place()
-    or @posting(id).needs
-      .any(need => need.station == offer.station and @vacant_places(id, need) >= 0)
+  if not offer.holds_place() { return true }
+  @postings.read(id, posting => {
+    posting.needs.any(need => need.station == offer.station and @vacant_places(id, need) >= 0)
+  }) else false
 }
 
 fn State.may_work_all(self, worker_id: Str, now: Moment) -> Bool {

@@ -67,7 +67,6 @@ pub State is saved_state.Stored {
       )
 
     tx.guard_rule("an offer has its posting's hours, and is canceled with it", offers_match)
-    if not offers_match { return }  // The rules below need each offer's posting.
 
     only_if_eligible = offers.all_changes(before.offers, (key, _, offer) => {
       offer is not some(made) or made.status is not :open or after.may_work(key, made)
@@ -102,7 +101,8 @@ pub State is saved_state.Stored {
       not is_answer or worker == tx.user_id
     })
 
-    tx.guard_rule("only the worker accepts or declines", own_answers)
+    kept_own_answers = tx.keeps_rule("only the worker accepts or declines", own_answers)
+    proved require kept_own_answers
 
     moves_on = offers.all_changes(before.offers, (_, old_offer, new_offer) => {
       new_offer is some(offer) and offer.can_follow(old_offer)
@@ -150,7 +150,8 @@ pub State is saved_state.Stored {
     tx.guard_rule("a place is never promised to two people", no_place_twice)
 
     skips_stay = skips.all_changes(before.skips, (_, _, skip) => skip is not none)
-    tx.guard_rule("nobody is taken off the stewards' list", skips_stay)
+    kept_skips_stay = tx.keeps_rule("nobody is taken off the stewards' list", skips_stay)
+    proved require kept_skips_stay
 
     only_settled = skips.all_changes(before.skips, (_, old_skip, new_skip) => {
       (some(was), some(skip)) = (old_skip, new_skip) else return true
@@ -160,7 +161,8 @@ pub State is saved_state.Stored {
         and person.roles.has(:steward)
     })
 
-    tx.guard_rule("a skip only changes when a steward settles it", only_settled)
+    kept_only_settled = tx.keeps_rule("a skip only changes when a steward settles it", only_settled)
+    proved require kept_only_settled
 
     tx.guard_rule(
       "whoever is passed over is on the stewards' list",
@@ -246,6 +248,6 @@ spec fn State.is_owed_for(self, key: (Text, Text), skip: Skip, pick: Text) -> Bo
 
 pub fn State.may_work(self, key: (Text, Text), offer: Offer) -> Bool {
   (posting_id, worker_id) = key
-  posting = @posting(posting_id)
+  posting = @postings.get(posting_id) else return false
   offer.hours == posting.hours and @obstacle(worker_id, posting_id, posting, offer.station) is none
 }
