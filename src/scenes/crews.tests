@@ -1,3 +1,4 @@
+import tasks
 import server/scenarios { wait }
 import ./plant {
   add_person, add_worker, hours, offers, post, set_terms, tally, transfer, with_plant,
@@ -76,5 +77,40 @@ test "someone who has left can't be enrolled" {
     form =
       `{"person":"ID","crew":"day","terms":{"stations":[],"cap_minutes":60,"rest_minutes":660}}`
     expect office.post("/workers", form.replace("ID", ann.id)).status() == 409
+  })
+}
+
+test "changing one of a worker's terms keeps the others" {
+  with_plant((office, sam) => {
+    ann = add_worker(office, "ann")
+    set_terms(office, ann, "\{\"leave\":[{hours(6, 0, 24)}]}")
+    set_terms(office, ann, `{"rest_minutes":781}`)
+    set_terms(office, ann, `{"cap_minutes":239}`)
+    set_terms(office, ann, `{"stations":["paint","weld"]}`)
+    for barred in [hours(6, 8, 9), hours(2, 14, 17), hours(7, 8, 12)] {
+      expect offers(sam, post(sam, barred)) == ""
+    }
+
+    expect offers(sam, post(sam, hours(2, 14, 16))) == "ann open"
+  })
+}
+
+test "an acceptance that races new terms or a cancellation leaves no charge" {
+  is_canceled = each(false, true)
+  with_plant((office, sam) => {
+    ann = add_worker(office, "ann")
+    path = post(sam, hours(6, 8, 12))
+    statuses = simulate(only: [], () => tasks.map_index(2, i => {
+      if i == 0 { return ann.accept(path) }
+      if is_canceled { return sam.post("{path}/cancel", "").status() }
+      office.patch("/workers/{ann.id}/terms", `{"cap_minutes":239}`).status()
+    }))
+
+    expect statuses[1] == 200 and tally(ann) == 0
+    expect offers(sam, path) == if is_canceled { "ann canceled" } else { "ann withdrawn" }
+
+    // If she was first, she has a charge and its refund.
+    charges = ann.client.get("/workers/{ann.id}/charges").int_at("items.size")
+    expect (statuses[0], charges) is (200, 2) | (409, 0)
   })
 }

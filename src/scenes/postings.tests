@@ -97,3 +97,16 @@ test "the server starts on a new timetable after the clock is set back to before
     expect offers(sam, path) == "ann open"
   })
 }
+
+test "the plant's zone and its day shift's start decide who is on duty, to the minute" {
+  with_plant((office, sam) => {
+    ann = add_worker(office, "ann")
+    kill()
+    start(["PLANT_ZONE=America/Detroit", "DAY_SHIFT_STARTS=07:01"])
+
+    // Her shift ends at 20:01 UTC.
+    expect offers(sam, post(sam, hours(2, 20, 22))) == ""
+    expect ann.accept(post(sam, hours(2, 20, 22).replace("T20:00", "T20:01"))) == 200
+    expect tally(ann) == 119
+  })
+}

@@ -1,6 +1,8 @@
 import json
 import server/scenarios { TestClient, wait }
-import ./plant { User, add_person, add_worker, hours, offers, post, posting, skips, with_plant }
+import ./plant {
+  User, add_person, add_worker, hours, offers, post, posting, set_terms, skips, with_plant,
+}
 
 with scenarios
 
@@ -82,5 +84,19 @@ test "a pick has to be eligible, and fills one place" {
     twice = "[{picking(ann)},{picking(ann, station: "paint")}]"
     expect sam.post("/postings", posting(hours(6, 8, 9), twice)).status() == 400
     expect sam.get("/postings").int_at("items.size") == 0
+  })
+}
+
+test "nothing is owed for a pick who was withdrawn, and later had an ordinary turn" {
+  with_plant((office, sam) => {
+    stu = add_person(office, "stu", ["steward"]).client
+    (ann, bo) = (add_worker(office, "ann", 0), add_worker(office, "bo", 60))
+    path = post(sam, hours(6, 8, 12), "[{picking(bo)}]")
+    expect bo.accept(path) == 200 and owed(stu) == "ann 240"
+
+    for worker in [ann, bo] { set_terms(office, worker, `{"cap_minutes":0}`) }
+    set_terms(office, bo, `{"cap_minutes":240}`)
+    wait(65s)
+    expect bo.accept(path) == 200 and owed(stu) == ""
   })
 }
