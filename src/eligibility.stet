@@ -81,18 +81,14 @@ fn works(worker: Worker, shift: Shift) -> Bool {
   var since = 0
   for stint, past in worker.past_crews {
     invariant since == if stint == 0 { 0 } else { worker.past_crews[stint - 1].until }
-    invariant every earlier in 0..stint { not is_in_stint(worker, earlier, shift) }
 
     if past.crew == shift.crew and since < shift.hours.end and shift.hours.start < past.until {
-      prove is_in_stint(worker, stint, shift)
       return true
     }
 
     since = past.until
   }
 
-  prove is_in_stint(worker, worker.past_crews.size, shift)
-    == (worker.crew == shift.crew and since < shift.hours.end)
   worker.crew == shift.crew and since < shift.hours.end
 }
 
@@ -141,7 +137,6 @@ pub proof fn near_is_enough(worker: Worker, posting: Posting, near: [Span], all:
 
   (few, many) = (all_duties(worker, posting, near), all_duties(worker, posting, all))
   (hours, needed) = (posting.hours, worker.terms.rest_minutes)
-  prove every duty in few { many.has(duty) }
   prove every duty in many {
     duty.end <= hours.start - spans.week or hours.end + spans.week <= duty.start or few.has(duty)
   }
@@ -151,9 +146,5 @@ pub proof fn near_is_enough(worker: Worker, posting: Posting, near: [Span], all:
       rest.is_rested_day(needed, few, hours, from, to)
         == rest.is_rested_day(needed, many, hours, from, to)
     }
-  }
-
-  prove every from in hours.start - spans.week + 1..hours.end {
-    cap.minutes_in_week(near + [hours], from) == cap.minutes_in_week(all + [hours], from)
   }
 }

@@ -52,8 +52,6 @@ fn positions_of(needs: [Need]) -> Map<Text, Size> {
 
   var positions = Map<Text, Size>()
   for at, need in needs {
-    invariant are_positions(positions, needs[..at])
-
     if positions.has(need.station) { panic("a posting lists each station once") }
     positions[need.station] = at
   }
@@ -67,10 +65,7 @@ fn qualifications(stations: [Station], needs: [Need], positions: Map<Text, Size>
   claim every at, need in needs { result[at] == stations.has(need.station) }
 
   var is_qualified = List.filled(needs.size, false)
-  for done, station in stations {
-    invariant is_qualified.size == needs.size
-    invariant every at, need in needs { is_qualified[at] == stations[..done].has(need.station) }
-
+  for station in stations {
     if positions.get(station) is some(at) { is_qualified[at] = true }
   }
 

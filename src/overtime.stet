@@ -41,9 +41,8 @@ pub fn State.overtime_near(self, worker_id: Str, hours: Span, except: Set<Text>)
   } by {
     rows = @offers.entries()
     prove every row in near { row.0.1 == worker_id }
-    prove every row in near { rows.has(row) }
-    prove has_no_repeats(near)
-    prove has_no_repeats(rows)
+
+    // A duty is a day long at most, so one that reaches the week before began within the range.
     prove every row in rows {
       if duty_in(row, worker_id, except) is some(duty)
           and hours.start - week < duty.end
@@ -52,7 +51,6 @@ pub fn State.overtime_near(self, worker_id: Str, hours: Span, except: Set<Text>)
       }
     }
 
-    prove found == duties_in(near, worker_id, except)
     rows_are_enough(near, rows, worker_id, except, hours)
   }
 
@@ -175,7 +173,6 @@ proof fn rows_are_enough(near: [Row], rows: [Row], worker_id: Str, except: Set<T
       == cap.minutes_in_week(duties_in(rows, worker_id, except), from)
   } by {
     week_by_rows(near, worker_id, except, from)
-    week_by_rows(rows, worker_id, except, from)
     same_total(near, rows, row => share(duty_in(row, worker_id, except), from))
   }
 }
@@ -197,7 +194,6 @@ proof fn same_total(near: [Row], rows: [Row], amount: fn(Row) -> Int) {
   claim near.sum(amount) == rows.sum(amount)
 
   if near.last() is some(last) and rows.find(last) is some(at) {
-    sum_without(rows, at, amount)
     same_total(near[..near.size - 1], rows.without(at), amount)
   }
 }

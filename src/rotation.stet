@@ -1,6 +1,5 @@
 // Offers a posting's vacant places to the workers whose turn it is.
 import error
-import ./eligibility { Obstacle }
 import ./fairness {
   asks_someone, goes_in_turn, is_listed_for_picks, is_picked_over, keeps_skips,
   lists_just_the_passed_over,
@@ -8,7 +7,7 @@ import ./fairness {
 import ./lines { Candidate, is_line, line_for }
 import ./offers { Offer }
 import ./postings { Need, Places, Posting }
-import ./seating { Seat, Seating }
+import ./seating { Seat }
 import ./skips { Reason, Skip }
 import ./spans { moment_of }
 import ./state { State }
@@ -96,12 +95,7 @@ fn save_offers(
   proved require every seat in seats { seat.station < needs.size }
   claim fairness.are_saved(old state, state, id, needs, line, seats)
 
-  for done, seat in seats {
-    invariant fairness.are_saved(old state, state, id, needs, line, seats[..done])
-
-    prove every earlier in seats[..done] { line[earlier.who].id != line[seat.who].id }
-    prove state.offers.row((id, line[seat.who].id))
-      == (old state).offers.row((id, line[seat.who].id))
+  for seat in seats {
     state.offers.put((id, line[seat.who].id), new_offer(now, posting, needs[seat.station].station))
   }
 }
@@ -146,19 +140,7 @@ fn furthest(seats: [Seat], stations: Size) -> List<Int> {
   }
 
   var reached = List.filled(stations, 0)
-  for done, seat in seats {
-    invariant reached.size == stations
-    invariant every each in seats[..done] {
-      each.station < stations and each.who <= reached[each.station]
-    }
-
-    invariant every at, who in reached {
-      who == 0 or any each in seats { each.station == at and each.who == who }
-    }
-
-    reached[seat.station] = max(reached[seat.station], seat.who)
-  }
-
+  for seat in seats { reached[seat.station] = max(reached[seat.station], seat.who) }
   reached
 }
 
@@ -275,12 +257,9 @@ fn picks_of(state: State, needs: [Need]) -> List<Pick> {
 
   var picks = List<Pick>()
   for at, need in needs {
-    invariant every pick in picks { is_pick(state, needs, pick) }
     invariant every earlier in 0..at { has_picks(picks, earlier, needs[earlier].picks) }
 
     for done, id in need.picks {
-      invariant every pick in picks { is_pick(state, needs, pick) }
-      invariant every earlier in 0..at { has_picks(picks, earlier, needs[earlier].picks) }
       invariant has_picks(picks, at, need.picks[..done])
 
       picks.push(Pick { id, rank: state.rank(id), at })

@@ -87,14 +87,6 @@ fn find_room(places: [Size], seats: [Seat]) -> List<Room> {
 
   var room = List.filled(places.size, Room.full), to_visit = List<Size>()
   for station, count in places {
-    invariant every other in 0..places.size {
-      if other < station and seated_at(seats, other) < places[other] {
-        room[other] is :vacant and to_visit.has(other)
-      } else {
-        room[other] is :full
-      }
-    }
-
     invariant every other in to_visit { other < places.size and room[other] is not :full }
 
     if seats.count(seat => seat.station == station) < count {
@@ -218,9 +210,6 @@ pub proof fn no_seating_fits(seating: Seating, newcomer: Seat, other: [Seat]) {
   if is_valid(seating.places, other) {
     (seats, room) = (seating.seats, seating.room)
     prove other.size == seats.size + 1
-    prove every at in 0..seats.size { qualifications(other)[at] == seats[at].is_qualified }
-    prove every at in 0..seats.size { other[at].is_qualified == seats[at].is_qualified }
-    prove qualifications(other)[seats.size] == newcomer.is_qualified
     full_hold_no_more(seats, other, room, room.size)
     prove every at in 0..seats.size {
       if is_full(room, seats[at].station) { is_full(room, other[at].station) }
@@ -235,7 +224,6 @@ pub proof fn is_turned_away(seating: Seating, who: Size, is_qualified: List<Bool
   require every seat in seating.seats { seat.who < who }
   claim not fits_in(seating.places, seating.seats, who, is_qualified)
 
-  prove ahead_of(seating.seats, who) == seating.seats
   prove every other: AnySeating {
     if qualifications(other.seats) == qualifications(seating.seats) + [is_qualified] {
       not is_valid(seating.places, other.seats)
@@ -257,7 +245,6 @@ pub proof fn later_workers_dont_matter(
   claim fits_in(places, after, who, is_qualified) == fits_in(places, before, who, is_qualified)
 
   same_ahead(after, before + [newcomer], who)
-  prove ahead_of(before + [newcomer], who) == ahead_of(before, who)
 }
 
 // A worker fits in if a place that they could work is vacant, or has gone to someone behind them.

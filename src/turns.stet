@@ -81,8 +81,6 @@ pub fn choose(
     prove every earlier in 0..position {
       is_chosen(plan.seats, earlier) == is_chosen(before, earlier)
     }
-
-    prove plan.seats[before.size].who == position
   }
 
   prove every position in 0..line.size {
