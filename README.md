@@ -83,25 +83,43 @@ The service sends no messages, so workers have to look at their offers.
 
 ## How sure it is
 
-**Proved:**
-- Given a worker's shifts and other overtime, they're found eligible exactly when they're still
-  employed, qualified, in the crew, not on leave or on duty, left with their rest, and within their
-  cap in every 168 hours that touch the posting. Finding those shifts and that overtime is only tested.
-- As a posting's new offers are seated, there's found to be room for a worker exactly when they and
-  all who were chosen before them can have separate places that they're qualified for. Making room
-  never unseats anyone. Finding the line, its qualifications and the vacant places, going down the
-  line, and saving the seats as offers are only tested.
-- No route or job can make a tally differ from its starting value plus its recorded charges, or edit
-  or remove a charge or a starting value. This takes the store's own code on trust.
-- A declined offer costs its full length, and holds no hours against the cap.
-- An average is right to the nearest minute. Whose tallies go into it is only tested.
+The proofs take the store's own code on trust. Those about eligibility suppose that no stored
+overtime is over a day long, which is checked whenever it's saved.
 
-**Checked on every change,** which isn't saved if it fails: an offer is made, and a decline or an
-acceptance charged, only if the worker is eligible. Nothing that they can't work is left standing
-after new terms, a transfer or a timesheet. Only the worker answers, an offer's charges add up to
-what it costs, no place goes to two people, and nobody is taken off the stewards' list.
+**Proved of every route and job:**
+- None can make a tally differ from its starting value plus its recorded charges, or edit or remove a
+  charge or a starting value.
+- Only the worker accepts or declines their offer.
+- Nobody is taken off the stewards' list, and an entry only changes when a steward settles it, once.
 
-**Only tested:** the order of offers, who is listed as skipped and what they're owed, timesheets,
-the timetable and changes to it, and who may use each route. The tests include an hour-by-hour model
-that tries every seating, callers at the same time, crashes and disk faults, and the built server with
-10,000 workers.
+**Proved of the code that decides:**
+
+| What's proved | Where it stops, and tests take over |
+|-|-|
+| A worker is found eligible exactly when they're still employed, qualified, in the crew, not on leave or on duty, left with their rest, and within their cap in every 168 hours that touch the posting. That counts all of their stored overtime, and the shifts of each crew while they were in it | Working out the shifts around a posting from the timetable, and which reason is given |
+| The line has everyone who is qualified and hasn't had their turn, once each, by tally and then enrollment | Numbering workers as they're enrolled |
+| Going down it, an eligible worker is chosen whenever they and all who are chosen ahead of them can have separate places, in any seating. Those chosen are eligible, have separate places that they're qualified for, and are just the ones whose offers are saved. No place is left vacant that an eligible worker who wasn't chosen could take | Counting the vacant places, when they're filled, and that no other choice of workers would fill more |
+| Apart from picks, no new offer passes over an eligible worker who is qualified for its station. The ineligible workers that it passes over are listed, and nobody else is | The station, tally and obstacle that the list shows |
+| Anyone with no offer who was ahead of a pick, and is qualified for that station, is listed. If they're eligible, a new entry names just those picks. They're owed hours exactly while one of those picks has taken them, they've no offer of their own (or only a withdrawn one) and it isn't settled. The amount is that pick's hours | That a new posting takes these steps in order: picks, other places, then this list. The pages that stewards are sent |
+| A transfer enters at the average of those who are in the new crew, to the nearest minute | A transfer to an empty crew, and a new worker's start |
+| A declined offer costs its full length, and holds no hours against the cap | What other offers and timesheets cost |
+
+**Checked on every change,** which isn't saved if it fails:
+- An offer is made, and a decline or an acceptance charged, only if the worker is eligible. No hours
+  to come that they can't work are left standing after new terms, a transfer, a timesheet or a change
+  to a posting, such as a new timetable.
+- An offer begins open, keeps its terms, has its posting's hours and is canceled with it. Only a
+  withdrawn one is made again, and only accepted hours get a timesheet.
+- An offer's charges add up to what it costs, and no place goes to two people.
+- Whoever is passed over or doesn't answer is on the stewards' list, and a vacant place is due to be
+  tried again.
+- Only the office sets roles and terms.
+
+**Only tested:** the right-hand column above, which requests are refused, which hours are withdrawn
+when not all of them fit, who may use each route, and that no reply tells a workmate a worker's terms
+or answers. Tallies are public, so a charge or a refund shows, and so does a place that passes to you.
+
+The tests include a minute-by-minute model that keeps its own records and tries every seating. It has
+leave, leavers, transfers, picks, settling, timesheets, holidays, summer time and new timetables.
+Others have callers at the same time, crashes and disk faults, a clock that's set back, and the built
+server with 10,000 workers.
