@@ -83,6 +83,25 @@ test "postings to come follow a change of timetable" {
   })
 }
 
+test "a shift that was worked still calls for its rest once the timetable has dropped it" {
+  with_plant((office, sam) => {
+    _ = add_worker(office, "ann", crew: "night")
+    move_clock(118h)  // It's 07:00 on Saturday, and she came off Friday's shift an hour ago.
+    noon = post(sam, hours(6, 12, 16))
+
+    // The second start shows that it isn't just the timetable of the last one that's remembered.
+    for _ in 0..2 {
+      kill()
+      start(["WORK_DAYS=4"])
+      wait(65s)
+      expect offers(sam, noon) == "" and offers(sam, post(sam, hours(6, 16, 20))) == ""
+    }
+
+    expect offers(sam, post(sam, hours(6, 17, 21))) == "ann open"
+    expect offers(sam, post(sam, hours(13, 2, 6))) == "ann open"
+  })
+}
+
 test "the server starts on a new timetable after the clock is set back to before a vacant posting" {
   with_plant((office, sam) => {
     _ = add_worker(office, "ann")
