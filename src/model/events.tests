@@ -129,7 +129,7 @@ fn any_calendar(edit rng: Rng, today: Int) -> Calendar {
 }
 
 fn Plant.change_timetable(edit self, edit rng: Rng) {
-  @model.calendar = any_calendar(edit rng, @now / 1440)
+  @model.change_calendar(any_calendar(edit rng, @now / 1440), @now)
   for name in @model.members.keys() { @model.withdraw_unworkable(name, @now) }
   shifts = @timetable()
   @change("", (state, tx) => answers.follow_timetable(edit state, edit tx, shifts))

@@ -5,7 +5,7 @@ import ../offers { Offer, Status, Timesheet }
 import ../postings { Posting }
 import ../skips { Settlement, Skip }
 import ../spans { Span }
-import ../timetable { Crew }
+import ../timetable { Crew, Shift }
 import ../workers { Station, Terms }
 import ./calendar { Calendar }
 
@@ -21,6 +21,7 @@ fn Member.was_in(self, crew: Crew, from: Int, to: Int) -> Bool {
 
 pub data Model {
   calendar: Calendar = Calendar {},
+  begun: List<Shift> = [],             // under earlier calendars
   members: Map<Text, Member> = Map(),  // in the order that they were enrolled
   postings: Map<Text, Posting> = Map(),
   offers: Map<(Text, Text), Offer> = Map(),
@@ -31,6 +32,20 @@ pub fn Model.offer(self, id: Str, name: Str) -> Offer? { @offers.get((Text(id), 
 
 pub fn Model.has_offer(self, id: Str, name: Str) -> Bool {
   @offer(id, name) is some(offer) and offer.status != :withdrawn
+}
+
+// No calendar can undo the shifts that people have already turned up for.
+pub fn Model.change_calendar(edit self, next: Calendar, now: Int) {
+  for date in now / 1440 - 7..=now / 1440 {
+    for crew in Crew.all {
+      (start, end) = @calendar.shift(date, crew) else continue
+      if start <= now {
+        @begun.push_unique(Shift { crew, hours: Span { start, end } })
+      }
+    }
+  }
+
+  @calendar = next
 }
 
 // ## Who is eligible
@@ -61,6 +76,11 @@ pub fn Model.obstacle(self, name: Str, id: Str, station: Station) -> Obstacle? {
       if not member.was_in(crew, start, end) { continue }
       for minute in start - origin..end - origin { busy[minute] = true }
     }
+  }
+
+  for Shift { crew, hours } in @begun {
+    if hours.start < origin or not member.was_in(crew, hours.start, hours.end) { continue }
+    for minute in hours.start - origin..min(hours.end - origin, 2 * reach) { busy[minute] = true }
   }
 
   for (other, worker), offer in @offers {
