@@ -53,7 +53,8 @@ None.
   left for them isn't listed, except for a pick. A worker is listed once for each posting, with the
   first reason.
 - A change to the timetable's settings applies, at the next start, to every posting that hasn't begun.
-  Hours that it makes unworkable are withdrawn and refunded.
+  Hours that it makes unworkable are withdrawn and refunded. A shift that had begun under the old
+  settings still counts, to its end, and so do the past shifts that the new ones describe.
 - Shifts go by the plant's clock, so one is an hour longer or shorter when the clocks change. A change
   of shift in the hour that's skipped or repeated happens as if the clocks hadn't changed yet.
 - The office hands out each person's code, so it could sign in as them. Someone who has been removed

@@ -5,7 +5,7 @@ import ./eligibility
 import ./ledger
 import ./postings { Posting }
 import ./rotation
-import ./spans { moment_of }
+import ./spans { minute_of, moment_of }
 import ./state { State }
 import ./timetable { Timetable }
 
@@ -58,14 +58,19 @@ pub fn cancel(edit state: State, edit tx: Tx, id: Str) {
   }
 }
 
-// The timetable is a setting, so it may have changed since the last start. This brings the postings
-// to come up to date with it, and withdraws what it has made unworkable.
+// The timetable is a setting, so it may have changed since the last start. This saves it, brings
+// the postings to come up to date with it, and withdraws what it has made unworkable.
 pub fn follow_timetable(edit state: State, edit tx: Tx, timetable: Timetable) {
+  state.timetable = match state.timetable {
+    some(earlier) => timetable.replacing(earlier, minute_of(tx.now))
+    none => timetable
+  }
+
   var affected = Set<Text>()
   for id in state.postings.all().keys() {
     posting = state.posting(id)
     if tx.now >= moment_of(posting.hours.start) { continue }
-    shifts = timetable.shifts_near(posting.hours)
+    shifts = state.shifts_near(posting.hours)
     if shifts == posting.shifts { continue }
 
     state.postings.put(id, Posting { ..posting, shifts })

@@ -57,7 +57,7 @@ fn main() {
 
   // Check the settings first, since opening the data may upgrade it, and that can't be undone.
   http_config.validate(host)
-  with saved_state.Store = database.open(), settings.Given = settings.give(shifts) {
+  with saved_state.Store = database.open() {
     members.add_admin_from_env("OFFICE_NAME", "OFFICE_PASSWORD", database, role: office_role)
     database.change(rules.no_caller(), (state, tx) => {
       tx.allow_when_full()

@@ -2,7 +2,6 @@
 import error
 import format
 import json { Json }
-import settings
 import server/http { Request, Response, SignedIn }
 import server/verbs { Verbs }
 import ./access
@@ -14,7 +13,7 @@ import ./rest
 import ./rotation
 import ./spans { Hours }
 import ./state { State, database }
-import ./timetable { Crew, Timetable }
+import ./timetable { Crew }
 import ./workers { Station }
 
 pub fn add_routes(edit router: http.Router<Text>) {
@@ -72,7 +71,6 @@ fn NewPosting.check(self, now: Moment) {
 }
 
 fn post(caller: SignedIn<Text>, request: Request, new: NewPosting) -> Response {
-  timetable = settings.Given<Timetable>.get()
   database.write(request, caller, (state, tx) => {
     access.require_role(state, tx.user_id, :supervisor)
     new.check(tx.now)
@@ -86,7 +84,7 @@ fn post(caller: SignedIn<Text>, request: Request, new: NewPosting) -> Response {
       }),
       crew: new.crew,
       answer_minutes: new.answer_minutes,
-      shifts: timetable.shifts_near(new.hours.span()),
+      shifts: state.shifts_near(new.hours.span()),
       posted_by: tx.user_id,
     }
 

@@ -10,6 +10,7 @@ import ./postings { Need, Posting, RetryIndexes }
 import ./skips { Skip, SkipIndexes }
 import ./spans { Span, day, week }
 import ./tallies { Charge, Rank, Tally }
+import ./timetable { Shift, Timetable }
 import ./workers { Station, Worker, WorkerIndexes }
 
 // The role of the plant office's account, which enrolls people and sets their terms.
@@ -34,6 +35,8 @@ pub type State {
   // These two are by posting and worker.
   pub offers: store.Table<(Text, Text), Offer, store.InMemory, OfferIndexes> = store.Table(),
   pub skips: store.Table<(Text, Text), Skip, store.InMemory, SkipIndexes> = store.Table(),
+
+  pub timetable: Timetable? = none,  // as of the last start
 }
 
 pub State is store.Tables
@@ -45,7 +48,8 @@ pub State is saved_state.Stored {
 
   fn rules(before: State, after: State, edit tx: Tx) {
     // A new table won't compile until it's listed here.
-    State { people, workers, tallies, charges, postings, retries, offers, skips } = after
+    State { people, workers, tallies, charges, postings, retries, offers, skips, timetable: _ } =
+      after
 
     only_the_office = tx.role >= office_role
       or (people.all_changes(before.people, (_, _, _) => false)
@@ -179,6 +183,10 @@ pub State is saved_state.Stored {
 
     tx.guard_rule("a vacant place is tried again", is_tried_again)
   }
+}
+
+pub fn State.shifts_near(self, hours: Span) -> List<Shift> {
+  @timetable?.shifts_near(hours) else panic("the timetable is saved at each start")
 }
 
 // These are for ids that came from another row. Their rows are never removed.

@@ -5,7 +5,6 @@ import ./ledger
 import ./offers { Status, Timesheet }
 import ./rotation
 import ./skips { Settlement }
-import ./timetable { Shift }
 import ./workers { CapMinutes, Terms }
 
 const now = Moment.epoch()

@@ -1,6 +1,6 @@
 fn detroit(work_days: Int = 5, holidays: Str = "2027-12-24") -> Timetable {
   Timetable {
-    zone: tzdata.load("America/Detroit") else panic("that's a zone"),
+    zone: "America/Detroit",
     day_shift_starts: parse_start("06:00") else panic("that's a time"),
     work_days,
     holidays: parse_dates(holidays) else panic("those are dates"),
@@ -34,5 +34,16 @@ test "no shift is worked on a holiday" {
     == ["Wed 11:00 8", "Fri 11:00 8", "Tue 11:00 8"]
 }
 
+test "a new timetable keeps a shift that's under way, and a plain restart adds nothing" {
+  friday = minute_of(time.parse("2027-03-05T11:00:00Z") else panic("that's a time"))
+  shorter = detroit(work_days: 4)
+  replaced = shorter.replacing(detroit(), friday)
+  expect shifts(replaced, :day, "2027-03-06").has("Fri 11:00 8")
+  expect not shifts(replaced, :evening, "2027-03-06").has("Fri 19:00 8")
+  expect shorter.replacing(detroit(), friday - 1) == shorter
+  expect shorter.replacing(replaced, friday + 600) == replaced
+}
+
 expect parse_dates("2027-02-30") is none
 expect parse_start("06:00:30") is none
+expect parse_zone("America/Motown") is none

@@ -1,7 +1,6 @@
 // Runs a small plant through random events, and after each one checks it against the model.
 import random { Rng }
 import time
-import tzdata
 import ../answers
 import ../crews
 import ../offers { Timesheet }
@@ -100,7 +99,7 @@ fn Plant.post(edit self, edit rng: Rng, id: Str) {
 }
 
 fn Plant.post_needs(edit self, edit rng: Rng, id: Str, hours: Span, needs: [Need]) {
-  shifts = @timetable().shifts_near(hours)
+  shifts = @state.shifts_near(hours)
   crew = if rng.below(5) == 0 { some(one_of(edit rng, Crew.all)) } else { none }
   posting = Posting { hours, needs, crew, answer_minutes: 600, shifts, posted_by: "sam" }
   @model.postings[id] = posting
@@ -112,7 +111,7 @@ fn Plant.post_needs(edit self, edit rng: Rng, id: Str, hours: Span, needs: [Need
 fn Plant.timetable(self) -> Timetable {
   Calendar { starts, work_days, holidays } = @model.calendar
   Timetable {
-    zone: tzdata.load("America/Detroit") else panic("that's a zone"),
+    zone: "America/Detroit",
     day_shift_starts: time.TimeOfDay.from_ms_since_midnight(starts * 60_000),
     work_days,
     holidays: holidays.map(date => time.date(moment(date * 1440))),
@@ -131,6 +130,10 @@ fn any_calendar(edit rng: Rng, today: Int) -> Calendar {
 fn Plant.change_timetable(edit self, edit rng: Rng) {
   @model.change_calendar(any_calendar(edit rng, @now / 1440), @now)
   for name in @model.members.keys() { @model.withdraw_unworkable(name, @now) }
+  @start()
+}
+
+fn Plant.start(edit self) {
   shifts = @timetable()
   @change("", (state, tx) => answers.follow_timetable(edit state, edit tx, shifts))
 }
@@ -231,6 +234,7 @@ test "the service agrees with a slow model of the rules" {
   set_time_limit(120s)
   var rng = random.new(each(0..160))
   var plant = Plant { now: 1440 * (one_of(edit rng, [spring, fall]) - 1 - rng.below(6)) }
+  plant.start()
   if rng.below(2) == 0 { plant.change_timetable(edit rng) }
   for name in names {
     (crew, terms, starting) = (one_of(edit rng, Crew.all), any_terms(edit rng), 61 * rng.below(3))
@@ -264,6 +268,7 @@ test "the service agrees with the model however qualifications overlap" {
   set_time_limit(120s)
   all_stations: List<Station> = ["weld", "paint", "trim", "press", "glass"]
   var rng = random.new(each(0..200)), plant = Plant { now: 1440 * (spring - 5) }
+  plant.start()
   for number in 0..6 + rng.below(12) {
     terms = Terms {
       stations: all_stations.filter(_ => rng.below(5) < 2),

@@ -104,8 +104,9 @@ test "a shift that was worked still calls for its rest once the timetable has dr
 
 test "the server starts on a new timetable after the clock is set back to before a vacant posting" {
   with_plant((office, sam) => {
-    _ = add_worker(office, "ann")
+    _ = add_worker(office, "ann", crew: "night")
     path = post(sam, hours(1, 10, 12))
+    expect offers(sam, path) == ""
     move_clock(2h)
     wait(5s)
 
