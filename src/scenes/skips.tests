@@ -75,6 +75,24 @@ test "hours are owed once, if any pick takes them, and not if the posting is can
   })
 }
 
+test "someone who loses their turn to a pick at another station is owed the hours" {
+  with_plant((office, sam) => {
+    stu = add_person(office, "stu", ["steward"]).client
+    _ = add_worker(office, "ann", 0, stations: ["weld", "paint"])
+    _ = add_worker(office, "bo", 10, stations: ["paint"])
+    _ = add_worker(office, "cy", 20, stations: ["paint"])
+    di = add_worker(office, "di", 5000)
+    expect offers(sam, post(sam, hours(6, 8, 12), `[{"station":"weld"},{"station":"paint"}]`))
+      == "ann open, bo open"
+
+    // With Di welding, Ann has Bo's place. There was never one for Cy.
+    path = post(sam, hours(7, 8, 12), `[{"station":"paint"},PICK]`.replace("PICK", picking(di)))
+    expect offers(sam, path) == "ann open, di open" and di.accept(path) == 200
+    expect skips(stu) == "bo out_of_turn" and owed(stu) == "bo 240"
+    expect stu.get("/skips").text_at("items.0.station") == "paint"
+  })
+}
+
 test "a pick has to be eligible, and fills one place" {
   with_plant((office, sam) => {
     ann = add_worker(office, "ann", stations: ["weld", "paint"], cap: 120)
