@@ -93,33 +93,46 @@ fn Plant.check_chosen(self, id: Text, offered: [Text]) {
     vacant.grow_by(need.places - kept, need.station)
   }
 
+  waiting = @model.line().filter(name => offered.has(name) or not @model.has_offer(id, name))
+  expect offered.sorted() == @chosen_from(waiting, id, vacant).sorted()
+}
+
+fn Plant.chosen_from(self, line: [Text], id: Text, vacant: [Station]) -> List<Text> {
   var chosen = List<Text>(), choices = List<List<Station>>()
-  for name in @model.line() {
-    if @model.has_offer(id, name) and not offered.has(name) { continue }
+  for name in line {
     choices.push(vacant.filter(station => @model.is_eligible(name, id, station)))
     if can_all_sit(choices, vacant) { chosen.push(name) } else { _ = choices.pop() }
   }
 
-  expect offered.sorted() == chosen.sorted()
+  chosen
 }
 
 // Someone without an offer is listed exactly when one of their stations goes to someone behind
-// them.
+// them, or a pick is behind them and they'd have had an offer if the posting had no picks.
 fn Plant.list_passed_over(edit self, id: Text, offered: [Text]) {
   (line, crew) = (@model.line(), @model.postings[id].crew)
+  needs = @model.postings[id].needs
+  new_picks = offered.filter(name => @model.offers[(id, name)].is_pick)
+  places = needs.flat_map(need => List.filled(need.places, need.station))
+  due = if new_picks.is_empty() { List<Text>() } else { @chosen_from(line, id, places) }
   for position, name in line {
     member = @model.members[name]
     is_in_line = not @model.has_offer(id, name) and (crew is none or crew == member.crew())
     gone_to = line[position + 1..].filter(other => {
-      offered.has(other) and member.terms.stations.has(@model.offers[(id, other)].station)
+      (offered.has(other) and member.terms.stations.has(@model.offers[(id, other)].station))
+        or (new_picks.has(other) and due.has(name))
     })
 
     if not is_in_line or gone_to.is_empty() or @model.skips.has((id, name)) { continue }
 
-    // The service may name any of the stations that went past them.
+    // The service may name any of their stations that went past them, or else any that's posted.
     skip = @state.skips.get((id, name)) else panic("someone was passed over, and isn't listed")
-    expect gone_to.any(other => @model.offers[(id, other)].station == skip.station)
-    picks = @model.postings[id].needs.flat_map(need => need.picks).filter(pick => gone_to.has(pick))
+    gone_past = gone_to
+      .map(other => @model.offers[(id, other)].station)
+      .filter(station => member.terms.stations.has(station))
+    expect member.terms.stations.has(skip.station) and places.has(skip.station)
+    expect gone_past.is_empty() or gone_past.has(skip.station)
+    picks = needs.flat_map(need => need.picks).filter(pick => gone_to.has(pick))
     @list(id, name, skip.station, match @model.obstacle(name, id, skip.station) {
       some(obstacle) => :ineligible(obstacle)
       none => :out_of_turn(picks)
