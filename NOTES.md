@@ -28,7 +28,8 @@ None.
 - An unanswered offer lapses with no charge, since the worker may never have seen it. So a worker can
   keep a low tally by not answering.
 - When a supervisor picks someone out of turn, everyone eligible who was ahead of that person is owed
-  the posting's hours. That can add up to more hours than were posted.
+  the posting's hours. That can add up to more hours than were posted. They have to be qualified for
+  the pick's station, unless they'd have had an offer if the posting had no picks.
 - Equal tallies go in the order that the workers were enrolled. An open offer isn't in a tally yet.
 - A worker gets one offer of a posting, unless it's withdrawn. Each posting that they decline is
   charged, even if two are for the same hours.

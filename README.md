@@ -100,7 +100,7 @@ overtime is over a day long, which is checked whenever it's saved.
 | The line has everyone who is qualified and hasn't had their turn, once each, by tally and then enrollment | Numbering workers as they're enrolled |
 | Going down it, an eligible worker is chosen whenever they and all who are chosen ahead of them can have separate places, in any seating. Those chosen are eligible, have separate places that they're qualified for, and are just the ones whose offers are saved. No place is left vacant that an eligible worker who wasn't chosen could take | Counting the vacant places, when they're filled, and that no other choice of workers would fill more |
 | Apart from picks, no new offer passes over an eligible worker who is qualified for its station. The ineligible workers that it passes over are listed, and nobody else is | The station, tally and obstacle that the list shows |
-| Anyone with no offer who was ahead of a pick, and is qualified for that station, is listed. If they're eligible, a new entry names just those picks. They're owed hours exactly while one of those picks has taken them, they've no offer of their own (or only a withdrawn one) and it isn't settled. The amount is that pick's hours | That a new posting takes these steps in order: picks, other places, then this list. The pages that stewards are sent |
+| Anyone with no offer who was ahead of a pick is listed, if they're qualified for that station or were due an offer without the picks. If they're eligible, a new entry names just those picks. They're owed hours exactly while one of those picks has taken them, they've no offer of their own (or only a withdrawn one) and it isn't settled. The amount is that pick's hours | Finding who was due. That a new posting takes these steps in order: picks, other places, then this list. The pages that stewards are sent |
 | A transfer enters at the average of those who are in the new crew, to the nearest minute | A transfer to an empty crew, and a new worker's start |
 | A declined offer costs its full length, and holds no hours against the cap | What other offers and timesheets cost |
 

@@ -109,18 +109,20 @@ spec fn went_to(before: State, after: State, id: Str, worker: Text, other: Text)
 // ## Picks
 
 // `skip` is the row that `key` should have once a posting's picks are accounted for. Anyone who was
-// jumped is listed. If they're eligible, the row names just the picks who jumped them.
+// jumped is listed. If they're eligible, the row names just the picks who jumped them. `due` has
+// those who would have had an offer without the picks.
 pub spec fn is_listed_for_picks(
   before: State,
   id: Str,
   posting: Posting,
+  due: Set<Text>,
   key: (Text, Text),
   skip: Skip?,
 ) -> Bool {
   (posting_id, worker) = key
   if before.skips.row(key) is not none
       or posting_id != id
-      or not was_jumped(before, id, posting, worker) {
+      or not was_jumped(before, id, posting, due, worker) {
     return skip == before.skips.row(key)
   }
 
@@ -128,18 +130,30 @@ pub spec fn is_listed_for_picks(
   if not before.is_available(worker, id, posting) { return listed.reason is :ineligible(_) }
   :out_of_turn(picks) = listed.reason else return false
   listed.settlement is none and every pick: Text {
-    picks.has(pick) == is_picked_over(before, posting.needs, worker, pick)
+    picks.has(pick) == is_picked_over(before, posting.needs, due, worker, pick)
   }
 }
 
-pub spec fn was_jumped(state: State, id: Str, posting: Posting, worker: Text) -> Bool {
-  is_waiting(state, id, posting, worker)
-    and any pick: Text { is_picked_over(state, posting.needs, worker, pick) }
+pub spec fn was_jumped(
+  state: State,
+  id: Str,
+  posting: Posting,
+  due: Set<Text>,
+  worker: Text,
+) -> Bool {
+  lines.is_wanted(state, id, posting, posting.needs, worker)
+    and any pick: Text { is_picked_over(state, posting.needs, due, worker, pick) }
 }
 
-pub spec fn is_picked_over(state: State, needs: [Need], worker: Text, pick: Text) -> Bool {
+pub spec fn is_picked_over(
+  state: State,
+  needs: [Need],
+  due: Set<Text>,
+  worker: Text,
+  pick: Text,
+) -> Bool {
   lines.outranks(state, worker, pick) and any need in needs {
-    need.picks.has(pick) and state.is_qualified(worker, need.station)
+    need.picks.has(pick) and (due.has(worker) or state.is_qualified(worker, need.station))
   }
 }
 

@@ -21,6 +21,9 @@ const retry_interval = 1m
 
 pub fn post(edit state: State, now: Moment, id: Str, posting: Posting) {
   state.postings.insert(id, posting)
+  if posting.needs.all(need => need.picks.is_empty()) { return fill(edit state, now, id) }
+
+  due = due_without_picks(state, id, posting)
   for need in posting.needs {
     for pick in need.picks {
       offer_to_pick(edit state, now, id, posting, need.station, pick)
@@ -28,7 +31,7 @@ pub fn post(edit state: State, now: Moment, id: Str, posting: Posting) {
   }
 
   fill(edit state, now, id)
-  record_out_of_turn(edit state, now, id, posting)
+  record_out_of_turn(edit state, now, id, posting, due)
 }
 
 pub fn fill(edit state: State, now: Moment, id: Str) {
@@ -194,16 +197,26 @@ fn offer_to_pick(
   state.offers.put((id, pick), Offer { ..new_offer(now, posting, station), is_pick: true })
 }
 
-// Lists those who were ahead of a pick, and didn't get one of the posting's other places.
-fn record_out_of_turn(edit state: State, now: Moment, id: Str, posting: Posting) {
+// Who would get the offers of a new posting, if it had no picks.
+fn due_without_picks(state: State, id: Str, posting: Posting) -> Set<Text> {
+  line = line_for(state, id, posting, posting.needs)
+  places = posting.needs.map(need => Size(need.places))
+  seats = turns.choose(state, id, posting, posting.needs, places, line).seats
+  Set.of(seats.map(seat => line[seat.who].id))
+}
+
+// Lists those who were ahead of a pick, and didn't get one of the posting's other places. A pick
+// can push a lower tally over to another station, so those who were `due` a place are listed even
+// if they couldn't have worked the pick's.
+fn record_out_of_turn(edit state: State, now: Moment, id: Str, posting: Posting, due: Set<Text>) {
   claim keeps_skips(old state, state)
   claim if (old state).has_short_duties() {
     every key: (Text, Text) {
-      is_listed_for_picks(old state, id, posting, key, state.skips.row(key))
+      is_listed_for_picks(old state, id, posting, due, key, state.skips.row(key))
     }
   }
 
-  needs = posting.needs.filter(need => not need.picks.is_empty())
+  needs = posting.needs
   picks = picks_of(state, needs)
   line = line_for(state, id, posting, needs)
   for done, candidate in line {
@@ -211,26 +224,28 @@ fn record_out_of_turn(edit state: State, now: Moment, id: Str, posting: Posting)
     invariant every key: (Text, Text) {
       if key.0 == id and lines.is_in(line[..done], key.1) {
         not (old state).has_short_duties()
-          or is_listed_for_picks(old state, id, posting, key, state.skips.row(key))
+          or is_listed_for_picks(old state, id, posting, due, key, state.skips.row(key))
       } else {
         state.skips.row(key) == (old state).skips.row(key)
       }
     }
 
     prove not lines.is_in(line[..done], candidate.id)
-    behind = picks.filter(pick => candidate.is_qualified[pick.at] and candidate.rank < pick.rank)
+    was_due = due.has(candidate.id)
+    behind = picks.filter(
+      pick => (was_due or candidate.is_qualified[pick.at]) and candidate.rank < pick.rank
+    )
     names = behind.map(pick => pick.id)
     prove every pick: Text {
-      names.has(pick) == is_picked_over(old state, needs, candidate.id, pick)
-    }
-
-    prove every pick: Text {
-      names.has(pick) == is_picked_over(old state, posting.needs, candidate.id, pick)
+      names.has(pick) == is_picked_over(old state, needs, due, candidate.id, pick)
     }
 
     first = behind.first() else continue
     prove names.has(first.id)
-    station = needs[first.at].station
+    at = behind.first_where(pick => candidate.is_qualified[pick.at])?.at
+      else candidate.is_qualified.find(true)
+      else panic("everyone in the line is qualified for something")
+    station = needs[at].station
     prove state.is_available(candidate.id, id, posting)
       == (old state).is_available(candidate.id, id, posting)
     reason: Reason = match state.obstacle(candidate.id, id, posting, station) {
@@ -239,12 +254,6 @@ fn record_out_of_turn(edit state: State, now: Moment, id: Str, posting: Posting)
     }
 
     record_skip(edit state, now, id, candidate.id, station, reason)
-  }
-
-  prove every worker: Text {
-    if fairness.was_jumped(old state, id, posting, worker) {
-      lines.is_wanted(old state, id, posting, needs, worker)
-    }
   }
 }
 
