@@ -111,8 +111,8 @@ overtime is over a day long, which is checked whenever it's saved.
 - An offer begins open, keeps its terms, has its posting's hours and is canceled with it. Only a
   withdrawn one is made again, and only accepted hours get a timesheet.
 - An offer's charges add up to what it costs, and no place goes to two people.
-- Whoever is passed over or doesn't answer is on the stewards' list, and a vacant place is due to be
-  tried again.
+- Whoever doesn't answer, or is passed over for a station that they're qualified for, is on the
+  stewards' list. A vacant place is due to be tried again.
 - Only the office sets roles and terms.
 
 **Only tested:** the right-hand column above, which requests are refused, which hours are withdrawn

@@ -23,7 +23,7 @@ pub data Skip {
   settlement: Settlement? = none,
 }
 
-// The few skips for which hours may be owed, by posting.
+// The skips for which hours may be owed, by posting. One that never comes to be owed stays here.
 pub data SkipIndexes { unsettled: store.Index<Text> }
 
 pub SkipIndexes is store.Indexes<(Text, Text), Skip> {
