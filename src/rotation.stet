@@ -117,6 +117,7 @@ fn list_passed_over(
 
   reached = furthest(chosen.seats, needs.size)
   for done, (position, obstacle) in chosen.ineligible {
+    // The claim holds of those who have been looked at so far.
     invariant fairness.are_listed(
       old state,
       state,
