@@ -4,6 +4,11 @@ import ./plant { add_person, join, log_in, with_server }
 
 with scenarios
 
+fn try_code(code: Str) -> Int {
+  form = json.object().put("code", code).put("password", "a long password").finish()
+  anonymous().post("/join", form).status()
+}
+
 test "the office invites people, and a second invitation is for the same account" {
   with_server(() => {
     office = log_in("office")
@@ -13,6 +18,28 @@ test "the office invites people, and a second invitation is for the same account
     expect office.post("/people", `{"name":"Sam"}`).text_at("id") == invited.text_at("id")
     expect office.post("/people", `{"name":"office"}`).status() == 409
     expect anonymous().post("/people", `{"name":"eve"}`).status() == 401
+  })
+}
+
+test "a namesake isn't invited, and a reset is what replaces a code" {
+  with_server(() => {
+    office = log_in("office")
+    john = office.post("/people", `{"name":"john smith","roles":["steward"]}`)
+    for form in [`{"name":"john smith"}`, `{"name":"John Smith"}`] {
+      refused = office.post("/people", form)
+      expect refused.status() == 409 and refused.text_at("error") == "taken"
+    }
+
+    expect try_code(john.text_at("code")) == 204
+    expect office.get("/people").text_at("items.0.roles.0") == "steward"
+
+    code = office.post("/people/{john.text_at("id")}/reset", "").text_at("code")
+    expect office.post("/people", `{"name":"john smith"}`).status() == 409
+    expect try_code(code) == 204
+
+    mary = office.post("/people", `{"name":"mary"}`)
+    second = office.post("/people/{mary.text_at("id")}/reset", "").text_at("code")
+    expect try_code(mary.text_at("code")) == 403 and try_code(second) == 204
   })
 }
 
