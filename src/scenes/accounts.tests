@@ -1,5 +1,5 @@
 import json
-import server/scenarios { anonymous }
+import server/scenarios { anonymous, move_clock }
 import ./plant { add_person, join, log_in, with_server }
 
 with scenarios
@@ -40,6 +40,34 @@ test "a namesake isn't invited, and a reset is what replaces a code" {
     mary = office.post("/people", `{"name":"mary"}`)
     second = office.post("/people/{mary.text_at("id")}/reset", "").text_at("code")
     expect try_code(mary.text_at("code")) == 403 and try_code(second) == 204
+  })
+}
+
+type Stage = invited | expired | joined | reset | removed
+
+test "an invitation never opens or changes an existing account" {
+  (name, namesake) =
+    each(("ann", "ann"), ("Jo Li", "jO lI"), ("josé", "JOSÉ"), ("a@b.eu", "A@B.eu"))
+  stage = each(Stage.all)
+  with_server(() => {
+    office = log_in("office")
+    first =
+      office.post("/people", json.object().put("name", name).put("roles", ["steward"]).finish())
+    path = "/people/{first.text_at("id")}"
+    var code = first.text_at("code")
+    if stage is :joined | :reset { expect try_code(code) == 204 }
+    if stage is :reset { code = office.post("{path}/reset", "").text_at("code") }
+    if stage is :removed { expect office.delete(path).status() == 204 }
+    if stage is :expired { move_clock(24h * 8) }
+
+    people = office.get("/people").body
+    refused = office.post("/people", json.object().put("name", namesake).finish())
+    expect refused.status() == 409 and refused.text_at("error") == "taken"
+    expect office.get("/people").body == people
+    expect try_code(code) == if stage is :invited | :reset { 204 } else { 403 }
+    if stage is not :removed {
+      expect try_code(office.post("{path}/reset", "").text_at("code")) == 204
+    }
   })
 }
 
