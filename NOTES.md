@@ -4,20 +4,17 @@
 1. **Should a decline be refunded if the worker turns out not to have been eligible?** Someone who
    declines, and whose leave for that day is entered afterward, stays charged. Had they accepted,
    they'd be refunded. A refund would be the stricter reading of rule 2.
-2. **Should a second invitation for the same name be refused?** While someone has no password, it
-   opens their account and replaces their roles. So a namesake who is invited then can sign in as
-   them, and decline for them. It could get 409 instead, since `/reset` also gives a new code.
-3. **May a supervisor who is also a worker fill in their own timesheet?** They can, and an excused
+2. **May a supervisor who is also a worker fill in their own timesheet?** They can, and an excused
    absence takes the hours off their tally and their cap. Nor is a steward kept from settling their
    own debt. Both could need a second person.
-4. **Is someone owed if only an open offer kept them from a pick's hours?** They're listed as
+3. **Is someone owed if only an open offer kept them from a pick's hours?** They're listed as
    ineligible, with nothing owed, even if that other posting is then canceled. So a supervisor can
    avoid a debt that way. The other way round, someone who is owed stays owed if they then go on leave
    for that day. Debts could be judged when the hours begin instead.
-5. **Should a timesheet be refused if it runs into other duties?** Minutes that are also the worker's
+4. **Should a timesheet be refused if it runs into other duties?** Minutes that are also the worker's
    regular shift are charged as overtime. Minutes that are also their next accepted posting are
    charged and held against the cap twice, until that has an excused timesheet of its own.
-6. **How long is the stewards' list kept?** For ever, in memory. With 10,000 workers, a pick from the
+5. **How long is the stewards' list kept?** For ever, in memory. With 10,000 workers, a pick from the
    end of the line adds 1 to 8 MB. `?owed=true` reads every unsettled entry for a pick, owed or not,
    and took 3 s after 300 such postings, or 14 s after 200 with 20 picks each. Old entries with
    nothing owed could be archived.
@@ -35,6 +32,7 @@
 6. Nobody else can accept or decline for me.
 7. A place is never promised to two people.
 8. No place stays vacant that a different seating of the new offers would fill.
+9. An invitation never opens or changes an existing account.
 
 ## Other rules
 - Overtime is shared across the plant, unless the posting names a crew. There is one crew for each of
@@ -79,6 +77,6 @@
   of shift in the hour that's skipped or repeated happens as if the clocks hadn't changed yet.
 - The office hands out each person's code, so it could sign in as them. Someone who has been removed
   can't be brought back, and needs a new name. The office's own account has no `/me`.
-- A code lasts a week. Inviting a name that has no password yet replaces its code and its roles.
+- A code lasts a week. Inviting a name that anyone has, in any letter case, gets 409 `taken`.
 - A plant has at most 10,000 workers, each with 100 stations and 100 periods of leave. A posting has
   at most 50 stations, 500 places and 20 picks, and begins within 366 days.

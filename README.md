@@ -61,7 +61,7 @@ may have an `idempotency-key` header. *Overseers* are the office, supervisors an
 |-|-|-|
 | `POST /people` | office | `{name, roles?}`, of `supervisor` and `steward`. Returns a `code` to hand over |
 | `GET /people`, `PUT /people/:id/roles` | office | `{roles}` |
-| `POST /people/:id/reset` | office | Returns a new `code`, for a forgotten password |
+| `POST /people/:id/reset` | office | Returns a new `code`, for a forgotten password or a lost or expired code |
 | `DELETE /people/:id` | office | For someone who leaves the plant |
 | `POST /join`, `POST /login` | anyone | `{code, password}`, and `{name, password}`, which returns a `token` |
 | `GET /me`, `PUT /me/password`, `POST /logout` | signed in | `{password, new_password}` |

@@ -35,14 +35,17 @@ fn view(id: Str, person: Person) -> PersonView {
   PersonView { id, name: person.name, roles: person.roles }
 }
 
-// Someone who has no password yet can be invited again, which replaces their code and their roles.
 fn invite(office: Staff<Text>, request: Request, new: NewPerson) -> Response {
   code = auth.new_token()
   database.write(request, office, (state, tx) => {
     member =
       password_reset.invite_by_hand(edit tx, new.name, code, members.as_staff(office), database)
+
+    // The library takes a namesake for whoever has that name and no password. Failing undoes that.
+    if state.people.has(member.id) { fail error.conflict(code: "taken") }
+
     person = Person { name: member.name, roles: new.roles }
-    state.people.put(member.id, person)
+    state.people.insert(member.id, person)
     http.json_of(201, view(member.id, person)).with_token("code", code)
   })
 }
@@ -70,7 +73,8 @@ fn set_roles(office: Staff<Text>, request: Request, id: Str, new: NewRoles) -> R
   })
 }
 
-// For a forgotten password. The old one stops working, and the person joins again with a new code.
+// For a forgotten password, or a lost or expired code. That stops working, and the person joins
+// with a new code.
 fn reset_password(office: Staff<Text>, request: Request, id: Str) -> Response {
   code = auth.new_token()
   database.write(request, office, (state, tx) => {
