@@ -1,0 +1,46 @@
+import server/scenarios { TestClient, move_clock }
+import ./plant { User, add_worker, hours, offers, post, set_terms, tally, transfer, with_plant }
+
+with scenarios
+
+// `periods` is JSON for some hours, with commas between them.
+fn set_leave(office: TestClient, worker: User, periods: Str) {
+  set_terms(office, worker, "\{\"leave\":[{periods}]}")
+}
+
+fn charges(worker: User) -> List<Int> {
+  reply = worker.client.get("/workers/{worker.id}/charges")
+  List.filled_by(reply.int_at("items.size"), i => reply.int_at("items.{i}.minutes"))
+}
+
+test "leave that's entered late refunds a decline that it overlaps, once and for good" {
+  with_plant((office, sam) => {
+    (ann, bob) = (add_worker(office, "ann", 0, cap: 1200), add_worker(office, "bob", 10, cap: 1200))
+    path = post(sam, hours(6, 8, 16))
+    expect ann.decline(path) == 200 and bob.accept(path) == 200 and tally(bob) == 490
+    set_leave(office, ann, hours(6, 16, 24))
+    expect tally(ann) == 480
+
+    overlapping = hours(6, 16, 24).replace("T16:00", "T15:59")
+    for leave in [overlapping, overlapping, ""] {
+      set_leave(office, ann, leave)
+      expect offers(sam, path) == "ann withdrawn, bob accepted"
+      expect tally(ann) == 0 and charges(ann) == [480, -480]
+    }
+  })
+}
+
+test "only leave refunds backing out, even once it's past, and to the tally that was charged" {
+  with_plant((office, sam) => {
+    ann = add_worker(office, "ann", 0, cap: 1200)
+    path = post(sam, hours(6, 8, 16))
+    expect ann.accept(path) == 200 and ann.decline(path) == 200
+    set_terms(office, ann, `{"cap_minutes":0}`)
+    _ = add_worker(office, "eve", 1000, crew: "evening", cap: 1200)
+    expect transfer(office, ann, "evening") == 200 and charges(ann) == [480]
+
+    move_clock(24h * 7)
+    set_leave(office, ann, hours(6, 0, 24))
+    expect office.get("/workers/{ann.id}").int_at("stints.0.tally") == 0 and tally(ann) == 1000
+  })
+}
