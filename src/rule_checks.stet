@@ -33,6 +33,24 @@ fn State.could_accept(self, key: (Text, Text), offer: Offer, now: Moment) -> Boo
   offer.status is :open and now < offer.answer_by and @may_work(key, offer)
 }
 
+// Whether no decline has come to overlap its worker's leave, by a change to either.
+fn State.honors_leave(self, before: State) -> Bool {
+  @offers.all_changes(before.offers, ((_, worker), _, offer) => {
+    offer is not some(saved) or not @is_declined_on_leave(worker, saved)
+  })
+    and @workers.all_changes(before.workers, (id, was, worker) => {
+      was?.terms.leave == worker?.terms.leave
+        or @offers
+          .all_by(it => it.worker)
+          .under(id)
+          .all(row => not @is_declined_on_leave(id, row.value()))
+    })
+}
+
+fn State.is_declined_on_leave(self, worker_id: Str, offer: Offer) -> Bool {
+  offer.status is :declined and @worker(worker_id).terms.leave.any(it => it.overlaps(offer.hours))
+}
+
 // Whether a posting is full, is past filling, or is going to be tried again.
 fn State.is_in_hand(self, id: Str, now: Moment) -> Bool {
   if @retries.has(id) { return true }

@@ -99,6 +99,11 @@ pub State is saved_state.Stored {
 
     tx.guard_rule("nobody is charged for an offer that they couldn't accept", charged_if_eligible)
 
+    tx.guard_rule(
+      "nobody is charged for declining hours in their leave",
+      after.honors_leave(before),
+    )
+
     own_answers = offers.all_changes(before.offers, ((_, worker), old_offer, new_offer) => {
       is_answer =
         new_offer?.status is some(:accepted | :declined) and new_offer?.status != old_offer?.status

@@ -108,6 +108,28 @@ test "a charge needs the worker's own answer, in time, to an offer that they cou
   expect broken_by("ann", decline, from: ineligible).contains("couldn't accept")
 }
 
+fn declined() -> State {
+  var state = plant(), tx = saved_state.fake_tx("ann", now)
+  decline(edit state, edit tx)
+  state
+}
+
+fn give_leave(edit state: State, start: Int) {
+  _ = state.workers.update("ann", ann => ann.terms.leave.push(Span { start, end: 900 }))
+}
+
+test "a decline never overlaps leave, whichever came first" {
+  start = each(839, 840)
+  var on_leave = accepted()
+  give_leave(edit on_leave, start)
+  for broken in [
+    broken_by("office", (state, _) => give_leave(edit state, start), declined()),
+    broken_by("ann", decline, on_leave),
+  ] {
+    expect if start == 840 { broken == "" } else { broken.contains("in their leave") }
+  }
+}
+
 test "tallies, charges and offers have to agree, and the past is fixed" {
   expect broken_by("office", (state, _) => {
     _ = state.tallies.update(("ann", 0), tally => { tally.minutes += 1 })

@@ -56,18 +56,22 @@ fn Plant.enroll(edit self, name: Str, crew: Crew, terms: Terms, carried_over: In
 }
 
 fn Plant.set_terms(edit self, name: Str, terms: Terms) {
-  @model.members[name].terms = terms
-  @model.withdraw_unworkable(name, @now)
+  @model.set_terms(name, terms, @now)
   @change("office", (state, tx) => crews.set_terms(edit state, edit tx, name, terms))
 }
 
-// Half of all leave begins about when some posting ends, or ends about when one begins.
+// Half of all leave begins about when some hours end, or ends about when they begin. They're the
+// last posting's, or any that the worker has declined.
 fn Plant.give_leave(edit self, edit rng: Rng, name: Str) {
   length = about(edit rng, 1 + rng.below(30))
   var start = @hours_on(edit rng, rng.below(72)), terms = copy @model.members[name].terms
   if rng.below(2) == 0 and @model.postings.values().last() is some(posting) {
-    start =
-      one_of(edit rng, [Int(posting.hours.end), posting.hours.start - length]) + rng.below(3) - 1
+    declined = @model.offers.filter_map((key, offer) => {
+      if key.1 == name and offer.status == :declined { some(offer.hours) } else { none }
+    })
+
+    hours = one_of(edit rng, declined + [posting.hours])
+    start = one_of(edit rng, [Int(hours.end), hours.start - length]) + rng.below(3) - 1
   }
 
   terms.leave.insert(0, span(start, start + length))

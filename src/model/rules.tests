@@ -226,6 +226,19 @@ pub fn Model.record(edit self, id: Str, name: Str, timesheet: Timesheet, now: In
   true
 }
 
+// Leave takes back each decline that it shares a minute with, however long ago that was.
+pub fn Model.set_terms(edit self, name: Str, terms: Terms, now: Int) {
+  @members[name].terms = terms
+  for (id, worker), offer in copy @offers {
+    if worker != name or offer.status != :declined { continue }
+    if terms.leave.any(leave => share_a_minute(leave, offer.hours)) {
+      @set_status(id, name, :withdrawn)
+    }
+  }
+
+  @withdraw_unworkable(name, now)
+}
+
 // Takes back all of a worker's hours to come, and returns those that fit: accepted before offered,
 // and earlier before later.
 pub fn Model.withdraw_unworkable(edit self, name: Str, now: Int) {
