@@ -1,20 +1,17 @@
 # Notes
 
 ## Open questions
-1. **Should a decline be refunded if the worker turns out not to have been eligible?** Someone who
-   declines, and whose leave for that day is entered afterward, stays charged. Had they accepted,
-   they'd be refunded. A refund would be the stricter reading of rule 2.
-2. **May a supervisor who is also a worker fill in their own timesheet?** They can, and an excused
+1. **May a supervisor who is also a worker fill in their own timesheet?** They can, and an excused
    absence takes the hours off their tally and their cap. Nor is a steward kept from settling their
    own debt. Both could need a second person.
-3. **Is someone owed if only an open offer kept them from a pick's hours?** They're listed as
+2. **Is someone owed if only an open offer kept them from a pick's hours?** They're listed as
    ineligible, with nothing owed, even if that other posting is then canceled. So a supervisor can
    avoid a debt that way. The other way round, someone who is owed stays owed if they then go on leave
    for that day. Debts could be judged when the hours begin instead.
-4. **Should a timesheet be refused if it runs into other duties?** Minutes that are also the worker's
+3. **Should a timesheet be refused if it runs into other duties?** Minutes that are also the worker's
    regular shift are charged as overtime. Minutes that are also their next accepted posting are
    charged and held against the cap twice, until that has an excused timesheet of its own.
-5. **How long is the stewards' list kept?** For ever, in memory. With 10,000 workers, a pick from the
+4. **How long is the stewards' list kept?** For ever, in memory. With 10,000 workers, a pick from the
    end of the line adds 1 to 8 MB. `?owed=true` reads every unsettled entry for a pick, owed or not,
    and took 3 s after 300 such postings, or 14 s after 200 with 20 picks each. Old entries with
    nothing owed could be archived.
@@ -33,6 +30,7 @@
 7. A place is never promised to two people.
 8. No place stays vacant that a different seating of the new offers would fill.
 9. An invitation never opens or changes an existing account.
+10. Once my leave is entered, I'm not charged for declining hours that fall in it.
 
 ## Other rules
 - Overtime is shared across the plant, unless the posting names a crew. There is one crew for each of
@@ -58,7 +56,11 @@
   Extra minutes are charged. Missed ones stay charged unless they're excused. A second timesheet
   corrects the first. Nothing else undoes one, even if the machine's clock is set back.
 - New terms, a transfer, a timesheet or leaving the plant withdraws and refunds any open or accepted
-  hours to come that the worker can't now work. Earlier declines stay charged.
+  hours to come that the worker can't now work. Accepted hours that have begun need an excused
+  timesheet instead.
+- Whenever the office sends a worker's leave, even unchanged, each of their declines that overlaps it
+  by a minute or more is withdrawn and refunded. That includes backing out, and hours that are past.
+  Removing the leave doesn't charge them again. Other terms, transfers and leaving refund no decline.
 - Canceling a posting refunds everyone, including those who declined. It can't be done once it begins.
 - A new worker starts at their crew's average too, unless the office gives a tally, and at 0 in an
   empty crew. A transfer to an empty crew keeps their tally. Tallies are never reset.

@@ -108,6 +108,8 @@ overtime is over a day long, which is checked whenever it's saved.
 - An offer is made, and a decline or an acceptance charged, only if the worker is eligible. No hours
   to come that they can't work are left standing after new terms, a transfer, a timesheet or a change
   to a posting, such as a new timetable.
+- No decline comes to overlap its worker's leave, and none is withdrawn except for leave. One that an
+  earlier release left charged stays so until the office sends that worker's leave again.
 - An offer begins open, keeps its terms, has its posting's hours and is canceled with it. Only a
   withdrawn one is made again, and only accepted hours get a timesheet.
 - An offer's charges add up to what it costs, and no place goes to two people.

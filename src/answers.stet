@@ -22,7 +22,15 @@ pub fn decline(edit state: State, edit tx: Tx, posting: Str) {
   is_backing_out = offer.status is :accepted and tx.now < moment_of(offer.hours.start)
   if not is_backing_out { require_answerable(state, tx.now, (posting, worker)) }
 
-  ledger.set_status(edit state, edit tx, posting, worker, :declined)
+  // Leave doesn't withdraw hours that have begun, and the clock may have been set back since.
+  is_on_leave = state.worker(worker).terms.is_on_leave(offer.hours)
+  ledger.set_status(
+    edit state,
+    edit tx,
+    posting,
+    worker,
+    if is_on_leave { :withdrawn } else { :declined },
+  )
   rotation.fill(edit state, tx.now, posting)
 }
 
@@ -99,6 +107,16 @@ pub fn withdraw_unworkable(edit state: State, edit tx: Tx, worker_id: Str) {
 
     ledger.set_status(edit state, edit tx, posting_id, worker_id, :withdrawn)
     rotation.fill_soon(edit state, tx.now, posting_id)
+  }
+}
+
+// Withdraws and refunds each of a worker's declines that overlaps their leave, even if it's past.
+pub fn refund_declines_on_leave(edit state: State, edit tx: Tx, worker: Str) {
+  terms = state.worker(worker).terms
+  for ((posting, _), offer) in state.offers.all_by(it => it.worker).under(worker).to_list() {
+    if offer.status is :declined and terms.is_on_leave(offer.hours) {
+      ledger.set_status(edit state, edit tx, posting, worker, :withdrawn)
+    }
   }
 }
 

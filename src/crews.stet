@@ -26,8 +26,11 @@ pub fn enroll(edit state: State, tx: Tx, id: Str, crew: Crew, terms: Terms, carr
   state.tallies.insert((id, 0), Tally { crew, since: tx.now, starting_minutes: minutes, minutes })
 }
 
-pub fn set_terms(edit state: State, edit tx: Tx, id: Str, terms: Terms) {
+// Leave refunds declines whenever it's sent, even unchanged, since an earlier release may have left
+// some charged. Leave that's only carried along with other terms doesn't.
+pub fn set_terms(edit state: State, edit tx: Tx, id: Str, terms: Terms, is_leave_sent: Bool) {
   save(edit state, edit tx, id, Worker { ..error.found(state.workers.get(id)), terms })
+  if is_leave_sent { answers.refund_declines_on_leave(edit state, edit tx, id) }
 }
 
 // The old tally is kept, and a new one starts at the new crew's average. A crew with nobody in it

@@ -27,7 +27,7 @@ pub fn obstacle(worker: Worker, posting: Posting, station: Station, overtime: [S
   if worker.has_left { return :has_left }
   if posting.crew is some(crew) and crew != worker.crew { return :other_crew }
   if not worker.terms.stations.has(station) { return :unqualified }
-  if worker.terms.leave.any(leave => leave.overlaps(hours)) { return :on_leave }
+  if worker.terms.is_on_leave(hours) { return :on_leave }
 
   duties = duties_of(worker, posting, overtime)
   if duties.any(duty => duty.overlaps(hours)) { return :on_duty }

@@ -80,6 +80,7 @@ table leads_to(from: Status, to: Status) -> Bool {
   :recorded(_)              | _                       => false
   :open                     | _                       => true
   :accepted                 | :declined or :withdrawn => true
+  :declined                 | :withdrawn              => true
   _                         | :canceled               => true
   _                         | _                       => false
 }

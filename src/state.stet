@@ -104,6 +104,15 @@ pub State is saved_state.Stored {
       after.honors_leave(before),
     )
 
+    only_for_leave = offers.all_changes(before.offers, ((_, worker), old_offer, new_offer) => {
+      new_offer?.status is not some(:withdrawn)
+        or old_offer is not some(was)
+        or was.status is not :declined
+        or after.is_declined_on_leave(worker, was)
+    })
+
+    tx.guard_rule("a decline is only withdrawn for leave", only_for_leave)
+
     own_answers = offers.all_changes(before.offers, ((_, worker), old_offer, new_offer) => {
       is_answer =
         new_offer?.status is some(:accepted | :declined) and new_offer?.status != old_offer?.status

@@ -130,6 +130,27 @@ test "a decline never overlaps leave, whichever came first" {
   }
 }
 
+test "a decline is only withdrawn for leave that overlaps it" {
+  start = each(839, 840)
+  broken = broken_by("office", from: declined(), at: now + 1s, change: (state, tx) => {
+    give_leave(edit state, start)
+    ledger.set_status(edit state, edit tx, "p", "ann", :withdrawn)
+  })
+
+  expect if start == 839 { broken == "" } else { broken.contains("only withdrawn for leave") }
+}
+
+test "a decline that an earlier release left in someone's leave waits for that to be sent again" {
+  var state = declined(), tx = saved_state.fake_tx("office", now + 1s, role: office_role)
+  give_leave(edit state, 600)
+  before = copy state
+  is_leave_sent = each(false, true)
+  terms = Terms { ..state.worker("ann").terms, cap_minutes: 0 }
+  crews.set_terms(edit state, edit tx, "ann", terms, is_leave_sent)
+  saved_state.run_rules(before, state, edit tx)
+  expect tx.broken_rule is none and state.rank("ann").tally == if is_leave_sent { 0 } else { 240 }
+}
+
 test "tallies, charges and offers have to agree, and the past is fixed" {
   expect broken_by("office", (state, _) => {
     _ = state.tallies.update(("ann", 0), tally => { tally.minutes += 1 })

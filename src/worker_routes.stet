@@ -101,8 +101,9 @@ fn change_terms(
   patch: http.Patch<TermsForm>,
 ) -> Response {
   database.write(request, office, (state, tx) => {
-    form = patch.applied_to(form_of(error.found(state.workers.get(id)).terms))
-    crews.set_terms(edit state, edit tx, id, form.terms())
+    current = form_of(error.found(state.workers.get(id)).terms)
+    is_leave_sent = not patch.applied_to(TermsForm { ..current, leave: [] }).leave.is_empty()
+    crews.set_terms(edit state, edit tx, id, patch.applied_to(current).terms(), is_leave_sent)
     http.json_of(200, view(state, id))
   })
 }

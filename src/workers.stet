@@ -18,6 +18,8 @@ pub data Terms {
   leave: List<Span> = [],
 }
 
+pub fn Terms.is_on_leave(self, hours: Span) -> Bool { @leave.any(leave => leave.overlaps(hours)) }
+
 pub data PastCrew { crew: Crew, until: Minute }
 
 pub data Worker {

@@ -57,7 +57,10 @@ fn Plant.enroll(edit self, name: Str, crew: Crew, terms: Terms, carried_over: In
 
 fn Plant.set_terms(edit self, name: Str, terms: Terms) {
   @model.set_terms(name, terms, @now)
-  @change("office", (state, tx) => crews.set_terms(edit state, edit tx, name, terms))
+  @change(
+    "office",
+    (state, tx) => crews.set_terms(edit state, edit tx, name, terms, is_leave_sent: true),
+  )
 }
 
 // Half of all leave begins about when some hours end, or ends about when they begin. They're the

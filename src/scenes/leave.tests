@@ -1,3 +1,4 @@
+import tasks
 import server/scenarios { TestClient, move_clock }
 import ./plant { User, add_worker, hours, offers, post, set_terms, tally, transfer, with_plant }
 
@@ -42,5 +43,33 @@ test "only leave refunds backing out, even once it's past, and to the tally that
     move_clock(24h * 7)
     set_leave(office, ann, hours(6, 0, 24))
     expect office.get("/workers/{ann.id}").int_at("stints.0.tally") == 0 and tally(ann) == 1000
+  })
+}
+
+test "leave doesn't refund hours that have begun, unless the clock lets the worker back out" {
+  with_plant((office, sam) => {
+    ann = add_worker(office, "ann")
+    path = post(sam, hours(1, 14, 16))
+    expect ann.accept(path) == 200
+    move_clock(6h)
+    set_leave(office, ann, hours(1, 14, 24))
+    expect offers(sam, path) == "ann accepted" and tally(ann) == 120
+
+    move_clock(-2h)
+    expect ann.decline(path) == 200 and offers(sam, path) == "ann withdrawn" and tally(ann) == 0
+  })
+}
+
+test "a decline that races leave costs nothing" {
+  with_plant((office, sam) => {
+    ann = add_worker(office, "ann")
+    path = post(sam, hours(6, 8, 12))
+    statuses = simulate(only: [], () => tasks.map_index(2, i => {
+      if i == 0 { return ann.decline(path) }
+      office.patch("/workers/{ann.id}/terms", "\{\"leave\":[{hours(6, 0, 24)}]}").status()
+    }))
+
+    expect statuses[1] == 200 and offers(sam, path) == "ann withdrawn" and tally(ann) == 0
+    expect (statuses[0], charges(ann).size) is (200, 2) | (409, 0)
   })
 }

@@ -63,6 +63,21 @@ test "those who were skipped for a pick are owed the hours, until a steward sett
   })
 }
 
+test "a debt survives leave, and comes back if leave withdraws a decline" {
+  with_plant((office, sam) => {
+    stu = add_person(office, "stu", ["steward"]).client
+    (ann, bo) = (add_worker(office, "ann", 0), add_worker(office, "bo", 1))
+    (cy, di) = (add_worker(office, "cy", 2), add_worker(office, "di", 3))
+    path = post(sam, hours(6, 8, 12), "[{picking(di, places: 2)}]")
+    expect di.accept(path) == 200 and ann.decline(path) == 200
+    leave = "\{\"leave\":[{hours(6, 0, 24)}]}"
+    set_terms(office, cy, leave)
+    expect bo.decline(path) == 200 and owed(stu) == "cy 240"
+    set_terms(office, bo, leave)
+    expect owed(stu) == "bo 240, cy 240"
+  })
+}
+
 test "hours are owed once, if any pick takes them, and not if the posting is canceled" {
   with_plant((office, sam) => {
     stu = add_person(office, "stu", ["steward"]).client
