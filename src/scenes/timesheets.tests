@@ -1,7 +1,12 @@
-import server/scenarios { move_clock }
-import ./plant { add_worker, hours, offers, post, record, set_terms, tally, with_plant }
+import server/scenarios { TestClient, move_clock }
+import ./plant { User, add_worker, hours, offers, post, record, set_terms, tally, with_plant }
 
 with scenarios
+
+fn refusal(supervisor: TestClient, path: Str, worker: User, worked: Str) -> Text {
+  reply = supervisor.put("{path}/timesheets/{worker.id}", "\{\"worked\":{worked}}")
+  "{reply.status()} {reply.text_at("error")}"
+}
 
 test "missed hours free the cap, and stay charged unless they're excused" {
   with_plant((office, sam) => {
@@ -48,6 +53,34 @@ test "a timesheet is for accepted hours that are over, and no minute is on two" 
     expect record(sam, first, ann, hours(1, 14, 17)) == 200
     expect record(sam, second, ann, hours(1, 16, 18)) == 409
     expect record(sam, second, ann, hours(1, 17, 18), is_excused: true) == 200 and tally(ann) == 240
+  })
+}
+
+test "a timesheet can't run into other accepted hours, until theirs leaves room" {
+  with_plant((office, sam) => {
+    ann = add_worker(office, "ann", cap: 1200)
+    (first, second) = (post(sam, hours(6, 8, 12)), post(sam, hours(6, 12, 16)))
+    expect ann.accept(first) == 200 and ann.accept(second) == 200
+    move_clock(130h)
+    expect refusal(sam, first, ann, hours(6, 8, 13)) == "409 on_duty" and tally(ann) == 480
+    expect record(sam, second, ann, hours(6, 13, 16), is_excused: true) == 200 and tally(ann) == 420
+    expect record(sam, first, ann, hours(6, 8, 13)) == 200 and tally(ann) == 480
+  })
+}
+
+test "a timesheet can touch a regular shift, but not run into it" {
+  with_plant((office, sam) => {
+    ann = add_worker(office, "ann", cap: 1200)
+    path = post(sam, hours(2, 4, 6))
+    expect ann.accept(path) == 200
+    move_clock(30h)
+    for worked in [hours(2, 4, 14), hours(2, 4, 6).replace("T06:00", "T06:01")] {
+      expect refusal(sam, path, ann, worked) == "409 on_duty" and tally(ann) == 120
+    }
+
+    expect refusal(sam, path, ann, hours(2, 4, 16)) == "409 too_early"
+    expect record(sam, path, ann, hours(2, 4, 6).replace("T04:00", "T03:30")) == 200
+    expect tally(ann) == 150
   })
 }
 
