@@ -96,7 +96,7 @@ spec fn all_duties(worker: Worker, posting: Posting, overtime: [Span]) -> [Span]
   posting.shifts.filter(shift => has_shift(worker, shift)).map(shift => shift.hours) + overtime
 }
 
-spec fn has_shift(worker: Worker, shift: Shift) -> Bool {
+pub spec fn has_shift(worker: Worker, shift: Shift) -> Bool {
   any stint in 0..worker.past_crews.size + 1 { is_in_stint(worker, stint, shift) }
 }
 

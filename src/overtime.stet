@@ -125,6 +125,24 @@ pub spec fn State.is_available(self, worker_id: Str, posting_id: Str, posting: P
     and eligibility.is_safe(worker, posting, @all_overtime(worker_id, Set.of([Text(posting_id)])))
 }
 
+// The minute is outside the posting's hours, and in a regular shift of the worker's, or in hours
+// that they've accepted and that have no timesheet.
+pub spec fn State.is_other_duty(self, posting_id: Str, worker_id: Text, minute: Int) -> Bool {
+  (some(posting), some(worker)) = (@postings.row(posting_id), @workers.row(worker_id))
+    else return false
+  is_in_shift = any shift in posting.shifts {
+    eligibility.has_shift(worker, shift) and shift.hours.start <= minute < shift.hours.end
+  }
+
+  is_accepted = any other: Text {
+    @offers.row((other, worker_id)) is some(offer)
+      and offer.status is :accepted
+      and offer.hours.start <= minute < offer.hours.end
+  }
+
+  not posting.hours.start <= minute < posting.hours.end and (is_in_shift or is_accepted)
+}
+
 spec fn State.begins_in(self, key: (Text, Text), from: Int, before: Int) -> Bool {
   @offers.row(key) is some(offer) and offer.duty() is some(duty) and from <= duty.start < before
 }

@@ -10,6 +10,10 @@ import ./state { State }
 // Hours that broke a cap are recorded all the same, since they were worked. What they leave no room
 // for is then withdrawn. A second timesheet corrects the first.
 pub fn record(edit state: State, edit tx: Tx, posting: Str, worker: Str, timesheet: Timesheet) {
+  claim if succeeds and (old state).has_short_duties() and timesheet.worked is some(span) {
+    every minute in span.start..span.end { not (old state).is_other_duty(posting, worker, minute) }
+  }
+
   offer = error.found(state.offers.get((posting, worker)))
   if not offer.is_taken() { fail error.conflict(code: "not_accepted") }
   if tx.now < moment_of(offer.hours.start) {

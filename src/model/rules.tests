@@ -22,6 +22,7 @@ fn Member.was_in(self, crew: Crew, from: Int, to: Int) -> Bool {
 pub data Model {
   calendar: Calendar = Calendar {},
   begun: List<Shift> = [],             // under earlier calendars
+  replaced: List<(Calendar, Int)> = [],  // those calendars, and when each gave way
   members: Map<Text, Member> = Map(),  // in the order that they were enrolled
   postings: Map<Text, Posting> = Map(),
   offers: Map<(Text, Text), Offer> = Map(),
@@ -45,6 +46,7 @@ pub fn Model.change_calendar(edit self, next: Calendar, now: Int) {
     }
   }
 
+  @replaced.push((@calendar, now))
   @calendar = next
 }
 
@@ -219,11 +221,43 @@ pub fn Model.record(edit self, id: Str, name: Str, timesheet: Timesheet, now: In
       :recorded(Timesheet { worked: some(hours), .. }) = earlier.status else continue
       if other != id and worker == name and share_a_minute(hours, worked) { return false }
     }
+
+    duties = @other_duties(id, name)
+    for minute in worked.start..worked.end {
+      if offer.hours.start <= minute < offer.hours.end { continue }
+      if duties.any(duty => duty.start <= minute < duty.end) { return false }
+    }
   }
 
   @set_status(id, name, :recorded(timesheet))
   @withdraw_unworkable(name, now)
   true
+}
+
+// The worker's other accepted hours, and their regular shifts around a posting. A calendar has no
+// say in shifts that begin after it's replaced. One that came in once the posting had begun has
+// none in those that were already over.
+fn Model.other_duties(self, id: Str, name: Str) -> List<Span> {
+  var duties = List<Span>(), since = 0
+  for (other, worker), offer in @offers {
+    if other != id and worker == name and offer.status == :accepted { duties.push(offer.hours) }
+  }
+
+  posted = @postings[id].hours.start
+  for (calendar, until) in @replaced + [(@calendar, Int.max_value())] {
+    for date in posted / 1440 - 4..=posted / 1440 + 2 {
+      for crew in Crew.all {
+        (start, end) = calendar.shift(date, crew) else continue
+        if start <= until and since < max(posted, end) and @members[name].was_in(crew, start, end) {
+          duties.push(Span { start, end })
+        }
+      }
+    }
+
+    since = until
+  }
+
+  duties
 }
 
 // Leave takes back each decline that it shares a minute with, however long ago that was.
