@@ -8,10 +8,7 @@
    ineligible, with nothing owed, even if that other posting is then canceled. So a supervisor can
    avoid a debt that way. The other way round, someone who is owed stays owed if they then go on leave
    for that day. Debts could be judged when the hours begin instead.
-3. **Should a timesheet be refused if it runs into other duties?** Minutes that are also the worker's
-   regular shift are charged as overtime. Minutes that are also their next accepted posting are
-   charged and held against the cap twice, until that has an excused timesheet of its own.
-4. **How long is the stewards' list kept?** For ever, in memory. With 10,000 workers, a pick from the
+3. **How long is the stewards' list kept?** For ever, in memory. With 10,000 workers, a pick from the
    end of the line adds 1 to 8 MB. `?owed=true` reads every unsettled entry for a pick, owed or not,
    and took 3 s after 300 such postings, or 14 s after 200 with 20 picks each. Old entries with
    nothing owed could be archived.
@@ -55,6 +52,10 @@
 - A timesheet's hours replace the accepted ones for the cap and for rest, even if they broke either.
   Extra minutes are charged. Missed ones stay charged unless they're excused. A second timesheet
   corrects the first. Nothing else undoes one, even if the machine's clock is set back.
+- A timesheet gets 409 `on_duty` if any of its minutes outside the posting's hours are in the worker's
+  regular shift, or in other hours that they've accepted and that have no timesheet yet. Touching end
+  to end is fine. Its other refusals come first, and timesheets that are already saved stay.
+- A shift is a worker's, all of it, if they were in its crew for any part of it.
 - New terms, a transfer, a timesheet or leaving the plant withdraws and refunds any open or accepted
   hours to come that the worker can't now work. Accepted hours that have begun need an excused
   timesheet instead.
@@ -74,7 +75,8 @@
   first reason.
 - A change to the timetable's settings applies, at the next start, to every posting that hasn't begun.
   Hours that it makes unworkable are withdrawn and refunded. A shift that had begun under the old
-  settings still counts, to its end, and so do the past shifts that the new ones describe.
+  settings still counts, to its end, and so do the past shifts that the new ones describe. For the
+  timesheets of a posting that had begun, it only changes the shifts that weren't over.
 - Shifts go by the plant's clock, so one is an hour longer or shorter when the clocks change. A change
   of shift in the hour that's skipped or repeated happens as if the clocks hadn't changed yet.
 - The office hands out each person's code, so it could sign in as them. Someone who has been removed

@@ -102,6 +102,7 @@ overtime is over a day long, which is checked whenever it's saved.
 | Apart from picks, no new offer passes over an eligible worker who is qualified for its station. The ineligible workers that it passes over are listed, and nobody else is | The station, tally and obstacle that the list shows |
 | Anyone with no offer who was ahead of a pick is listed, if they're qualified for that station or were due an offer without the picks. If they're eligible, a new entry names just those picks. They're owed hours exactly while one of those picks has taken them, they've no offer of their own (or only a withdrawn one) and it isn't settled. The amount is that pick's hours | Finding who was due. That a new posting takes these steps in order: picks, other places, then this list. The pages that stewards are sent |
 | A transfer enters at the average of those who are in the new crew, to the nearest minute | A transfer to an empty crew, and a new worker's start |
+| A timesheet isn't saved if any of its minutes outside the posting's hours are in a regular shift of the worker's, or in hours that they've accepted and that have no timesheet. The test for that finds such minutes and no others | Working out the shifts around the posting, and the other refusals |
 | A declined offer costs its full length, and holds no hours against the cap | What other offers and timesheets cost |
 
 **Checked on every change,** which isn't saved if it fails:

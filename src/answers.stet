@@ -5,9 +5,9 @@ import ./eligibility
 import ./ledger
 import ./postings { Posting }
 import ./rotation
-import ./spans { minute_of, moment_of }
+import ./spans { Minute, day, minute_of, moment_of }
 import ./state { State }
-import ./timetable { Timetable }
+import ./timetable { Shift, Timetable }
 
 pub fn accept(edit state: State, edit tx: Tx, posting: Str) {
   worker = tx.user_id
@@ -67,7 +67,7 @@ pub fn cancel(edit state: State, edit tx: Tx, id: Str) {
 }
 
 // The timetable is a setting, so it may have changed since the last start. This saves it, brings
-// the postings to come up to date with it, and withdraws what it has made unworkable.
+// the postings' shifts up to date with it, and withdraws what it has made unworkable.
 pub fn follow_timetable(edit state: State, edit tx: Tx, timetable: Timetable) {
   state.timetable = match state.timetable {
     some(earlier) => timetable.replacing(earlier, minute_of(tx.now))
@@ -77,8 +77,7 @@ pub fn follow_timetable(edit state: State, edit tx: Tx, timetable: Timetable) {
   var affected = Set<Text>()
   for id in state.postings.all().keys() {
     posting = state.posting(id)
-    if tx.now >= moment_of(posting.hours.start) { continue }
-    shifts = state.shifts_near(posting.hours)
+    shifts = shifts_for(state, posting, minute_of(tx.now))
     if shifts == posting.shifts { continue }
 
     state.postings.put(id, Posting { ..posting, shifts })
@@ -87,6 +86,17 @@ pub fn follow_timetable(edit state: State, edit tx: Tx, timetable: Timetable) {
   }
 
   for worker in affected { withdraw_unworkable(edit state, edit tx, worker) }
+}
+
+// A posting that has begun only needs its shifts for timesheets, which can run on for a day. So it
+// keeps those that have begun, and takes only those that aren't over from the new timetable.
+fn shifts_for(state: State, posting: Posting, now: Minute) -> List<Shift> {
+  if now >= posting.hours.end + day { return posting.shifts }
+  latest = state.shifts_near(posting.hours)
+  if now < posting.hours.start { return latest }
+
+  begun = posting.shifts.filter(it => it.hours.start <= now)
+  begun + latest.filter(it => now < it.hours.end and not begun.has(it))
 }
 
 // Call this whenever a worker may have become ineligible for something. It withdraws and refunds

@@ -61,7 +61,8 @@ pub spec fn is_safe(worker: Worker, posting: Posting, overtime: [Span]) -> Bool 
   is_free and is_rested and is_within_cap
 }
 
-fn duties_of(worker: Worker, posting: Posting, overtime: [Span]) -> List<Span> {
+// Their regular shifts around a posting, along with `overtime`.
+pub fn duties_of(worker: Worker, posting: Posting, overtime: [Span]) -> List<Span> {
   claim result == all_duties(worker, posting, overtime)
 
   posting.shifts.filter(shift => works(worker, shift)).map(shift => shift.hours) + overtime

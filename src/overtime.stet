@@ -75,6 +75,58 @@ pub fn State.offers_to_come(self, worker_id: Text, now: Moment) -> List<((Text, 
     .filter(((_, offer)) => offer.status is :open | :accepted)
 }
 
+// Whether `worked` runs out of a posting's hours and into the worker's regular shift, or into other
+// hours that they've accepted and that have no timesheet.
+pub fn State.runs_into_duty(self, posting_id: Str, worker_id: Text, worked: Span) -> Bool {
+  claim if @has_short_duties() {
+    result
+      == any minute in worked.start..worked.end { @is_other_duty(posting_id, worker_id, minute) }
+  }
+
+  (posting, worker) = (@posting(posting_id), @worker(worker_id))
+  accepted = @accepted_during(worker_id, worked)
+  duties = eligibility.duties_of(worker, posting, accepted)
+  prove if @has_short_duties() {
+    every minute in worked.start..worked.end {
+      @is_other_duty(posting_id, worker_id, minute)
+        == (not is_during(minute, posting.hours) and any duty in duties { is_during(minute, duty) })
+    }
+  }
+
+  reaches_outside(worked, posting.hours, duties)
+}
+
+// Has at least those of a worker's accepted hours that overlap `span`.
+fn State.accepted_during(self, worker_id: Text, span: Span) -> List<Span> {
+  claim if @has_short_duties() {
+    every minute in span.start..span.end {
+      @has_accepted(worker_id, minute) == any hours in result { is_during(minute, hours) }
+    }
+  }
+
+  @duties_beginning(worker_id, span.start - day, span.end)
+    .map(key => @offer(key))
+    .filter(offer => offer.status is :accepted)
+    .map(offer => offer.hours)
+}
+
+// Whether `worked` shares a minute with one of `duties`, outside `hours`.
+fn reaches_outside(worked: Span, hours: Span, duties: [Span]) -> Bool {
+  claim result == any minute in worked.start..worked.end {
+    not is_during(minute, hours) and any duty in duties { is_during(minute, duty) }
+  }
+
+  for duty in duties {
+    (from, to) = (max(duty.start, worked.start), min(duty.end, worked.end))
+    if from < to and (from < hours.start or hours.end < to) {
+      prove is_during(from, duty) and is_during(to - 1, duty)
+      return true
+    }
+  }
+
+  false
+}
+
 // The keys of a worker's offers that hold hours which begin in `from..before`.
 fn State.duties_beginning(self, worker_id: Text, from: Int, before: Int) -> List<(Text, Text)> {
   claim every key in result { key.1 == worker_id and @begins_in(key, from, before) }
@@ -128,20 +180,24 @@ pub spec fn State.is_available(self, worker_id: Str, posting_id: Str, posting: P
 // The minute is outside the posting's hours, and in a regular shift of the worker's, or in hours
 // that they've accepted and that have no timesheet.
 pub spec fn State.is_other_duty(self, posting_id: Str, worker_id: Text, minute: Int) -> Bool {
-  (some(posting), some(worker)) = (@postings.row(posting_id), @workers.row(worker_id))
-    else return false
+  (some(posting), some(worker)) =
+    (@postings.row(posting_id), @workers.row(worker_id)) else return false
   is_in_shift = any shift in posting.shifts {
-    eligibility.has_shift(worker, shift) and shift.hours.start <= minute < shift.hours.end
+    eligibility.has_shift(worker, shift) and is_during(minute, shift.hours)
   }
 
-  is_accepted = any other: Text {
-    @offers.row((other, worker_id)) is some(offer)
-      and offer.status is :accepted
-      and offer.hours.start <= minute < offer.hours.end
-  }
-
-  not posting.hours.start <= minute < posting.hours.end and (is_in_shift or is_accepted)
+  not is_during(minute, posting.hours) and (is_in_shift or @has_accepted(worker_id, minute))
 }
+
+spec fn State.has_accepted(self, worker_id: Text, minute: Int) -> Bool {
+  any posting_id: Text {
+    @offers.row((posting_id, worker_id)) is some(offer)
+      and offer.status is :accepted
+      and is_during(minute, offer.hours)
+  }
+}
+
+spec fn is_during(minute: Int, span: Span) -> Bool { span.start <= minute < span.end }
 
 spec fn State.begins_in(self, key: (Text, Text), from: Int, before: Int) -> Bool {
   @offers.row(key) is some(offer) and offer.duty() is some(duty) and from <= duty.start < before

@@ -34,6 +34,10 @@ pub fn record(edit state: State, edit tx: Tx, posting: Str, worker: Str, timeshe
     if is_on_another_timesheet(state, posting, worker, worked) {
       fail error.conflict(code: "already_recorded")
     }
+
+    if state.runs_into_duty(posting, worker, worked) {
+      fail error.conflict("those hours run into a shift or other overtime", code: "on_duty")
+    }
   }
 
   ledger.set_status(edit state, edit tx, posting, worker, :recorded(timesheet))

@@ -21,9 +21,9 @@ fn Member.was_in(self, crew: Crew, from: Int, to: Int) -> Bool {
 
 pub data Model {
   calendar: Calendar = Calendar {},
-  begun: List<Shift> = [],             // under earlier calendars
+  begun: List<Shift> = [],               // under earlier calendars
   replaced: List<(Calendar, Int)> = [],  // those calendars, and when each gave way
-  members: Map<Text, Member> = Map(),  // in the order that they were enrolled
+  members: Map<Text, Member> = Map(),    // in the order that they were enrolled
   postings: Map<Text, Posting> = Map(),
   offers: Map<(Text, Text), Offer> = Map(),
   skips: Map<(Text, Text), Skip> = Map(),

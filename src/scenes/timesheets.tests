@@ -1,4 +1,5 @@
-import server/scenarios { TestClient, move_clock }
+import tasks
+import server/scenarios { TestClient, kill, move_clock, start }
 import ./plant { User, add_worker, hours, offers, post, record, set_terms, tally, with_plant }
 
 with scenarios
@@ -50,9 +51,12 @@ test "a timesheet is for accepted hours that are over, and no minute is on two" 
     expect record(sam, first, ann, hours(1, -9, 16)) == 400
     expect record(sam, first, ann, hours(1, 14, 20)) == 409
 
-    expect record(sam, first, ann, hours(1, 14, 17)) == 200
+    expect record(sam, second, ann, hours(1, 17, 18), is_excused: true) == 200
+    expect record(sam, first, ann, hours(1, 14, 17)) == 200 and tally(ann) == 240
     expect record(sam, second, ann, hours(1, 16, 18)) == 409
-    expect record(sam, second, ann, hours(1, 17, 18), is_excused: true) == 200 and tally(ann) == 240
+
+    // This also runs into her regular shift.
+    expect refusal(sam, second, ann, hours(1, 13, 18)) == "409 already_recorded"
   })
 }
 
@@ -81,6 +85,35 @@ test "a timesheet can touch a regular shift, but not run into it" {
     expect refusal(sam, path, ann, hours(2, 4, 16)) == "409 too_early"
     expect record(sam, path, ann, hours(2, 4, 6).replace("T04:00", "T03:30")) == 200
     expect tally(ann) == 150
+  })
+}
+
+test "a timesheet goes by the shifts as they were timetabled at the time" {
+  // The new timetable comes in at 05:00, during the overtime, or at 15:00, or a week later.
+  (later, shift_start) = each((20h, 8), (30h, 6), (24h * 8, 6))
+  with_plant((office, sam) => {
+    ann = add_worker(office, "ann")
+    path = post(sam, hours(2, 4, 6))
+    expect ann.accept(path) == 200
+    move_clock(later)
+    kill()
+    start(["DAY_SHIFT_STARTS=08:00"])
+    move_clock(10h)
+    expect refusal(sam, path, ann, hours(2, 4, shift_start + 1)) == "409 on_duty"
+    expect record(sam, path, ann, hours(2, 4, shift_start)) == 200
+  })
+}
+
+test "timesheets at the same time can't both have an hour" {
+  with_plant((office, sam) => {
+    ann = add_worker(office, "ann")
+    paths = [post(sam, hours(6, 8, 12)), post(sam, hours(6, 13, 16))]
+    expect paths.all(path => ann.accept(path) == 200)
+    move_clock(130h)
+    worked = [hours(6, 8, 13), hours(6, 12, 16)]
+    statuses =
+      simulate(only: [], () => tasks.map_index(2, i => record(sam, paths[i], ann, worked[i])))
+    expect statuses.sorted() == [200, 409] and tally(ann) == 480
   })
 }
 
