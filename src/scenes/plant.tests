@@ -109,6 +109,11 @@ pub fn skips(steward: TestClient) -> Text {
 pub fn User.accept(self, path: Str) -> Int { @client.post("{path}/accept", "").status() }
 pub fn User.decline(self, path: Str) -> Int { @client.post("{path}/decline", "").status() }
 
+pub fn give_role(office: TestClient, user: User, role: Text) {
+  form = json.object().put("roles", [role]).finish()
+  expect office.put("/people/{user.id}/roles", form).status() == 200
+}
+
 pub fn set_terms(office: TestClient, worker: User, changes: Str) {
   expect office.patch("/workers/{worker.id}/terms", changes).status() == 200
 }

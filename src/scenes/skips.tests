@@ -1,7 +1,8 @@
 import json
 import server/scenarios { TestClient, wait }
 import ./plant {
-  User, add_person, add_worker, hours, offers, post, posting, set_terms, skips, with_plant,
+  User, add_person, add_worker, give_role, hours, offers, post, posting, set_terms, skips,
+  with_plant,
 }
 
 with scenarios
@@ -60,6 +61,20 @@ test "those who were skipped for a pick are owed the hours, until a steward sett
     expect stu.post("{path}/skips/{di.id}/settle", note).text_at("settlement.note")
       == "paid four hours"
     expect owed(stu) == ""
+  })
+}
+
+test "a steward can't settle their own debt" {
+  with_plant((office, sam) => {
+    stu = add_person(office, "stu", ["steward"]).client
+    (ann, bob) = (add_worker(office, "ann", 0, cap: 1200), add_worker(office, "bob", 10, cap: 1200))
+    give_role(office, ann, "steward")
+    path = post(sam, hours(6, 8, 16), "[{picking(bob)}]")
+    expect bob.accept(path) == 200
+
+    (settle, note) = ("{path}/skips/{ann.id}/settle", `{"note":"paid"}`)
+    expect ann.client.post(settle, note).status() == 403 and owed(ann.client) == "ann 480"
+    expect stu.post(settle, note).status() == 200 and owed(ann.client) == ""
   })
 }
 

@@ -1,6 +1,8 @@
 import tasks
 import server/scenarios { TestClient, kill, move_clock, start }
-import ./plant { User, add_worker, hours, offers, post, record, set_terms, tally, with_plant }
+import ./plant {
+  User, add_worker, give_role, hours, offers, post, record, set_terms, tally, with_plant,
+}
 
 with scenarios
 
@@ -114,6 +116,19 @@ test "timesheets at the same time can't both have an hour" {
     statuses =
       simulate(only: [], () => tasks.map_index(2, i => record(sam, paths[i], ann, worked[i])))
     expect statuses.sorted() == [200, 409] and tally(ann) == 480
+  })
+}
+
+test "a supervisor can't record or correct their own timesheet" {
+  with_plant((office, sam) => {
+    ann = add_worker(office, "ann", cap: 1200)
+    give_role(office, ann, "supervisor")
+    path = post(sam, hours(6, 8, 16))
+    expect ann.accept(path) == 200
+    move_clock(130h)
+    expect record(ann.client, path, ann, "null", is_excused: true) == 403 and tally(ann) == 480
+    expect record(sam, path, ann, "null", is_excused: true) == 200 and tally(ann) == 0
+    expect record(ann.client, path, ann, hours(6, 8, 16)) == 403 and tally(ann) == 0
   })
 }
 
