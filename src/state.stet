@@ -122,6 +122,13 @@ pub State is saved_state.Stored {
     kept_own_answers = tx.keeps_rule("only the worker accepts or declines", own_answers)
     proved require kept_own_answers
 
+    others_record = offers.all_changes(before.offers, ((_, worker), _, offer) => {
+      offer?.status is not some(:recorded(_)) or worker != tx.user_id
+    })
+
+    kept_others_record = tx.keeps_rule("nobody records their own timesheet", others_record)
+    proved require kept_others_record
+
     moves_on = offers.all_changes(before.offers, (_, old_offer, new_offer) => {
       new_offer is some(offer) and offer.can_follow(old_offer)
     })
@@ -181,6 +188,14 @@ pub State is saved_state.Stored {
 
     kept_only_settled = tx.keeps_rule("a skip only changes when a steward settles it", only_settled)
     proved require kept_only_settled
+
+    // Settling is the only change to an entry.
+    others_settle = skips.all_changes(before.skips, ((_, worker), old_skip, _) => {
+      old_skip is none or worker != tx.user_id
+    })
+
+    kept_others_settle = tx.keeps_rule("nobody settles their own debt", others_settle)
+    proved require kept_others_settle
 
     tx.guard_rule(
       "whoever is passed over is on the stewards' list",

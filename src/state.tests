@@ -224,7 +224,8 @@ test "an offer never goes back, and only accepted hours get a timesheet" {
     var from = plant(), setting_up = saved_state.fake_tx("ann", now)
     ledger.set_status(edit from, edit setting_up, "p", "ann", first)
     for second in statuses {
-      broken = broken_by("ann", from: copy from, at: now + 1s, change: (state, tx) => {
+      user = if second == recorded { "sam" } else { "ann" }
+      broken = broken_by(user, from: copy from, at: now + 1s, change: (state, tx) => {
         ledger.set_status(edit state, edit tx, "p", "ann", second)
         rotation.record_skip(edit state, tx.now, "p", "ann", "weld", :no_answer)
         rotation.fill_soon(edit state, tx.now, "p")
@@ -270,6 +271,30 @@ test "a skip only changes when a steward settles it, and that's once" {
 
   settle(edit from, edit tx)
   expect broken_by("stu", settle, from, now + 1s).contains("steward settles")
+}
+
+test "nobody records or corrects their own timesheet" {
+  var from = accepted()
+  for is_excused in [false, true] {
+    status = Status.recorded(Timesheet { worked: none, is_excused })
+    for user in ["ann", "sam"] {
+      broken = broken_by(user, from: copy from, at: now + 24h, change: (state, tx) => {
+        ledger.set_status(edit state, edit tx, "p", "ann", status)
+      })
+
+      expect if user == "sam" { broken == "" } else { broken.contains("their own timesheet") }
+    }
+
+    var recording = saved_state.fake_tx("sam", now + 23h)
+    ledger.set_status(edit from, edit recording, "p", "ann", status)
+  }
+}
+
+test "nobody settles their own debt" {
+  var from = plant()
+  for name in ["bo", "cy"] { from.people.put(name, Person { name, roles: [:steward] }) }
+  expect broken_by("bo", settle, copy from) == ""
+  expect broken_by("cy", settle, from).contains("their own debt")
 }
 
 test "whoever is passed over, or doesn't answer, has to be listed" {
