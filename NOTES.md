@@ -1,14 +1,11 @@
 # Notes
 
 ## Open questions
-1. **May a supervisor who is also a worker fill in their own timesheet?** They can, and an excused
-   absence takes the hours off their tally and their cap. Nor is a steward kept from settling their
-   own debt. Both could need a second person.
-2. **Is someone owed if only an open offer kept them from a pick's hours?** They're listed as
+1. **Is someone owed if only an open offer kept them from a pick's hours?** They're listed as
    ineligible, with nothing owed, even if that other posting is then canceled. So a supervisor can
    avoid a debt that way. The other way round, someone who is owed stays owed if they then go on leave
    for that day. Debts could be judged when the hours begin instead.
-3. **How long is the stewards' list kept?** For ever, in memory. With 10,000 workers, a pick from the
+2. **How long is the stewards' list kept?** For ever, in memory. With 10,000 workers, a pick from the
    end of the line adds 1 to 8 MB. `?owed=true` reads every unsettled entry for a pick, owed or not,
    and took 3 s after 300 such postings, or 14 s after 200 with 20 picks each. Old entries with
    nothing owed could be archived.
@@ -28,6 +25,7 @@
 8. No place stays vacant that a different seating of the new offers would fill.
 9. An invitation never opens or changes an existing account.
 10. Once my leave is entered, I'm not charged for declining hours that fall in it.
+11. Nobody records their own timesheet or settles their own debt.
 
 ## Other rules
 - Overtime is shared across the plant, unless the posting names a crew. There is one crew for each of

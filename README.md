@@ -74,9 +74,9 @@ may have an `idempotency-key` header. *Overseers* are the office, supervisors an
 | `GET /postings`, `GET /postings/:id` | overseers | Vacant places, and for one posting its offers |
 | `POST /postings/:id/accept` or `/decline` | the worker | |
 | `POST /postings/:id/cancel` | supervisor | |
-| `PUT /postings/:id/timesheets/:worker` | supervisor | `{worked, is_excused?}`. `worked` is hours, or null for an absence |
+| `PUT /postings/:id/timesheets/:worker` | supervisor, but not that worker | `{worked, is_excused?}`. `worked` is hours, or null for an absence |
 | `GET /skips`, `GET /skips?owed=true` | steward | Who was skipped, why, and `minutes_owed` |
-| `POST /postings/:id/skips/:worker/settle` | steward | `{note}` |
+| `POST /postings/:id/skips/:worker/settle` | steward, but not that worker | `{note}` |
 | `GET /healthz` | anyone | |
 
 The service sends no messages, so workers have to look at their offers.
@@ -90,6 +90,7 @@ overtime is over a day long, which is checked whenever it's saved.
 - None can make a tally differ from its starting value plus its recorded charges, or edit or remove a
   charge or a starting value.
 - Only the worker accepts or declines their offer.
+- Nobody records or corrects their own timesheet, or settles their own debt.
 - Nobody is taken off the stewards' list, and an entry only changes when a steward settles it, once.
 
 **Proved of the code that decides:**

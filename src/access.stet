@@ -11,6 +11,12 @@ pub fn require_role(state: State, id: Str, role: Role) {
   if not has_role(state, id, role) { fail error.forbidden() }
 }
 
+// For approving a worker's hours, which they can't do themselves even if they have the role.
+pub fn require_approver(state: State, id: Str, role: Role, worker: Str) {
+  require_role(state, id, role)
+  if id == worker { fail error.forbidden() }
+}
+
 // The office, supervisors and stewards can see everyone's terms, charges and offers.
 pub fn require_overseer(state: State, caller: SignedIn<Text>) {
   is_overseer = caller.role >= office_role

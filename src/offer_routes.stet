@@ -90,7 +90,7 @@ fn record(
   worked = error.check_field("worked", form.worked, "is needed")
   timesheet = Timesheet { worked: worked?.span(), is_excused: form.is_excused }
   database.write(request, caller, (state, tx) => {
-    access.require_role(state, tx.user_id, :supervisor)
+    access.require_approver(state, tx.user_id, :supervisor, worker)
     timesheets.record(edit state, edit tx, id, worker, timesheet)
     respond_with(state, (id, worker))
   })

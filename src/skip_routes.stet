@@ -75,7 +75,7 @@ fn settle(
   form: SettlementForm,
 ) -> Response {
   database.write(request, caller, (state, tx) => {
-    access.require_role(state, tx.user_id, :steward)
+    access.require_approver(state, tx.user_id, :steward, worker)
     skip = settle_debt(edit state, tx, (id, worker), form.note)
     http.json_of(200, view(state, (id, worker), skip))
   })
