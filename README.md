@@ -127,3 +127,8 @@ The tests include a minute-by-minute model that keeps its own records and tries 
 leave, leavers, transfers, picks, settling, timesheets, holidays, summer time and new timetables.
 Others have callers at the same time, crashes and disk faults, a clock that's set back, and the built
 server with 10,000 workers.
+
+One script is too slow for the gate. It times `?owed=true` behind two million entries:
+
+    stet build
+    PROGRAM=$PWD/tmp/main DATA=$(mktemp -d) PORT=8099 URL=http://127.0.0.1:8099 stet run slow/owed.stet

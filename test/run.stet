@@ -1,56 +1,18 @@
 // Runs the built server at its largest sizes, and kills it to see that its data is on the disk.
 import exec
 import json { Json }
-import settings
 import tasks
 import time
 import web
+import ./shared/built { Created, Invited, Need, invite, join, log_in, start, timed }
 
 const plant_size = 10_000
 
-data Login is Json { token: Text }
-data Created is Json { id: Text }
-data Invited is Json { id: Text, code: Text }
 data Offer is Json { worker: Text, status: Text }
 data Posting is Json { offers: List<Offer> }
 data Skip is Json { minutes_owed: Int }
 data Skips is Json { items: List<Skip>, next: Text? }
 data Worker is Json { tally: Int }
-data Need is Json { station: Text, places: Int, picks: List<Text> = [] }
-
-// Starts the server, and waits until it says that it's ready.
-fn start() -> exec.Child {
-  program = settings.program("PROGRAM") else panic("PROGRAM isn't set")
-  env: List<exec.Variable> = [
-    exec.Variable { name: "PLANT_ZONE", value: "America/Detroit" },
-    exec.Variable { name: "WORK_DAYS", value: "1" },
-    exec.Variable { name: "OFFICE_NAME", value: "office" },
-    exec.Variable { name: "OFFICE_PASSWORD", value: "office password" },
-  ]
-  options = exec.Start { output: :pipe, error: :discard, env, overrides: exec.any_environment() }
-  :started(server) = exec.start(program, options) else panic("the server didn't start")
-  if Exec.stream(server, :output)?.next() is none { panic("the server didn't start") }
-  server
-}
-
-fn guest() -> web.Client { web.Client { site: web.site(url()) } }
-fn url() -> Url { settings.url("URL") else panic("URL isn't set") }
-
-fn log_in(name: Str) -> web.Client {
-  form = json.object().put("name", name).put("password", "{name} password").finish()
-  token = guest().post_json<Login>("/login", form).token
-  web.Client { ..guest(), auth: web.bearer_from_secret(token, url()) }
-}
-
-fn invite(office: web.Client, name: Str, roles: List<Text> = []) -> Invited {
-  office.post_json<Invited>("/people", json.object().put("name", name).put("roles", roles).finish())
-}
-
-fn join(name: Str, invited: Invited) -> web.Client {
-  form = json.object().put("code", invited.code).put("password", "{name} password").finish()
-  _ = guest().post("/join", :json(form))
-  log_in(name)
-}
 
 fn stations(count: Int) -> List<Text> { List.filled_by(count, i => "station-{i}") }
 
@@ -97,13 +59,6 @@ fn post(
     .put("stations", needs)
   body = form.finish()
   timed("posting {length}", () => supervisor.post_json<Created>("/postings", body).id)
-}
-
-fn timed<T: Owned, E>(what: Str, work: fn() -> T fails E) -> T {
-  began = Clock.monotonic()
-  answer = work()
-  Console.print("{what}: {Clock.monotonic() - began}")
-  answer
 }
 
 fn count_owed(steward: web.Client) -> Int {
