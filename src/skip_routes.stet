@@ -5,6 +5,7 @@ import server/http { Request, Response, SignedIn }
 import server/saved_state { Tx }
 import server/verbs { Verbs }
 import ./access
+import ./debts
 import ./pages { Page, PageSize }
 import ./skips { Settlement, Skip }
 import ./spans { Hours }
@@ -53,10 +54,11 @@ fn list(caller: SignedIn<Text>, request: Request, wanted: Wanted) -> Page<SkipVi
   database.read(request, state => {
     access.require_role(state, caller.id, :steward)
     if wanted.owed {
-      unsettled = state.skips.all_by(it => it.unsettled).reversed()
-      return pages.of(unsettled.page(wanted.from, wanted.limit, (key, skip) => {
-        if state.minutes_owed(key, skip) > 0 { view(state, key, skip) } else { none }
-      }))
+      page = debts.page(state, wanted.from, wanted.limit)
+      return Page {
+        items: page.items.map(key => view(state, key, state.skip(key))),
+        next: page.next,
+      }
     }
 
     rows = state.skips.all().reversed()

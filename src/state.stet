@@ -245,6 +245,10 @@ pub fn State.offer(self, key: (Text, Text)) -> Offer {
   @offers.get(key) else panic("an offer is missing")
 }
 
+pub fn State.skip(self, key: (Text, Text)) -> Skip {
+  @skips.get(key) else panic("a skip is missing")
+}
+
 pub fn State.vacant_places(self, posting_id: Str, need: Need) -> Int {
   need.places - @offers.count_by(it => it.place, (posting_id, need.station))
 }

@@ -2,6 +2,7 @@
 import error
 import server/saved_state { Tx }
 import ../answers
+import ../debts
 import ../offers { Offer }
 import ../rotation
 import ../skips { Reason, Skip }
@@ -169,13 +170,11 @@ pub fn Plant.check(self) {
     }
   }
 
-  unsettled = @state.skips.all_by(it => it.unsettled).keys()
   for (id, name), skip in @model.skips {
-    owed = @model.minutes_owed(id, name)
-    expect @state.minutes_owed((id, name), skip) == owed
-    expect owed == 0 or unsettled.has((id, name))
+    expect @state.minutes_owed((id, name), skip) == @model.minutes_owed(id, name)
   }
 
+  @check_debts()
   for id, posting in @model.postings {
     if posting.is_canceled or posting.hours.start <= @now { continue }
     for need in posting.needs {
@@ -189,6 +188,20 @@ pub fn Plant.check(self) {
           .all(name => @model.has_offer(id, name) or not @model.is_eligible(name, id, need.station))
       }
     }
+  }
+}
+
+// The pages have each debt once, from the last key to the first. Every page but the last is full.
+fn Plant.check_debts(self) {
+  owed = @model.skips.keys().filter(((id, name)) => @model.minutes_owed(id, name) > 0)
+  var left = owed.sorted().reversed(), from = ""
+  limit = 1 + @changes % 3
+  loop {
+    page = debts.page(@state, from, limit)
+    expect page.items == left.first_items(limit)
+    left.remove_range(0, page.items.size)
+    expect (page.next is none) == left.is_empty()
+    from = page.next else return
   }
 }
 
