@@ -1,14 +1,12 @@
 # Notes
 
 ## Open questions
-1. **Is someone owed if only an open offer kept them from a pick's hours?** They're listed as
-   ineligible, with nothing owed, even if that other posting is then canceled. So a supervisor can
-   avoid a debt that way. The other way round, someone who is owed stays owed if they then go on leave
-   for that day. Debts could be judged when the hours begin instead.
-2. **How long is the stewards' list kept?** For ever, in memory. With 10,000 workers, a pick from the
-   end of the line adds 1 to 8 MB. `?owed=true` reads every unsettled entry for a pick, owed or not,
-   and took 3 s after 300 such postings, or 14 s after 200 with 20 picks each. Old entries with
-   nothing owed could be archived.
+1. **May a supervisor who is also a worker pick themselves, or cancel a posting that they declined?**
+   They can do both. The pick shows on the stewards' list. Canceling refunds their own decline along
+   with everyone else's.
+2. **Should minutes that move from one posting to the next always be excused?** Ann accepts 08:00–12:00
+   and 12:00–16:00, and her timesheets say 08:00–13:00 and 13:00–16:00. Unless the second is excused,
+   its missed hour stays charged, so she's charged 540 for 480.
 
 ## Rules that must always hold
 1. Nobody is offered a station that they aren't qualified for, or hours that would break their cap or
@@ -65,8 +63,12 @@
   empty crew. A transfer to an empty crew keeps their tally. Tallies are never reset.
 - A transfer takes effect at once. A later refund or correction goes to the tally that was charged.
 - A pick has to be eligible. The hours are owed only while a pick has accepted them, and not to
-  someone who then gets an offer of that posting, unless it's withdrawn. Settling a debt doesn't
-  change a tally.
+  someone who then gets an offer of that posting. They're owed again if that's withdrawn, even after
+  they declined it, since a withdrawn offer isn't a turn. Settling a debt doesn't change a tally.
+- Whether someone was eligible for a pick's hours is judged when the pick is made. So someone kept from
+  them by an open offer is listed with nothing owed, and a debt survives later leave.
+- The stewards' list is kept for ever, as their evidence. `?owed=true` answers in under a second behind
+  200 postings that each skipped 10,000 workers, if their picks haven't taken the hours.
 - An ineligible worker is listed, with nothing owed, when a station that they're qualified for is
   offered to someone behind them. So is a worker who didn't answer. An eligible worker with no place
   left for them isn't listed, except for a pick. A worker is listed once for each posting, with the

@@ -81,6 +81,11 @@ may have an `idempotency-key` header. *Overseers* are the office, supervisors an
 
 The service sends no messages, so workers have to look at their offers.
 
+The stewards' list is kept in memory. With 10,000 workers, a pick from the end of the line adds 1 to
+8 MB. `?owed=true` reads none of a posting's entries until a pick has accepted. Then it reads those
+that name that pick, and one for each other combination of picks, which can take 20 ms for a posting
+with picks at 20 stations.
+
 ## How sure it is
 
 The proofs take the store's own code on trust. Those about eligibility suppose that no stored
@@ -120,7 +125,8 @@ overtime is over a day long, which is checked whenever it's saved.
 - Only the office sets roles and terms.
 
 **Only tested:** the right-hand column above, which requests are refused, which hours are withdrawn
-when not all of them fit, who may use each route, and that no reply tells a workmate a worker's terms
+when not all of them fit, that an invitation leaves existing accounts alone, who may use each route,
+and that no reply tells a workmate a worker's terms
 or answers. Tallies are public, so a charge or a refund shows, and so does a place that passes to you.
 
 The tests include a minute-by-minute model that keeps its own records and tries every seating. It has

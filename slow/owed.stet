@@ -1,4 +1,4 @@
-// Times the list of the hours owed, behind two million entries for which nothing is. It takes over
+// Times the list of the hours owed, behind two million entries for which nothing is. It takes about
 // a minute and 2 GB, so the gate leaves it out. README.md says how to run it.
 import exec
 import json { Json }

@@ -89,6 +89,7 @@ pub data OfferIndexes {
   place: store.Index<(Text, Text)>,  // by posting and station
   duty: store.Index<(Text, Int)>,    // by worker and start
   worker: store.Index<(Text, Int)>,  // the same, whatever came of it
+  taken_pick: store.Index<Text>,     // by posting
   lapses: store.Due,
 }
 
@@ -99,6 +100,7 @@ pub OfferIndexes is store.Indexes<(Text, Text), Offer> {
     @worker.add((worker, offer.hours.start))
     if offer.status is :open { @lapses.add(offer.answer_by) }
     if offer.holds_place() { @place.add((posting, offer.station)) }
+    if offer.is_pick and offer.is_taken() { @taken_pick.add(posting) }
     if offer.duty() is some(duty) { @duty.add((worker, duty.start)) }
   }
 }

@@ -1,4 +1,5 @@
 // The stewards' record of each worker whose turn went by.
+import sha256
 import server/store
 import ./eligibility { Obstacle }
 import ./workers { Station }
@@ -23,11 +24,14 @@ pub data Skip {
   settlement: Settlement? = none,
 }
 
-// The skips for which hours may be owed, by posting. One that never comes to be owed stays here.
-pub data SkipIndexes { unsettled: store.Index<Text> }
+// The skips for which hours may be owed, by posting and a hash of the picks that they name. One
+// that never comes to be owed stays here.
+pub data SkipIndexes { unsettled: store.Index<(Text, [u8; 32])> }
 
 pub SkipIndexes is store.Indexes<(Text, Text), Skip> {
   fn add_keys(edit self, key: (Text, Text), skip: Skip) {
-    if skip.reason is :out_of_turn(_) and skip.settlement is none { @unsettled.add(key.0) }
+    if skip.reason is :out_of_turn(picks) and skip.settlement is none {
+      @unsettled.add((key.0, sha256.sha256(picks.join(" "))))
+    }
   }
 }
