@@ -108,7 +108,7 @@ overtime is over a day long, which is checked whenever it's saved.
 | Apart from picks, no new offer passes over an eligible worker who is qualified for its station. The ineligible workers that it passes over are listed, and nobody else is | The station, tally and obstacle that the list shows |
 | Anyone with no offer who was ahead of a pick is listed, if they're qualified for that station or were due an offer without the picks. If they're eligible, a new entry names just those picks. They're owed hours exactly while one of those picks has taken them, they've no offer of their own (or only a withdrawn one) and it isn't settled. The amount is that pick's hours | Finding who was due. That a new posting takes these steps in order: picks, other places, then this list. The pages that stewards are sent |
 | A transfer enters at the average of those who are in the new crew, to the nearest minute | A transfer to an empty crew, and a new worker's start |
-| A timesheet isn't saved if any of its minutes outside the posting's hours are in a regular shift of the worker's, or in hours that they've accepted and that have no timesheet. The test for that finds such minutes and no others | Working out the shifts around the posting, and the other refusals |
+| A timesheet isn't saved if any of its minutes outside the posting's hours are in a regular shift of the worker's, or in hours that they've accepted and that have no timesheet. No other minutes count as on duty | Working out the shifts around the posting, and that a timesheet with no such minutes is saved |
 | A declined offer costs its full length, and holds no hours against the cap | What other offers and timesheets cost |
 
 **Checked on every change,** which isn't saved if it fails:
@@ -126,8 +126,8 @@ overtime is over a day long, which is checked whenever it's saved.
 
 **Only tested:** the right-hand column above, which requests are refused, which hours are withdrawn
 when not all of them fit, that an invitation leaves existing accounts alone, who may use each route,
-and that no reply tells a workmate a worker's terms
-or answers. Tallies are public, so a charge or a refund shows, and so does a place that passes to you.
+and that no reply tells a workmate a worker's terms or answers. Tallies are public, so a charge or a
+refund shows, and so does a place that passes to you.
 
 The tests include a minute-by-minute model that keeps its own records and tries every seating. It has
 leave, leavers, transfers, picks, settling, timesheets, holidays, summer time and new timetables.
