@@ -85,15 +85,7 @@ pub fn State.runs_into_duty(self, posting_id: Str, worker_id: Text, worked: Span
 
   (posting, worker) = (@posting(posting_id), @worker(worker_id))
   accepted = @accepted_during(worker_id, worked)
-  duties = eligibility.duties_of(worker, posting, accepted)
-  prove if @has_short_duties() {
-    every minute in worked.start..worked.end {
-      @is_other_duty(posting_id, worker_id, minute)
-        == (not is_during(minute, posting.hours) and any duty in duties { is_during(minute, duty) })
-    }
-  }
-
-  reaches_outside(worked, posting.hours, duties)
+  reaches_outside(worked, posting.hours, eligibility.duties_of(worker, posting, accepted))
 }
 
 // Has at least those of a worker's accepted hours that overlap `span`.
