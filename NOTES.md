@@ -1,12 +1,9 @@
 # Notes
 
 ## Open questions
-1. **May a supervisor who is also a worker pick themselves, or cancel a posting that they declined?**
-   They can do both. The pick shows on the stewards' list. Canceling refunds their own decline along
-   with everyone else's.
-2. **Should minutes that move from one posting to the next always be excused?** Ann accepts 08:00–12:00
-   and 12:00–16:00, and her timesheets say 08:00–13:00 and 13:00–16:00. Unless the second is excused,
-   its missed hour stays charged, so she's charged 540 for 480.
+1. **Should a pick at short notice leave hours owed to those who hadn't said yes?** With
+   `answer_minutes` 0, their own offers would have lapsed at once. Only a no changes how someone is
+   listed, so they're `out_of_turn` and are owed the hours.
 
 ## Rules that must always hold
 1. Nobody is offered a station that they aren't qualified for, or hours that would break their cap or
@@ -18,12 +15,39 @@
    tally gets one, if seating the new offers differently would fit them in instead. Anyone who is
    passed over for a station that they're qualified for is on the stewards' list.
 5. A decline counts toward my tally, and never toward my cap.
-6. Nobody else can accept or decline for me.
+6. Nobody else can accept or decline for me, and only I can change my sign-ups. They accept or decline
+   only as they said when the offer was made, and never past my `up_to_minutes`.
 7. A place is never promised to two people.
 8. No place stays vacant that a different seating of the new offers would fill.
 9. An invitation never opens or changes an existing account.
 10. Once my leave is entered, I'm not charged for declining hours that fall in it.
 11. Nobody records their own timesheet or settles their own debt.
+12. A sign-up never charges me for declining a minute that I already stand charged for declining.
+
+## Sign-ups
+- A worker has at most 100, which may touch but not overlap. Changing them never touches offers that
+  were already made.
+- A no covers any posting that it overlaps by a minute or more. A yes covers one that lies wholly inside
+  that one entry. With `up_to_minutes`, that posting and the others inside the entry that the worker has
+  accepted, by hand or not, have to total at most that. They count at their posted lengths, with or
+  without a timesheet, unless they were backed out of, withdrawn or canceled.
+- A yes doesn't change the line, or make anyone eligible. An offer that a yes covers is accepted at
+  once. One that a no covers is declined and charged at once. These count as any other answers do, and
+  the charge is `by` the worker.
+- With `answer_minutes` 0, an offer that nothing covers lapses at once, and is listed as `no_answer`.
+- An offer that's declined or lapses at once is the worker's turn, but takes up no place. It's made when
+  they and those ahead who took places could all be seated, and names a station where they'd have
+  fitted. It counts as an offer for the stewards' list: it passes over the ineligible workers ahead of
+  it, and a pick can cost someone such an offer.
+- If a no covers a posting that overlaps one of the worker's declines, by hand or not, they're passed
+  over as if they were ineligible. The reason is `said_no`, unless they really are ineligible.
+- `by_signup` stays true if the worker backs out, or the offer is withdrawn or canceled. An offer that's
+  made again is answered afresh, by the sign-ups of that time.
+- A yes accepts for a pick too. Picking someone whose no covers the posting gets 409 `not_eligible`, as
+  does picking someone with no covering yes when `answer_minutes` is 0. Who was ahead of a pick goes by
+  the tallies before the pick is charged.
+- Someone who would be `out_of_turn`, but whose no covers the posting, is listed as `said_no`, with no
+  charge and nothing owed. If a place comes to them later, their no declines it as usual.
 
 ## Other rules
 - Overtime is shared across the plant, unless the posting names a crew. There is one crew for each of
@@ -39,7 +63,7 @@
   the posting's hours. That can add up to more hours than were posted. They have to be qualified for
   the pick's station, unless they'd have had an offer if the posting had no picks.
 - Equal tallies go in the order that the workers were enrolled. An open offer isn't in a tally yet.
-- A worker gets one offer of a posting, unless it's withdrawn. Each posting that they decline is
+- A worker gets one offer of a posting, unless it's withdrawn. Each posting that they decline by hand is
   charged, even if two are for the same hours.
 - An offer is open for 60 minutes unless the posting says otherwise, and never once its hours begin.
 - A vacant place is tried again each minute until its hours begin. Places whose offers lapse at the
@@ -47,7 +71,8 @@
 - Accepting is charged at once. A worker may back out until the hours begin, and stays charged.
 - A timesheet's hours replace the accepted ones for the cap and for rest, even if they broke either.
   Extra minutes are charged. Missed ones stay charged unless they're excused. A second timesheet
-  corrects the first. Nothing else undoes one, even if the machine's clock is set back.
+  corrects the first. Nothing else undoes one, even if the machine's clock is set back. Minutes that
+  move from one posting to the next are excused by hand.
 - A timesheet gets 409 `on_duty` if any of its minutes outside the posting's hours are in the worker's
   regular shift, or in other hours that they've accepted and that have no timesheet yet. Touching end
   to end is fine. Its other refusals come first, and timesheets that are already saved stay.
@@ -57,8 +82,10 @@
   timesheet instead.
 - Whenever the office sends a worker's leave, even unchanged, each of their declines that overlaps it
   by a minute or more is withdrawn and refunded. That includes backing out, and hours that are past.
-  Removing the leave doesn't charge them again. Other terms, transfers and leaving refund no decline.
+  Removing the leave doesn't charge them again, though they may then be offered a place that's still
+  vacant. Other terms, transfers and leaving refund no decline.
 - Canceling a posting refunds everyone, including those who declined. It can't be done once it begins.
+- A supervisor who is also a worker may pick themselves, or cancel a posting that they declined.
 - A new worker starts at their crew's average too, unless the office gives a tally, and at 0 in an
   empty crew. A transfer to an empty crew keeps their tally. Tallies are never reset.
 - A transfer takes effect at once. A later refund or correction goes to the tally that was charged.
