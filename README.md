@@ -70,6 +70,8 @@ may have an `idempotency-key` header. *Overseers* are the office, supervisors an
 | `POST /workers/:id/transfer` | office | `{crew}` |
 | `GET /crews/:crew` | signed in | Its tallies, lowest first, and their average |
 | `GET /workers/:id`, and its `/offers` and `/charges` | that worker, overseers | A tally for each stint with a crew, and the charges to each |
+| `PUT /workers/:id/signups` | that worker | `{signups: [{hours, answer, up_to_minutes?}]}`, where `answer` is `yes` or `no`. Replaces their list |
+| `GET /workers/:id/signups` | that worker, overseers | The same, earliest first |
 | `POST /postings` | supervisor | `{hours, stations: [{station, places?, picks?}], crew?, answer_minutes?}` |
 | `GET /postings`, `GET /postings/:id` | overseers | Vacant places, and for one posting its offers |
 | `POST /postings/:id/accept` or `/decline` | the worker | |

@@ -15,6 +15,7 @@ import ./answers
 import ./offer_routes
 import ./posting_routes
 import ./rotation
+import ./signup_routes
 import ./skip_routes
 import ./state { database, office_role }
 import ./timetable
@@ -22,6 +23,7 @@ import ./worker_routes
 
 fn add_routes(edit router: http.Router<Text>) {
   accounts.add_routes(edit router)
+  signup_routes.add_routes(edit router)
   skip_routes.add_routes(edit router)
   router.health("/healthz", () => true)
 

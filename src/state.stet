@@ -7,6 +7,7 @@ import ./cap
 import ./eligibility { Obstacle }
 import ./offers { Offer, OfferIndexes }
 import ./postings { Need, Posting, RetryIndexes }
+import ./signups { Sheet }
 import ./skips { Skip, SkipIndexes }
 import ./spans { Span, day, week }
 import ./tallies { Charge, Rank, Tally }
@@ -23,9 +24,10 @@ pub type Roles = List<Role> where it.size <= 2
 pub data Person { name: Text, roles: Roles }
 
 pub type State {
-  // These two are by account id.
+  // These three are by account id.
   pub people: store.Table<Text, Person> = store.Table(),
   pub workers: store.Table<Text, Worker, store.InMemory, WorkerIndexes> = store.Table(),
+  pub sheets: store.Table<Text, Sheet> = store.Table(),
 
   pub tallies: store.Table<(Text, Int), Tally> = store.Table(),    // by worker and stint
   pub charges: store.Table<(Text, Text), Charge> = store.Table(),  // by worker and id
@@ -48,13 +50,27 @@ pub State is saved_state.Stored {
 
   fn rules(before: State, after: State, edit tx: Tx) {
     // A new table won't compile until it's listed here.
-    State { people, workers, tallies, charges, postings, retries, offers, skips, timetable: _ } =
-      after
+    State {
+      people,
+      workers,
+      sheets,
+      tallies,
+      charges,
+      postings,
+      retries,
+      offers,
+      skips,
+      timetable: _,
+    } = after
 
     only_the_office = tx.role >= office_role
       or (people.all_changes(before.people, (_, _, _) => false)
         and workers.all_changes(before.workers, (_, _, _) => false))
     tx.guard_rule("only the office sets roles and terms", only_the_office)
+
+    own_sheets = sheets.all_changes(before.sheets, (worker, _, _) => worker == tx.user_id)
+    kept_own_sheets = tx.keeps_rule("only the worker changes their sign-ups", own_sheets)
+    proved require kept_own_sheets
 
     short_duties = offers.all_changes(before.offers, (_, _, offer) => {
       offer is not some(saved) or (saved.duty()?.minutes() else 0) <= day

@@ -4,6 +4,7 @@ import ./crews
 import ./ledger
 import ./offers { Status, Timesheet }
 import ./rotation
+import ./signups { Answer, Signup }
 import ./skips { Settlement }
 import ./workers { CapMinutes, Terms }
 
@@ -73,6 +74,23 @@ test "only the office sets roles and terms" {
     })
 
     expect promoted == raised and (raised == "") == (user == "office")
+  }
+}
+
+fn sign_up(edit state: State, name: Str, answer: Answer, start: Int = 600, end: Int = 840) {
+  state.sheets.put(name, Sheet { signups: [Signup { hours: Span { start, end }, answer }] })
+}
+
+test "only the worker changes their sign-ups" {
+  user = each("ann", "bo", "office", "")
+  var signed = plant()
+  sign_up(edit signed, "ann", :no)
+  for broken in [
+    broken_by(user, (state, _) => sign_up(edit state, "ann", :no)),
+    broken_by(user, (state, _) => sign_up(edit state, "ann", :yes(none)), copy signed),
+    broken_by(user, (state, _) => state.sheets.remove("ann"), signed),
+  ] {
+    expect if user == "ann" { broken == "" } else { broken.contains("their sign-ups") }
   }
 }
 

@@ -135,3 +135,18 @@ pub fn record(
     "\{\"worked\":{worked},\"is_excused\":{is_excused}}",
   ).status()
 }
+
+// ## Sign-ups
+// Each is JSON, and runs from Saturday 00:00 to Monday 00:00 unless it's given other hours.
+
+pub fn yes(when: Str? = none, up_to: Int? = none) -> Text {
+  limit = if up_to is some(minutes) { ",\"up_to_minutes\":{minutes}" } else { "" }
+  "\{\"hours\":{when else hours(6, 0, 48)},\"answer\":\"yes\"{limit}}"
+}
+
+pub fn no(when: Str? = none) -> Text { yes(when).replace("yes", "no") }
+pub fn sheet(signups: [Text]) -> Text { "\{\"signups\":[{signups.join(",")}]}" }
+
+pub fn sign_up(worker: User, signups: [Text]) {
+  expect worker.client.put("/workers/{worker.id}/signups", sheet(signups)).status() == 200
+}

@@ -5,8 +5,8 @@ import server/access_test { Customer }
 import server/request_search
 import server/scenarios { TestClient, checkpoint, move_clock }
 import ./plant {
-  add_person, add_worker, hours, log_in, offers, post, record, set_terms, tally, transfer,
-  with_plant, with_server,
+  add_person, add_worker, hours, log_in, offers, post, record, set_terms, sign_up, tally, transfer,
+  no, yes, with_plant, with_server,
 }
 
 with scenarios
@@ -43,6 +43,7 @@ fn set_up(name: Str) -> Customer {
     == 200
   set_terms(office, ann, `{"cap_minutes":900}`)
   expect transfer(office, ann, "night") == 200
+  sign_up(ann, [yes(hours(20, 0, 24), up_to: 240), no(hours(27, 0, 24))])
 
   stations = `[{"station":"STATION"}]`.replace("STATION", name)
   picked = stations.replace("}", `,"picks":["ID"]}`.replace("ID", bo.id))
@@ -68,6 +69,7 @@ fn set_up(name: Str) -> Customer {
   barred: List<(Text, List<TestClient>)> = [
     ("/people/*", [sam, stu, ann.client]),
     ("POST PATCH /workers/*", [sam, stu, ann.client]),
+    ("PUT /workers/:id/signups", [office, sam, stu]),
     ("GET /postings/*", [ann.client]),
     ("POST /postings", [office, stu, ann.client]),
     ("/postings/:id/cancel", [office, stu, ann.client]),
