@@ -31,7 +31,7 @@ pub fn decline(edit state: State, edit tx: Tx, posting: Str) {
     worker,
     if is_on_leave { :withdrawn } else { :declined },
   )
-  rotation.fill(edit state, tx.now, posting)
+  rotation.fill(edit state, edit tx, posting)
 }
 
 // Silence isn't charged, since the worker may never have seen the offer. All of the posting's

@@ -23,7 +23,7 @@ fn plant(size: Int, near: Status, far: Status) -> State {
 
   for day in 1..=3 {
     (id, picks) = ("day {day}", [names[1], names[size - 1]])
-    rotation.post(edit state, now, id, Posting {
+    rotation.post(edit state, edit tx, id, Posting {
       hours: Span { start: 1440 * day, end: 1440 * day + 60 },
       needs: [Need { station: "weld", places: 2, picks: copy picks[..] }],
       crew: none,

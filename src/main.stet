@@ -41,7 +41,7 @@ fn add_routes(edit router: http.Router<Text>) {
     () => jobs.when_due(
       database,
       s => s.retries.times(it => it.due),
-      (state, tx, id) => rotation.fill(edit state, tx.now, id),
+      (state, tx, id) => rotation.fill(edit state, edit tx, id),
     )
   )
 }

@@ -25,6 +25,7 @@ pub data OfferView is Json {
   station: Text,
   hours: Hours,
   status: Text,
+  by_signup: Bool,
   worked: Hours?,
   charged_minutes: Int,
   offered_at: Moment,
@@ -40,6 +41,7 @@ pub fn view(state: State, key: (Text, Text), offer: Offer) -> OfferView {
     station: offer.station,
     hours: offer.hours.hours(),
     status: offer.status.word(),
+    by_signup: offer.by_signup,
     worked: if offer.status is :recorded(timesheet) { timesheet.worked?.hours() } else { none },
     charged_minutes: offer.charge(),
     offered_at: offer.offered_at,

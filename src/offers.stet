@@ -27,7 +27,8 @@ pub data Offer {
   answer_by: Moment,
   is_pick: Bool = false,  // the supervisor named the worker
   status: Status = :open,
-  stint: Int = 0,  // the worker's when they answered
+  stint: Int = 0,           // the worker's when they answered
+  by_signup: Bool = false,  // a sign-up gave the first answer
 }
 
 // The hours that count toward the worker's cap and rest. An open offer holds its hours, so that a
@@ -62,16 +63,26 @@ pub fn Offer.is_to_come(self, now: Moment) -> Bool {
   @status is :open | :accepted and now < spans.moment_of(@hours.start)
 }
 
+// Whether this has just been made, if it's saved in place of `earlier`.
+pub fn Offer.is_new(self, earlier: Offer?) -> Bool {
+  was = earlier else return true
+  @status is :open or (was.status is :withdrawn and @status is not (:withdrawn | :canceled))
+}
+
 // Whether this may be saved in place of `earlier`. A withdrawn offer can be made again, on new
 // terms.
 pub fn Offer.can_follow(self, earlier: Offer?) -> Bool {
-  was = earlier else return @status is :open
-  if @status is :open { return was.status is :withdrawn }
+  was = earlier else return @can_begin()
+  if @is_new(was) { return was.status is :withdrawn and @can_begin() }
   self == Offer {
     ..was,
     status: @status,
     stint: if was.status is :open { @stint } else { was.stint },
   } and leads_to(was.status, @status)
+}
+
+fn Offer.can_begin(self) -> Bool {
+  if @by_signup { @status is :accepted } else { @status is :open }
 }
 
 table leads_to(from: Status, to: Status) -> Bool {
@@ -89,6 +100,7 @@ pub data OfferIndexes {
   place: store.Index<(Text, Text)>,  // by posting and station
   duty: store.Index<(Text, Int)>,    // by worker and start
   worker: store.Index<(Text, Int)>,  // the same, whatever came of it
+  taken: store.Index<(Text, Int)>,   // by worker and posted start
   taken_pick: store.Index<Text>,     // by posting
   lapses: store.Due,
 }
@@ -100,6 +112,7 @@ pub OfferIndexes is store.Indexes<(Text, Text), Offer> {
     @worker.add((worker, offer.hours.start))
     if offer.status is :open { @lapses.add(offer.answer_by) }
     if offer.holds_place() { @place.add((posting, offer.station)) }
+    if offer.is_taken() { @taken.add((worker, offer.hours.start)) }
     if offer.is_pick and offer.is_taken() { @taken_pick.add(posting) }
     if offer.duty() is some(duty) { @duty.add((worker, duty.start)) }
   }

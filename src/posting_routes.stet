@@ -89,7 +89,7 @@ fn post(caller: SignedIn<Text>, request: Request, new: NewPosting) -> Response {
     }
 
     id = tx.new_id()
-    rotation.post(edit state, tx.now, id, posting)
+    rotation.post(edit state, edit tx, id, posting)
     http.json_of(201, view(state, id, posting))
   })
 }

@@ -1,11 +1,13 @@
 // Offers a posting's vacant places to the workers whose turn it is.
 import error
+import server/saved_state { Tx }
 import ./fairness {
   asks_someone, goes_in_turn, is_listed_for_picks, is_picked_over, keeps_skips,
   lists_just_the_passed_over,
 }
+import ./ledger
 import ./lines { Candidate, is_line, line_for }
-import ./offers { Offer }
+import ./offers { Offer, Status }
 import ./postings { Need, Places, Posting }
 import ./seating { Seat }
 import ./skips { Reason, Skip }
@@ -19,28 +21,34 @@ import ./workers { Station }
 // declining other hours. Trying again this often covers them all.
 const retry_interval = 1m
 
-pub fn post(edit state: State, now: Moment, id: Str, posting: Posting) {
+pub fn post(edit state: State, edit tx: Tx, id: Str, posting: Posting) {
   state.postings.insert(id, posting)
-  if posting.needs.all(need => need.picks.is_empty()) { return fill(edit state, now, id) }
+  picks = posting.needs.flat_map(need => need.picks)
+  if picks.is_empty() { return fill(edit state, edit tx, id) }
 
   due = due_without_picks(state, id, posting)
   for need in posting.needs {
     for pick in need.picks {
-      offer_to_pick(edit state, now, id, posting, need.station, pick)
+      offer_to_pick(edit state, tx.now, id, posting, need.station, pick)
     }
   }
 
-  fill(edit state, now, id)
-  record_out_of_turn(edit state, now, id, posting, due)
+  fill(edit state, edit tx, id)
+  record_out_of_turn(edit state, tx.now, id, posting, due)
+
+  // This comes last, since a pick who is charged would seem to have jumped more of the line.
+  for pick in picks {
+    answer_at_once(edit state, edit tx, id, pick, state.first_status(pick, posting))
+  }
 }
 
-pub fn fill(edit state: State, now: Moment, id: Str) {
+pub fn fill(edit state: State, edit tx: Tx, id: Str) {
   claim keeps_skips(old state, state)
   claim if (old state).has_short_duties() and state.postings.row(id) is some(posted) {
     goes_in_turn(old state, state, id, posted)
       and lists_just_the_passed_over(old state, state, id, posted)
       and (posted.is_canceled
-        or now >= moment_of(posted.hours.start)
+        or tx.now >= moment_of(posted.hours.start)
         or every need in vacant_needs(old state, id, posted) {
           asks_someone(old state, state, id, posted, need.station)
         })
@@ -48,12 +56,12 @@ pub fn fill(edit state: State, now: Moment, id: Str) {
 
   state.retries.remove(id)
   posting = state.posting(id)
-  if posting.is_canceled or now >= moment_of(posting.hours.start) { return }
+  if posting.is_canceled or tx.now >= moment_of(posting.hours.start) { return }
 
   needs = vacant_needs(state, id, posting)
-  offer_places(edit state, now, id, posting, needs)
+  offer_places(edit state, edit tx, id, posting, needs)
   if needs.any(need => state.vacant_places(id, need) > 0) {
-    state.retries.put(id, now + retry_interval)
+    state.retries.put(id, tx.now + retry_interval)
   }
 }
 
@@ -65,7 +73,7 @@ fn vacant_needs(state: State, id: Str, posting: Posting) -> List<Need> {
 pub fn fill_soon(edit state: State, now: Moment, id: Str) { state.retries.put(id, now) }
 
 // Each of `needs` has a vacant place.
-fn offer_places(edit state: State, now: Moment, id: Str, posting: Posting, needs: [Need]) {
+fn offer_places(edit state: State, edit tx: Tx, id: Str, posting: Posting, needs: [Need]) {
   claim keeps_skips(old state, state)
   claim if (old state).has_short_duties() {
     goes_in_turn(old state, state, id, posting)
@@ -76,8 +84,8 @@ fn offer_places(edit state: State, now: Moment, id: Str, posting: Posting, needs
   line = line_for(state, id, posting, needs)
   places = needs.map(need => Size(Places(state.vacant_places(id, need))))
   chosen = turns.choose(state, id, posting, needs, places, line)
-  save_offers(edit state, now, id, posting, needs, line, chosen.seats)
-  list_passed_over(edit state, now, id, needs, line, chosen)
+  save_offers(edit state, edit tx, id, posting, needs, line, chosen.seats)
+  list_passed_over(edit state, tx.now, id, needs, line, chosen)
   proof {
     if (old state).has_short_duties() {
       fairness.follows(old state, state, id, posting, needs, places, line, chosen)
@@ -87,7 +95,7 @@ fn offer_places(edit state: State, now: Moment, id: Str, posting: Posting, needs
 
 fn save_offers(
   edit state: State,
-  now: Moment,
+  edit tx: Tx,
   id: Str,
   posting: Posting,
   needs: [Need],
@@ -98,9 +106,18 @@ fn save_offers(
   proved require every seat in seats { seat.station < needs.size }
   claim fairness.are_saved(old state, state, id, needs, line, seats)
 
-  for seat in seats {
-    state.offers.put((id, line[seat.who].id), new_offer(now, posting, needs[seat.station].station))
+  statuses = seats.map(seat => state.first_status(line[seat.who].id, posting))
+  for at, seat in seats {
+    worker = line[seat.who].id
+    state.offers.put((id, worker), new_offer(tx.now, posting, needs[seat.station].station))
+    answer_at_once(edit state, edit tx, id, worker, statuses[at])
   }
+}
+
+// Gives a new offer its first status.
+fn answer_at_once(edit state: State, edit tx: Tx, id: Str, worker: Str, status: Status) {
+  if status is :open { return }
+  ledger.set_status(edit state, edit tx, id, worker, status, by_signup: true)
 }
 
 // Someone who isn't eligible has only been skipped if their station went to someone behind them.

@@ -33,6 +33,22 @@ fn State.could_accept(self, key: (Text, Text), offer: Offer, now: Moment) -> Boo
   offer.status is :open and now < offer.answer_by and @may_work(key, offer)
 }
 
+// Whether the worker has a sign-up that gives this answer to these hours.
+fn State.has_signed_for(self, worker_id: Str, offer: Offer) -> Bool {
+  @signups_of(worker_id).any(signup => match signup.answer {
+    :yes(_) => offer.status is :accepted and signup.hours.contains(offer.hours)
+    :no => false
+  })
+}
+
+// If a new offer is accepted, whether all that the worker has now taken is within that yes's limit.
+fn State.is_within_limit(self, worker_id: Text, offer: Offer) -> Bool {
+  offer.status is not :accepted or @signups_of(worker_id).all(signup => {
+    :yes(some(limit)) = signup.answer else return true
+    not signup.hours.contains(offer.hours) or @minutes_taken_in(worker_id, signup.hours) <= limit
+  })
+}
+
 // Whether no decline has come to overlap its worker's leave, by a change to either.
 fn State.honors_leave(self, before: State) -> Bool {
   @offers.all_changes(before.offers, ((_, worker), _, offer) => {
@@ -65,9 +81,10 @@ fn State.is_in_hand(self, id: Str, now: Moment) -> Bool {
 // behind them. This builds no line, so it also covers offers that rotation.stet didn't make.
 fn State.lists_all_passed_over(self, before: State) -> Bool {
   var reached = Map<Text, Map<Text, Rank>>()  // the last to be offered each station of each posting
-  lists_lapsed = @offers.all_changes(before.offers, ((id, worker), _, offer) => {
-    if offer is some(made) and made.status is :open {
-      rank = @rank(worker)
+  lists_lapsed = @offers.all_changes(before.offers, ((id, worker), old_offer, offer) => {
+    if offer is some(made) and made.is_new(old_offer) {
+      charged = @rank(worker)
+      rank = Rank { ..charged, tally: charged.tally - made.charge() }  // as it was in the line
       edit last = reached.get_or_insert(id, Map()).get_or_insert(made.station, rank)
       if last < rank { last = rank }
     }

@@ -14,6 +14,7 @@ pub const week = 7 * day
 
 pub fn Span.minutes(self) -> Int { @end - @start }
 pub fn Span.overlaps(self, other: Span) -> Bool { @start < other.end and other.start < @end }
+pub fn Span.contains(self, other: Span) -> Bool { @start <= other.start and other.end <= @end }
 
 // The minute that `moment` falls in.
 pub fn minute_of(moment: Moment) -> Minute { Minute(moment.seconds().floor_div(60)) }

@@ -1,13 +1,13 @@
 // The stored data, and the rules that every change has to follow.
-part overtime, rule_checks
+part first_answers, overtime, rule_checks
 
 import server/saved_state { Tx }
 import server/store
 import ./cap
 import ./eligibility { Obstacle }
-import ./offers { Offer, OfferIndexes }
+import ./offers { Offer, OfferIndexes, Status }
 import ./postings { Need, Posting, RetryIndexes }
-import ./signups { Sheet }
+import ./signups { Sheet, Signup }
 import ./skips { Skip, SkipIndexes }
 import ./spans { Span, day, week }
 import ./tallies { Charge, Rank, Tally }
@@ -88,8 +88,8 @@ pub State is saved_state.Stored {
 
     tx.guard_rule("an offer has its posting's hours, and is canceled with it", offers_match)
 
-    only_if_eligible = offers.all_changes(before.offers, (key, _, offer) => {
-      offer is not some(made) or made.status is not :open or after.may_work(key, made)
+    only_if_eligible = offers.all_changes(before.offers, (key, old_offer, offer) => {
+      offer is not some(made) or not made.is_new(old_offer) or after.may_work(key, made)
     })
 
     tx.guard_rule("nobody is offered hours that they may not work", only_if_eligible)
@@ -107,8 +107,12 @@ pub State is saved_state.Stored {
 
     tx.guard_rule("no offer stands once it can't be worked", still_eligible)
 
+    // A new offer's eligibility has been tested above.
     charged_if_eligible = offers.all_changes(before.offers, (key, old_offer, new_offer) => {
       (new_offer?.charge() else 0) <= (old_offer?.charge() else 0)
+        or (new_offer is some(made)
+          and made.is_new(old_offer)
+          and tx.now < spans.moment_of(made.hours.start))
         or (old_offer is some(offer)
           and (offer.is_taken() or before.could_accept(key, offer, tx.now)))
     })
@@ -130,13 +134,21 @@ pub State is saved_state.Stored {
     tx.guard_rule("a decline is only withdrawn for leave", only_for_leave)
 
     own_answers = offers.all_changes(before.offers, ((_, worker), old_offer, new_offer) => {
-      is_answer =
-        new_offer?.status is some(:accepted | :declined) and new_offer?.status != old_offer?.status
+      offer = new_offer else return true
+      if offer.by_signup and offer.is_new(old_offer) { return before.has_signed_for(worker, offer) }
+      is_answer = offer.status is :accepted | :declined and offer.status != old_offer?.status
       not is_answer or worker == tx.user_id
     })
 
-    kept_own_answers = tx.keeps_rule("only the worker accepts or declines", own_answers)
+    kept_own_answers =
+      tx.keeps_rule("only the worker accepts or declines, or their sign-up", own_answers)
     proved require kept_own_answers
+
+    within_limits = offers.all_changes(before.offers, ((_, worker), old_offer, offer) => {
+      offer is not some(made) or not made.is_new(old_offer) or after.is_within_limit(worker, made)
+    })
+
+    tx.guard_rule("a sign-up never accepts past its limit", within_limits)
 
     others_record = offers.all_changes(before.offers, ((_, worker), _, offer) => {
       offer?.status is not some(:recorded(_)) or worker != tx.user_id
@@ -149,7 +161,10 @@ pub State is saved_state.Stored {
       new_offer is some(offer) and offer.can_follow(old_offer)
     })
 
-    tx.guard_rule("an offer begins open, keeps its terms and never goes back", moves_on)
+    tx.guard_rule(
+      "an offer begins open or as signed for, keeps its terms and never goes back",
+      moves_on,
+    )
 
     tallies_add_up = charges.totals_match(
       before.charges,

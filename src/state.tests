@@ -28,7 +28,8 @@ fn plant() -> State {
     posted_by: "sam",
   }
 
-  rotation.post(edit state, now, "p", posting)
+  var tx = saved_state.fake_tx("sam", now)
+  rotation.post(edit state, edit tx, "p", posting)
   state
 }
 
@@ -124,6 +125,74 @@ test "a charge needs the worker's own answer, in time, to an offer that they cou
   var ineligible = plant(), tx = saved_state.fake_tx("office", now)
   lower_cap(edit ineligible, edit tx)
   expect broken_by("ann", decline, from: ineligible).contains("couldn't accept")
+}
+
+// Posts the hours of "p" again, later by `delay`, and answers them for Ann as if by her sign-up.
+fn answer_for_ann(edit state: State, edit tx: Tx, status: Status, delay: Int = 1440) {
+  hours = Span { start: 600 + delay, end: 840 + delay }
+  state.postings.insert("q", Posting { ..state.posting("p"), hours })
+  state.offers.insert(("q", "ann"), Offer { ..state.offer(("p", "ann")), hours, status: :open })
+  ledger.set_status(edit state, edit tx, "q", "ann", status, by_signup: true)
+  for name in ["cy", "bo"] {
+    rotation.record_skip(edit state, tx.now, "q", name, "weld", :ineligible(:cap))
+  }
+
+  rotation.fill_soon(edit state, tx.now, "q")
+}
+
+fn broken_by_signup(from: State, status: Status, delay: Int = 1440, user: Str = "sam") -> Text {
+  broken_by(
+    user,
+    (state, tx) => answer_for_ann(edit state, edit tx, status, delay),
+    copy from,
+    now + 1s,
+  )
+}
+
+test "only a yes around all of the hours accepts, and only as the offer is made" {
+  (start, end, user) = (each(2040, 2041), each(2279, 2280), each("sam", "ann"))
+  var from = plant()
+  expect broken_by_signup(from, :accepted, user: user).contains("only the worker")
+  sign_up(edit from, "ann", :no, start, end)
+  expect broken_by_signup(from, :accepted, user: user).contains("only the worker")
+
+  sign_up(edit from, "ann", :yes(none), start, end)
+  broken = broken_by_signup(from, :accepted, user: user)
+  expect if end - start == 240 { broken == "" } else { broken.contains("only the worker") }
+
+  sign_up(edit from, "ann", :yes(none))
+  expect broken_by("sam", from: from, change: (state, tx) => {
+    ledger.set_status(edit state, edit tx, "p", "ann", :accepted, by_signup: true)
+  }).contains("only the worker")
+}
+
+test "a sign-up never accepts past its limit" {
+  limit = each(479, 480)
+  var from = accepted()
+  sign_up(edit from, "ann", :yes(limit), 0, 3000)
+  broken = broken_by_signup(from, :accepted)
+  expect if limit == 480 { broken == "" } else { broken.contains("past its limit") }
+}
+
+test "a sign-up only answers hours that could be worked, and haven't begun" {
+  var from = accepted()
+  sign_up(edit from, "ann", :yes(none), 0, 3000)
+  expect broken_by_signup(from, :accepted, delay: 239).contains("may not work")
+  expect broken_by(
+    "sam",
+    (state, tx) => answer_for_ann(edit state, edit tx, :accepted),
+    from,
+    now + 2040m,
+  ).contains("couldn't accept")
+}
+
+test "an offer that a sign-up answers still has to list those whom it passes over" {
+  var from = plant()
+  sign_up(edit from, "ann", :yes(none), 0, 3000)
+  expect broken_by("sam", from: from, change: (state, tx) => {
+    answer_for_ann(edit state, edit tx, :accepted)
+    state.skips.remove(("q", "cy"))
+  }).contains("passed over")
 }
 
 fn declined() -> State {

@@ -6,6 +6,7 @@ import ../crews
 import ../offers { Timesheet }
 import ../postings { Need, Posting }
 import ../rotation
+import ../signups { Answer, Sheet, Signup, UpToMinutes }
 import ../skip_routes
 import ../skips { Settlement }
 import ../spans { Span }
@@ -81,6 +82,27 @@ fn Plant.give_leave(edit self, edit rng: Rng, name: Str) {
   @set_terms(name, terms)
 }
 
+fn Plant.sign_up(edit self, name: Str, signups: List<Signup>) {
+  @model.members[name].signups = signups
+  @change(name, (state, _) => state.sheets.put(name, Sheet { signups }))
+}
+
+fn any_answer(edit rng: Rng) -> Answer {
+  if rng.below(2) == 0 { :yes(none) } else { :yes(UpToMinutes(about(edit rng, 1 + rng.below(8)))) }
+}
+
+// Entries of a few hours or a few days, which often touch.
+fn Plant.any_signups(self, edit rng: Rng) -> List<Signup> {
+  var signups = List<Signup>(), end = @hours_on(edit rng, -24)
+  for _ in 0..rng.below(9) {
+    start = end + one_of(edit rng, [0, 0, 60, 600])
+    end = start.round_up(60) + about(edit rng, 1 + rng.below(one_of(edit rng, [6, 100])))
+    signups.push(Signup { hours: span(start, end), answer: any_answer(edit rng) })
+  }
+
+  signups
+}
+
 fn Plant.retire(edit self, name: Str) {
   @model.members[name].has_left = true
   @model.withdraw_unworkable(name, @now)
@@ -112,7 +134,7 @@ fn Plant.post_needs(edit self, edit rng: Rng, id: Str, hours: Span, needs: [Need
   @model.postings[id] = posting
   is_allowed = needs.all(need => need.picks.all(pick => @model.is_eligible(pick, id, need.station)))
   if not is_allowed { _ = @model.postings.swap_remove(id) }
-  @change("sam", (state, tx) => rotation.post(edit state, tx.now, id, posting), is_allowed)
+  @change("sam", (state, tx) => rotation.post(edit state, edit tx, id, posting), is_allowed)
 }
 
 fn Plant.timetable(self) -> Timetable {
@@ -240,6 +262,7 @@ test "a posting has the model's shifts, as far as any could bear on it" {
 test "the service agrees with a slow model of the rules" {
   set_time_limit(120s)
   var rng = random.new(each(0..160))
+  has_sheets = each(false, true)
   var plant = Plant { now: 1440 * (one_of(edit rng, [spring, fall]) - 1 - rng.below(6)) }
   plant.start()
   if rng.below(2) == 0 { plant.change_timetable(edit rng) }
@@ -250,6 +273,7 @@ test "the service agrees with a slow model of the rules" {
 
   for step in 0..120 {
     name = one_of(edit rng, plant.model.members.keys())
+    if has_sheets and rng.below(5) == 0 { plant.sign_up(name, plant.any_signups(edit rng)) }
     match rng.below(22) {
       0..=3 | 13 => plant.post(edit rng, "posting {step}")
       4..=6 => plant.now = plant.hours_on(edit rng, 1 + rng.below(12))
@@ -284,6 +308,18 @@ test "the service agrees with the model however qualifications overlap" {
     }
 
     plant.enroll("worker {number.zero_pad(2)}", one_of(edit rng, Crew.all), terms, rng.below(8))
+  }
+
+  if each(false, true) {
+    for name in plant.model.line() {
+      if rng.below(3) == 0 { continue }
+      signup = Signup {
+        hours: span(spring * 1440, (spring + 1) * 1440),
+        answer: any_answer(edit rng),
+      }
+
+      plant.sign_up(name, [signup])
+    }
   }
 
   pick = one_of(edit rng, plant.model.line())

@@ -50,19 +50,21 @@ pub fn Plant.change(
 
   var offered = Map<Text, List<Text>>()
   for ((id, name), offer) in @state.offers.all().to_list() {
-    if offer.status == :open and not @model.has_offer(id, name) {
+    if offer.status is not (:withdrawn | :canceled) and not @model.has_offer(id, name) {
       @add_offer(id, name, offer.station)
       offered.get_or_insert(id, []).push(name)
     }
   }
 
-  expect @state.offers.all().to_map() == @model.offers
+  // The model judges turns while the new offers are still open, and only then answers them.
   for id, newcomers in offered {
     for name in newcomers { @check_turn(id, name, @model.offers[(id, name)]) }
     @check_chosen(id, newcomers.filter(name => not @model.offers[(id, name)].is_pick))
     @list_passed_over(id, newcomers)
+    for name in newcomers { @answer_at_once(id, name) }
   }
 
+  expect @state.offers.all().to_map() == @model.offers
   expect @state.skips.all().to_map() == @model.skips
   @changes += 1
 }
@@ -79,6 +81,13 @@ fn Plant.add_offer(edit self, id: Text, name: Text, station: Station) {
     is_pick: @model.offer(id, name) is none
       and posting.needs.any(need => need.station == station and need.picks.has(name)),
   }
+}
+
+fn Plant.answer_at_once(edit self, id: Text, name: Text) {
+  status = @model.first_status(name, id)
+  if status == :open { return }
+  @model.set_status(id, name, status)
+  @model.offers[(id, name)].by_signup = true
 }
 
 // Each in turn gets an offer exactly when they and all who were chosen before them can have
@@ -227,5 +236,5 @@ pub fn Plant.catch_up(edit self) {
 }
 
 fn Plant.retry(edit self, id: Str) {
-  @change("", (state, tx) => rotation.fill(edit state, tx.now, id))
+  @change("", (state, tx) => rotation.fill(edit state, edit tx, id))
 }

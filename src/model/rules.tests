@@ -3,6 +3,7 @@
 import ../eligibility { Obstacle }
 import ../offers { Offer, Status, Timesheet }
 import ../postings { Posting }
+import ../signups { Signup }
 import ../skips { Settlement, Skip }
 import ../spans { Span }
 import ../timetable { Crew, Shift }
@@ -10,7 +11,13 @@ import ../workers { Station, Terms }
 import ./calendar { Calendar }
 
 pub data Stint { crew: Crew, since: Int, starting: Int }
-pub data Member { stints: List<Stint>, terms: Terms, has_left: Bool = false }
+
+pub data Member {
+  stints: List<Stint>,
+  terms: Terms,
+  has_left: Bool = false,
+  signups: List<Signup> = [],
+}
 
 pub fn Member.crew(self) -> Crew { @stints[@stints.size - 1].crew }
 
@@ -123,6 +130,37 @@ pub fn Model.obstacle(self, name: Str, id: Str, station: Station) -> Obstacle? {
   }
 
   none
+}
+
+// ## Sign-ups
+
+fn minutes_shared(a: Span, b: Span) -> Int { max(0, min(a.end, b.end) - max(a.start, b.start)) }
+
+fn is_inside(hours: Span, entry: Span) -> Bool {
+  minutes_shared(hours, entry) == hours.end - hours.start
+}
+
+// What a new offer of the posting becomes at once.
+pub fn Model.first_status(self, name: Str, id: Str) -> Status {
+  hours = @postings[id].hours
+  for entry in @members[name].signups {
+    :yes(limit) = entry.answer else continue
+    if not is_inside(hours, entry.hours) { continue }
+
+    var total = hours.end - hours.start
+    for (other, worker), offer in @offers {
+      if other != id
+          and worker == name
+          and offer.status is :accepted | :recorded(_)
+          and is_inside(offer.hours, entry.hours) {
+        total += offer.hours.end - offer.hours.start
+      }
+    }
+
+    if limit is not some(most) or total <= most { return :accepted }
+  }
+
+  :open
 }
 
 // ## Tallies and turns

@@ -12,6 +12,7 @@ test "saving a no leaves an offer open that was already made" {
     path = post(sam, hours(6, 8, 16))
     sign_up(ann, [no()])
     expect offers(sam, path) == "ann open" and ann.accept(path) == 200 and tally(ann) == 480
+    expect sam.get(path).json_at("offers.0.by_signup") == "false"
   })
 }
 

@@ -1,0 +1,122 @@
+// What sign-ups do to offers.
+import json
+import tasks
+import server/scenarios { TestClient, move_clock, wait }
+import ./plant {
+  User, add_person, add_worker, hours, offers, post, record, set_terms, sign_up, skips, tally,
+  with_plant, yes,
+}
+
+with scenarios
+
+fn signed_up(
+  office: TestClient,
+  name: Str,
+  starting: Int,
+  signups: [Text],
+  stations: List<Text> = ["weld"],
+  cap: Int = 1200,
+) -> User {
+  worker = add_worker(office, name, starting, stations: stations, cap: cap)
+  sign_up(worker, signups)
+  worker
+}
+
+// A field of the worker's offer for the latest hours, as JSON.
+fn latest(worker: User, field: Str) -> Text {
+  worker.client.get("/workers/{worker.id}/offers").json_at("items.0.{field}")
+}
+
+fn picking(worker: User) -> Text {
+  "[{json.object().put("station", "weld").put("picks", [worker.id]).finish()}]"
+}
+
+test "a yes accepts at once, if the posting lies wholly inside that one entry" {
+  with_plant((office, sam) => {
+    ann = signed_up(office, "ann", 0, [])
+    for signups in [
+      List.filled(1, yes(hours(6, 8, 20).replace("T08:00", "T08:01"))),
+      [yes(hours(6, 0, 16).replace("T16:00", "T15:59"))],
+      [yes(hours(6, 0, 12)), yes(hours(6, 12, 24))],
+    ] {
+      sign_up(ann, signups)
+      path = post(sam, hours(6, 8, 16))
+      expect offers(sam, path) == "ann open" and sam.post("{path}/cancel", "").status() == 200
+    }
+
+    sign_up(ann, [yes(hours(7, 8, 16))])
+    path = post(sam, hours(7, 8, 16))
+    expect offers(sam, path) == "ann accepted" and tally(ann) == 480
+    expect ann.decline(path) == 200 and latest(ann, "by_signup") == "true" and tally(ann) == 480
+  })
+}
+
+test "a yes stops at its limit, and hours that were backed out of don't count" {
+  with_plant((office, sam) => {
+    ann = signed_up(office, "ann", 0, [yes(up_to: 480)])
+    (saturday, sunday) = (post(sam, hours(6, 8, 16)), post(sam, hours(7, 8, 16)))
+    expect offers(sam, saturday) == "ann accepted" and offers(sam, sunday) == "ann open"
+    expect tally(ann) == 480 and ann.decline(saturday) == 200
+    wait(65s)
+    expect offers(sam, sunday) == "ann open" and tally(ann) == 480
+
+    expect sam.post("{sunday}/cancel", "").status() == 200
+    expect offers(sam, post(sam, hours(7, 8, 16))) == "ann accepted" and tally(ann) == 960
+  })
+}
+
+test "a limit counts the posted length of hours inside its entry, by hand or on a timesheet" {
+  with_plant((office, sam) => {
+    ann = signed_up(office, "ann", 0, [])
+    (straddling, inside) = (post(sam, hours(6, 8, 10)), post(sam, hours(6, 10, 12)))
+    expect ann.accept(straddling) == 200 and ann.accept(inside) == 200
+    move_clock(124h)
+    expect record(sam, inside, ann, "null", is_excused: true) == 200
+
+    for (limit, expected) in [(239, "ann open"), (240, "ann accepted")] {
+      sign_up(ann, [yes(hours(6, 9, 48), up_to: limit)])
+      path = post(sam, hours(7, 8, 10))
+      expect offers(sam, path) == expected and sam.post("{path}/cancel", "").status() == 200
+    }
+  })
+}
+
+test "postings at the same time can't together pass a limit" {
+  with_plant((office, sam) => {
+    ann = signed_up(office, "ann", 0, [yes(up_to: 480)])
+    paths = simulate(only: [], () => tasks.map_index(2, i => post(sam, hours(6 + i, 8, 16))))
+    expect paths.map(path => offers(sam, path)).sorted() == ["ann accepted", "ann open"]
+    expect tally(ann) == 480
+  })
+}
+
+test "a yes makes nobody eligible, and answers a retry" {
+  with_plant((office, sam) => {
+    ann = signed_up(office, "ann", 0, [yes()], cap: 479)
+    path = post(sam, hours(6, 8, 16))
+    expect offers(sam, path) == ""
+    set_terms(office, ann, `{"cap_minutes":480}`)
+    wait(65s)
+    expect offers(sam, path) == "ann accepted" and tally(ann) == 480
+  })
+}
+
+test "a sign-up's charge is by the worker, and doesn't name the workmate who declined" {
+  with_plant((office, sam) => {
+    (ann, bob) = (signed_up(office, "ann", 0, []), signed_up(office, "bob", 10, [yes()]))
+    expect ann.decline(post(sam, hours(6, 8, 16))) == 200
+    expect bob.client.get("/workers/{bob.id}/charges").text_at("items.0.by") == bob.id
+  })
+}
+
+test "a yes accepts for a pick, which skips only those who were ahead before the charge" {
+  with_plant((office, sam) => {
+    stu = add_person(office, "stu", ["steward"]).client
+    _ = signed_up(office, "bob", 10, [])
+    cyd = signed_up(office, "cyd", 20, [yes()])
+    _ = signed_up(office, "dee", 30, [])
+    expect offers(sam, post(sam, hours(6, 8, 16), picking(cyd))) == "cyd accepted"
+    expect tally(cyd) == 500 and skips(stu) == "bob out_of_turn"
+    expect stu.get("/skips?owed=true").int_at("items.0.minutes_owed") == 480
+  })
+}
