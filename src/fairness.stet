@@ -1,10 +1,9 @@
 // What workers can count on when places are offered, in terms of the rows that are stored `before`
 // and `after`. None of this runs. rotation.stet claims it.
-import ./eligibility { Obstacle }
 import ./lines { Candidate, is_ahead, is_line, is_waiting }
 import ./postings { Need, Posting }
 import ./seating { Seat, can_work, seated_at }
-import ./skips { Skip }
+import ./skips { Reason, Skip }
 import ./state { State }
 import ./turns { Turns }
 import ./workers { Station }
@@ -196,12 +195,10 @@ pub spec fn are_listed(
   id: Str,
   line: [Candidate],
   seats: [Seat],
-  ineligible: [(Size, Obstacle)],
+  barred: [(Size, Reason)],
 ) -> Bool {
   every key: (Text, Text) {
-    if before.skips.row(key) is none
-        and key.0 == id
-        and is_skipped(line, seats, ineligible, key.1) {
+    if before.skips.row(key) is none and key.0 == id and is_skipped(line, seats, barred, key.1) {
       after.skips.row(key)?.reason is some(:ineligible(_))
     } else {
       after.skips.row(key) == before.skips.row(key)
@@ -212,10 +209,10 @@ pub spec fn are_listed(
 spec fn is_skipped(
   line: [Candidate],
   seats: [Seat],
-  ineligible: [(Size, Obstacle)],
+  barred: [(Size, Reason)],
   worker: Text,
 ) -> Bool {
-  any (position, _) in ineligible {
+  any (position, _) in barred {
     position < line.size
       and line[position].id == worker
       and has_gone_past(seats, position, line[position])
@@ -237,7 +234,7 @@ pub proof fn follows(
   require turns.are_seated(chosen.seats, places, line),
     turns.are_fair(before, id, posting, places, line, chosen)
   require are_saved(before, after, id, needs, line, chosen.seats)
-  require are_listed(before, after, id, line, chosen.seats, chosen.ineligible)
+  require are_listed(before, after, id, line, chosen.seats, chosen.barred)
   claim goes_in_turn(before, after, id, posting)
   claim lists_just_the_passed_over(before, after, id, posting)
   claim every at, need in needs {
@@ -256,7 +253,7 @@ pub proof fn follows(
   prove every worker: Text {
     if is_passed_over(before, after, id, posting, worker) {
       not before.is_available(worker, id, posting)
-        and is_skipped(line, seats, chosen.ineligible, worker)
+        and is_skipped(line, seats, chosen.barred, worker)
     }
   } by {
     prove any seat in seats { went_to(before, after, id, worker, line[seat.who].id) }
@@ -273,7 +270,7 @@ pub proof fn follows(
   }
 
   prove every worker: Text {
-    if is_skipped(line, seats, chosen.ineligible, worker) {
+    if is_skipped(line, seats, chosen.barred, worker) {
       is_passed_over(before, after, id, posting, worker)
     }
   } by {

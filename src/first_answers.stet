@@ -5,7 +5,21 @@ part of state
 pub fn State.first_status(self, worker_id: Text, posting: Posting) -> Status {
   hours = posting.hours
   signups = @signups_of(worker_id)
+  if signups.any(signup => signup.answer is :no and signup.hours.overlaps(hours)) {
+    return :declined
+  }
+
   if signups.any(signup => @is_yes_to(worker_id, signup, hours)) { :accepted } else { :open }
+}
+
+// The keys of a worker's declined offers that overlap `hours`.
+pub fn State.declines_during(self, worker_id: Text, hours: Span) -> List<(Text, Text)> {
+  @offers
+    .all_by(it => it.declined)
+    .from((worker_id, hours.start - day))
+    .before((worker_id, Int(hours.end)))
+    .keys()
+    .filter(key => @offer(key).hours.overlaps(hours))
 }
 
 pub fn State.signups_of(self, worker_id: Str) -> List<Signup> {

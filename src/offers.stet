@@ -82,7 +82,7 @@ pub fn Offer.can_follow(self, earlier: Offer?) -> Bool {
 }
 
 fn Offer.can_begin(self) -> Bool {
-  if @by_signup { @status is :accepted } else { @status is :open }
+  if @by_signup { @status is :accepted | :declined } else { @status is :open }
 }
 
 table leads_to(from: Status, to: Status) -> Bool {
@@ -97,11 +97,12 @@ table leads_to(from: Status, to: Status) -> Bool {
 }
 
 pub data OfferIndexes {
-  place: store.Index<(Text, Text)>,  // by posting and station
-  duty: store.Index<(Text, Int)>,    // by worker and start
-  worker: store.Index<(Text, Int)>,  // the same, whatever came of it
-  taken: store.Index<(Text, Int)>,   // by worker and posted start
-  taken_pick: store.Index<Text>,     // by posting
+  place: store.Index<(Text, Text)>,    // by posting and station
+  duty: store.Index<(Text, Int)>,      // by worker and start
+  worker: store.Index<(Text, Int)>,    // the same, whatever came of it
+  taken: store.Index<(Text, Int)>,     // by worker and posted start
+  declined: store.Index<(Text, Int)>,  // the same
+  taken_pick: store.Index<Text>,       // by posting
   lapses: store.Due,
 }
 
@@ -113,6 +114,7 @@ pub OfferIndexes is store.Indexes<(Text, Text), Offer> {
     if offer.status is :open { @lapses.add(offer.answer_by) }
     if offer.holds_place() { @place.add((posting, offer.station)) }
     if offer.is_taken() { @taken.add((worker, offer.hours.start)) }
+    if offer.status is :declined { @declined.add((worker, offer.hours.start)) }
     if offer.is_pick and offer.is_taken() { @taken_pick.add(posting) }
     if offer.duty() is some(duty) { @duty.add((worker, duty.start)) }
   }

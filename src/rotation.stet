@@ -84,7 +84,7 @@ fn offer_places(edit state: State, edit tx: Tx, id: Str, posting: Posting, needs
   line = line_for(state, id, posting, needs)
   places = needs.map(need => Size(Places(state.vacant_places(id, need))))
   chosen = turns.choose(state, id, posting, needs, places, line)
-  save_offers(edit state, edit tx, id, posting, needs, line, chosen.seats)
+  save_offers(edit state, edit tx, id, posting, needs, line, chosen.offered())
   list_passed_over(edit state, tx.now, id, needs, line, chosen)
   proof {
     if (old state).has_short_duties() {
@@ -120,7 +120,7 @@ fn answer_at_once(edit state: State, edit tx: Tx, id: Str, worker: Str, status: 
   ledger.set_status(edit state, edit tx, id, worker, status, by_signup: true)
 }
 
-// Someone who isn't eligible has only been skipped if their station went to someone behind them.
+// Someone who is barred has only been skipped if their station went to someone behind them.
 fn list_passed_over(
   edit state: State,
   now: Moment,
@@ -129,25 +129,18 @@ fn list_passed_over(
   line: [Candidate],
   chosen: Turns,
 ) {
-  proved require every (position, _) in chosen.ineligible { position < line.size }
-  claim fairness.are_listed(old state, state, id, line, chosen.seats, chosen.ineligible)
+  proved require every (position, _) in chosen.barred { position < line.size }
+  claim fairness.are_listed(old state, state, id, line, chosen.seats, chosen.barred)
 
-  reached = furthest(chosen.seats, needs.size)
-  for done, (position, obstacle) in chosen.ineligible {
+  reached = furthest(chosen.offered(), needs.size)
+  for done, (position, reason) in chosen.barred {
     // The claim holds of those who have been looked at so far.
-    invariant fairness.are_listed(
-      old state,
-      state,
-      id,
-      line,
-      chosen.seats,
-      chosen.ineligible[..done],
-    )
+    invariant fairness.are_listed(old state, state, id, line, chosen.seats, chosen.barred[..done])
 
     gone_past = station_gone_past(reached, position, line[position].is_qualified)
     prove (gone_past is not none) == fairness.has_gone_past(chosen.seats, position, line[position])
     if gone_past is some(at) {
-      record_skip(edit state, now, id, line[position].id, needs[at].station, :ineligible(obstacle))
+      record_skip(edit state, now, id, line[position].id, needs[at].station, reason)
     }
   }
 }
@@ -205,11 +198,15 @@ fn offer_to_pick(
   id: Str,
   posting: Posting,
   station: Station,
-  pick: Str,
+  pick: Text,
 ) {
   if not state.workers.has(pick) { fail error.not_found("a pick isn't a worker") }
   if state.obstacle(pick, id, posting, station) is some(obstacle) {
     fail error.conflict("a pick isn't eligible: {obstacle}", code: "not_eligible")
+  }
+
+  if state.first_status(pick, posting) is :declined {
+    fail error.conflict("a pick isn't eligible: said_no", code: "not_eligible")
   }
 
   state.offers.put((id, pick), Offer { ..new_offer(now, posting, station), is_pick: true })
@@ -219,7 +216,7 @@ fn offer_to_pick(
 fn due_without_picks(state: State, id: Str, posting: Posting) -> Set<Text> {
   line = line_for(state, id, posting, posting.needs)
   places = posting.needs.map(need => Size(need.places))
-  seats = turns.choose(state, id, posting, posting.needs, places, line).seats
+  seats = turns.choose(state, id, posting, posting.needs, places, line).offered()
   Set.of(seats.map(seat => line[seat.who].id))
 }
 
@@ -268,6 +265,7 @@ fn record_out_of_turn(edit state: State, now: Moment, id: Str, posting: Posting,
       == (old state).is_available(candidate.id, id, posting)
     reason: Reason = match state.obstacle(candidate.id, id, posting, station) {
       some(obstacle) => :ineligible(obstacle)
+      none if state.first_status(candidate.id, posting) is :declined => :said_no
       none => :out_of_turn(names)
     }
 

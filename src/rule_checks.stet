@@ -37,7 +37,7 @@ fn State.could_accept(self, key: (Text, Text), offer: Offer, now: Moment) -> Boo
 fn State.has_signed_for(self, worker_id: Str, offer: Offer) -> Bool {
   @signups_of(worker_id).any(signup => match signup.answer {
     :yes(_) => offer.status is :accepted and signup.hours.contains(offer.hours)
-    :no => false
+    :no => offer.status is :declined and signup.hours.overlaps(offer.hours)
   })
 }
 

@@ -5,12 +5,13 @@ import ./eligibility { Obstacle }
 import ./workers { Station }
 
 // `out_of_turn` has the workers behind them in the line whom the supervisor picked.
-pub type Reason = ineligible(Obstacle) | no_answer | out_of_turn(List<Text>)
+pub type Reason = ineligible(Obstacle) | no_answer | out_of_turn(List<Text>) | said_no
 
 pub table Reason.word(self) -> Str {
   :ineligible(obstacle) => obstacle.name
   :no_answer            => "no_answer"
   :out_of_turn(_)       => "out_of_turn"
+  :said_no              => "said_no"
 }
 
 pub data Settlement { note: Text, by: Text, at: Moment }

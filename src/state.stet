@@ -150,6 +150,15 @@ pub State is saved_state.Stored {
 
     tx.guard_rule("a sign-up never accepts past its limit", within_limits)
 
+    charged_once = offers.all_changes(before.offers, (key, old_offer, offer) => {
+      offer is not some(made)
+        or not made.is_new(old_offer)
+        or made.status is not :declined
+        or after.declines_during(key.1, made.hours) == [key]
+    })
+
+    tx.guard_rule("a sign-up never charges twice for declining a minute", charged_once)
+
     others_record = offers.all_changes(before.offers, ((_, worker), _, offer) => {
       offer?.status is not some(:recorded(_)) or worker != tx.user_id
     })

@@ -166,6 +166,25 @@ test "only a yes around all of the hours accepts, and only as the offer is made"
   }).contains("only the worker")
 }
 
+test "only a no that overlaps the hours declines" {
+  start = each(2279, 2280)
+  var from = plant()
+  sign_up(edit from, "ann", :yes(none), 0, 3000)
+  expect broken_by_signup(from, :declined).contains("only the worker")
+
+  sign_up(edit from, "ann", :no, start, 3000)
+  broken = broken_by_signup(from, :declined)
+  expect if start == 2279 { broken == "" } else { broken.contains("only the worker") }
+}
+
+test "a sign-up never charges twice for declining a minute" {
+  delay = each(-240, -239, 239, 240)
+  var from = declined()
+  sign_up(edit from, "ann", :no, 0, 3000)
+  broken = broken_by_signup(from, :declined, delay)
+  expect if delay.abs() == 240 { broken == "" } else { broken.contains("charges twice") }
+}
+
 test "a sign-up never accepts past its limit" {
   limit = each(479, 480)
   var from = accepted()

@@ -1,12 +1,16 @@
 // Going down the line, to choose who is offered a posting's vacant places.
-import ./eligibility { Obstacle }
 import ./lines { Candidate, is_line }
 import ./postings { Need, Posting }
 import ./seating { Seat, Seating, fits_in, is_valid }
+import ./skips { Reason }
 import ./state { State }
 
 // Workers are numbered by their position in the line, and stations by their position in the needs.
-pub data Turns { seats: List<Seat>, ineligible: List<(Size, Obstacle)> }
+// The `unseated` get an offer too, but it's over at once, so they take up no place. Each has a
+// station where they'd have fitted. The `barred` would have fitted, but can't be asked.
+pub data Turns { seats: List<Seat>, unseated: List<Seat>, barred: List<(Size, Reason)> }
+
+pub fn Turns.offered(self) -> List<Seat> { @seats + @unseated }
 
 // Each eligible worker in turn is chosen if there's room for them beside those chosen already.
 // Their stations aren't settled until the whole line has been tried.
@@ -20,7 +24,7 @@ pub fn choose(
 ) -> Turns {
   proved require places.size == needs.size and is_line(state, id, posting, needs, line)
   claim are_seated(result.seats, places, line)
-  claim every (position, _) in result.ineligible { position < line.size }
+  claim every (position, _) in result.barred { position < line.size }
   claim if state.has_short_duties() { are_fair(state, id, posting, places, line, result) }
 
   // No place stays vacant while someone who could work it goes without.
@@ -32,16 +36,16 @@ pub fn choose(
     }
   }
 
-  var plan = Seating(places), ineligible = List<(Size, Obstacle)>()
+  var plan = Seating(places), unseated = List<Seat>(), barred = List<(Size, Reason)>()
   for position, candidate in line {
     invariant plan.places == places and are_in_order(plan.seats, position)
     invariant every seat in plan.seats { seat.is_qualified == line[seat.who].is_qualified }
-    invariant every (earlier, _) in ineligible { earlier < position }
+    invariant every (earlier, _) in barred { earlier < position }
     invariant if state.has_short_duties() {
       every earlier in 0..position {
         is_fair(
           plan.seats,
-          ineligible,
+          barred,
           places,
           earlier,
           line[earlier],
@@ -57,11 +61,22 @@ pub fn choose(
 
     // For someone who is qualified, an obstacle is the same at every station.
     if state.obstacle(candidate.id, id, posting, needs[at].station) is some(obstacle) {
-      ineligible.push((position, obstacle))
+      barred.push((position, :ineligible(obstacle)))
       continue
     }
 
     newcomer = Seat { who: position, is_qualified: candidate.is_qualified, station: at }
+    status = state.first_status(candidate.id, posting)
+    if status is :declined and not state.declines_during(candidate.id, posting.hours).is_empty() {
+      barred.push((position, :said_no))
+      continue
+    }
+
+    if status is :declined {
+      unseated.push(newcomer)
+      continue
+    }
+
     spec before = plan.seats
     plan.add(newcomer)
     prove every earlier in 0..position {
@@ -93,7 +108,7 @@ pub fn choose(
     seating.could_take_place(places, plan.seats, position, line[position].is_qualified, at)
   }
 
-  Turns { seats: plan.seats, ineligible }
+  Turns { seats: plan.seats, unseated, barred }
 }
 
 // ## What the claims mean
@@ -115,7 +130,7 @@ pub spec fn are_fair(
 ) -> Bool {
   every position, candidate in line {
     is_available = state.is_available(candidate.id, id, posting)
-    is_fair(chosen.seats, chosen.ineligible, places, position, candidate, is_available)
+    is_fair(chosen.seats, chosen.barred, places, position, candidate, is_available)
   }
 }
 
@@ -123,14 +138,14 @@ pub spec fn are_fair(
 // fit in beside those who are chosen ahead of them is one or the other.
 spec fn is_fair(
   seats: [Seat],
-  ineligible: [(Size, Obstacle)],
+  barred: [(Size, Reason)],
   places: [Size],
   position: Int,
   candidate: Candidate,
   is_available: Bool,
 ) -> Bool {
   has_seat = is_chosen(seats, position)
-  is_noted = any (noted, _) in ineligible { noted == position }
+  is_noted = any (noted, _) in barred { noted == position }
   (if is_available { not is_noted } else { not has_seat })
     and (has_seat or is_noted or not fits_in(places, seats, position, candidate.is_qualified))
 }

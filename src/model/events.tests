@@ -88,7 +88,11 @@ fn Plant.sign_up(edit self, name: Str, signups: List<Signup>) {
 }
 
 fn any_answer(edit rng: Rng) -> Answer {
-  if rng.below(2) == 0 { :yes(none) } else { :yes(UpToMinutes(about(edit rng, 1 + rng.below(8)))) }
+  match rng.below(4) {
+    0 => :yes(none)
+    1 => :yes(UpToMinutes(about(edit rng, 1 + rng.below(8))))
+    else => :no
+  }
 }
 
 // Entries of a few hours or a few days, which often touch.
@@ -132,7 +136,10 @@ fn Plant.post_needs(edit self, edit rng: Rng, id: Str, hours: Span, needs: [Need
   crew = if rng.below(5) == 0 { some(one_of(edit rng, Crew.all)) } else { none }
   posting = Posting { hours, needs, crew, answer_minutes: 600, shifts, posted_by: "sam" }
   @model.postings[id] = posting
-  is_allowed = needs.all(need => need.picks.all(pick => @model.is_eligible(pick, id, need.station)))
+  is_allowed = needs.all(need => need.picks.all(pick => {
+    @model.is_eligible(pick, id, need.station) and @model.takes_a_place(pick, id)
+  }))
+
   if not is_allowed { _ = @model.postings.swap_remove(id) }
   @change("sam", (state, tx) => rotation.post(edit state, edit tx, id, posting), is_allowed)
 }

@@ -70,7 +70,7 @@ pub fn Plant.change(
 }
 
 fn Plant.add_offer(edit self, id: Text, name: Text, station: Station) {
-  expect @model.is_eligible(name, id, station)
+  expect @model.can_be_asked(name, id, station)
   posting = @model.postings[id]
   expect not posting.is_canceled and @now < posting.hours.start
   @model.offers[(id, name)] = Offer {
@@ -90,7 +90,7 @@ fn Plant.answer_at_once(edit self, id: Text, name: Text) {
   @model.offers[(id, name)].by_signup = true
 }
 
-// Each in turn gets an offer exactly when they and all who were chosen before them can have
+// Each in turn gets an offer exactly when they and all who took places before them can have
 // separate vacant places. `offered` has those who were just offered a place, apart from picks.
 fn Plant.check_chosen(self, id: Text, offered: [Text]) {
   var vacant = List<Station>()
@@ -105,13 +105,26 @@ fn Plant.check_chosen(self, id: Text, offered: [Text]) {
 
   waiting = @model.line().filter(name => offered.has(name) or not @model.has_offer(id, name))
   expect offered.sorted() == @chosen_from(waiting, id, vacant).sorted()
+
+  // Someone who takes up no place is offered a station where they'd have fitted.
+  var choices = List<List<Station>>()
+  for name in waiting {
+    if not offered.has(name) { continue }
+    if @model.takes_a_place(name, id) {
+      choices.push(vacant.filter(station => @model.is_eligible(name, id, station)))
+    } else {
+      expect can_all_sit(choices + [List.filled(1, @model.offers[(id, name)].station)], vacant)
+    }
+  }
 }
 
 fn Plant.chosen_from(self, line: [Text], id: Text, vacant: [Station]) -> List<Text> {
   var chosen = List<Text>(), choices = List<List<Station>>()
   for name in line {
-    choices.push(vacant.filter(station => @model.is_eligible(name, id, station)))
-    if can_all_sit(choices, vacant) { chosen.push(name) } else { _ = choices.pop() }
+    choices.push(vacant.filter(station => @model.can_be_asked(name, id, station)))
+    has_turn = can_all_sit(choices, vacant)
+    if has_turn { chosen.push(name) }
+    if not has_turn or not @model.takes_a_place(name, id) { _ = choices.pop() }
   }
 
   chosen
@@ -145,6 +158,7 @@ fn Plant.list_passed_over(edit self, id: Text, offered: [Text]) {
     picks = needs.flat_map(need => need.picks).filter(pick => gone_to.has(pick))
     @list(id, name, skip.station, match @model.obstacle(name, id, skip.station) {
       some(obstacle) => :ineligible(obstacle)
+      none if @model.first_status(name, id) == :declined => :said_no
       none => :out_of_turn(picks)
     })
   }
@@ -162,8 +176,13 @@ fn Plant.check_turn(self, id: Str, name: Str, offer: Offer) {
     if @model.has_offer(id, other) { continue }
 
     skip = @state.skips.get((id, other))
-    if @model.is_eligible(other, id, offer.station) {
-      expect offer.is_pick and skip?.reason is some(:out_of_turn(picks)) and picks.has(name)
+    if @model.can_be_asked(other, id, offer.station) {
+      expect offer.is_pick
+      if @model.first_status(other, id) == :declined {
+        expect skip?.reason is some(:said_no)
+      } else {
+        expect skip?.reason is some(:out_of_turn(picks)) and picks.has(name)
+      }
     } else if @model.postings[id].crew is none
         and @model.members[other].terms.stations.has(offer.station) {
       expect skip is not none
@@ -193,8 +212,9 @@ pub fn Plant.check(self) {
 
       // A place is only left vacant if there's nobody to ask.
       if holders.size < need.places {
-        expect @model.members.keys()
-          .all(name => @model.has_offer(id, name) or not @model.is_eligible(name, id, need.station))
+        expect @model.members.keys().all(
+          name => @model.has_offer(id, name) or not @model.can_be_asked(name, id, need.station)
+        )
       }
     }
   }

@@ -144,6 +144,7 @@ fn is_inside(hours: Span, entry: Span) -> Bool {
 pub fn Model.first_status(self, name: Str, id: Str) -> Status {
   hours = @postings[id].hours
   for entry in @members[name].signups {
+    if entry.answer == :no and share_a_minute(hours, entry.hours) { return :declined }
     :yes(limit) = entry.answer else continue
     if not is_inside(hours, entry.hours) { continue }
 
@@ -161,6 +162,21 @@ pub fn Model.first_status(self, name: Str, id: Str) -> Status {
   }
 
   :open
+}
+
+// Their no would charge them for a minute that they've declined already.
+pub fn Model.is_spared(self, name: Str, id: Str) -> Bool {
+  @first_status(name, id) == :declined and @offers.any((key, offer) => {
+    key.1 == name and offer.status == :declined and share_a_minute(offer.hours, @postings[id].hours)
+  })
+}
+
+pub fn Model.can_be_asked(self, name: Str, id: Str, station: Station) -> Bool {
+  @is_eligible(name, id, station) and not @is_spared(name, id)
+}
+
+pub fn Model.takes_a_place(self, name: Str, id: Str) -> Bool {
+  @first_status(name, id) is :open | :accepted
 }
 
 // ## Tallies and turns

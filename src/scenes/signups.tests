@@ -3,8 +3,8 @@ import json
 import tasks
 import server/scenarios { TestClient, move_clock, wait }
 import ./plant {
-  User, add_person, add_worker, hours, offers, post, record, set_terms, sign_up, skips, tally,
-  with_plant, yes,
+  User, add_person, add_worker, hours, no, offers, post, posting, record, set_terms, sign_up, skips,
+  tally, with_plant, yes,
 }
 
 with scenarios
@@ -25,6 +25,10 @@ fn signed_up(
 // A field of the worker's offer for the latest hours, as JSON.
 fn latest(worker: User, field: Str) -> Text {
   worker.client.get("/workers/{worker.id}/offers").json_at("items.0.{field}")
+}
+
+fn station(worker: User) -> Text {
+  worker.client.get("/workers/{worker.id}/offers").text_at("items.0.station")
 }
 
 fn picking(worker: User) -> Text {
@@ -118,5 +122,93 @@ test "a yes accepts for a pick, which skips only those who were ahead before the
     expect offers(sam, post(sam, hours(6, 8, 16), picking(cyd))) == "cyd accepted"
     expect tally(cyd) == 500 and skips(stu) == "bob out_of_turn"
     expect stu.get("/skips?owed=true").int_at("items.0.minutes_owed") == 480
+  })
+}
+
+test "a no that overlaps by a minute declines at once, and the place goes on down the line" {
+  with_plant((office, sam) => {
+    ann = signed_up(office, "ann", 0, [no(hours(6, 16, 20).replace("T16:00", "T15:59"))])
+    (bob, cyd) = (signed_up(office, "bob", 10, [yes()]), signed_up(office, "cyd", 20, [no()]))
+    expect offers(sam, post(sam, hours(6, 8, 16))) == "ann declined, bob accepted"
+    expect [ann, bob, cyd].map(tally) == [480, 490, 20]
+    expect latest(ann, "by_signup") == "true" and latest(bob, "by_signup") == "true"
+  })
+}
+
+test "an offer that no entry covers stays open, ahead of those who said yes" {
+  with_plant((office, sam) => {
+    signup = each(no(hours(6, 16, 20)), yes(hours(6, 8, 20).replace("T08:00", "T08:01")))
+    ann = signed_up(office, "ann", 0, [signup])
+    _ = (signed_up(office, "bob", 10, [yes()]), signed_up(office, "cyd", 20, [no()]))
+    expect offers(sam, post(sam, hours(6, 8, 16))) == "ann open" and tally(ann) == 0
+  })
+}
+
+test "those who aren't eligible are passed over uncharged, whatever they said" {
+  with_plant((office, sam) => {
+    stu = add_person(office, "stu", ["steward"]).client
+    ann = signed_up(office, "ann", 0, [yes()], cap: 479)
+    (bob, cyd) = (signed_up(office, "bob", 10, [no()]), signed_up(office, "cyd", 20, [yes()]))
+    set_terms(office, bob, "\{\"leave\":[{hours(6, 0, 24)}]}")
+    expect offers(sam, post(sam, hours(6, 8, 16))) == "cyd accepted"
+    expect [ann, bob, cyd].map(tally) == [0, 10, 500] and skips(stu) == "ann cap, bob on_leave"
+  })
+}
+
+test "everyone is seated as if those who said no weren't there" {
+  with_plant((office, sam) => {
+    ann = signed_up(office, "ann", 0, [yes()], ["weld", "paint"])
+    bob = signed_up(office, "bob", 10, [no()])
+    cyd = signed_up(office, "cyd", 20, [yes()], ["paint"])
+    dee = signed_up(office, "dee", 30, [no()])
+    path = post(sam, hours(6, 8, 16), `[{"station":"paint"},{"station":"weld"}]`)
+    expect offers(sam, path) == "ann accepted, bob declined, cyd accepted"
+    expect [ann, bob, cyd].map(station) == ["weld", "weld", "paint"]
+    expect [ann, bob, cyd, dee].map(tally) == [480, 490, 500, 30]
+  })
+}
+
+test "a no isn't charged twice for the same minutes, and leave refunds it" {
+  with_plant((office, sam) => {
+    stu = add_person(office, "stu", ["steward"]).client
+    ann = signed_up(office, "ann", 0, [no()])
+    (bob, cyd) = (signed_up(office, "bob", 1000, [yes()]), signed_up(office, "cyd", 1010, [yes()]))
+    expect offers(sam, post(sam, hours(6, 8, 16))) == "ann declined, bob accepted"
+    expect offers(sam, post(sam, hours(6, 12, 20))) == "cyd accepted"
+      and skips(stu) == "ann said_no"
+    expect [ann, bob, cyd].map(tally) == [480, 1480, 1490]
+
+    sunday = post(sam, hours(7, 8, 16))
+    expect offers(sam, sunday) == "ann declined, bob accepted"
+    expect [ann, bob].map(tally) == [960, 1960]
+    set_terms(office, ann, "\{\"leave\":[{hours(7, 0, 24)}]}")
+    expect offers(sam, sunday) == "ann withdrawn, bob accepted" and tally(ann) == 480
+  })
+}
+
+test "postings of the same hours at the same time charge a no once" {
+  with_plant((office, sam) => {
+    ann = signed_up(office, "ann", 0, [no()])
+    paths = simulate(only: [], () => tasks.map_index(2, _ => post(sam, hours(6, 8, 16))))
+    wait(65s)
+    expect paths.map(path => offers(sam, path)).sorted() == ["", "ann declined"]
+    expect tally(ann) == 480
+  })
+}
+
+test "a no can't be picked, and is owed nothing for a pick" {
+  with_plant((office, sam) => {
+    stu = add_person(office, "stu", ["steward"]).client
+    (ann, _) = (signed_up(office, "ann", 0, [no()]), signed_up(office, "bob", 10, []))
+    cyd = signed_up(office, "cyd", 20, [yes()])
+    refused = sam.post("/postings", posting(hours(6, 8, 16), picking(ann)))
+    expect refused.status() == 409 and refused.text_at("error") == "not_eligible"
+    expect sam.get("/postings").int_at("items.size") == 0
+
+    expect offers(sam, post(sam, hours(6, 8, 16), picking(cyd))) == "cyd accepted"
+    expect skips(stu) == "ann said_no, bob out_of_turn" and [ann, cyd].map(tally) == [0, 500]
+    owed = stu.get("/skips?owed=true")
+    expect owed.int_at("items.size") == 1 and owed.text_at("items.0.name") == "bob"
+    expect owed.int_at("items.0.minutes_owed") == 480
   })
 }
