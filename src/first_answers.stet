@@ -9,7 +9,8 @@ pub fn State.first_status(self, worker_id: Text, posting: Posting) -> Status {
     return :declined
   }
 
-  if signups.any(signup => @is_yes_to(worker_id, signup, hours)) { :accepted } else { :open }
+  if signups.any(signup => @is_yes_to(worker_id, signup, hours)) { return :accepted }
+  if posting.answer_minutes == 0 { :lapsed } else { :open }
 }
 
 // The keys of a worker's declined offers that overlap `hours`.

@@ -82,7 +82,8 @@ pub fn Offer.can_follow(self, earlier: Offer?) -> Bool {
 }
 
 fn Offer.can_begin(self) -> Bool {
-  if @by_signup { @status is :accepted | :declined } else { @status is :open }
+  if @by_signup { return @status is :accepted | :declined }
+  @status is :open or (@status is :lapsed and @answer_by == @offered_at)
 }
 
 table leads_to(from: Status, to: Status) -> Bool {

@@ -6,7 +6,9 @@ import ./workers { Station }
 
 pub const max_places = 500
 pub type Places = Int where 1 <= it <= max_places
-pub type AnswerMinutes = Int where 1 <= it <= spans.week
+
+// With 0, only sign-ups can answer.
+pub type AnswerMinutes = Int where 0 <= it <= spans.week
 
 // `picks` are workers whom the supervisor wants asked first, whatever their tallies.
 pub data Need { station: Station, places: Places, picks: List<Text> = [] }

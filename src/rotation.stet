@@ -117,7 +117,10 @@ fn save_offers(
 // Gives a new offer its first status.
 fn answer_at_once(edit state: State, edit tx: Tx, id: Str, worker: Str, status: Status) {
   if status is :open { return }
-  ledger.set_status(edit state, edit tx, id, worker, status, by_signup: true)
+  ledger.set_status(edit state, edit tx, id, worker, status, by_signup: status is not :lapsed)
+  if status is :lapsed {
+    record_skip(edit state, tx.now, id, worker, state.offer((id, worker)).station, :no_answer)
+  }
 }
 
 // Someone who is barred has only been skipped if their station went to someone behind them.
@@ -191,7 +194,7 @@ pub fn record_skip(
 
 // ## Picks
 
-// A supervisor can overrule the order, but not who is eligible.
+// A supervisor can overrule the order, but not who is eligible, or their sign-ups.
 fn offer_to_pick(
   edit state: State,
   now: Moment,
@@ -205,8 +208,10 @@ fn offer_to_pick(
     fail error.conflict("a pick isn't eligible: {obstacle}", code: "not_eligible")
   }
 
-  if state.first_status(pick, posting) is :declined {
-    fail error.conflict("a pick isn't eligible: said_no", code: "not_eligible")
+  match state.first_status(pick, posting) {
+    :declined => fail error.conflict("a pick isn't eligible: said_no", code: "not_eligible")
+    :lapsed => fail error.conflict("a pick isn't eligible: no_answer", code: "not_eligible")
+    else => {}
   }
 
   state.offers.put((id, pick), Offer { ..new_offer(now, posting, station), is_pick: true })

@@ -171,7 +171,7 @@ pub State is saved_state.Stored {
     })
 
     tx.guard_rule(
-      "an offer begins open or as signed for, keeps its terms and never goes back",
+      "an offer begins open or as the sheet has it, keeps its terms and never goes back",
       moves_on,
     )
 

@@ -360,6 +360,17 @@ test "an offer begins open, keeps its terms and is never removed" {
     .contains("never goes back")
 }
 
+test "an offer only lapses as it's made if there was no time to answer" {
+  time_to_answer = each(0s, 1ms)
+  broken = broken_by("sam", (state, _) => {
+    offer = Offer { ..state.offer(("p", "ann")), status: :lapsed, answer_by: now + time_to_answer }
+    state.offers.put(("p", "bo"), offer)
+    rotation.record_skip(edit state, now, "p", "bo", "weld", :no_answer)
+  })
+
+  expect if time_to_answer == 0s { broken == "" } else { broken.contains("begins open") }
+}
+
 fn settle(edit state: State, edit tx: Tx) {
   _ = state.skips.update(("p", "cy"), skip => {
     skip.settlement = Settlement { note: "paid", by: tx.user_id, at: tx.now }

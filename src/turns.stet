@@ -72,7 +72,7 @@ pub fn choose(
       continue
     }
 
-    if status is :declined {
+    if status is :declined | :lapsed {
       unseated.push(newcomer)
       continue
     }

@@ -4,7 +4,7 @@ import time
 import ../answers
 import ../crews
 import ../offers { Timesheet }
-import ../postings { Need, Posting }
+import ../postings { AnswerMinutes, Need, Posting }
 import ../rotation
 import ../signups { Answer, Sheet, Signup, UpToMinutes }
 import ../skip_routes
@@ -134,7 +134,9 @@ fn Plant.post(edit self, edit rng: Rng, id: Str) {
 fn Plant.post_needs(edit self, edit rng: Rng, id: Str, hours: Span, needs: [Need]) {
   shifts = @state.shifts_near(hours)
   crew = if rng.below(5) == 0 { some(one_of(edit rng, Crew.all)) } else { none }
-  posting = Posting { hours, needs, crew, answer_minutes: 600, shifts, posted_by: "sam" }
+  has_sheets = @model.members.any((_, member) => not member.signups.is_empty())
+  answer_minutes: AnswerMinutes = if has_sheets and rng.below(3) == 0 { 0 } else { 600 }
+  posting = Posting { hours, needs, crew, answer_minutes, shifts, posted_by: "sam" }
   @model.postings[id] = posting
   is_allowed = needs.all(need => need.picks.all(pick => {
     @model.is_eligible(pick, id, need.station) and @model.takes_a_place(pick, id)

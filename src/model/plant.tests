@@ -87,6 +87,10 @@ fn Plant.answer_at_once(edit self, id: Text, name: Text) {
   status = @model.first_status(name, id)
   if status == :open { return }
   @model.set_status(id, name, status)
+  if status == :lapsed {
+    return @list(id, name, @model.offers[(id, name)].station, :no_answer)
+  }
+
   @model.offers[(id, name)].by_signup = true
 }
 
@@ -234,8 +238,9 @@ fn Plant.check_debts(self) {
   }
 }
 
+// An offer that gives no time to answer is only open until the model has read the worker's sheet.
 fn Plant.is_overdue(self, offer: Offer) -> Bool {
-  offer.status == :open and offer.answer_by <= @clock()
+  offer.status == :open and offer.offered_at < offer.answer_by <= @clock()
 }
 
 // Does what the background jobs would. They run side by side, so a retry can follow any lapse.

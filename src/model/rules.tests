@@ -161,7 +161,7 @@ pub fn Model.first_status(self, name: Str, id: Str) -> Status {
     if limit is not some(most) or total <= most { return :accepted }
   }
 
-  :open
+  if @postings[id].answer_minutes == 0 { :lapsed } else { :open }
 }
 
 // Their no would charge them for a minute that they've declined already.

@@ -31,6 +31,8 @@ fn station(worker: User) -> Text {
   worker.client.get("/workers/{worker.id}/offers").text_at("items.0.station")
 }
 
+const short_notice = `,"answer_minutes":0`
+
 fn picking(worker: User) -> Text {
   "[{json.object().put("station", "weld").put("picks", [worker.id]).finish()}]"
 }
@@ -196,13 +198,16 @@ test "postings of the same hours at the same time charge a no once" {
   })
 }
 
-test "a no can't be picked, and is owed nothing for a pick" {
+test "a pick has to be able to accept, and a no is owed nothing for one" {
   with_plant((office, sam) => {
     stu = add_person(office, "stu", ["steward"]).client
-    (ann, _) = (signed_up(office, "ann", 0, [no()]), signed_up(office, "bob", 10, []))
+    (ann, bob) = (signed_up(office, "ann", 0, [no()]), signed_up(office, "bob", 10, []))
     cyd = signed_up(office, "cyd", 20, [yes()])
-    refused = sam.post("/postings", posting(hours(6, 8, 16), picking(ann)))
-    expect refused.status() == 409 and refused.text_at("error") == "not_eligible"
+    for (pick, more) in [(ann, ""), (bob, short_notice)] {
+      refused = sam.post("/postings", posting(hours(6, 8, 16), picking(pick), more))
+      expect refused.status() == 409 and refused.text_at("error") == "not_eligible"
+    }
+
     expect sam.get("/postings").int_at("items.size") == 0
 
     expect offers(sam, post(sam, hours(6, 8, 16), picking(cyd))) == "cyd accepted"
@@ -210,5 +215,39 @@ test "a no can't be picked, and is owed nothing for a pick" {
     owed = stu.get("/skips?owed=true")
     expect owed.int_at("items.size") == 1 and owed.text_at("items.0.name") == "bob"
     expect owed.int_at("items.0.minutes_owed") == 480
+  })
+}
+
+test "at short notice only the sheet counts, and an offer that it doesn't cover lapses at once" {
+  with_plant((office, sam) => {
+    stu = add_person(office, "stu", ["steward"]).client
+    (ann, bob) = (add_worker(office, "ann", 0, cap: 1200), signed_up(office, "bob", 10, [yes()]))
+    cyd = add_worker(office, "cyd", 20, cap: 1200)
+    dee = signed_up(office, "dee", 30, [yes()], cap: 0)
+    path = post(sam, hours(6, 8, 16), more: short_notice)
+    expect offers(sam, path) == "ann lapsed, bob accepted" and skips(stu) == "ann no_answer"
+    expect latest(ann, "by_signup") == "false" and tally(bob) == 490
+
+    expect bob.decline(path) == 200 and offers(sam, path) == "ann lapsed, bob declined, cyd lapsed"
+    expect sam.get(path).int_at("stations.0.vacant") == 1
+
+    // Ann has had her turn, so it's too late for her to say yes.
+    sign_up(ann, [yes()])
+    set_terms(office, dee, `{"cap_minutes":1200}`)
+    wait(65s)
+    expect offers(sam, path) == "ann lapsed, bob declined, cyd lapsed, dee accepted"
+    expect [ann, bob, cyd, dee].map(tally) == [0, 490, 20, 510]
+  })
+}
+
+test "at short notice, a yes that's past its limit lapses and can't be picked" {
+  with_plant((office, sam) => {
+    ann = signed_up(office, "ann", 0, [yes(up_to: 480)])
+    expect offers(sam, post(sam, hours(6, 8, 16), picking(ann), short_notice)) == "ann accepted"
+    expect sam.post("/postings", posting(hours(7, 8, 9), picking(ann), short_notice)).status()
+      == 409
+    expect offers(sam, post(sam, hours(7, 8, 9), more: short_notice)) == "ann lapsed"
+    expect sam.post("/postings", posting(hours(7, 8, 9), more: `,"answer_minutes":-1`)).status()
+      == 400
   })
 }

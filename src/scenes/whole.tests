@@ -5,8 +5,8 @@ import server/access_test { Customer }
 import server/request_search
 import server/scenarios { TestClient, checkpoint, move_clock }
 import ./plant {
-  add_person, add_worker, hours, log_in, offers, post, record, set_terms, sign_up, tally, transfer,
-  no, yes, with_plant, with_server,
+  add_person, add_worker, hours, log_in, offers, post, posting, record, set_terms, sign_up, tally,
+  transfer, no, yes, with_plant, with_server,
 }
 
 with scenarios
@@ -28,6 +28,23 @@ test "whatever fails, an acknowledged answer is kept, and a retry isn't charged 
 
     expect client.post("{path}/decline", "").status() == 200
     expect offers(sam, path) == "ann declined, bo open" and tally(ann) == 245
+  })
+}
+
+test "whatever fails, a posting is saved with all of its sign-ups' answers, or not at all" {
+  with_plant((office, sam) => {
+    (ann, bo) = (add_worker(office, "ann", 5), add_worker(office, "bo", 60))
+    sign_up(ann, [no()])
+    sign_up(bo, [yes()])
+    (client, form) = (sam.with_header("idempotency-key", "k"), posting(hours(6, 8, 12)))
+    reply = simulate(() => client.post("/postings", form))
+
+    is_saved = sam.get("/postings").int_at("items.size") == 1
+    expect is_saved or reply.end is not :status(201)
+    expect [ann, bo].map(tally) == if is_saved { [245, 300] } else { [5, 60] }
+
+    path = "/postings/{client.post("/postings", form).text_at("id")}"
+    expect offers(sam, path) == "ann declined, bo accepted" and [ann, bo].map(tally) == [245, 300]
   })
 }
 
