@@ -27,8 +27,8 @@ fn add_routes(edit router: http.Router<Text>) {
   skip_routes.add_routes(edit router)
   router.health("/healthz", () => true)
 
-  // One of these may have to go through every worker in the plant.
-  router.with(http.Options { cpu: 2s }, group => {
+  // One of these may have to go through every worker in the plant, and charge them all.
+  router.with(http.Options { cpu: 5s }, group => {
     worker_routes.add_routes(edit group)
     posting_routes.add_routes(edit group)
     offer_routes.add_routes(edit group)
