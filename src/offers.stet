@@ -57,6 +57,7 @@ pub fn Offer.charge(self) -> Int {
 }
 
 pub fn Offer.is_taken(self) -> Bool { @status is :accepted | :recorded(_) }
+pub fn Offer.is_answered(self) -> Bool { @status is :declined or @is_taken() }
 pub fn Offer.holds_place(self) -> Bool { @status is :open or @is_taken() }
 
 pub fn Offer.is_to_come(self, now: Moment) -> Bool {
@@ -101,8 +102,7 @@ pub data OfferIndexes {
   place: store.Index<(Text, Text)>,    // by posting and station
   duty: store.Index<(Text, Int)>,      // by worker and start
   worker: store.Index<(Text, Int)>,    // the same, whatever came of it
-  taken: store.Index<(Text, Int)>,     // by worker and posted start
-  declined: store.Index<(Text, Int)>,  // the same
+  answered: store.Index<(Text, Int)>,  // the same, if it stands accepted or declined
   taken_pick: store.Index<Text>,       // by posting
   lapses: store.Due,
 }
@@ -114,8 +114,7 @@ pub OfferIndexes is store.Indexes<(Text, Text), Offer> {
     @worker.add((worker, offer.hours.start))
     if offer.status is :open { @lapses.add(offer.answer_by) }
     if offer.holds_place() { @place.add((posting, offer.station)) }
-    if offer.is_taken() { @taken.add((worker, offer.hours.start)) }
-    if offer.status is :declined { @declined.add((worker, offer.hours.start)) }
+    if offer.is_answered() { @answered.add((worker, offer.hours.start)) }
     if offer.is_pick and offer.is_taken() { @taken_pick.add(posting) }
     if offer.duty() is some(duty) { @duty.add((worker, duty.start)) }
   }

@@ -46,7 +46,7 @@ pub fn Seating.station_for(self, is_qualified: [Bool]) -> Size? {
   none
 }
 
-fn Seating.has_room(self, station: Size) -> Bool { @room[station] is not :full }
+pub fn Seating.has_room(self, station: Size) -> Bool { @room[station] is not :full }
 
 // The newcomer's station has to come from `station_for`.
 pub fn Seating.add(edit self, newcomer: Seat) {
@@ -270,6 +270,40 @@ pub proof fn could_take_place(
 
   prove is_valid(places, other.seats)
   prove qualifications(other.seats) == qualifications(ahead) + [is_qualified]
+}
+
+// A station that has room would have had it for anyone earlier, too.
+pub proof fn fits_where_there_is_room(
+  seating: Seating,
+  who: Size,
+  is_qualified: List<Bool>,
+  station: Size,
+) {
+  require station < seating.places.size, seating.has_room(station), can_work(is_qualified, station)
+  claim fits_in(seating.places, seating.seats, who, is_qualified)
+
+  moved = vacating(seating.places, seating.seats, seating.room, station)
+  could_take_place(seating.places, moved, who, is_qualified, station)
+  same_ahead(moved, seating.seats, who)
+}
+
+// The same workers, after the moves that leave a place vacant at `station`.
+spec fn vacating(places: [Size], seats: [Seat], room: [Room], station: Size) -> [Seat] {
+  require is_valid(places, seats), finds_only_room(places, seats, room)
+  require station < places.size and room[station] is not :full
+  claim same_workers(result, seats) and is_valid(places, result)
+  claim seated_at(result, station) < places[station]
+  claim every at in 0..seats.size {
+    result[at].station == seats[at].station
+      or room[seats[at].station].moves() <= room[station].moves()
+  }
+
+  decreases room[station].moves() - Int.min_value()
+
+  :by_moving(at, to, _) = room[station] else return seats
+  var moved = vacating(places, seats, room, to)
+  moved[at].station = to
+  moved
 }
 
 proof fn fewer_ahead(seats: [Seat], who: Int, station: Int) {

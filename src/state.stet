@@ -73,10 +73,10 @@ pub State is saved_state.Stored {
     proved require kept_own_sheets
 
     short_duties = offers.all_changes(before.offers, (_, _, offer) => {
-      offer is not some(saved) or (saved.duty()?.minutes() else 0) <= day
+      offer is not some(saved) or max(saved.hours.minutes(), saved.duty()?.minutes() else 0) <= day
     })
 
-    tx.guard_rule("no duty is over a day long", short_duties)
+    tx.guard_rule("no offer or duty is over a day long", short_duties)
 
     offers_match = offers.all_changes(before.offers, ((id, _), _, offer) => {
       offer is not some(saved) or after.matches_posting(id, saved)

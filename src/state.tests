@@ -106,6 +106,12 @@ test "no duty is over a day long" {
   }
 }
 
+test "no offer is over a day long, even if it holds no hours" {
+  expect broken_by("sam", from: declined(), change: (state, _) => {
+    _ = state.offers.update(("p", "ann"), offer => { offer.hours.end = 600 + 1441 })
+  }).contains("over a day")
+}
+
 test "an offer has to be workable, now and after a change of terms" {
   expect broken_by("sam", (state, _) => state.offers.put(("p", "cy"), state.offer(("p", "ann"))))
     .contains("may not work")
