@@ -1,34 +1,72 @@
 // What workers can count on when places are offered, in terms of the rows that are stored `before`
 // and `after`. None of this runs. rotation.stet claims it.
 import ./lines { Candidate, is_ahead, is_line, is_waiting }
+import ./offers { Offer }
 import ./postings { Need, Posting }
 import ./seating { Seat, can_work, seated_at }
+import ./signups { Sheet }
 import ./skips { Reason, Skip }
-import ./state { State }
-import ./turns { Turns }
+import ./state { State, is_signed_for }
+import ./turns { Turns, is_reason_for, standing }
 import ./workers { Station }
 
-// A new offer is for someone eligible who hadn't had their turn, and passes over nobody who is
-// eligible. No other offer changes.
+// A new offer is for someone who could be asked and hadn't had their turn, is answered as their
+// sheet says, and passes over nobody who could be asked. No other offer changes.
 pub spec fn goes_in_turn(before: State, after: State, id: Str, posting: Posting) -> Bool {
   only_to_eligible = every key: (Text, Text) {
     after.offers.row(key) == before.offers.row(key)
       or (key.0 == id
         and is_waiting(before, id, posting, key.1)
-        and before.is_available(key.1, id, posting)
+        and can_be_asked(before, id, posting, key.1)
         and after.offers.row(key) is some(offer)
-        and offer.status is :open
+        and is_as_due(before, posting, key.1, offer)
         and before.is_qualified(key.1, offer.station))
   }
 
   only_to_eligible and every worker: Text {
     if is_passed_over(before, after, id, posting, worker) {
-      not before.is_available(worker, id, posting)
+      not can_be_asked(before, id, posting, worker)
     }
   }
 }
 
-// Everyone who is passed over is on the stewards' list, and it changes in no other way.
+spec fn can_be_asked(state: State, id: Str, posting: Posting, worker: Text) -> Bool {
+  state.is_available(worker, id, posting) and not state.is_spared(worker, posting.hours)
+}
+
+pub spec fn is_as_due(before: State, posting: Posting, worker: Text, offer: Offer) -> Bool {
+  offer.hours == posting.hours
+    and offer.status == before.status_due(worker, posting)
+    and offer.by_signup == (offer.status is :accepted | :declined)
+}
+
+// The only offers that change are new ones, and only a worker's own sheet answers theirs.
+pub spec fn only_makes_offers(before: State, after: State) -> Bool {
+  every key: (Text, Text) {
+    after.offers.row(key) == before.offers.row(key)
+      or (before.offers.row(key)?.status is none | some(:withdrawn)
+        and after.offers.row(key) is some(offer)
+        and is_only_answered_by(before.sheets.row(key.1), offer))
+  }
+}
+
+pub spec fn is_only_answered_by(sheet: Sheet?, offer: Offer) -> Bool {
+  if not offer.by_signup { return offer.status is :open | :lapsed }
+  offer.status is :accepted | :declined and is_signed_for(sheet, offer.status, offer.hours)
+}
+
+// No new decline has a minute in it that its worker had declined already.
+pub spec fn charges_no_minute_twice(before: State, after: State) -> Bool {
+  every key: (Text, Text) {
+    if after.offers.row(key) is some(offer)
+        and offer.status is :declined
+        and before.offers.row(key) != offer {
+      not before.has_declined(key.1, offer.hours)
+    }
+  }
+}
+
+// Everyone who is passed over or lapses is on the stewards' list, and it changes in no other way.
 pub spec fn lists_just_the_passed_over(
   before: State,
   after: State,
@@ -39,10 +77,21 @@ pub spec fn lists_just_the_passed_over(
     if before.skips.row(key) is none
         and key.0 == id
         and is_passed_over(before, after, id, posting, key.1) {
-      after.skips.row(key)?.reason is some(:ineligible(_))
+      after.skips.row(key) is some(skip)
+        and is_reason_for(skip.reason, standing(before, id, posting, key.1))
     } else {
-      after.skips.row(key) == before.skips.row(key)
+      is_listed_if_lapsed(before, after, key)
     }
+  }
+}
+
+pub spec fn is_listed_if_lapsed(before: State, after: State, key: (Text, Text)) -> Bool {
+  has_lapsed = after.offers.row(key)?.status is some(:lapsed)
+    and after.offers.row(key) != before.offers.row(key)
+  if before.skips.row(key) is none and has_lapsed {
+    after.skips.row(key)?.reason is some(:no_answer)
+  } else {
+    after.skips.row(key) == before.skips.row(key)
   }
 }
 
@@ -52,8 +101,8 @@ pub spec fn keeps_skips(before: State, after: State) -> Bool {
   }
 }
 
-// If someone who is eligible for the station is left waiting, there's a new offer of it. So
-// offering nothing won't do.
+// If someone who could be asked to work the station is left waiting, there's a new offer of it that
+// holds a place. So offering nothing won't do, and nor will stopping at a no.
 pub spec fn asks_someone(
   before: State,
   after: State,
@@ -78,11 +127,14 @@ spec fn is_left_waiting(
 ) -> Bool {
   is_waiting(after, id, posting, worker)
     and before.is_qualified(worker, station)
-    and before.is_available(worker, id, posting)
+    and can_be_asked(before, id, posting, worker)
 }
 
 spec fn has_new_offer(before: State, after: State, key: (Text, Text), station: Station) -> Bool {
-  after.offers.row(key)?.station == station and after.offers.row(key) != before.offers.row(key)
+  after.offers.row(key) is some(offer)
+    and offer.station == station
+    and offer.status is :open | :accepted
+    and before.offers.row(key) != offer
 }
 
 // They have no offer, and someone behind them has a new one, of a station that they're qualified
@@ -108,8 +160,8 @@ spec fn went_to(before: State, after: State, id: Str, worker: Text, other: Text)
 // ## Picks
 
 // `skip` is the row that `key` should have once a posting's picks are accounted for. Anyone who was
-// jumped is listed. If they're eligible, the row names just the picks who jumped them. `due` has
-// those who would have had an offer without the picks.
+// jumped is listed. If they're eligible and haven't said no, the row names just the picks who
+// jumped them. `due` has those who would have had an offer without the picks.
 pub spec fn is_listed_for_picks(
   before: State,
   id: Str,
@@ -127,6 +179,7 @@ pub spec fn is_listed_for_picks(
 
   listed = skip else return false
   if not before.is_available(worker, id, posting) { return listed.reason is :ineligible(_) }
+  if before.says_no(worker, posting.hours) { return listed.reason is :said_no }
   :out_of_turn(picks) = listed.reason else return false
   listed.settlement is none and every pick: Text {
     picks.has(pick) == is_picked_over(before, posting.needs, due, worker, pick)
@@ -158,11 +211,12 @@ pub spec fn is_picked_over(
 
 // ## How that follows from the line and the seats
 
-// Each seat has become an open offer, and no other offer has changed.
+// Each seat has become an offer, and no other offer has changed.
 pub spec fn are_saved(
   before: State,
   after: State,
   id: Str,
+  posting: Posting,
   needs: [Need],
   line: [Candidate],
   seats: [Seat],
@@ -171,7 +225,7 @@ pub spec fn are_saved(
     seat.who < line.size
       and seat.station < needs.size
       and after.offers.row((id, line[seat.who].id)) is some(offer)
-      and offer.status is :open
+      and is_as_due(before, posting, line[seat.who].id, offer)
       and offer.station == needs[seat.station].station
   }
 
@@ -199,7 +253,9 @@ pub spec fn are_listed(
 ) -> Bool {
   every key: (Text, Text) {
     if before.skips.row(key) is none and key.0 == id and is_skipped(line, seats, barred, key.1) {
-      after.skips.row(key)?.reason is some(:ineligible(_))
+      any (position, reason) in barred {
+        line.get(position)?.id == key.1 and after.skips.row(key)?.reason == reason
+      }
     } else {
       after.skips.row(key) == before.skips.row(key)
     }
@@ -219,8 +275,10 @@ spec fn is_skipped(
   }
 }
 
+// `saved` is the state once the offers are saved, and before those passed over are listed.
 pub proof fn follows(
   before: State,
+  saved: State,
   after: State,
   id: Str,
   posting: Posting,
@@ -229,59 +287,81 @@ pub proof fn follows(
   line: [Candidate],
   chosen: Turns,
 ) {
-  require identical(after.workers, before.workers), is_line(before, id, posting, needs, line)
-  require places.size == needs.size
-  require turns.are_seated(chosen.seats, places, line),
-    turns.are_fair(before, id, posting, places, line, chosen)
-  require are_saved(before, after, id, needs, line, chosen.seats)
-  require are_listed(before, after, id, line, chosen.seats, chosen.barred)
+  require identical(after.workers, before.workers), identical(after.offers, saved.offers)
+  require is_line(before, id, posting, needs, line), places.size == needs.size
+  require turns.are_seated(chosen.seats, places, line), turns.are_unseated(chosen, places, line)
+  require turns.are_fair(before, id, posting, places, line, chosen)
+  require are_saved(before, after, id, posting, needs, line, chosen.seats + chosen.unseated)
+  require every key: (Text, Text) { is_listed_if_lapsed(before, saved, key) }
+  require are_listed(saved, after, id, line, chosen.seats + chosen.unseated, chosen.barred)
   claim goes_in_turn(before, after, id, posting)
   claim lists_just_the_passed_over(before, after, id, posting)
   claim every at, need in needs {
     places[at] == 0 or asks_someone(before, after, id, posting, need.station)
   }
 
-  seats = chosen.seats
+  (seats, offered) = (chosen.seats, chosen.seats + chosen.unseated)
+  prove every seat in offered {
+    seat.who < line.size
+      and can_be_asked(before, id, posting, line[seat.who].id)
+      and can_work(line[seat.who].is_qualified, seat.station)
+  }
+
   prove every worker: Text {
     if is_waiting(after, id, posting, worker) { is_waiting(before, id, posting, worker) }
   }
 
   prove every position, candidate in line {
-    is_waiting(after, id, posting, candidate.id) == not turns.is_chosen(seats, position)
+    is_waiting(after, id, posting, candidate.id) == not turns.is_chosen(offered, position)
   }
 
   prove every worker: Text {
     if is_passed_over(before, after, id, posting, worker) {
-      not before.is_available(worker, id, posting)
-        and is_skipped(line, seats, chosen.barred, worker)
+      not can_be_asked(before, id, posting, worker)
+        and is_skipped(line, offered, chosen.barred, worker)
     }
   } by {
-    prove any seat in seats { went_to(before, after, id, worker, line[seat.who].id) }
-    if seats.first_where(each => went_to(before, after, id, worker, line[each.who].id))
+    prove any seat in offered { went_to(before, after, id, worker, line[seat.who].id) }
+    if offered.first_where(each => went_to(before, after, id, worker, line[each.who].id))
         is some(seat) {
       prove before.is_qualified(worker, needs[seat.station].station)
       prove lines.is_wanted(before, id, posting, needs, worker)
       if line.find_where(candidate => candidate.id == worker) is some(position) {
         prove position < seat.who
-        seating.could_take_place(places, seats, position, line[position].is_qualified, seat.station)
-        prove has_gone_past(seats, position, line[position])
+        if seats.has(seat) {
+          seating.could_take_place(
+            places,
+            seats,
+            position,
+            line[position].is_qualified,
+            seat.station,
+          )
+        }
+
+        prove seating.fits_in(places, seats, position, line[position].is_qualified)
+        prove has_gone_past(offered, position, line[position])
       }
     }
   }
 
   prove every worker: Text {
-    if is_skipped(line, seats, chosen.barred, worker) {
+    if is_skipped(line, offered, chosen.barred, worker) {
       is_passed_over(before, after, id, posting, worker)
     }
   } by {
     if line.find_where(candidate => candidate.id == worker) is some(position) {
-      prove has_gone_past(seats, position, line[position]) and not turns.is_chosen(seats, position)
-      if seats.first_where(
+      prove has_gone_past(offered, position, line[position])
+        and not turns.is_chosen(offered, position)
+      if offered.first_where(
         each => position < each.who and can_work(line[position].is_qualified, each.station)
       ) is some(seat) {
         prove went_to(before, after, id, worker, line[seat.who].id)
       }
     }
+  }
+
+  prove every (position, reason) in chosen.barred {
+    position >= line.size or is_reason_for(reason, standing(before, id, posting, line[position].id))
   }
 
   prove every at in 0..needs.size {
@@ -299,6 +379,7 @@ pub proof fn follows(
 
     prove seated_at(seats, at) > 0
     if seats.first_where(each => each.station == at) is some(seat) {
+      prove offered.has(seat)
       prove has_new_offer(before, after, (id, line[seat.who].id), needs[at].station)
     }
   }

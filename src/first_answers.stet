@@ -4,6 +4,9 @@ part of state
 // The status that the worker's offer of the posting would have at once.
 pub fn State.first_status(self, worker_id: Text, posting: Posting) -> Status {
   claim result == @status_due(worker_id, posting)
+  claim if result is :accepted | :declined {
+    is_signed_for(@sheets.row(worker_id), result, posting.hours)
+  }
 
   hours = posting.hours
   signups = @signups_of(worker_id)
@@ -126,6 +129,17 @@ spec fn State.is_covered_by_yes(self, worker_id: Text, signup: Signup, hours: Sp
   is_inside(hours, signup.hours)
     and (limit is not some(most)
       or @total_taken(worker_id, signup.hours) + hours.end - hours.start <= most)
+}
+
+// The sheet gives that answer to these hours, whatever its limit.
+pub spec fn is_signed_for(sheet: Sheet?, status: Status, hours: Span) -> Bool {
+  opaque
+  sheet is some(Sheet { signups }) and any signup in signups {
+    match signup.answer {
+      :yes(_) => status is :accepted and is_inside(hours, signup.hours)
+      :no => status is :declined and share_a_minute(hours, signup.hours)
+    }
+  }
 }
 
 // Their no would charge them again for some of these hours.

@@ -2,19 +2,19 @@
 import error
 import server/saved_state { Tx }
 import ./fairness {
-  asks_someone, goes_in_turn, is_listed_for_picks, is_picked_over, keeps_skips,
-  lists_just_the_passed_over,
+  asks_someone, charges_no_minute_twice, goes_in_turn, is_listed_for_picks, is_picked_over,
+  keeps_skips, lists_just_the_passed_over, only_makes_offers,
 }
 import ./ledger
 import ./lines { Candidate, is_line, line_for }
-import ./offers { Offer, Status }
+import ./offers { Offer }
 import ./postings { Need, Places, Posting }
 import ./seating { Seat }
 import ./skips { Reason, Skip }
 import ./spans { moment_of }
 import ./state { State }
 import ./tallies { Rank }
-import ./turns { Turns }
+import ./turns
 import ./workers { Station }
 
 // Someone may become eligible for a vacant place in many ways, such as by training, a higher cap or
@@ -27,42 +27,48 @@ pub fn post(edit state: State, edit tx: Tx, id: Str, posting: Posting) {
   if picks.is_empty() { return fill(edit state, edit tx, id) }
 
   due = due_without_picks(state, id, posting)
-  for need in posting.needs {
-    for pick in need.picks {
-      offer_to_pick(edit state, tx.now, id, posting, need.station, pick)
-    }
-  }
-
-  fill(edit state, edit tx, id)
+  offer_to_picks(edit state, tx.now, id, posting)
+  others = make_offers(edit state, tx.now, id)
   record_out_of_turn(edit state, tx.now, id, posting, due)
 
   // This comes last, since a pick who is charged would seem to have jumped more of the line.
-  for pick in picks {
-    answer_at_once(edit state, edit tx, id, pick, state.first_status(pick, posting))
-  }
+  ledger.charge_new_offers(edit state, edit tx, id, picks + others)
 }
 
 pub fn fill(edit state: State, edit tx: Tx, id: Str) {
-  claim keeps_skips(old state, state)
-  claim if (old state).has_short_duties() and state.postings.row(id) is some(posted) {
+  offered = make_offers(edit state, tx.now, id)
+  ledger.charge_new_offers(edit state, edit tx, id, offered)
+}
+
+// Returns those who have new offers, which still have to be charged. No tally moves until then.
+fn make_offers(edit state: State, now: Moment, id: Str) -> List<Text> {
+  claim keeps_skips(old state, state) and only_makes_offers(old state, state)
+  claim if (old state).has_short_offers() { charges_no_minute_twice(old state, state) }
+  claim if (old state).has_short_offers() and state.postings.row(id) is some(posted) {
     goes_in_turn(old state, state, id, posted)
       and lists_just_the_passed_over(old state, state, id, posted)
       and (posted.is_canceled
-        or tx.now >= moment_of(posted.hours.start)
+        or now >= moment_of(posted.hours.start)
         or every need in vacant_needs(old state, id, posted) {
           asks_someone(old state, state, id, posted, need.station)
         })
   }
 
-  state.retries.remove(id)
   posting = state.posting(id)
-  if posting.is_canceled or tx.now >= moment_of(posting.hours.start) { return }
+  if posting.is_canceled or now >= moment_of(posting.hours.start) {
+    state.retries.remove(id)
+    return []
+  }
 
   needs = vacant_needs(state, id, posting)
-  offer_places(edit state, edit tx, id, posting, needs)
+  offered = offer_places(edit state, now, id, posting, needs)
   if needs.any(need => state.vacant_places(id, need) > 0) {
-    state.retries.put(id, tx.now + retry_interval)
+    state.retries.put(id, now + retry_interval)
+  } else {
+    state.retries.remove(id)
   }
+
+  offered
 }
 
 fn vacant_needs(state: State, id: Str, posting: Posting) -> List<Need> {
@@ -73,9 +79,15 @@ fn vacant_needs(state: State, id: Str, posting: Posting) -> List<Need> {
 pub fn fill_soon(edit state: State, now: Moment, id: Str) { state.retries.put(id, now) }
 
 // Each of `needs` has a vacant place.
-fn offer_places(edit state: State, edit tx: Tx, id: Str, posting: Posting, needs: [Need]) {
-  claim keeps_skips(old state, state)
-  claim if (old state).has_short_duties() {
+fn offer_places(
+  edit state: State,
+  now: Moment,
+  id: Str,
+  posting: Posting,
+  needs: [Need],
+) -> List<Text> {
+  claim keeps_skips(old state, state) and only_makes_offers(old state, state)
+  claim if (old state).has_short_offers() {
     goes_in_turn(old state, state, id, posting)
       and lists_just_the_passed_over(old state, state, id, posting)
       and every need in needs { asks_someone(old state, state, id, posting, need.station) }
@@ -84,42 +96,47 @@ fn offer_places(edit state: State, edit tx: Tx, id: Str, posting: Posting, needs
   line = line_for(state, id, posting, needs)
   places = needs.map(need => Size(Places(state.vacant_places(id, need))))
   chosen = turns.choose(state, id, posting, needs, places, line)
-  save_offers(edit state, edit tx, id, posting, needs, line, chosen.offered())
-  list_passed_over(edit state, tx.now, id, needs, line, chosen)
+  offered = chosen.offered()
+  save_offers(edit state, now, id, posting, needs, line, offered)
+  spec saved = state
+  list_passed_over(edit state, now, id, needs, line, offered, chosen.barred)
   proof {
-    if (old state).has_short_duties() {
-      fairness.follows(old state, state, id, posting, needs, places, line, chosen)
+    if (old state).has_short_offers() {
+      fairness.follows(old state, saved, state, id, posting, needs, places, line, chosen)
     }
   }
+
+  offered.map(seat => line[seat.who].id)
 }
 
 fn save_offers(
   edit state: State,
-  edit tx: Tx,
+  now: Moment,
   id: Str,
   posting: Posting,
   needs: [Need],
   line: [Candidate],
   seats: [Seat],
 ) {
-  proved require is_line(state, id, posting, needs, line) and turns.are_in_order(seats, line.size)
+  proved require is_line(state, id, posting, needs, line) and turns.are_different(seats, line.size)
   proved require every seat in seats { seat.station < needs.size }
-  claim fairness.are_saved(old state, state, id, needs, line, seats)
+  claim fairness.are_saved(old state, state, id, posting, needs, line, seats)
+  claim only_makes_offers(old state, state)
+  claim every key: (Text, Text) { fairness.is_listed_if_lapsed(old state, state, key) }
 
-  statuses = seats.map(seat => state.first_status(line[seat.who].id, posting))
-  for at, seat in seats {
-    worker = line[seat.who].id
-    state.offers.put((id, worker), new_offer(tx.now, posting, needs[seat.station].station))
-    answer_at_once(edit state, edit tx, id, worker, statuses[at])
-  }
-}
+  made = seats.map(
+    seat => new_offer(state, now, posting, line[seat.who].id, needs[seat.station].station)
+  )
+  for at, offer in made {
+    invariant fairness.are_saved(old state, state, id, posting, needs, line, seats[..at])
+    invariant only_makes_offers(old state, state)
+    invariant every key: (Text, Text) { fairness.is_listed_if_lapsed(old state, state, key) }
 
-// Gives a new offer its first status.
-fn answer_at_once(edit state: State, edit tx: Tx, id: Str, worker: Str, status: Status) {
-  if status is :open { return }
-  ledger.set_status(edit state, edit tx, id, worker, status, by_signup: status is not :lapsed)
-  if status is :lapsed {
-    record_skip(edit state, tx.now, id, worker, state.offer((id, worker)).station, :no_answer)
+    worker = line[seats[at].who].id
+    state.offers.put((id, worker), offer)
+    if offer.status is :lapsed {
+      record_skip(edit state, now, id, worker, offer.station, :no_answer)
+    }
   }
 }
 
@@ -130,18 +147,19 @@ fn list_passed_over(
   id: Str,
   needs: [Need],
   line: [Candidate],
-  chosen: Turns,
+  offered: [Seat],
+  barred: [(Size, Reason)],
 ) {
-  proved require every (position, _) in chosen.barred { position < line.size }
-  claim fairness.are_listed(old state, state, id, line, chosen.seats, chosen.barred)
+  proved require every (position, _) in barred { position < line.size }
+  claim fairness.are_listed(old state, state, id, line, offered, barred)
 
-  reached = furthest(chosen.offered(), needs.size)
-  for done, (position, reason) in chosen.barred {
+  reached = furthest(offered, needs.size)
+  for done, (position, reason) in barred {
     // The claim holds of those who have been looked at so far.
-    invariant fairness.are_listed(old state, state, id, line, chosen.seats, chosen.barred[..done])
+    invariant fairness.are_listed(old state, state, id, line, offered, barred[..done])
 
     gone_past = station_gone_past(reached, position, line[position].is_qualified)
-    prove (gone_past is not none) == fairness.has_gone_past(chosen.seats, position, line[position])
+    prove (gone_past is not none) == fairness.has_gone_past(offered, position, line[position])
     if gone_past is some(at) {
       record_skip(edit state, now, id, line[position].id, needs[at].station, reason)
     }
@@ -169,9 +187,15 @@ fn station_gone_past(reached: [Int], position: Size, is_qualified: [Bool]) -> Si
   none
 }
 
-fn new_offer(now: Moment, posting: Posting, station: Station) -> Offer {
+fn new_offer(state: State, now: Moment, posting: Posting, worker: Text, station: Station) -> Offer {
+  claim result.station == station and fairness.is_as_due(state, posting, worker, result)
+  claim fairness.is_only_answered_by(state.sheets.row(worker), result)
+
   answer_by = min(now + 1m * posting.answer_minutes, moment_of(posting.hours.start))
-  Offer { station, hours: posting.hours, offered_at: now, answer_by }
+  offer = Offer { station, hours: posting.hours, offered_at: now, answer_by }
+  status = state.first_status(worker, posting)
+  if status is :open { return offer }
+  Offer { ..offer, status, by_signup: status is not :lapsed, stint: state.worker(worker).stint() }
 }
 
 // A worker is listed once for each posting, with the first reason that they were skipped.
@@ -194,6 +218,20 @@ pub fn record_skip(
 
 // ## Picks
 
+fn offer_to_picks(edit state: State, now: Moment, id: Str, posting: Posting) {
+  claim only_makes_offers(old state, state)
+
+  for need in posting.needs {
+    invariant only_makes_offers(old state, state)
+
+    for pick in need.picks {
+      invariant only_makes_offers(old state, state)
+
+      offer_to_pick(edit state, now, id, posting, need.station, pick)
+    }
+  }
+}
+
 // A supervisor can overrule the order, but not who is eligible, or their sign-ups.
 fn offer_to_pick(
   edit state: State,
@@ -203,18 +241,26 @@ fn offer_to_pick(
   station: Station,
   pick: Text,
 ) {
+  // A pick is never charged for a no, and their offer never lapses at once.
+  claim if succeeds {
+    state.offers.row((id, pick)) is some(made)
+      and made.status is :open | :accepted
+      and fairness.is_as_due(old state, posting, pick, made)
+  }
+
   if not state.workers.has(pick) { fail error.not_found("a pick isn't a worker") }
   if state.obstacle(pick, id, posting, station) is some(obstacle) {
     fail error.conflict("a pick isn't eligible: {obstacle}", code: "not_eligible")
   }
 
-  match state.first_status(pick, posting) {
+  offer = new_offer(state, now, posting, pick, station)
+  match offer.status {
     :declined => fail error.conflict("a pick isn't eligible: said_no", code: "not_eligible")
     :lapsed => fail error.conflict("a pick isn't eligible: no_answer", code: "not_eligible")
     else => {}
   }
 
-  state.offers.put((id, pick), Offer { ..new_offer(now, posting, station), is_pick: true })
+  state.offers.insert((id, pick), Offer { ..offer, is_pick: true })
 }
 
 // Who would get the offers of a new posting, if it had no picks.
@@ -268,6 +314,8 @@ fn record_out_of_turn(edit state: State, now: Moment, id: Str, posting: Posting,
     station = needs[at].station
     prove state.is_available(candidate.id, id, posting)
       == (old state).is_available(candidate.id, id, posting)
+    prove state.says_no(candidate.id, posting.hours)
+      == (old state).says_no(candidate.id, posting.hours)
     reason: Reason = match state.obstacle(candidate.id, id, posting, station) {
       some(obstacle) => :ineligible(obstacle)
       none if state.first_status(candidate.id, posting) is :declined => :said_no

@@ -35,6 +35,8 @@ fn State.could_accept(self, key: (Text, Text), offer: Offer, now: Moment) -> Boo
 
 // Whether the worker has a sign-up that gives this answer to these hours.
 fn State.has_signed_for(self, worker_id: Str, offer: Offer) -> Bool {
+  claim result == is_signed_for(@sheets.row(worker_id), offer.status, offer.hours)
+
   @signups_of(worker_id).any(signup => match signup.answer {
     :yes(_) => offer.status is :accepted and signup.hours.contains(offer.hours)
     :no => offer.status is :declined and signup.hours.overlaps(offer.hours)

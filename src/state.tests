@@ -137,8 +137,14 @@ test "a charge needs the worker's own answer, in time, to an offer that they cou
 fn answer_for_ann(edit state: State, edit tx: Tx, status: Status, delay: Int = 1440) {
   hours = Span { start: 600 + delay, end: 840 + delay }
   state.postings.insert("q", Posting { ..state.posting("p"), hours })
-  state.offers.insert(("q", "ann"), Offer { ..state.offer(("p", "ann")), hours, status: :open })
-  ledger.set_status(edit state, edit tx, "q", "ann", status, by_signup: true)
+  state.offers.insert(("q", "ann"), Offer {
+    ..state.offer(("p", "ann")),
+    hours,
+    status,
+    by_signup: true,
+  })
+
+  ledger.charge_new_offers(edit state, edit tx, "q", ["ann"])
   for name in ["cy", "bo"] {
     rotation.record_skip(edit state, tx.now, "q", name, "weld", :ineligible(:cap))
   }
@@ -168,7 +174,8 @@ test "only a yes around all of the hours accepts, and only as the offer is made"
 
   sign_up(edit from, "ann", :yes(none))
   expect broken_by("sam", from: from, change: (state, tx) => {
-    ledger.set_status(edit state, edit tx, "p", "ann", :accepted, by_signup: true)
+    ledger.set_status(edit state, edit tx, "p", "ann", :accepted)
+    _ = state.offers.update(("p", "ann"), offer => { offer.by_signup = true })
   }).contains("only the worker")
 }
 

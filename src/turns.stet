@@ -210,6 +210,12 @@ pub spec fn is_chosen(seats: [Seat], position: Int) -> Bool {
   any seat in seats { seat.who == position }
 }
 
+pub spec fn are_different(seats: [Seat], below: Int) -> Bool {
+  every at, seat in seats {
+    seat.who < below and every earlier in 0..at { seats[earlier].who != seat.who }
+  }
+}
+
 pub spec fn are_in_order(seats: [Seat], below: Int) -> Bool {
   every at, seat in seats {
     seat.who < below and every earlier in 0..at { seats[earlier].who < seat.who }
