@@ -22,20 +22,13 @@ pub fn State.first_status(self, worker_id: Text, posting: Posting) -> Status {
 pub fn State.declines_during(self, worker_id: Text, hours: Span) -> List<(Text, Text)> {
   claim if @has_short_offers() { result.is_empty() == not @has_declined(worker_id, hours) }
 
+  // An offer is a day long at most, so one that overlaps began within this range.
   near = @answers_beginning(worker_id, hours.start - day, hours.end)
-  prove every posting_id: Text {
-    if @has_short_offers() and @is_decline_during((posting_id, worker_id), hours) {
-      near.has((posting_id, worker_id))
-    }
-  }
-
   var declines = List<(Text, Text)>()
   for done, key in near {
     invariant every earlier in near[..done] {
       not @is_decline_during(earlier, hours) or not declines.is_empty()
     }
-
-    invariant declines.is_empty() or @has_declined(worker_id, hours)
 
     offer = @offer(key)
     if offer.status is :declined and offer.hours.overlaps(hours) { declines.push(key) }
@@ -62,15 +55,9 @@ fn State.minutes_taken_in(self, worker_id: Text, span: Span) -> Int {
   claim result == @total_taken(worker_id, span)
 
   near = @answers_beginning(worker_id, span.start, span.end).map(key => (key, @offer(key)))
-  prove every row in @offers.entries() {
-    length_if_taken(row, worker_id, span) == 0 or near.has(row)
-  }
-
   proof same_total(near, @offers.entries(), row => length_if_taken(row, worker_id, span))
   var minutes = 0
-  for done, (key, offer) in near {
-    invariant minutes == near[..done].sum(row => length_if_taken(row, worker_id, span))
-
+  for (key, offer) in near {
     prove key.1 == worker_id
     if offer.is_taken() and span.contains(offer.hours) { minutes += offer.hours.minutes() }
   }

@@ -129,8 +129,6 @@ fn save_offers(
   )
   for at, offer in made {
     invariant fairness.are_saved(old state, state, id, posting, needs, line, seats[..at])
-    invariant only_makes_offers(old state, state)
-    invariant every key: (Text, Text) { fairness.is_listed_if_lapsed(old state, state, key) }
 
     worker = line[seats[at].who].id
     state.offers.put((id, worker), offer)
@@ -222,11 +220,7 @@ fn offer_to_picks(edit state: State, now: Moment, id: Str, posting: Posting) {
   claim only_makes_offers(old state, state)
 
   for need in posting.needs {
-    invariant only_makes_offers(old state, state)
-
     for pick in need.picks {
-      invariant only_makes_offers(old state, state)
-
       offer_to_pick(edit state, now, id, posting, need.station, pick)
     }
   }

@@ -43,6 +43,8 @@ pub fn choose(
     invariant plan.places == places and are_in_order(plan.seats, position)
     invariant every seat in plan.seats { seat.is_qualified == line[seat.who].is_qualified }
     invariant are_in_order(unseated, position)
+
+    // Seating more workers doesn't change who would have fitted ahead of them.
     invariant every seat in unseated { would_have_fitted(seat, plan.seats, places, line) }
     invariant every (earlier, _) in barred { earlier < position }
     invariant if state.has_short_offers() {
