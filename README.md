@@ -3,12 +3,18 @@
 An HTTP service that spreads a car plant's overtime evenly over its three shifts. A supervisor posts
 hours and stations. The places are offered to the qualified workers with the lowest tallies who can
 work them within their cap and their rest, and pass down the line if they decline or don't answer.
-Stewards see who was skipped and the hours owed. NOTES.md has the finer rules.
+Workers can answer in advance on a sign-up sheet. Stewards see who was skipped and the hours owed.
+NOTES.md has the finer rules.
 
 Whenever a posting's vacant places are offered, the eligible workers who haven't had their turn are
-taken by tally and then enrollment. Each gets an offer exactly when they and everyone chosen before
-them can all have separate vacant places that they're qualified for. If they can be seated in several
-ways, any may be used.
+taken by tally and then enrollment. Each gets an offer exactly when they and everyone who took a place
+before them can all have separate vacant places that they're qualified for. If they can be seated in
+several ways, any may be used.
+
+A yes on the sheet accepts that offer at once. A no declines it at once, and takes up no place. But if
+the worker has already declined some of those hours, a no has them passed over instead, uncharged.
+With `answer_minutes` 0, an offer that the sheet doesn't cover lapses at once, and takes up no place
+either. An offer's `by_signup` says whether a sign-up gave its first answer.
 
 **Picks, and offers that are already open or accepted, keep their stations.** So a place may go to a
 higher tally, or stay vacant, even though moving one of those would have let a lower tally in.
@@ -81,7 +87,11 @@ may have an `idempotency-key` header. *Overseers* are the office, supervisors an
 | `POST /postings/:id/skips/:worker/settle` | steward, but not that worker | `{note}` |
 | `GET /healthz` | anyone | |
 
-The service sends no messages, so workers have to look at their offers.
+The service sends no messages, so workers have to look at their offers, or sign up.
+
+A posting that 10,000 workers all decline by their sign-ups takes about half a second, and one that
+they all let lapse takes less. Other writes wait for it. Data from before sign-ups opens as it is, but
+an earlier release can't open what this one has saved.
 
 The stewards' list is kept in memory. With 10,000 workers, a pick from the end of the line adds 1 to
 8 MB. `?owed=true` reads none of a posting's entries until a pick has accepted. Then it reads those
@@ -90,13 +100,15 @@ with picks at 20 stations.
 
 ## How sure it is
 
-The proofs take the store's own code on trust. Those about eligibility suppose that no stored
-overtime is over a day long, which is checked whenever it's saved.
+The proofs take the store's own code on trust. Those about eligibility and turns suppose that no
+stored offer or overtime is over a day long, which is checked whenever it's saved.
 
 **Proved of every route and job:**
 - None can make a tally differ from its starting value plus its recorded charges, or edit or remove a
   charge or a starting value.
-- Only the worker accepts or declines their offer.
+- Only the worker changes their sign-ups.
+- Only the worker accepts or declines their offer, by hand or by a sign-up. That has to be a yes around
+  all of its hours or a no that overlaps them, on their sheet as the offer is made.
 - Nobody records or corrects their own timesheet, or settles their own debt.
 - Nobody is taken off the stewards' list, and an entry only changes when a steward settles it, once.
 
@@ -106,9 +118,11 @@ overtime is over a day long, which is checked whenever it's saved.
 |-|-|
 | A worker is found eligible exactly when they're still employed, qualified, in the crew, not on leave or on duty, left with their rest, and within their cap in every 168 hours that touch the posting. That counts all of their stored overtime, and the shifts of each crew while they were in it | Working out the shifts around a posting from the timetable, and which reason is given |
 | The line has everyone who is qualified and hasn't had their turn, once each, by tally and then enrollment | Numbering workers as they're enrolled |
-| Going down it, an eligible worker is chosen whenever they and all who are chosen ahead of them can have separate places, in any seating. Those chosen are eligible, have separate places that they're qualified for, and are just the ones whose offers are saved. No place is left vacant that an eligible worker who wasn't chosen could take | Counting the vacant places, when they're filled, and that no other choice of workers would fill more |
-| Apart from picks, no new offer passes over an eligible worker who is qualified for its station. The ineligible workers that it passes over are listed, and nobody else is | The station, tally and obstacle that the list shows |
-| Anyone with no offer who was ahead of a pick is listed, if they're qualified for that station or were due an offer without the picks. If they're eligible, a new entry names just those picks. They're owed hours exactly while one of those picks has taken them, they've no offer of their own (or only a withdrawn one) and it isn't settled. The amount is that pick's hours | Finding who was due. That a new posting takes these steps in order: picks, other places, then this list. The pages that stewards are sent |
+| A new offer is declined exactly when a no overlaps it. Otherwise it's accepted exactly when it's inside a yes, and within any `up_to_minutes` along with all of the worker's accepted hours in that entry. Otherwise it's open, or lapsed if there's no time to answer. A pick's is open or accepted | Saving the sheet as it was sent, refusing a bad one, and the reply to a refused pick |
+| A worker *can be asked* if they're eligible, unless their no covers hours that overlap one of their declines. So a sign-up never declines a minute that they've already declined | Charging the new offers, which is checked on every change |
+| Going down the line, a worker who can be asked gets an offer exactly when they and all who took places ahead of them can have separate places, in any seating. Those whose offers are open or accepted have separate places that they're qualified for, and the rest take up none. Just those offers are saved. No place is left vacant that someone who can be asked, and got no offer, could take | Counting the vacant places, when they're filled, that no other choice of workers would fill more, and that an offer which takes up no place names a station where they'd have fitted |
+| Apart from picks, no new offer passes over a worker who can be asked and is qualified for its station. Those whom it passes over are listed, as ineligible or else `said_no`. So are those who lapse at once, and nobody else is | The station, tally and obstacle that the list shows |
+| Anyone with no offer who was ahead of a pick is listed, if they're qualified for that station or were due an offer without the picks. If they're eligible, a new entry is `said_no` if their no covers the posting, and otherwise names just those picks. They're owed hours exactly while one of those picks has taken them, they've no offer of their own (or only a withdrawn one) and it isn't settled. The amount is that pick's hours | Finding who was due. That a new posting takes these steps in order: picks, other places, this list, then the charges. The pages that stewards are sent |
 | A transfer enters at the average of those who are in the new crew, to the nearest minute | A transfer to an empty crew, and a new worker's start |
 | A timesheet isn't saved if any of its minutes outside the posting's hours are in a regular shift of the worker's, or in hours that they've accepted and that have no timesheet. No other minutes count as on duty | Working out the shifts around the posting, and that a timesheet with no such minutes is saved |
 | A declined offer costs its full length, and holds no hours against the cap | What other offers and timesheets cost |
@@ -119,8 +133,10 @@ overtime is over a day long, which is checked whenever it's saved.
   to a posting, such as a new timetable.
 - No decline comes to overlap its worker's leave, and none is withdrawn except for leave. One that an
   earlier release left charged stays so until the office sends that worker's leave again.
-- An offer begins open, keeps its terms, has its posting's hours and is canceled with it. Only a
-  withdrawn one is made again, and only accepted hours get a timesheet.
+- An offer begins open, answered by a sign-up, or lapsed with no time to answer. It keeps its terms,
+  has its posting's hours and is canceled with it. Only a withdrawn one is made again, and only
+  accepted hours get a timesheet.
+- A sign-up never accepts past its `up_to_minutes`, or declines hours that overlap another decline.
 - An offer's charges add up to what it costs, and no place goes to two people.
 - Whoever doesn't answer, or is passed over for a station that they're qualified for, is on the
   stewards' list. A vacant place is due to be tried again.
@@ -128,13 +144,13 @@ overtime is over a day long, which is checked whenever it's saved.
 
 **Only tested:** the right-hand column above, which requests are refused, which hours are withdrawn
 when not all of them fit, that an invitation leaves existing accounts alone, who may use each route,
-and that no reply tells a workmate a worker's terms or answers. Tallies are public, so a charge or a
-refund shows, and so does a place that passes to you.
+and that no reply tells a workmate a worker's terms, sign-ups or answers. Tallies are public, so a
+charge or a refund shows, and so does a place that passes to you.
 
 The tests include a minute-by-minute model that keeps its own records and tries every seating. It has
-leave, leavers, transfers, picks, settling, timesheets, holidays, summer time and new timetables.
-Others have callers at the same time, crashes and disk faults, a clock that's set back, and the built
-server with 10,000 workers.
+leave, leavers, transfers, picks, sign-ups, short notice, settling, timesheets, holidays, summer time
+and new timetables. Others have callers at the same time, crashes and disk faults, a clock that's set
+back, and the built server with 10,000 workers.
 
 One script is too slow for the gate. It times `?owed=true` behind two million entries:
 
