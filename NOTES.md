@@ -1,13 +1,14 @@
 # Notes
 
 ## Open questions
-1. **Should a pick at short notice leave hours owed to those who hadn't said yes?** With
-   `answer_minutes` 0, their own offers would have lapsed at once. Only a no changes how someone is
-   listed, so they're `out_of_turn` and are owed the hours.
+1. **Should a late acceptance wait for someone who is about to be offered the place?** A vacant place
+   is tried again each minute, and just after a lapse or a withdrawal. Until then it goes to whoever
+   asks first, even if a lower tally who hasn't had their turn could now work it. That worker isn't
+   listed as skipped, since no offer went past them.
 
 ## Rules that must always hold
 1. Nobody is offered a station that they aren't qualified for, or hours that would break their cap or
-   their rest between shifts.
+   their rest between shifts. Nor can they take such a place late.
 2. A worker is never charged for an offer they weren't eligible to accept.
 3. Each tally equals its starting value plus the recorded charges, to the minute, and no charge is
    ever edited or removed.
@@ -17,12 +18,25 @@
 5. A decline counts toward my tally, and never toward my cap.
 6. Nobody else can accept or decline for me, and only I can change my sign-ups. They accept or decline
    only as they said when the offer was made, and never past my `up_to_minutes`.
-7. A place is never promised to two people.
+7. A place is never promised to two people, even if they ask at the same moment.
 8. No place stays vacant that a different seating of the new offers would fill.
 9. An invitation never opens or changes an existing account.
 10. Once my leave is entered, I'm not charged for declining hours that fall in it.
 11. Nobody records their own timesheet or settles their own debt.
 12. A sign-up never charges me for declining a minute that I already stand charged for declining.
+13. However often I change my mind, I'm charged only once for a posting's hours.
+
+## Taking a vacant place late
+- Until the hours begin, a worker can accept their own lapsed or declined offer, even one that they
+  backed out of, if its station has a place that no open or accepted offer holds. Whoever asks first
+  gets it. Otherwise they get 409 `not_open`, as they do for a withdrawn or canceled offer.
+- They have to be eligible when they ask, as for a new offer, so their other open offers count against
+  their cap and rest. If the place is vacant but they aren't eligible, they get 409 `not_eligible`.
+- A lapsed offer is charged to their present tally. A declined one stays charged to the tally that it
+  was, and its charge still reads `declined`.
+- It's an answer by hand, so their sign-ups have no say in it, and `by_signup` stays as it was.
+- From then on it's like any other accepted offer. A pick's is still a pick's, so hours are owed for
+  it. An entry on the stewards' list stays there.
 
 ## Sign-ups
 - A worker has at most 100, which may touch but not overlap. Changing them never touches offers that
@@ -48,6 +62,8 @@
   the tallies before the pick is charged.
 - Someone who would be `out_of_turn`, but whose no covers the posting, is listed as `said_no`, with no
   charge and nothing owed. If a place comes to them later, their no declines it as usual.
+- With `answer_minutes` 0, someone with no sign-up who is ahead of a pick is `out_of_turn` and is owed
+  the hours, though their own offer would have lapsed.
 
 ## Other rules
 - Overtime is shared across the plant, unless the posting names a crew. There is one crew for each of
