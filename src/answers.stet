@@ -3,15 +3,23 @@ import error
 import server/saved_state { Tx }
 import ./eligibility
 import ./ledger
+import ./offers { Offer }
 import ./postings { Posting }
 import ./rotation
 import ./spans { Minute, day, minute_of, moment_of }
 import ./state { State }
 import ./timetable { Shift, Timetable }
 
+// A worker who has declined can still take a place that's vacant, until the hours begin.
 pub fn accept(edit state: State, edit tx: Tx, posting: Str) {
   worker = tx.user_id
-  require_answerable(state, tx.now, (posting, worker))
+  offer = error.found(state.offers.get((posting, worker)))
+  if can_take_late(state, tx.now, posting, offer) {
+    require_eligible(state, (posting, worker), offer)
+  } else {
+    require_answerable(state, tx.now, (posting, worker))
+  }
+
   ledger.set_status(edit state, edit tx, posting, worker, :accepted)
 }
 
@@ -130,6 +138,14 @@ pub fn refund_declines_on_leave(edit state: State, edit tx: Tx, worker: Str) {
   }
 }
 
+fn can_take_late(state: State, now: Moment, posting: Str, offer: Offer) -> Bool {
+  offer.is_passed_up()
+    and now < moment_of(offer.hours.start)
+    and state.posting(posting).needs.any(need => {
+      need.station == offer.station and state.vacant_places(posting, need) > 0
+    })
+}
+
 fn require_answerable(state: State, now: Moment, key: (Text, Text)) {
   offer = error.found(state.offers.get(key))
   if offer.status is not :open {
@@ -140,6 +156,11 @@ fn require_answerable(state: State, now: Moment, key: (Text, Text)) {
     fail error.conflict("the time to answer is over", code: "too_late")
   }
 
-  // An offer is withdrawn as soon as it can't be worked. This is the last check before a charge.
+  require_eligible(state, key, offer)
+}
+
+// An open offer is withdrawn as soon as it can't be worked. One that was passed up has held no
+// hours since, so its worker may have taken others, or be on new terms.
+fn require_eligible(state: State, key: (Text, Text), offer: Offer) {
   if not state.may_work(key, offer) { fail error.conflict(code: "not_eligible") }
 }

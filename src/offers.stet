@@ -57,6 +57,7 @@ pub fn Offer.charge(self) -> Int {
 }
 
 pub fn Offer.is_taken(self) -> Bool { @status is :accepted | :recorded(_) }
+pub fn Offer.is_passed_up(self) -> Bool { @status is :declined }
 pub fn Offer.is_answered(self) -> Bool { @status is :declined or @is_taken() }
 pub fn Offer.holds_place(self) -> Bool { @status is :open or @is_taken() }
 
@@ -93,7 +94,7 @@ table leads_to(from: Status, to: Status) -> Bool {
   :recorded(_)              | _                       => false
   :open                     | _                       => true
   :accepted                 | :declined or :withdrawn => true
-  :declined                 | :withdrawn              => true
+  :declined                 | :accepted or :withdrawn => true
   _                         | :canceled               => true
   _                         | _                       => false
 }

@@ -30,7 +30,9 @@ fn State.may_work_all(self, worker_id: Str, now: Moment) -> Bool {
 }
 
 fn State.could_accept(self, key: (Text, Text), offer: Offer, now: Moment) -> Bool {
-  offer.status is :open and now < offer.answer_by and @may_work(key, offer)
+  is_in_time = (offer.status is :open and now < offer.answer_by)
+    or (offer.is_passed_up() and now < spans.moment_of(offer.hours.start))
+  is_in_time and @may_work(key, offer)
 }
 
 // Whether the worker has a sign-up that gives this answer to these hours.

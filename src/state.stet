@@ -119,6 +119,14 @@ pub State is saved_state.Stored {
 
     tx.guard_rule("nobody is charged for an offer that they couldn't accept", charged_if_eligible)
 
+    // This holds whether or not a tally moves.
+    late_if_eligible = offers.all_changes(before.offers, (key, old_offer, new_offer) => {
+      (some(was), some(offer)) = (old_offer, new_offer) else return true
+      not (was.is_passed_up() and offer.is_taken()) or after.could_accept(key, was, tx.now)
+    })
+
+    tx.guard_rule("a place is only taken late if it can still be worked", late_if_eligible)
+
     tx.guard_rule(
       "nobody is charged for declining hours in their leave",
       after.honors_leave(before),

@@ -233,6 +233,23 @@ fn declined() -> State {
   state
 }
 
+fn accept(edit state: State, edit tx: Tx) {
+  ledger.set_status(edit state, edit tx, "p", "ann", :accepted)
+}
+
+test "a place is only taken late by its worker, while it's vacant and can still be worked" {
+  from = declined()
+  expect broken_by("ann", accept, copy from, now + 599m) == ""
+  expect broken_by("sam", accept, copy from, now + 599m).contains("only the worker")
+  expect broken_by("ann", accept, copy from, now + 600m).contains("taken late")
+
+  var ineligible = copy from, filled = copy from, tx = saved_state.fake_tx("", now + 1s)
+  lower_cap(edit ineligible, edit tx)
+  expect broken_by("ann", accept, ineligible, now + 1m).contains("taken late")
+  rotation.fill(edit filled, edit tx, "p")
+  expect broken_by("ann", accept, filled, now + 1m).contains("two people")
+}
+
 fn give_leave(edit state: State, start: Int) {
   _ = state.workers.update("ann", ann => ann.terms.leave.push(Span { start, end: 900 }))
 }
@@ -356,7 +373,7 @@ test "an offer never goes back, and only accepted hours get a timesheet" {
 
   expect allowed == [
     "open accepted", "open declined", "open lapsed", "open withdrawn", "accepted declined",
-    "accepted withdrawn", "accepted recorded", "withdrawn open",
+    "accepted withdrawn", "accepted recorded", "declined accepted", "withdrawn open",
   ]
 }
 

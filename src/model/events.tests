@@ -248,6 +248,17 @@ fn Plant.act_on_offer(edit self, edit rng: Rng) {
   }
 }
 
+// Someone asks for hours to come that they passed up, whether or not a place is vacant.
+fn Plant.ask_late(edit self, edit rng: Rng) {
+  keys = @model.offers.filter_map((key, offer) => {
+    if offer.status is :declined and @now <= offer.hours.start { some(key) } else { none }
+  })
+
+  if keys.is_empty() { return }
+  (id, name) = one_of(edit rng, keys)
+  @accept(id, name)
+}
+
 // A working day of 12 hours and a rest of 24 reach 36 hours from the far end of a posting.
 test "a posting has the model's shifts, as far as any could bear on it" {
   var rng = random.new(each(0..300))
@@ -298,6 +309,8 @@ test "the service agrees with a slow model of the rules" {
       else => plant.act_on_offer(edit rng)
     }
 
+    // This comes before the jobs, so it may find a place that has only just come free.
+    if rng.below(5) == 0 { plant.ask_late(edit rng) }
     plant.catch_up()
     plant.check()
   }
@@ -362,6 +375,7 @@ test "the service agrees with the model however qualifications overlap" {
       }
     }
 
+    if rng.below(3) == 0 { plant.ask_late(edit rng) }
     plant.catch_up()
     plant.check()
   }

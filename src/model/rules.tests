@@ -222,6 +222,12 @@ pub fn Model.holders(self, id: Str, station: Station) -> List<Text> {
   })
 }
 
+fn Model.has_vacancy(self, id: Str, station: Station) -> Bool {
+  places =
+    @postings[id].needs.sum(need => if need.station == station { Int(need.places) } else { 0 })
+  @holders(id, station).size < places
+}
+
 // Tries every way of giving each worker one of their choices, with no place used twice.
 pub fn can_all_sit(choices: [List<Station>], places: [Station]) -> Bool {
   first = choices.first() else return true
@@ -248,6 +254,10 @@ pub fn Model.answer(edit self, id: Str, name: Str, answer: Status, now: Moment) 
   is_allowed = match offer.status {
     :open => now < offer.answer_by
     :accepted => answer == :declined and now < calendar.moment(offer.hours.start)
+    :declined => answer == :accepted
+      and now < calendar.moment(offer.hours.start)
+      and @has_vacancy(id, offer.station)
+      and @is_eligible(name, id, offer.station)
     else => false
   }
 

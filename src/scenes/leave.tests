@@ -1,17 +1,14 @@
 import tasks
 import server/scenarios { TestClient, move_clock }
-import ./plant { User, add_worker, hours, offers, post, set_terms, tally, transfer, with_plant }
+import ./plant {
+  User, add_worker, charges, hours, offers, post, set_terms, tally, transfer, with_plant,
+}
 
 with scenarios
 
 // `periods` is JSON for some hours, with commas between them.
 fn set_leave(office: TestClient, worker: User, periods: Str) {
   set_terms(office, worker, "\{\"leave\":[{periods}]}")
-}
-
-fn charges(worker: User) -> List<Int> {
-  reply = worker.client.get("/workers/{worker.id}/charges")
-  List.filled_by(reply.int_at("items.size"), i => reply.int_at("items.{i}.minutes"))
 }
 
 test "leave that's entered late refunds a decline that it overlaps, once and for good" {

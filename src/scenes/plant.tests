@@ -51,6 +51,11 @@ pub fn add_worker(
 
 pub fn tally(worker: User) -> Int { worker.client.get("/workers/{worker.id}").int_at("tally") }
 
+pub fn charges(worker: User) -> List<Int> {
+  reply = worker.client.get("/workers/{worker.id}/charges")
+  List.filled_by(reply.int_at("items.size"), i => reply.int_at("items.{i}.minutes"))
+}
+
 // Runs a scene with the office and a supervisor logged in.
 pub fn with_plant(scene: fn(TestClient, TestClient)) {
   with_server(() => {
