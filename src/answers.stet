@@ -10,7 +10,8 @@ import ./spans { Minute, day, minute_of, moment_of }
 import ./state { State }
 import ./timetable { Shift, Timetable }
 
-// A worker who has declined can still take a place that's vacant, until the hours begin.
+// A worker who has declined, or let their offer lapse, can still take a place that's vacant until
+// the hours begin.
 pub fn accept(edit state: State, edit tx: Tx, posting: Str) {
   worker = tx.user_id
   offer = error.found(state.offers.get((posting, worker)))

@@ -9,7 +9,7 @@ pub fn set_status(edit state: State, edit tx: Tx, posting: Str, worker: Str, sta
 
   // All of an offer's charges go to one tally, so a refund after a transfer leaves the new one
   // alone.
-  stint = if was.status is :open { state.worker(worker).stint() } else { was.stint }
+  stint = if was.is_unanswered() { state.worker(worker).stint() } else { was.stint }
   offer = Offer { ..was, status, stint }
   state.offers.put((posting, worker), offer)
 

@@ -57,8 +57,9 @@ pub fn Offer.charge(self) -> Int {
 }
 
 pub fn Offer.is_taken(self) -> Bool { @status is :accepted | :recorded(_) }
-pub fn Offer.is_passed_up(self) -> Bool { @status is :declined }
+pub fn Offer.is_passed_up(self) -> Bool { @status is :declined | :lapsed }
 pub fn Offer.is_answered(self) -> Bool { @status is :declined or @is_taken() }
+pub fn Offer.is_unanswered(self) -> Bool { @status is :open | :lapsed }
 pub fn Offer.holds_place(self) -> Bool { @status is :open or @is_taken() }
 
 pub fn Offer.is_to_come(self, now: Moment) -> Bool {
@@ -79,7 +80,7 @@ pub fn Offer.can_follow(self, earlier: Offer?) -> Bool {
   self == Offer {
     ..was,
     status: @status,
-    stint: if was.status is :open { @stint } else { was.stint },
+    stint: if was.is_unanswered() { @stint } else { was.stint },
   } and leads_to(was.status, @status)
 }
 
@@ -95,6 +96,7 @@ table leads_to(from: Status, to: Status) -> Bool {
   :open                     | _                       => true
   :accepted                 | :declined or :withdrawn => true
   :declined                 | :accepted or :withdrawn => true
+  :lapsed                   | :accepted               => true
   _                         | :canceled               => true
   _                         | _                       => false
 }

@@ -233,19 +233,27 @@ fn declined() -> State {
   state
 }
 
+fn lapsed() -> State {
+  var state = plant(), tx = saved_state.fake_tx("", now)
+  ledger.set_status(edit state, edit tx, "p", "ann", :lapsed)
+  rotation.record_skip(edit state, now, "p", "ann", "weld", :no_answer)
+  state
+}
+
 fn accept(edit state: State, edit tx: Tx) {
   ledger.set_status(edit state, edit tx, "p", "ann", :accepted)
 }
 
 test "a place is only taken late by its worker, while it's vacant and can still be worked" {
-  from = declined()
+  // A lapsed offer is charged too, so an earlier rule stops it.
+  (from, rule) = each((declined(), "taken late"), (lapsed(), "couldn't accept"))
   expect broken_by("ann", accept, copy from, now + 599m) == ""
   expect broken_by("sam", accept, copy from, now + 599m).contains("only the worker")
-  expect broken_by("ann", accept, copy from, now + 600m).contains("taken late")
+  expect broken_by("ann", accept, copy from, now + 600m).contains(rule)
 
   var ineligible = copy from, filled = copy from, tx = saved_state.fake_tx("", now + 1s)
   lower_cap(edit ineligible, edit tx)
-  expect broken_by("ann", accept, ineligible, now + 1m).contains("taken late")
+  expect broken_by("ann", accept, ineligible, now + 1m).contains(rule)
   rotation.fill(edit filled, edit tx, "p")
   expect broken_by("ann", accept, filled, now + 1m).contains("two people")
 }
@@ -373,7 +381,8 @@ test "an offer never goes back, and only accepted hours get a timesheet" {
 
   expect allowed == [
     "open accepted", "open declined", "open lapsed", "open withdrawn", "accepted declined",
-    "accepted withdrawn", "accepted recorded", "declined accepted", "withdrawn open",
+    "accepted withdrawn", "accepted recorded", "declined accepted", "lapsed accepted",
+    "withdrawn open",
   ]
 }
 

@@ -251,7 +251,7 @@ fn Plant.act_on_offer(edit self, edit rng: Rng) {
 // Someone asks for hours to come that they passed up, whether or not a place is vacant.
 fn Plant.ask_late(edit self, edit rng: Rng) {
   keys = @model.offers.filter_map((key, offer) => {
-    if offer.status is :declined and @now <= offer.hours.start { some(key) } else { none }
+    if offer.status is :declined | :lapsed and @now <= offer.hours.start { some(key) } else { none }
   })
 
   if keys.is_empty() { return }

@@ -245,7 +245,7 @@ pub fn can_all_sit(choices: [List<Station>], places: [Station]) -> Bool {
 
 pub fn Model.set_status(edit self, id: Str, name: Str, status: Status) {
   edit offer = @offers.get((Text(id), Text(name))) else panic("that's an offer")
-  if offer.status == :open { offer.stint = @members[name].stints.size - 1 }
+  if offer.status is :open | :lapsed { offer.stint = @members[name].stints.size - 1 }
   offer.status = status
 }
 
@@ -254,7 +254,7 @@ pub fn Model.answer(edit self, id: Str, name: Str, answer: Status, now: Moment) 
   is_allowed = match offer.status {
     :open => now < offer.answer_by
     :accepted => answer == :declined and now < calendar.moment(offer.hours.start)
-    :declined => answer == :accepted
+    :declined | :lapsed => answer == :accepted
       and now < calendar.moment(offer.hours.start)
       and @has_vacancy(id, offer.station)
       and @is_eligible(name, id, offer.station)

@@ -1,9 +1,11 @@
 // Taking a place that's still vacant, after passing it up.
 import json
-import server/scenarios { TestClient, wait }
+import tasks
+import time
+import server/scenarios { TestClient, checkpoint, move_clock, power_loss, start, wait }
 import ./plant {
-  User, add_person, add_worker, charges, hours, no, offers, post, set_terms, sign_up, tally,
-  transfer, with_plant,
+  User, add_person, add_worker, charges, hours, no, offers, post, record, set_terms, sign_up, skips,
+  tally, transfer, with_plant,
 }
 
 with scenarios
@@ -11,6 +13,8 @@ with scenarios
 fn worker(office: TestClient, name: Str, starting: Int, stations: List<Text> = ["weld"]) -> User {
   add_worker(office, name, starting, stations: stations, cap: 1200)
 }
+
+const short_notice = `,"answer_minutes":0`
 
 // The reply to accepting, as in "accepted weld 480 false" or "409 not_open". Those are the offer's
 // status, station, `charged_minutes` and `by_signup`.
@@ -23,6 +27,20 @@ fn ask(user: User, path: Str) -> Text {
 
 fn tally_of(user: User, stint: Int) -> Int {
   user.client.get("/workers/{user.id}").int_at("stints.{stint}.tally")
+}
+
+test "a lapsed offer can be taken and is charged, and stays on the stewards' list" {
+  with_plant((office, sam) => {
+    (stu, ann) = (add_person(office, "stu", ["steward"]).client, worker(office, "ann", 0))
+    path = post(sam, hours(6, 8, 16), more: short_notice)
+    expect offers(sam, path) == "ann lapsed" and ann.decline(path) == 409 and tally(ann) == 0
+    expect ask(ann, path) == "accepted weld 480 false" and tally(ann) == 480
+    expect sam.get(path).int_at("stations.0.vacant") == 0
+    expect skips(stu) == "ann no_answer" and stu.get("/skips").int_at("items.0.minutes_owed") == 0
+    expect ask(ann, path) == "409 not_open" and tally(ann) == 480
+
+    expect ann.decline(path) == 200 and ann.accept(path) == 200 and charges(ann) == [480]
+  })
 }
 
 test "however often a worker changes their mind they're charged once, whatever their sheet says" {
@@ -79,11 +97,97 @@ test "a decline that's taken back after a transfer moves neither tally" {
   })
 }
 
-test "a vacant place is refused to someone who can't now work it" {
+test "a lapsed offer that's taken after a transfer is charged to the new tally" {
   with_plant((office, sam) => {
     ann = worker(office, "ann", 0)
+    eve = add_worker(office, "eve", 100, crew: "evening", stations: ["paint"], cap: 1200)
+    path = post(sam, hours(7, 8, 16), more: short_notice)
+    expect transfer(office, ann, "evening") == 200 and tally(ann) == 100
+    expect eve.accept(path) == 404 and ann.accept(path) == 200
+    expect tally_of(ann, 0) == 0 and tally(ann) == 580
+
+    expect sam.post("{path}/cancel", "").status() == 200
+    expect tally_of(ann, 0) == 0 and tally(ann) == 100
+  })
+}
+
+// Moves the clock to this long after Saturday begins.
+fn move_to_saturday(time_of_day: Duration) {
+  midnight = time.parse("2027-03-06T00:00:00Z") else panic("that's a date")
+  move_clock(midnight + time_of_day - Moment.from_ms(checkpoint().at))
+}
+
+test "a place can be taken in its last minute, and then gets a timesheet like any other" {
+  with_plant((office, sam) => {
+    ann = worker(office, "ann", 0)
+    path = post(sam, hours(6, 8, 16))
+    wait(61m)
+    move_to_saturday(7h + 59m)
+    expect offers(sam, path) == "ann lapsed" and ann.accept(path) == 200 and tally(ann) == 480
+
+    move_to_saturday(17h)
+    expect record(sam, path, ann, hours(6, 8, 16).replace("T16:00", "T16:30")) == 200
+    expect tally(ann) == 510
+  })
+}
+
+test "a place can't be taken once its hours have begun" {
+  with_plant((office, sam) => {
+    (ann, bob) = (worker(office, "ann", 0), worker(office, "bob", 10))
+    sign_up(bob, [no()])
+    path = post(sam, hours(6, 8, 16), more: short_notice)
+    move_to_saturday(8h)
+    expect ask(ann, path) == "409 not_open" and ask(bob, path) == "409 not_open"
+    expect offers(sam, path) == "ann lapsed, bob declined" and [ann, bob].map(tally) == [0, 490]
+  })
+}
+
+test "of two who ask at the same moment just one gets the place, and a restart keeps that" {
+  with_plant((office, sam) => {
+    crew = [worker(office, "ann", 0), worker(office, "bob", 10)]
+    path = post(sam, hours(6, 8, 16), more: short_notice)
+    replies = simulate(only: [], () => tasks.map_index(2, i => ask(crew[i], path)))
+    expect replies.sorted() == ["409 not_open", "accepted weld 480 false"]
+
+    for _ in 0..2 {
+      if replies[0] == "409 not_open" {
+        expect offers(sam, path) == "ann lapsed, bob accepted" and crew.map(tally) == [0, 490]
+      } else {
+        expect offers(sam, path) == "ann accepted, bob lapsed" and crew.map(tally) == [480, 10]
+      }
+
+      power_loss()
+      start([])
+    }
+  })
+}
+
+test "two places that are asked for at the same moment can't together break a cap" {
+  with_plant((office, sam) => {
+    ann = add_worker(office, "ann", 0, cap: 959)
+    paths = [6, 7].map(date => post(sam, hours(date, 8, 16), more: short_notice))
+    replies = simulate(only: [], () => tasks.map_index(2, i => ask(ann, paths[i])))
+    expect replies.sorted() == ["409 not_eligible", "accepted weld 480 false"]
+    expect charges(ann) == [480]
+  })
+}
+
+test "a lapsed offer isn't charged for hours in leave, and a full place is refused first" {
+  with_plant((office, sam) => {
+    (ann, bob) = (worker(office, "ann", 0), worker(office, "bob", 10))
+    path = post(sam, hours(6, 8, 16), more: short_notice)
+    set_terms(office, ann, "\{\"leave\":[{hours(6, 0, 24)}]}")
+    expect ask(ann, path) == "409 not_eligible"
+    expect bob.accept(path) == 200 and ask(ann, path) == "409 not_open"
+    expect offers(sam, path) == "ann lapsed, bob accepted" and tally(ann) == 0
+  })
+}
+
+test "a vacant place is refused to someone who can't now work it" {
+  with_plant((office, sam) => {
+    (ann, status) = (worker(office, "ann", 0), each("declined", "lapsed"))
     path = post(sam, hours(6, 8, 16), more: `,"crew":"day"`)
-    expect ann.decline(path) == 200
+    if status == "declined" { expect ann.decline(path) == 200 } else { wait(61m) }
     match each(0..6) {
       0 => set_terms(office, ann, `{"cap_minutes":479}`)
       1 => set_terms(office, ann, `{"stations":["paint"]}`)
@@ -98,7 +202,7 @@ test "a vacant place is refused to someone who can't now work it" {
 
     before = charges(ann)
     expect ask(ann, path) == "409 not_eligible"
-    expect offers(sam, path) == "ann declined" and charges(ann) == before
+    expect offers(sam, path) == "ann {status}" and charges(ann) == before
   })
 }
 
