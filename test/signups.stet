@@ -1,4 +1,5 @@
-// Times postings that all of a full plant decline by their sign-ups, or let lapse at short notice.
+// Times postings that all of a full plant decline by their sign-ups, or let lapse at short notice,
+// and taking their places late.
 import exec
 import json { Json }
 import tasks
@@ -99,6 +100,19 @@ fn main() {
   if count(sam, again, "declined") != 0 { panic("someone was charged twice") }
   lapsed = post(sam, "all lapse", saturday(2), 0)
   if count(sam, lapsed, "lapsed") != plant_size { panic("not every offer lapsed") }
+
+  last = join("worker{plant_size - 1}", workers[plant_size - 1])
+  for id in [declined, lapsed] {
+    for answer in ["accept", "decline", "accept"] {
+      _ = promptly("a late {answer}", () => last.post("/postings/{id}/{answer}", :json(`{}`)))
+    }
+
+    if count(sam, id, "accepted") != 1 { panic("a vacant place wasn't taken") }
+  }
+
+  if sam.get_json<Worker>("/workers/{workers[plant_size - 1].id}").tally != plant_size - 1 + 960 {
+    panic("a late acceptance wasn't charged just once")
+  }
 
   // Here it's a background job that goes down the line, once the only open offer is withdrawn.
   retried = post(sam, "one is asked", saturday(1), 60, stations: 1, places: 1)
