@@ -13,6 +13,30 @@ import ./timetable { Shift, Timetable }
 // A worker who has declined, or let their offer lapse, can still take a place that's vacant until
 // the hours begin.
 pub fn accept(edit state: State, edit tx: Tx, posting: Str) {
+  spec key = (Text(posting), (old tx).user_id)
+  claim if (old state).has_short_duties()
+      and (old state).offers.row(key) is some(was)
+      and was.status is not :open {
+    succeeds == may_take_late(old state, (old tx).now, key, was)
+  }
+
+  claim if succeeds and (old state).offers.row(key) is some(was) {
+    state.offers.differs_only_at((old state).offers, key)
+      and state.offers.row(key) is some(taken)
+      and taken == Offer { ..was, status: :accepted, stint: taken.stint }
+  }
+
+  // Taking back a decline is free, and leaves any refund due to the tally that was charged.
+  claim if (old state).offers.row(key) is some(was) and was.status is :declined {
+    state.tallies.contents() == (old state).tallies.contents()
+      and state.charges.contents() == (old state).charges.contents()
+      and state.offers.row(key)?.stint == was.stint
+  }
+
+  claim if succeeds and (old state).offers.row(key) is some(was) and was.status is :open | :lapsed {
+    is_charged(old state, state, key.1, was.hours.end - was.hours.start)
+  }
+
   worker = tx.user_id
   offer = error.found(state.offers.get((posting, worker)))
   if can_take_late(state, tx.now, posting, offer) {
@@ -22,6 +46,26 @@ pub fn accept(edit state: State, edit tx: Tx, posting: Str) {
   }
 
   ledger.set_status(edit state, edit tx, posting, worker, :accepted)
+}
+
+spec fn may_take_late(state: State, now: Moment, key: (Text, Text), offer: Offer) -> Bool {
+  (id, worker) = key
+  posting = state.postings.row(id) else return false
+  holders = state.offers.rows_with(it => it.place, (id, offer.station)).size()
+  offer.status is :declined | :lapsed
+    and offer.hours == posting.hours
+    and now < moment_of(posting.hours.start)
+    and (any need in posting.needs { need.station == offer.station and holders < need.places })
+    and state.is_qualified(worker, offer.station)
+    and state.is_available(worker, id, posting)
+}
+
+// The worker's present tally has risen by `minutes`, and no other has moved.
+spec fn is_charged(before: State, after: State, worker_id: Text, minutes: Int) -> Bool {
+  worker = before.workers.row(worker_id) else return false
+  key = (worker_id, worker.past_crews.size)
+  (some(was), some(tally)) = (before.tallies.row(key), after.tallies.row(key)) else return false
+  tally.minutes == was.minutes + minutes and after.tallies.differs_only_at(before.tallies, key)
 }
 
 // A worker who has accepted can still back out until the hours begin, and stays charged for them.
