@@ -16,6 +16,9 @@ the worker has already declined some of those hours, a no has them passed over i
 With `answer_minutes` 0, an offer that the sheet doesn't cover lapses at once, and takes up no place
 either. An offer's `by_signup` says whether a sign-up gave its first answer.
 
+A worker whose offer has lapsed, or who declined it, can still accept it until the hours begin, if its
+station has a vacant place and they're eligible. Whoever asks first gets it, and is charged only once.
+
 **Picks, and offers that are already open or accepted, keep their stations.** So a place may go to a
 higher tally, or stay vacant, even though moving one of those would have let a lower tally in.
 
@@ -80,7 +83,7 @@ may have an `idempotency-key` header. *Overseers* are the office, supervisors an
 | `GET /workers/:id/signups` | that worker, overseers | The same, earliest first |
 | `POST /postings` | supervisor | `{hours, stations: [{station, places?, picks?}], crew?, answer_minutes?}` |
 | `GET /postings`, `GET /postings/:id` | overseers | Vacant places, and for one posting its offers |
-| `POST /postings/:id/accept` or `/decline` | the worker | |
+| `POST /postings/:id/accept` or `/decline` | the worker | Accepting late gets 409 `not_open` if the place is gone, or else `not_eligible` if they can't work it |
 | `POST /postings/:id/cancel` | supervisor | |
 | `PUT /postings/:id/timesheets/:worker` | supervisor, but not that worker | `{worked, is_excused?}`. `worked` is hours, or null for an absence |
 | `GET /skips`, `GET /skips?owed=true` | steward | Who was skipped, why, and `minutes_owed` |
@@ -123,6 +126,7 @@ stored offer or overtime is over a day long, which is checked whenever it's save
 | Going down the line, a worker who can be asked gets an offer exactly when they and all who took places ahead of them can have separate places, in any seating. Those whose offers are open or accepted have separate places that they're qualified for, and the rest take up none. Just those offers are saved. No place is left vacant that someone who can be asked, and got no offer, could take | Counting the vacant places, when they're filled, that no other choice of workers would fill more, and that an offer which takes up no place names a station where they'd have fitted |
 | Apart from picks, no new offer passes over a worker who can be asked and is qualified for its station. Those whom it passes over are listed, as ineligible or else `said_no`. So are those who lapse at once, and nobody else is | The station, tally and obstacle that the list shows |
 | Anyone with no offer who was ahead of a pick is listed, if they're qualified for that station or were due an offer without the picks. If they're eligible, a new entry is `said_no` if their no covers the posting, and otherwise names just those picks. They're owed hours exactly while one of those picks has taken them, they've no offer of their own (or only a withdrawn one) and it isn't settled. The amount is that pick's hours | Finding who was due. That a new posting takes these steps in order: picks, other places, this list, then the charges. The pages that stewards are sent |
+| An offer that's no longer open can be accepted exactly when it's lapsed or declined, its hours haven't begun, its station has a vacant place and the worker is eligible. It keeps its station and `by_signup`, and no other offer changes. A lapsed one adds its length to the worker's present tally, and a declined one moves no tally | Which offers hold a place, and which refusal is given |
 | A transfer enters at the average of those who are in the new crew, to the nearest minute | A transfer to an empty crew, and a new worker's start |
 | A timesheet isn't saved if any of its minutes outside the posting's hours are in a regular shift of the worker's, or in hours that they've accepted and that have no timesheet. No other minutes count as on duty | Working out the shifts around the posting, and that a timesheet with no such minutes is saved |
 | A declined offer costs its full length, and holds no hours against the cap | What other offers and timesheets cost |
@@ -131,13 +135,15 @@ stored offer or overtime is over a day long, which is checked whenever it's save
 - An offer is made, and a decline or an acceptance charged, only if the worker is eligible. No hours
   to come that they can't work are left standing after new terms, a transfer, a timesheet or a change
   to a posting, such as a new timetable.
+- A lapsed or declined offer is only accepted before its hours begin, and if the worker is eligible.
 - No decline comes to overlap its worker's leave, and none is withdrawn except for leave. One that an
   earlier release left charged stays so until the office sends that worker's leave again.
 - An offer begins open, answered by a sign-up, or lapsed with no time to answer. It keeps its terms,
   has its posting's hours and is canceled with it. Only a withdrawn one is made again, and only
   accepted hours get a timesheet.
 - A sign-up never accepts past its `up_to_minutes`, or declines hours that overlap another decline.
-- An offer's charges add up to what it costs, and no place goes to two people.
+- An offer's charges add up to what it costs, however often its worker changes their mind, and no
+  place goes to two people.
 - Whoever doesn't answer, or is passed over for a station that they're qualified for, is on the
   stewards' list. A vacant place is due to be tried again.
 - Only the office sets roles and terms.
@@ -145,12 +151,13 @@ stored offer or overtime is over a day long, which is checked whenever it's save
 **Only tested:** the right-hand column above, which requests are refused, which hours are withdrawn
 when not all of them fit, that an invitation leaves existing accounts alone, who may use each route,
 and that no reply tells a workmate a worker's terms, sign-ups or answers. Tallies are public, so a
-charge or a refund shows, and so does a place that passes to you.
+charge or a refund shows, and so does a place that passes to you. Asking for a place late shows whether
+it's vacant.
 
 The tests include a minute-by-minute model that keeps its own records and tries every seating. It has
-leave, leavers, transfers, picks, sign-ups, short notice, settling, timesheets, holidays, summer time
-and new timetables. Others have callers at the same time, crashes and disk faults, a clock that's set
-back, and the built server with 10,000 workers.
+leave, leavers, transfers, picks, sign-ups, short notice, places taken late, settling, timesheets,
+holidays, summer time and new timetables. Others have callers at the same time, crashes and disk
+faults, a clock that's set back, and the built server with 10,000 workers.
 
 One script is too slow for the gate. It times `?owed=true` behind two million entries:
 
