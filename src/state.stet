@@ -179,7 +179,7 @@ pub State is saved_state.Stored {
     })
 
     tx.guard_rule(
-      "an offer begins open or as the sheet has it, keeps its terms and never goes back",
+      "an offer begins open or as the sheet has it, keeps its terms and takes only allowed steps",
       moves_on,
     )
 

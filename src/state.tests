@@ -360,7 +360,7 @@ test "an offer can't be moved or canceled apart from its posting" {
   ).contains("canceled with it")
 }
 
-test "an offer never goes back, and only accepted hours get a timesheet" {
+test "an offer only takes certain steps, and only accepted hours get a timesheet" {
   recorded = Status.recorded(Timesheet { worked: none, is_excused: true })
   statuses = [Status.open, :accepted, :declined, :lapsed, :withdrawn, recorded]
   var allowed = List<Text>()
@@ -396,7 +396,7 @@ test "an offer begins open, keeps its terms and is never removed" {
   }).contains("keeps its terms")
 
   expect broken_by("sam", (state, _) => state.offers.remove(("p", "ann")))
-    .contains("never goes back")
+    .contains("only allowed steps")
 }
 
 test "an offer only lapses as it's made if there was no time to answer" {
