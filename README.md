@@ -104,29 +104,34 @@ with picks at 20 stations.
 ## How sure it is
 
 The proofs take the store's own code on trust. Those about eligibility and turns suppose that no
-stored offer or overtime is over a day long, which is checked whenever it's saved.
+stored offer or overtime is over a day long, which is checked whenever it's saved. They go by who is
+signed in, and the office can reset anyone's password and sign in as them.
 
 **Proved of every route and job:**
 - None can make a tally differ from its starting value plus its recorded charges, or edit or remove a
   charge or a starting value.
 - Only the worker changes their sign-ups.
-- Only the worker accepts or declines their offer, by hand or by a sign-up. That has to be a yes around
-  all of its hours or a no that overlaps them, on their sheet as the offer is made.
+- Only the worker accepts or declines their offer, by hand or by a sign-up. A sign-up has to be on their
+  sheet as the offer is made, and be a yes around all of its hours or a no that overlaps them.
 - Nobody records or corrects their own timesheet, or settles their own debt.
-- Nobody is taken off the stewards' list, and an entry only changes when a steward settles it, once.
+- Nobody is taken off the stewards' list. An entry keeps its reason, and only a steward can settle it,
+  once. The hours owed aren't fixed in that way: they follow the offers, and can drop to 0 unsettled.
 
-**Proved of the code that decides:**
+**Proved of the code that decides.** These cover each decision, and not the whole request, which the
+checks further down can still refuse. A *pick* is a worker whom the supervisor named for a place.
 
 | What's proved | Where it stops, and tests take over |
 |-|-|
-| A worker is found eligible exactly when they're still employed, qualified, in the crew, not on leave or on duty, left with their rest, and within their cap in every 168 hours that touch the posting. That counts all of their stored overtime, and the shifts of each crew while they were in it | Working out the shifts around a posting from the timetable, and which reason is given |
-| The line has everyone who is qualified and hasn't had their turn, once each, by tally and then enrollment | Numbering workers as they're enrolled |
-| A new offer is declined exactly when a no overlaps it. Otherwise it's accepted exactly when it's inside a yes, and within any `up_to_minutes` along with all of the worker's accepted hours in that entry. Otherwise it's open, or lapsed if there's no time to answer. A pick's is open or accepted | Saving the sheet as it was sent, refusing a bad one, and the reply to a refused pick |
-| A worker *can be asked* if they're eligible, unless their no covers hours that overlap one of their declines. So a sign-up never declines a minute that they've already declined | Charging the new offers, which is checked on every change |
-| Going down the line, a worker who can be asked gets an offer exactly when they and all who took places ahead of them can have separate places, in any seating. Those whose offers are open or accepted have separate places that they're qualified for, and the rest take up none. Just those offers are saved. No place is left vacant that someone who can be asked, and got no offer, could take | Counting the vacant places, when they're filled, that no other choice of workers would fill more, and that an offer which takes up no place names a station where they'd have fitted |
-| Apart from picks, no new offer passes over a worker who can be asked and is qualified for its station. Those whom it passes over are listed, as ineligible or else `said_no`. So are those who lapse at once, and nobody else is | The station, tally and obstacle that the list shows |
-| Anyone with no offer who was ahead of a pick is listed, if they're qualified for that station or were due an offer without the picks. If they're eligible, a new entry is `said_no` if their no covers the posting, and otherwise names just those picks. They're owed hours exactly while one of those picks has taken them, they've no offer of their own (or only a withdrawn one) and it isn't settled. The amount is that pick's hours | Finding who was due. That a new posting takes these steps in order: picks, other places, this list, then the charges. The pages that stewards are sent |
-| An offer that's no longer open can be accepted exactly when it's lapsed or declined, its hours haven't begun, its station has a vacant place and the worker is eligible. It keeps its station and `by_signup`, and no other offer changes. A lapsed one adds its length to the worker's present tally, and a declined one moves no tally | Which offers hold a place, and which refusal is given |
+| A worker is found eligible exactly when they're still employed, qualified, in the crew, not on leave or on duty, left with their rest, and within their cap in every 168 hours that touch the posting. That counts all of their offered, accepted and worked overtime, and the shifts of each crew while they were in it | Working out the shifts around a posting from the timetable, and which reason is given |
+| The line for a posting has everyone who is qualified and hasn't had their turn, once each, by tally and then enrollment | Numbering workers as they're enrolled |
+| A new offer is declined exactly when a no overlaps it. Otherwise it's accepted exactly when it's inside a yes, and fits any `up_to_minutes` along with the worker's other accepted hours in that yes. Otherwise it's open, or lapsed if there's no time to answer. A pick's is open or accepted | Saving the sheet as it was sent, refusing a bad one, and the reply to a refused pick |
+| A sign-up never declines a minute that the worker already has a declined offer for. They're passed over instead. Any other eligible worker *can be asked* | Charging the new offers, which is checked on every change |
+| Going down the line, a worker who can be asked gets an offer exactly when there's a way to seat both them and all who took places ahead of them. Each open or accepted offer has its own place, at a station that the worker is qualified for | Counting the vacant places, when they're filled, and that an offer which is declined or lapses at once names a station where they'd have fitted |
+| Once offers are made, no place is vacant that someone in the line could take, if they can be asked and got no offer. A place can stay vacant once all who could take it have had their turn | That no other choice of workers would fill more places |
+| Apart from picks, no new offer passes over a worker who can be asked and is qualified for its station. Those whom it does pass over go on the stewards' list, as ineligible or else `said_no`. So do those whose offers lapse at once, as `no_answer`, and nobody else does | The station, tally and obstacle that the list shows |
+| Anyone with no offer who was ahead of a pick is listed, if they're qualified for the pick's station or would have had an offer without the picks. If they're eligible, they're listed as `said_no` if their no covers the posting, and otherwise as `out_of_turn` for just those picks | Finding who would have had an offer. That a new posting takes these steps in order: picks, other places, this list, then the charges |
+| Someone listed as `out_of_turn` is owed the posting's hours exactly while one of those picks has taken them, it isn't settled, and they have no offer of their own, or only a withdrawn one. Even an offer that lapsed at once ends the debt. So with `answer_minutes` 0, a pick can end it by backing out and accepting again, which is a bug (see REVIEWS.md) | The pages that stewards are sent |
+| A lapsed or declined offer can be accepted exactly when its hours haven't begun, its own station has a vacant place and the worker is eligible. A withdrawn or canceled one can't be. It keeps its station and `by_signup`, and no other offer changes. A lapsed one adds its length to the worker's present tally, and a declined one moves no tally | Which offers hold a place, and which refusal is given |
 | A transfer enters at the average of those who are in the new crew, to the nearest minute | A transfer to an empty crew, and a new worker's start |
 | A timesheet isn't saved if any of its minutes outside the posting's hours are in a regular shift of the worker's, or in hours that they've accepted and that have no timesheet. No other minutes count as on duty | Working out the shifts around the posting, and that a timesheet with no such minutes is saved |
 | A declined offer costs its full length, and holds no hours against the cap | What other offers and timesheets cost |
