@@ -1,8 +1,8 @@
 import json
 import server/scenarios { TestClient, wait }
 import ./plant {
-  User, add_person, add_worker, give_role, hours, offers, post, posting, set_terms, skips,
-  with_plant,
+  User, add_person, add_worker, give_role, hours, offers, post, posting, set_terms, sign_up, skips,
+  tally, with_plant, yes,
 }
 
 with scenarios
@@ -146,5 +146,75 @@ test "nothing is owed for a pick who was withdrawn, and later had an ordinary tu
     set_terms(office, bo, `{"cap_minutes":240}`)
     wait(65s)
     expect bo.accept(path) == 200 and owed(stu) == ""
+  })
+}
+
+// ## Picks at short notice
+
+const short_notice = `,"answer_minutes":0`
+
+fn with_yes(office: TestClient, name: Str, starting: Int) -> User {
+  worker = add_worker(office, name, starting, cap: 1200)
+  sign_up(worker, [yes()])
+  worker
+}
+
+test "a pick who backs out and accepts again is still owed for, unless the place was taken" {
+  with_plant((office, sam) => {
+    stu = add_person(office, "stu", ["steward"]).client
+    (ann, bob) = (add_worker(office, "ann", 0, cap: 1200), with_yes(office, "bob", 10))
+    path = post(sam, hours(6, 8, 16), "[{picking(bob)}]", short_notice)
+    expect offers(sam, path) == "bob accepted" and tally(bob) == 490
+    expect skips(stu) == "ann out_of_turn" and owed(stu) == "ann 480"
+    expect bob.decline(path) == 200
+    expect offers(sam, path) == "ann lapsed, bob declined" and owed(stu) == ""
+
+    if each(false, true) {
+      expect ann.accept(path) == 200 and tally(ann) == 480 and owed(stu) == ""
+      expect bob.client.post("{path}/accept", "").text_at("error") == "not_open"
+      return
+    }
+
+    expect bob.accept(path) == 200 and tally(bob) == 490 and owed(stu) == "ann 480"
+    expect stu.post("{path}/skips/{ann.id}/settle", `{"note":"paid"}`).status() == 200
+    expect owed(stu) == ""
+  })
+}
+
+test "a debt outlasts an offer that lapses at once, until that's taken" {
+  with_plant((office, sam) => {
+    stu = add_person(office, "stu", ["steward"]).client
+    (dee, ann) = (with_yes(office, "dee", 0), add_worker(office, "ann", 10, cap: 1200))
+    (bob, cyd) = (with_yes(office, "bob", 20), with_yes(office, "cyd", 30))
+    path = post(sam, hours(6, 8, 16), "[{picking(bob, places: 2)}]", short_notice)
+    expect offers(sam, path) == "bob accepted, dee accepted" and owed(stu) == "ann 480"
+
+    expect dee.decline(path) == 200 and tally(cyd) == 510
+    expect offers(sam, path) == "ann lapsed, bob accepted, cyd accepted, dee declined"
+    expect owed(stu) == "ann 480"
+
+    expect cyd.decline(path) == 200 and ann.accept(path) == 200
+    expect tally(ann) == 490 and owed(stu) == ""
+    expect ann.decline(path) == 200 and owed(stu) == ""
+  })
+}
+
+test "someone who could have had a pick's place is owed the hours, if they had no time to answer" {
+  with_plant((office, sam) => {
+    stu = add_person(office, "stu", ["steward"]).client
+    _ = add_worker(office, "ann", 0, cap: 1200)
+    _ = add_worker(office, "eve", 5, stations: ["paint"], cap: 1200)
+    (_, cyd) = (with_yes(office, "bob", 10), with_yes(office, "cyd", 20))
+    stations = `[PICK,{"station":"paint"}]`.replace("PICK", picking(cyd, places: 2))
+    has_time = each(false, true)
+    path = post(sam, hours(6, 8, 16), stations, if has_time { "" } else { short_notice })
+    if has_time { wait(61m) }
+
+    expect offers(sam, path) == "ann lapsed, bob accepted, cyd accepted, eve lapsed"
+    if has_time {
+      expect skips(stu) == "ann no_answer, bob out_of_turn, eve no_answer" and owed(stu) == ""
+    } else {
+      expect skips(stu) == "ann out_of_turn, eve no_answer" and owed(stu) == "ann 480"
+    }
   })
 }
