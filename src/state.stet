@@ -330,9 +330,19 @@ spec fn State.is_owed_for(self, key: (Text, Text), skip: Skip, pick: Text) -> Bo
   skip.reason is :out_of_turn(picks)
     and picks.has(pick)
     and skip.settlement is none
-    and @offers.row(key)?.status is none | some(:withdrawn)
+    and not had_a_chance(@offers.row(key))
     and @offers.row((key.0, pick))
       is some(Offer { is_pick: true, status: :accepted | :recorded(_), .. })
+}
+
+// Their offer stands, and they've answered it or been given some time to.
+spec fn had_a_chance(own: Offer?) -> Bool {
+  offer = own else return false
+  match offer.status {
+    :withdrawn => false
+    :lapsed => offer.answer_by != offer.offered_at
+    else => true
+  }
 }
 
 pub fn State.may_work(self, key: (Text, Text), offer: Offer) -> Bool {

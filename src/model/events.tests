@@ -136,9 +136,12 @@ fn Plant.post_needs(edit self, edit rng: Rng, id: Str, hours: Span, needs: [Need
   crew = if rng.below(5) == 0 { some(one_of(edit rng, Crew.all)) } else { none }
   has_sheets = @model.members.any((_, member) => not member.signups.is_empty())
   answer_minutes: AnswerMinutes = if has_sheets and rng.below(3) == 0 { 0 } else { 600 }
-  posting = Posting { hours, needs, crew, answer_minutes, shifts, posted_by: "sam" }
+  @post_as(id, Posting { hours, needs, crew, answer_minutes, shifts, posted_by: "sam" })
+}
+
+fn Plant.post_as(edit self, id: Str, posting: Posting) {
   @model.postings[id] = posting
-  is_allowed = needs.all(need => need.picks.all(pick => {
+  is_allowed = posting.needs.all(need => need.picks.all(pick => {
     @model.is_eligible(pick, id, need.station) and @model.takes_a_place(pick, id)
   }))
 
@@ -376,6 +379,87 @@ test "the service agrees with the model however qualifications overlap" {
     }
 
     if rng.below(3) == 0 { plant.ask_late(edit rng) }
+    plant.catch_up()
+    plant.check()
+  }
+}
+
+// ## What must never happen
+// The model checks each step of these too, but what they expect doesn't come from it.
+
+// A plant whose workers are in line in the order of their names, and can all work on Sunday.
+fn sunday_plant(edit rng: Rng, size: Int) -> Plant {
+  var plant = Plant { now: 1440 * (spring - 5) }
+  plant.start()
+  for number in 0..size {
+    terms = Terms { ..any_terms(edit rng), cap_minutes: 1200, rest_minutes: 660 }
+    plant.enroll("worker {number}", :day, terms, number)
+  }
+
+  plant
+}
+
+const sunday_noon = spring * 1440 + 12 * 60
+
+fn Plant.say_yes(edit self, name: Str) {
+  @sign_up(name, [Signup { hours: span(spring * 1440, (spring + 2) * 1440), answer: :yes(none) }])
+}
+
+fn Plant.post_for_plant(edit self, id: Str, hours: Span, needs: [Need], minutes: AnswerMinutes) {
+  shifts = @state.shifts_near(hours)
+  @post_as(id, Posting {
+    hours,
+    needs,
+    crew: none,
+    answer_minutes: minutes,
+    shifts,
+    posted_by: "sam",
+  })
+}
+
+fn Plant.can_do(self, name: Str, station: Station) -> Bool {
+  @state.worker(name).terms.stations.has(station)
+}
+
+test "whoever had no time to answer is owed for a pick behind them, until they take the hours" {
+  var rng = random.new(each(0..100)), plant = sunday_plant(edit rng, 7)
+  line = plant.model.line()
+  var needs = stations.map(station => Need { station, places: 1 + rng.below(3) })
+  var silent = List<Text>()
+  for name in line {
+    if rng.below(2) == 0 {
+      silent.push(name)
+      continue
+    }
+
+    plant.say_yes(name)
+    edit need = needs[rng.below(needs.size)]
+    if plant.can_do(name, need.station) and need.picks.size < need.places and rng.below(2) == 0 {
+      need.picks.push(name)
+    }
+  }
+
+  plant.post_for_plant("p", span(sunday_noon, sunday_noon + 240), needs, 0)
+  for _ in 0..20 {
+    for name in silent {
+      is_jumped = needs.any(
+        need => plant.can_do(name, need.station) and need.picks.any(pick => {
+          name < pick and plant.state.offer(("p", pick)).status == :accepted
+        })
+      )
+
+      key = (Text("p"), name)
+      if is_jumped {
+        expect plant.state.minutes_owed(key, plant.state.skip(key)) == 240
+      }
+    }
+
+    name = one_of(edit rng, line)
+    if rng.below(2) == 0 { plant.decline("p", name) } else { plant.accept("p", name) }
+    if plant.state.offers.get(("p", name))?.status == some(:accepted) {
+      silent.retain(other => other != name)
+    }
+
     plant.catch_up()
     plant.check()
   }

@@ -135,7 +135,8 @@ fn Plant.chosen_from(self, line: [Text], id: Text, vacant: [Station]) -> List<Te
 }
 
 // Someone without an offer is listed exactly when one of their stations goes to someone behind
-// them, or a pick is behind them and they'd have had an offer if the posting had no picks.
+// them, or a pick is behind them and they'd have had an offer if the posting had no picks. Someone
+// whose offer is about to lapse is listed here if a new pick behind them has one of their stations.
 fn Plant.list_passed_over(edit self, id: Text, offered: [Text]) {
   (line, crew) = (@model.line(), @model.postings[id].crew)
   needs = @model.postings[id].needs
@@ -145,12 +146,15 @@ fn Plant.list_passed_over(edit self, id: Text, offered: [Text]) {
   for position, name in line {
     member = @model.members[name]
     is_in_line = not @model.has_offer(id, name) and (crew is none or crew == member.crew())
+    is_lapsing = offered.has(name) and @model.first_status(name, id) == :lapsed
     gone_to = line[position + 1..].filter(other => {
-      (offered.has(other) and member.terms.stations.has(@model.offers[(id, other)].station))
-        or (new_picks.has(other) and due.has(name))
+      has_their_station =
+        offered.has(other) and member.terms.stations.has(@model.offers[(id, other)].station)
+      if is_lapsing { return has_their_station and new_picks.has(other) }
+      is_in_line and (has_their_station or (new_picks.has(other) and due.has(name)))
     })
 
-    if not is_in_line or gone_to.is_empty() or @model.skips.has((id, name)) { continue }
+    if gone_to.is_empty() or @model.skips.has((id, name)) { continue }
 
     // The service may name any of their stations that went past them, or else any that's posted.
     skip = @state.skips.get((id, name)) else panic("someone was passed over, and isn't listed")

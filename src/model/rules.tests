@@ -359,7 +359,10 @@ pub fn Model.withdraw_unworkable(edit self, name: Str, now: Int) {
 pub fn Model.minutes_owed(self, id: Text, name: Text) -> Int {
   skip = @skips.get((id, name)) else return 0
   :out_of_turn(picks) = skip.reason else return 0
-  is_owed = skip.settlement is none and not @has_offer(id, name) and picks.any(pick => {
+  had_no_time = @postings[id].answer_minutes == 0 and @offer(id, name)?.status == some(:lapsed)
+  if @has_offer(id, name) and not had_no_time { return 0 }
+
+  is_owed = skip.settlement is none and picks.any(pick => {
     @offer(id, pick) is some(Offer { is_pick: true, status: :accepted | :recorded(_), .. })
   })
 
