@@ -25,6 +25,7 @@
 11. Nobody records their own timesheet or settles their own debt.
 12. A sign-up never charges me for declining a minute that I already stand charged for declining.
 13. However often I change my mind, I'm charged only once for a posting's hours.
+14. An offer that I had no time to answer never costs me the hours I'm owed, unless I take it.
 
 ## Taking a vacant place late
 - Until the hours begin, a worker can accept their own lapsed or declined offer, even one that they
@@ -49,6 +50,8 @@
   once. One that a no covers is declined and charged at once. These count as any other answers do, and
   the charge is `by` the worker.
 - With `answer_minutes` 0, an offer that nothing covers lapses at once, and is listed as `no_answer`.
+  But if that's as the hours are posted, and the worker is ahead of a pick and qualified for that pick's
+  station, they're `out_of_turn`, for just those picks.
 - An offer that's declined or lapses at once is the worker's turn, but takes up no place. It's made when
   they and those ahead who took places could all be seated, and names a station where they'd have
   fitted. It counts as an offer for the stewards' list: it passes over the ineligible workers ahead of
@@ -62,8 +65,9 @@
   the tallies before the pick is charged.
 - Someone who would be `out_of_turn`, but whose no covers the posting, is listed as `said_no`, with no
   charge and nothing owed. If a place comes to them later, their no declines it as usual.
-- With `answer_minutes` 0, someone with no sign-up who is ahead of a pick is `out_of_turn` and is owed
-  the hours, though their own offer would have lapsed.
+- With `answer_minutes` 0, someone with no sign-up who is ahead of a pick is owed the hours, though their
+  own offer has lapsed at once, or would have. Taking it late ends the debt, even if they then back out.
+  So does an offer that their own yes or no answers.
 
 ## Other rules
 - Overtime is shared across the plant, unless the posting names a crew. There is one crew for each of
@@ -106,8 +110,9 @@
   empty crew. A transfer to an empty crew keeps their tally. Tallies are never reset.
 - A transfer takes effect at once. A later refund or correction goes to the tally that was charged.
 - A pick has to be eligible. The hours are owed only while a pick has accepted them, and not to
-  someone who then gets an offer of that posting. They're owed again if that's withdrawn, even after
-  they declined it, since a withdrawn offer isn't a turn. Settling a debt doesn't change a tally.
+  someone who then gets an offer of that posting, unless it lapses at once. They're owed again if it's
+  withdrawn, even after they declined it, since a withdrawn offer isn't a turn. Settling a debt doesn't
+  change a tally.
 - Whether someone was eligible for a pick's hours is judged when the pick is made. So someone kept from
   them by an open offer is listed with nothing owed, and a debt survives later leave.
 - The stewards' list is kept for ever, as their evidence. `?owed=true` answers in under a second behind

@@ -66,7 +66,7 @@ pub spec fn charges_no_minute_twice(before: State, after: State) -> Bool {
   }
 }
 
-// Everyone who is passed over or lapses is on the stewards' list, and it changes in no other way.
+// Everyone who is passed over is on the stewards' list, and it changes in no other way.
 pub spec fn lists_just_the_passed_over(
   before: State,
   after: State,
@@ -80,18 +80,46 @@ pub spec fn lists_just_the_passed_over(
       after.skips.row(key) is some(skip)
         and is_reason_for(skip.reason, standing(before, id, posting, key.1))
     } else {
-      is_listed_if_lapsed(before, after, key)
+      after.skips.row(key) == before.skips.row(key)
     }
   }
 }
 
-pub spec fn is_listed_if_lapsed(before: State, after: State, key: (Text, Text)) -> Bool {
-  has_lapsed = after.offers.row(key)?.status is some(:lapsed)
-    and after.offers.row(key) != before.offers.row(key)
-  if before.skips.row(key) is none and has_lapsed {
-    after.skips.row(key)?.reason is some(:no_answer)
-  } else {
-    after.skips.row(key) == before.skips.row(key)
+// `offered` has just those whose offers of the posting have changed.
+pub spec fn are_newly_offered(before: State, after: State, id: Str, offered: [Text]) -> Bool {
+  every worker: Text {
+    offered.has(worker) == (after.offers.row((id, worker)) != before.offers.row((id, worker)))
+  }
+}
+
+// `skip` is the row that `key` should have once the offers that lapsed at once are accounted for.
+// It names just the picks who jumped the worker at their own stations, or else is `no_answer`.
+pub spec fn is_listed_if_lapsed(
+  before: State,
+  id: Str,
+  offered: [Text],
+  needs: [Need],
+  key: (Text, Text),
+  skip: Skip?,
+) -> Bool {
+  (posting_id, worker) = key
+  has_lapsed =
+    posting_id == id and offered.has(worker) and before.offers.row(key)?.status is some(:lapsed)
+  if before.skips.row(key) is not none or not has_lapsed { return skip == before.skips.row(key) }
+
+  listed = skip else return false
+  if not any pick: Text { has_jumped(before, needs, pick, worker) } {
+    return listed.reason is :no_answer
+  }
+
+  :out_of_turn(picks) = listed.reason else return false
+  listed.settlement is none
+    and every pick: Text { picks.has(pick) == has_jumped(before, needs, pick, worker) }
+}
+
+pub spec fn has_jumped(state: State, needs: [Need], pick: Text, worker: Text) -> Bool {
+  lines.outranks(state, worker, pick) and any need in needs {
+    need.picks.has(pick) and state.is_qualified(worker, need.station)
   }
 }
 
@@ -275,10 +303,8 @@ spec fn is_skipped(
   }
 }
 
-// `saved` is the state once the offers are saved, and before those passed over are listed.
 pub proof fn follows(
   before: State,
-  saved: State,
   after: State,
   id: Str,
   posting: Posting,
@@ -287,13 +313,12 @@ pub proof fn follows(
   line: [Candidate],
   chosen: Turns,
 ) {
-  require identical(after.workers, before.workers), identical(after.offers, saved.offers)
+  require identical(after.workers, before.workers)
   require is_line(before, id, posting, needs, line), places.size == needs.size
   require turns.are_seated(chosen.seats, places, line), turns.are_unseated(chosen, places, line)
   require turns.are_fair(before, id, posting, places, line, chosen)
   require are_saved(before, after, id, posting, needs, line, chosen.seats + chosen.unseated)
-  require every key: (Text, Text) { is_listed_if_lapsed(before, saved, key) }
-  require are_listed(saved, after, id, line, chosen.seats + chosen.unseated, chosen.barred)
+  require are_listed(before, after, id, line, chosen.seats + chosen.unseated, chosen.barred)
   claim goes_in_turn(before, after, id, posting)
   claim lists_just_the_passed_over(before, after, id, posting)
   claim every at, need in needs {

@@ -62,6 +62,9 @@ pub fn Offer.is_answered(self) -> Bool { @status is :declined or @is_taken() }
 pub fn Offer.is_unanswered(self) -> Bool { @status is :open | :lapsed }
 pub fn Offer.holds_place(self) -> Bool { @status is :open or @is_taken() }
 
+// It lapsed as it was made, and hasn't been taken since.
+pub fn Offer.lapsed_at_once(self) -> Bool { @status is :lapsed and @answer_by == @offered_at }
+
 pub fn Offer.is_to_come(self, now: Moment) -> Bool {
   @status is :open | :accepted and now < spans.moment_of(@hours.start)
 }
@@ -86,7 +89,7 @@ pub fn Offer.can_follow(self, earlier: Offer?) -> Bool {
 
 fn Offer.can_begin(self) -> Bool {
   if @by_signup { return @status is :accepted | :declined }
-  @status is :open or (@status is :lapsed and @answer_by == @offered_at)
+  @status is :open or @lapsed_at_once()
 }
 
 table leads_to(from: Status, to: Status) -> Bool {

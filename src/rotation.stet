@@ -2,8 +2,8 @@
 import error
 import server/saved_state { Tx }
 import ./fairness {
-  asks_someone, charges_no_minute_twice, goes_in_turn, is_listed_for_picks, is_picked_over,
-  keeps_skips, lists_just_the_passed_over, only_makes_offers,
+  are_newly_offered, asks_someone, charges_no_minute_twice, goes_in_turn, is_listed_for_picks,
+  is_picked_over, keeps_skips, lists_just_the_passed_over, only_makes_offers,
 }
 import ./ledger
 import ./lines { Candidate, is_line, line_for }
@@ -30,6 +30,7 @@ pub fn post(edit state: State, edit tx: Tx, id: Str, posting: Posting) {
   offer_to_picks(edit state, tx.now, id, posting)
   others = make_offers(edit state, tx.now, id)
   record_out_of_turn(edit state, tx.now, id, posting, due)
+  list_lapsed(edit state, tx.now, id, others, picked_for: posting.needs)
 
   // This comes last, since a pick who is charged would seem to have jumped more of the line.
   ledger.charge_new_offers(edit state, edit tx, id, picks + others)
@@ -37,11 +38,14 @@ pub fn post(edit state: State, edit tx: Tx, id: Str, posting: Posting) {
 
 pub fn fill(edit state: State, edit tx: Tx, id: Str) {
   offered = make_offers(edit state, tx.now, id)
+  list_lapsed(edit state, tx.now, id, offered, picked_for: [])
   ledger.charge_new_offers(edit state, edit tx, id, offered)
 }
 
-// Returns those who have new offers, which still have to be charged. No tally moves until then.
+// Returns those who have new offers, which still have to be charged, or listed if they've lapsed.
+// No tally moves until then.
 fn make_offers(edit state: State, now: Moment, id: Str) -> List<Text> {
+  claim are_newly_offered(old state, state, id, result)
   claim keeps_skips(old state, state) and only_makes_offers(old state, state)
   claim if (old state).has_short_offers() { charges_no_minute_twice(old state, state) }
   claim if (old state).has_short_offers() and state.postings.row(id) is some(posted) {
@@ -86,6 +90,7 @@ fn offer_places(
   posting: Posting,
   needs: [Need],
 ) -> List<Text> {
+  claim are_newly_offered(old state, state, id, result)
   claim keeps_skips(old state, state) and only_makes_offers(old state, state)
   claim if (old state).has_short_offers() {
     goes_in_turn(old state, state, id, posting)
@@ -98,11 +103,10 @@ fn offer_places(
   chosen = turns.choose(state, id, posting, needs, places, line)
   offered = chosen.offered()
   save_offers(edit state, now, id, posting, needs, line, offered)
-  spec saved = state
   list_passed_over(edit state, now, id, needs, line, offered, chosen.barred)
   proof {
     if (old state).has_short_offers() {
-      fairness.follows(old state, saved, state, id, posting, needs, places, line, chosen)
+      fairness.follows(old state, state, id, posting, needs, places, line, chosen)
     }
   }
 
@@ -122,7 +126,6 @@ fn save_offers(
   proved require every seat in seats { seat.station < needs.size }
   claim fairness.are_saved(old state, state, id, posting, needs, line, seats)
   claim only_makes_offers(old state, state)
-  claim every key: (Text, Text) { fairness.is_listed_if_lapsed(old state, state, key) }
 
   made = seats.map(
     seat => new_offer(state, now, posting, line[seat.who].id, needs[seat.station].station)
@@ -130,11 +133,7 @@ fn save_offers(
   for at, offer in made {
     invariant fairness.are_saved(old state, state, id, posting, needs, line, seats[..at])
 
-    worker = line[seats[at].who].id
-    state.offers.put((id, worker), offer)
-    if offer.status is :lapsed {
-      record_skip(edit state, now, id, worker, offer.station, :no_answer)
-    }
+    state.offers.put((id, line[seats[at].who].id), offer)
   }
 }
 
@@ -194,6 +193,29 @@ fn new_offer(state: State, now: Moment, posting: Posting, worker: Text, station:
   status = state.first_status(worker, posting)
   if status is :open { return offer }
   Offer { ..offer, status, by_signup: status is not :lapsed, stint: state.worker(worker).stint() }
+}
+
+// Lists those of the `offered` whose offers lapsed at once. That was no chance to work, so it
+// doesn't make up for a pick who jumped them. `picked_for` is empty unless picks are being made.
+fn list_lapsed(edit state: State, now: Moment, id: Str, offered: [Text], picked_for: [Need]) {
+  claim keeps_skips(old state, state)
+  claim every key: (Text, Text) {
+    fairness.is_listed_if_lapsed(old state, id, offered, picked_for, key, state.skips.row(key))
+  }
+
+  picks = picks_of(state, picked_for)
+  for worker in offered {
+    offer = state.offer((id, worker))
+    if offer.status is not :lapsed { continue }
+
+    behind = picks_behind(state, worker, picked_for, picks)
+    if behind.first() is some(first) {
+      reason = Reason.out_of_turn(behind.map(pick => pick.id))
+      record_skip(edit state, now, id, worker, picked_for[first.at].station, reason)
+    } else {
+      record_skip(edit state, now, id, worker, offer.station, :no_answer)
+    }
+  }
 }
 
 // A worker is listed once for each posting, with the first reason that they were skipped.
@@ -339,6 +361,14 @@ fn picks_of(state: State, needs: [Need]) -> List<Pick> {
   }
 
   picks
+}
+
+// The picks who are behind a worker, at stations that the worker is qualified for.
+fn picks_behind(state: State, worker: Text, needs: [Need], picks: [Pick]) -> List<Pick> {
+  if picks.is_empty() { return [] }  // A worker's row is slow to read.
+
+  (stations, rank) = (state.worker(worker).terms.stations, state.rank(worker))
+  picks.filter(pick => stations.has(needs[pick.at].station) and rank < pick.rank)
 }
 
 spec fn is_pick(state: State, needs: [Need], pick: Pick) -> Bool {

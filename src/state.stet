@@ -307,7 +307,7 @@ pub fn State.has_had_turn(self, posting_id: Str, worker_id: Str) -> Bool {
 }
 
 // A posting's hours are owed to someone who was skipped for a pick, once that pick has taken them.
-// Nothing is owed if they came to have their own turn after all.
+// Nothing is owed if they came to have their own turn after all, unless it gave no time to answer.
 pub fn State.minutes_owed(self, key: (Text, Text), skip: Skip) -> Int {
   claim (result != 0) == any pick: Text { @is_owed_for(key, skip, pick) }
   claim result == 0 or any pick: Text {
@@ -318,7 +318,8 @@ pub fn State.minutes_owed(self, key: (Text, Text), skip: Skip) -> Int {
 
   (posting_id, worker_id) = key
   :out_of_turn(picks) = skip.reason else return 0
-  if skip.settlement is not none or @has_had_turn(posting_id, worker_id) { return 0 }
+  if skip.settlement is not none { return 0 }
+  if @has_had_turn(posting_id, worker_id) and not @offer(key).lapsed_at_once() { return 0 }
 
   taken = picks
     .map(pick => @offer((posting_id, pick)))
