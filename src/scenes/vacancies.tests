@@ -71,15 +71,80 @@ test "a place that an open or accepted offer holds isn't vacant" {
   })
 }
 
-test "only a vacant place at the offer's own station can be taken" {
+const weld_and_paint = `[{"station":"weld"},{"station":"paint"}]`
+
+fn station(worker: User) -> Text {
+  worker.client.get("/workers/{worker.id}/offers").text_at("items.0.station")
+}
+
+test "once their own station is full, a late taker gets another that they're qualified for" {
+  with_plant((office, sam) => {
+    both: List<Text> = ["weld", "paint"]
+    (ann, bob) = (worker(office, "ann", 0, both), worker(office, "bob", 10, both))
+    (cyd, dee) = (worker(office, "cyd", 20, both), worker(office, "dee", 30))
+    path = post(sam, hours(6, 8, 16), weld_and_paint, short_notice)
+    expect offers(sam, path) == "ann lapsed, bob lapsed, cyd lapsed, dee lapsed"
+    expect [ann, bob, cyd, dee].map(station) == ["weld", "weld", "weld", "weld"]
+    expect ask(ann, path) == "accepted weld 480 false" and ask(dee, path) == "409 not_open"
+    expect ask(bob, path) == "accepted paint 480 false" and ask(cyd, path) == "409 not_open"
+
+    for _ in 0..2 {
+      expect offers(sam, path) == "ann accepted, bob accepted, cyd lapsed, dee lapsed"
+      expect [ann, bob, cyd, dee].map(station) == ["weld", "paint", "weld", "weld"]
+      expect [ann, bob, cyd, dee].map(tally) == [480, 490, 20, 30]
+      expect [0, 1].all(at => sam.get(path).int_at("stations.{at}.vacant") == 0)
+      power_loss()
+      start([])
+    }
+  })
+}
+
+test "another station is charged once and moves nobody, and isn't for a pick or the ineligible" {
   with_plant((office, sam) => {
     (ann, bob) = (worker(office, "ann", 0, ["weld", "paint"]), worker(office, "bob", 10, ["paint"]))
-    _ = worker(office, "cyd", 20)
-    path = post(sam, hours(6, 8, 16), `[{"station":"weld"},{"station":"paint"}]`)
+    cyd = worker(office, "cyd", 20)
+    (is_pick, cap) = each((false, 1200), (false, 0), (true, 1200))
+    picks = if is_pick { `"weld","picks":["ID"]`.replace("ID", ann.id) } else { `"weld"` }
+    path = post(sam, hours(6, 8, 16), weld_and_paint.replace(`"weld"`, picks))
     expect ann.decline(path) == 200 and bob.decline(path) == 200
     expect offers(sam, path) == "ann declined, bob declined, cyd open"
-    expect ask(ann, path) == "409 not_open" and ask(bob, path) == "accepted paint 480 false"
-    expect [ann, bob].map(tally) == [480, 490]
+    set_terms(office, ann, json.object().put("cap_minutes", cap).finish())
+
+    if is_pick or cap == 0 {
+      expect ask(ann, path) == if is_pick { "409 not_open" } else { "409 not_eligible" }
+      expect station(ann) == "weld" and ask(bob, path) == "accepted paint 480 false"
+    } else {
+      expect ask(ann, path) == "accepted paint 480 false" and ask(bob, path) == "409 not_open"
+      expect offers(sam, path) == "ann accepted, bob declined, cyd open"
+    }
+
+    expect station(cyd) == "weld" and charges(ann) == [480] and tally(bob) == 490
+  })
+}
+
+test "a late taker's own station comes first, and then the posting's order" {
+  with_plant((office, sam) => {
+    ann = worker(office, "ann", 0, ["weld"])
+    stations = `[{"station":"trim"},{"station":"paint"},{"station":"weld"}]`
+    path = post(sam, hours(6, 8, 16), stations, short_notice)
+    (qualified, reply) = each(
+      (`["trim","paint","weld"]`, "accepted weld 480 false"),
+      (`["paint","trim"]`, "accepted trim 480 false"),
+      (`["paint"]`, "accepted paint 480 false"),
+      (`["press"]`, "409 not_eligible"),
+    )
+    set_terms(office, ann, "\{\"stations\":{qualified}}")
+    expect ask(ann, path) == reply
+  })
+}
+
+test "of three who ask for two stations at the same moment, two get one each" {
+  with_plant((office, sam) => {
+    crew = ["ann", "bob", "cyd"].map(name => worker(office, name, 0, ["weld", "paint"]))
+    path = post(sam, hours(6, 8, 16), weld_and_paint, short_notice)
+    replies = simulate(only: [], () => tasks.map_index(3, i => ask(crew[i], path)))
+    expect replies.sorted()
+      == ["409 not_open", "accepted paint 480 false", "accepted weld 480 false"]
   })
 }
 
