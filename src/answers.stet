@@ -4,11 +4,12 @@ import server/saved_state { Tx }
 import ./eligibility
 import ./ledger
 import ./offers { Offer }
-import ./postings { Posting }
+import ./postings { Need, Posting }
 import ./rotation
 import ./spans { Minute, day, minute_of, moment_of }
 import ./state { State }
 import ./timetable { Shift, Timetable }
+import ./workers { Station }
 
 // A worker who has declined, or let their offer lapse, can still take a place that's vacant until
 // the hours begin.
@@ -23,7 +24,12 @@ pub fn accept(edit state: State, edit tx: Tx, posting: Str) {
   claim if succeeds and (old state).offers.row(key) is some(was) {
     state.offers.differs_only_at((old state).offers, key)
       and state.offers.row(key) is some(taken)
-      and taken == Offer { ..was, status: :accepted, stint: taken.stint }
+      and taken == Offer { ..was, status: :accepted, station: taken.station, stint: taken.stint }
+      and if was.status is :open {
+        taken.station == was.station
+      } else {
+        is_station_due(old state, key, was, taken.station)
+      }
   }
 
   // Taking back a decline is free, and leaves any refund due to the tally that was charged.
@@ -51,13 +57,33 @@ pub fn accept(edit state: State, edit tx: Tx, posting: Str) {
 spec fn may_take_late(state: State, now: Moment, key: (Text, Text), offer: Offer) -> Bool {
   (id, worker) = key
   posting = state.postings.row(id) else return false
-  holders = state.offers.rows_with(it => it.place, (id, offer.station)).size()
   offer.status is :declined | :lapsed
     and offer.hours == posting.hours
     and now < moment_of(posting.hours.start)
-    and (any need in posting.needs { need.station == offer.station and holders < need.places })
-    and state.is_qualified(worker, offer.station)
+    and (any need in posting.needs { could_fill(state, key, offer, need) })
     and state.is_available(worker, id, posting)
+}
+
+// It has a vacant place, the worker is qualified for it, and a pick was picked for it.
+spec fn could_fill(state: State, key: (Text, Text), offer: Offer, need: Need) -> Bool {
+  (id, worker) = key
+  state.offers.rows_with(it => it.place, (id, need.station)).size() < need.places
+    and state.is_qualified(worker, need.station)
+    and (not offer.is_pick or need.station == offer.station)
+}
+
+// Of the stations that they could fill, it's their own, or failing that the first.
+spec fn is_station_due(state: State, key: (Text, Text), offer: Offer, station: Station) -> Bool {
+  needs = state.postings.row(key.0)?.needs else return false
+  if any need in needs { need.station == offer.station and could_fill(state, key, offer, need) } {
+    return station == offer.station
+  }
+
+  any at in 0..needs.size {
+    needs[at].station == station
+      and could_fill(state, key, offer, needs[at])
+      and every earlier in 0..at { not could_fill(state, key, offer, needs[earlier]) }
+  }
 }
 
 // The worker's present tally has risen by `minutes`, and no other has moved.

@@ -464,3 +464,36 @@ test "whoever had no time to answer is owed for a pick behind them, until they t
     plant.check()
   }
 }
+
+test "once everyone has asked late, a station is only empty if all who could work it have places" {
+  var rng = random.new(each(0..100)), plant = sunday_plant(edit rng, 2 + rng.below(5))
+  var needs = stations.map(station => Need { station, places: 1 + rng.below(3) })
+  rng.shuffle(edit needs)
+  plant.post_for_plant("p", span(sunday_noon, sunday_noon + 240), needs, each(0, 60))
+
+  // They all pass it up, and some are then trained for other stations.
+  var line = plant.model.line()
+  while plant.model.offers.any((_, offer) => offer.status == :open) {
+    if rng.below(4) == 0 { plant.now += 61 } else { plant.decline("p", one_of(edit rng, line)) }
+    plant.catch_up()
+  }
+
+  rng.shuffle(edit line)
+  for name in line {
+    terms = Terms { ..plant.state.worker(name).terms, stations: any_terms(edit rng).stations }
+    if rng.below(3) == 0 { plant.set_terms(name, terms) }
+    plant.accept("p", name)
+    plant.check()
+  }
+
+  for name in line {
+    offer = plant.state.offer(("p", name))
+    if offer.status == :accepted {
+      expect plant.can_do(name, offer.station)
+    } else {
+      expect needs.all(need => {
+        plant.state.vacant_places("p", need) == 0 or not plant.can_do(name, need.station)
+      })
+    }
+  }
+}

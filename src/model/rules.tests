@@ -251,18 +251,24 @@ pub fn Model.set_status(edit self, id: Str, name: Str, status: Status) {
 
 pub fn Model.answer(edit self, id: Str, name: Str, answer: Status, now: Moment) -> Bool {
   offer = @offer(id, name) else return false
+  var station = offer.station
   is_allowed = match offer.status {
     :open => now < offer.answer_by
     :accepted => answer == :declined and now < calendar.moment(offer.hours.start)
-    :declined | :lapsed => answer == :accepted
-      and now < calendar.moment(offer.hours.start)
-      and @has_vacancy(id, offer.station)
-      and @is_eligible(name, id, offer.station)
+    :declined | :lapsed => {
+      var choices: List<Station> = [offer.station]
+      if not offer.is_pick { choices += @postings[id].needs.map(need => need.station) }
+      station = choices.first_where(it => @has_vacancy(id, it) and @is_eligible(name, id, it))
+        else return false
+      answer == :accepted and now < calendar.moment(offer.hours.start)
+    }
     else => false
   }
 
-  if is_allowed { @set_status(id, name, answer) }
-  is_allowed
+  if not is_allowed { return false }
+  @set_status(id, name, answer)
+  @offers[(Text(id), Text(name))].station = station
+  true
 }
 
 pub fn Model.cancel(edit self, id: Str, now: Int) -> Bool {
