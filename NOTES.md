@@ -8,7 +8,7 @@
 
 ## Rules that must always hold
 1. Nobody is offered a station that they aren't qualified for, or hours that would break their cap or
-   their rest between shifts. Nor can they take such a place late.
+   their rest between shifts. Nor can they take such a station or such hours late.
 2. A worker is never charged for an offer they weren't eligible to accept.
 3. Each tally equals its starting value plus the recorded charges, to the minute, and no charge is
    ever edited or removed.
@@ -29,10 +29,14 @@
 
 ## Taking a vacant place late
 - Until the hours begin, a worker can accept their own lapsed or declined offer, even one that they
-  backed out of, if its station has a place that no open or accepted offer holds. Whoever asks first
-  gets it. Otherwise they get 409 `not_open`, as they do for a withdrawn or canceled offer.
+  backed out of, if there's a place that no open or accepted offer holds. Whoever asks first gets it.
+- They get their offer's station if it's vacant and they're qualified for it. Otherwise they get the
+  first such station in the posting's order, and their offer then names it. A pick can only have their
+  own station, and nobody else's offer moves.
 - They have to be eligible when they ask, as for a new offer, so their other open offers count against
-  their cap and rest. If the place is vacant but they aren't eligible, they get 409 `not_eligible`.
+  their cap and rest. If there's such a station but they aren't eligible, they get 409 `not_eligible`,
+  as they do if the only place for them is at their own, and they're no longer qualified for it.
+  Otherwise the refusal is 409 `not_open`, as it is for a withdrawn or canceled offer.
 - A lapsed offer is charged to their present tally. A declined one stays charged to the tally that it
   was, and its charge still reads `declined`.
 - It's an answer by hand, so their sign-ups have no say in it, and `by_signup` stays as it was.

@@ -44,13 +44,18 @@ pub fn accept(edit state: State, edit tx: Tx, posting: Str) {
   }
 
   worker = tx.user_id
-  offer = error.found(state.offers.get((posting, worker)))
+  var offer = error.found(state.offers.get((posting, worker)))
+  if offer.is_passed_up() {
+    offer.station = late_station(state, (posting, worker), offer)
+  }
+
   if can_take_late(state, tx.now, posting, offer) {
     require_eligible(state, (posting, worker), offer)
   } else {
     require_answerable(state, tx.now, (posting, worker))
   }
 
+  state.offers.put((posting, worker), offer)
   ledger.set_status(edit state, edit tx, posting, worker, :accepted)
 }
 
@@ -75,7 +80,9 @@ spec fn could_fill(state: State, key: (Text, Text), offer: Offer, need: Need) ->
 // Of the stations that they could fill, it's their own, or failing that the first.
 spec fn is_station_due(state: State, key: (Text, Text), offer: Offer, station: Station) -> Bool {
   needs = state.postings.row(key.0)?.needs else return false
-  if any need in needs { need.station == offer.station and could_fill(state, key, offer, need) } {
+  if any need in needs {
+    need.station == offer.station and could_fill(state, key, offer, need)
+  } {
     return station == offer.station
   }
 
@@ -207,6 +214,21 @@ pub fn refund_declines_on_leave(edit state: State, edit tx: Tx, worker: Str) {
       ledger.set_status(edit state, edit tx, posting, worker, :withdrawn)
     }
   }
+}
+
+// A vacant station that the worker is qualified for: their offer's, or else the posting's first. If
+// there's none it's their offer's, and they're refused for that one.
+fn late_station(state: State, key: (Text, Text), offer: Offer) -> Station {
+  if offer.is_pick { return offer.station }
+
+  (posting, worker) = key
+  qualified = state.worker(worker).terms.stations
+  free = state.posting(posting).needs.filter(need => {
+    qualified.has(need.station) and state.vacant_places(posting, need) > 0
+  })
+
+  if free.any(need => need.station == offer.station) { return offer.station }
+  free.first()?.station else offer.station
 }
 
 fn can_take_late(state: State, now: Moment, posting: Str, offer: Offer) -> Bool {

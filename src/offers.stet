@@ -76,12 +76,14 @@ pub fn Offer.is_new(self, earlier: Offer?) -> Bool {
 }
 
 // Whether this may be saved in place of `earlier`. A withdrawn offer can be made again, on new
-// terms.
+// terms. One that's taken late can move to another station, unless it's a pick's.
 pub fn Offer.can_follow(self, earlier: Offer?) -> Bool {
   was = earlier else return @can_begin()
   if @is_new(was) { return was.status is :withdrawn and @can_begin() }
+  may_move = was.is_passed_up() and @status is :accepted and not was.is_pick
   self == Offer {
     ..was,
+    station: if may_move { @station } else { was.station },
     status: @status,
     stint: if was.is_unanswered() { @stint } else { was.stint },
   } and leads_to(was.status, @status)

@@ -29,10 +29,16 @@ fn State.may_work_all(self, worker_id: Str, now: Moment) -> Bool {
   @offers_to_come(worker_id, now).all(((key, offer)) => @may_work(key, offer))
 }
 
-fn State.could_accept(self, key: (Text, Text), offer: Offer, now: Moment) -> Bool {
+fn State.could_accept(
+  self,
+  key: (Text, Text),
+  offer: Offer,
+  station: Station,
+  now: Moment,
+) -> Bool {
   is_in_time = (offer.status is :open and now < offer.answer_by)
     or (offer.is_passed_up() and now < spans.moment_of(offer.hours.start))
-  is_in_time and @may_work(key, offer)
+  is_in_time and @may_work(key, Offer { ..offer, station })
 }
 
 // Whether the worker has a sign-up that gives this answer to these hours.

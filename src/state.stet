@@ -109,12 +109,11 @@ pub State is saved_state.Stored {
 
     // A new offer's eligibility has been tested above.
     charged_if_eligible = offers.all_changes(before.offers, (key, old_offer, new_offer) => {
-      (new_offer?.charge() else 0) <= (old_offer?.charge() else 0)
-        or (new_offer is some(made)
-          and made.is_new(old_offer)
-          and tx.now < spans.moment_of(made.hours.start))
-        or (old_offer is some(offer)
-          and (offer.is_taken() or before.could_accept(key, offer, tx.now)))
+      offer = new_offer else return true
+      offer.charge() <= (old_offer?.charge() else 0)
+        or (offer.is_new(old_offer) and tx.now < spans.moment_of(offer.hours.start))
+        or (old_offer is some(was)
+          and (was.is_taken() or before.could_accept(key, was, offer.station, tx.now)))
     })
 
     tx.guard_rule("nobody is charged for an offer that they couldn't accept", charged_if_eligible)
@@ -122,7 +121,8 @@ pub State is saved_state.Stored {
     // This holds whether or not a tally moves.
     late_if_eligible = offers.all_changes(before.offers, (key, old_offer, new_offer) => {
       (some(was), some(offer)) = (old_offer, new_offer) else return true
-      not (was.is_passed_up() and offer.is_taken()) or after.could_accept(key, was, tx.now)
+      not (was.is_passed_up() and offer.is_taken())
+        or after.could_accept(key, was, offer.station, tx.now)
     })
 
     tx.guard_rule("a place is only taken late if it can still be worked", late_if_eligible)

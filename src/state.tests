@@ -258,6 +258,34 @@ test "a place is only taken late by its worker, while it's vacant and can still 
   expect broken_by("ann", accept, filled, now + 1m).contains("two people")
 }
 
+// Adds a paint place to "p", and gives Ann these stations.
+fn with_paint(take from: State, stations: List<Station>) -> State {
+  _ = from.postings.update("p", p => p.needs.push(Need { station: "paint", places: 1 }))
+  _ = from.workers.update("ann", ann => { ann.terms.stations = stations })
+  from
+}
+
+fn accept_paint(edit state: State, edit tx: Tx) {
+  _ = state.offers.update(("p", "ann"), offer => { offer.station = "paint" })
+  accept(edit state, edit tx)
+}
+
+test "only a late taker who isn't a pick changes station, to a vacant one that they can work" {
+  (from, rule) = each((declined(), "taken late"), (lapsed(), "couldn't accept"))
+  var painter = with_paint(copy from, ["paint"])
+  expect broken_by("ann", accept_paint, copy painter, now + 1m) == ""
+  expect broken_by("ann", accept_paint, with_paint(from, ["weld"]), now + 1m).contains(rule)
+  expect broken_by("ann", accept_paint, with_paint(plant(), ["weld", "paint"]))
+    .contains("keeps its terms")
+
+  var picked = copy painter
+  _ = picked.offers.update(("p", "ann"), offer => { offer.is_pick = true })
+  expect broken_by("ann", accept_paint, picked, now + 1m).contains("keeps its terms")
+
+  painter.offers.put(("p", "bo"), Offer { ..plant().offer(("p", "ann")), station: "paint" })
+  expect broken_by("ann", accept_paint, painter, now + 1m).contains("two people")
+}
+
 fn give_leave(edit state: State, start: Int) {
   _ = state.workers.update("ann", ann => ann.terms.leave.push(Span { start, end: 900 }))
 }
