@@ -251,3 +251,50 @@ test "at short notice, a yes that's past its limit lapses and can't be picked" {
       == 400
   })
 }
+
+test "a yes doesn't take hours that its worker has backed out of, and still takes others" {
+  with_plant((office, sam) => {
+    ann = signed_up(office, "ann", 0, [yes()])
+    (more, status) = each(("", "open"), (short_notice, "lapsed"))
+    (first, second) = (post(sam, hours(6, 8, 16)), post(sam, hours(6, 8, 16), more: more))
+    expect offers(sam, first) == "ann accepted" and ann.decline(first) == 200
+    wait(65s)
+    expect offers(sam, second) == "ann {status}" and tally(ann) == 480
+    expect sam.get(second).json_at("offers.0.by_signup") == "false"
+    expect offers(sam, post(sam, hours(7, 8, 16))) == "ann accepted" and tally(ann) == 960
+  })
+}
+
+test "backing out stops a yes from one shared minute, for as long as it stands declined" {
+  with_plant((office, sam) => {
+    ann = signed_up(office, "ann", 0, [yes()])
+    first = post(sam, hours(6, 8, 12))
+    expect ann.decline(first) == 200
+    overlapping = hours(6, 12, 16).replace("T12:00", "T11:59")
+    for (when, expected) in [(overlapping, "ann open"), (hours(6, 12, 16), "ann accepted")] {
+      path = post(sam, when)
+      expect offers(sam, path) == expected and sam.post("{path}/cancel", "").status() == 200
+    }
+
+    expect sam.post("/postings", posting(overlapping, picking(ann), short_notice)).status() == 409
+    expect sam.post("{first}/cancel", "").status() == 200
+    expect offers(sam, post(sam, overlapping)) == "ann accepted"
+  })
+}
+
+test "a decline that wasn't backing out doesn't stop a yes" {
+  with_plant((office, sam) => {
+    ann = signed_up(office, "ann", 0, [])
+    signups = [no(hours(6, 0, 12)), yes(hours(6, 12, 48))]
+    is_by_hand = each(false, true)
+    if not is_by_hand { sign_up(ann, signups) }
+    first = post(sam, hours(6, 8, 16))
+    if is_by_hand {
+      expect ann.decline(first) == 200
+      sign_up(ann, signups)
+    }
+
+    expect offers(sam, first) == "ann declined" and tally(ann) == 480
+    expect offers(sam, post(sam, hours(6, 12, 16))) == "ann accepted" and tally(ann) == 720
+  })
+}
