@@ -24,7 +24,13 @@ pub fn accept(edit state: State, edit tx: Tx, posting: Str) {
   claim if succeeds and (old state).offers.row(key) is some(was) {
     state.offers.differs_only_at((old state).offers, key)
       and state.offers.row(key) is some(taken)
-      and taken == Offer { ..was, status: :accepted, station: taken.station, stint: taken.stint }
+      and taken == Offer {
+        ..was,
+        status: :accepted,
+        station: taken.station,
+        stint: taken.stint,
+        is_backed_out: false,
+      }
       and if was.status is :open {
         taken.station == was.station
       } else {

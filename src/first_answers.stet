@@ -37,6 +37,28 @@ pub fn State.declines_during(self, worker_id: Text, hours: Span) -> List<(Text, 
   declines
 }
 
+// Whether the worker has backed out of any of these hours, and that offer still stands declined.
+fn State.has_backed_out(self, worker_id: Text, hours: Span) -> Bool {
+  claim result == @stands_backed_out(worker_id, hours)
+
+  keys = @offers
+    .all_by(it => it.backed_out)
+    .from((worker_id, hours.start + 1))
+    .before((worker_id, Int.max_value()))
+    .keys()
+  prove every key in keys { key.1 == worker_id }
+  prove every key in keys { @offers.row(key)?.is_backed_out == true }
+  prove every key: (Text, Text) {
+    if key.1 == worker_id and @is_backed_out_during(key, hours) { keys.has(key) }
+  } by {
+    if @offers.row(key) is some(offer) {
+      prove @offers.rows_with(it => it.backed_out, (worker_id, Int(offer.hours.end))).has(key)
+    }
+  }
+
+  keys.any(key => @offer(key).hours.overlaps(hours))
+}
+
 fn State.signups_of(self, worker_id: Str) -> List<Signup> {
   @sheets.get(worker_id)?.signups else []
 }
@@ -95,7 +117,10 @@ fn State.answers_beginning(self, worker_id: Text, from: Int, before: Int) -> Lis
 
 pub spec fn State.status_due(self, worker_id: Text, posting: Posting) -> Status {
   if @says_no(worker_id, posting.hours) { return :declined }
-  if @says_yes(worker_id, posting.hours) { return :accepted }
+  if @says_yes(worker_id, posting.hours) and not @stands_backed_out(worker_id, posting.hours) {
+    return :accepted
+  }
+
   if posting.answer_minutes == 0 { :lapsed } else { :open }
 }
 
@@ -137,6 +162,15 @@ pub spec fn State.is_spared(self, worker_id: Text, hours: Span) -> Bool {
 pub spec fn State.has_declined(self, worker_id: Text, hours: Span) -> Bool {
   opaque
   any posting_id: Text { @is_decline_during((posting_id, worker_id), hours) }
+}
+
+spec fn State.stands_backed_out(self, worker_id: Text, hours: Span) -> Bool {
+  opaque
+  any posting_id: Text { @is_backed_out_during((posting_id, worker_id), hours) }
+}
+
+spec fn State.is_backed_out_during(self, key: (Text, Text), hours: Span) -> Bool {
+  @offers.row(key) is some(offer) and offer.is_backed_out and share_a_minute(offer.hours, hours)
 }
 
 spec fn State.is_decline_during(self, key: (Text, Text), hours: Span) -> Bool {

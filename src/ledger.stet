@@ -10,7 +10,8 @@ pub fn set_status(edit state: State, edit tx: Tx, posting: Str, worker: Str, sta
   // All of an offer's charges go to one tally, so a refund after a transfer leaves the new one
   // alone.
   stint = if was.is_unanswered() { state.worker(worker).stint() } else { was.stint }
-  offer = Offer { ..was, status, stint }
+  is_backed_out = was.status is :accepted and status is :declined
+  offer = Offer { ..was, status, stint, is_backed_out }
   state.offers.put((posting, worker), offer)
 
   minutes = offer.charge() - was.charge()

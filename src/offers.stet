@@ -27,8 +27,9 @@ pub data Offer {
   answer_by: Moment,
   is_pick: Bool = false,  // the supervisor named the worker
   status: Status = :open,
-  stint: Int = 0,           // the worker's when they answered
-  by_signup: Bool = false,  // a sign-up gave the first answer
+  stint: Int = 0,               // the worker's when they answered
+  by_signup: Bool = false,      // a sign-up gave the first answer
+  is_backed_out: Bool = false,  // it stands declined, and had been accepted
 }
 
 // The hours that count toward the worker's cap and rest. An open offer holds its hours, so that a
@@ -86,10 +87,12 @@ pub fn Offer.can_follow(self, earlier: Offer?) -> Bool {
     station: if may_move { @station } else { was.station },
     status: @status,
     stint: if was.is_unanswered() { @stint } else { was.stint },
+    is_backed_out: was.status is :accepted and @status is :declined,
   } and leads_to(was.status, @status)
 }
 
 fn Offer.can_begin(self) -> Bool {
+  if @is_backed_out { return false }
   if @by_signup { return @status is :accepted | :declined }
   @status is :open or @lapsed_at_once()
 }
@@ -107,11 +110,12 @@ table leads_to(from: Status, to: Status) -> Bool {
 }
 
 pub data OfferIndexes {
-  place: store.Index<(Text, Text)>,    // by posting and station
-  duty: store.Index<(Text, Int)>,      // by worker and start
-  worker: store.Index<(Text, Int)>,    // the same, whatever came of it
-  answered: store.Index<(Text, Int)>,  // the same, if it stands accepted or declined
-  taken_pick: store.Index<Text>,       // by posting
+  place: store.Index<(Text, Text)>,      // by posting and station
+  duty: store.Index<(Text, Int)>,        // by worker and start
+  worker: store.Index<(Text, Int)>,      // the same, whatever came of it
+  answered: store.Index<(Text, Int)>,    // the same, if it stands accepted or declined
+  backed_out: store.Index<(Text, Int)>,  // by worker and end
+  taken_pick: store.Index<Text>,         // by posting
   lapses: store.Due,
 }
 
@@ -123,6 +127,7 @@ pub OfferIndexes is store.Indexes<(Text, Text), Offer> {
     if offer.status is :open { @lapses.add(offer.answer_by) }
     if offer.holds_place() { @place.add((posting, offer.station)) }
     if offer.is_answered() { @answered.add((worker, offer.hours.start)) }
+    if offer.is_backed_out { @backed_out.add((worker, offer.hours.end)) }
     if offer.is_pick and offer.is_taken() { @taken_pick.add(posting) }
     if offer.duty() is some(duty) { @duty.add((worker, duty.start)) }
   }

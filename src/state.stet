@@ -167,6 +167,15 @@ pub State is saved_state.Stored {
 
     tx.guard_rule("a sign-up never charges twice for declining a minute", charged_once)
 
+    heeds_backing_out = offers.all_changes(before.offers, ((_, worker), old_offer, offer) => {
+      offer is not some(made)
+        or not made.is_new(old_offer)
+        or made.status is not :accepted
+        or not after.has_backed_out(worker, made.hours)
+    })
+
+    tx.guard_rule("a sign-up never accepts hours that were backed out of", heeds_backing_out)
+
     others_record = offers.all_changes(before.offers, ((_, worker), _, offer) => {
       offer?.status is not some(:recorded(_)) or worker != tx.user_id
     })

@@ -142,6 +142,7 @@ fn answer_for_ann(edit state: State, edit tx: Tx, status: Status, delay: Int = 1
     hours,
     status,
     by_signup: true,
+    is_backed_out: false,
   })
 
   ledger.charge_new_offers(edit state, edit tx, "q", ["ann"])
@@ -204,6 +205,29 @@ test "a sign-up never accepts past its limit" {
   sign_up(edit from, "ann", :yes(limit), 0, 3000)
   broken = broken_by_signup(from, :accepted)
   expect if limit == 480 { broken == "" } else { broken.contains("past its limit") }
+}
+
+test "a sign-up never accepts a minute that was backed out of" {
+  (delay, has_backed_out) = (each(-240, -239, 239, 240), each(false, true))
+  var from = if has_backed_out { accepted() } else { plant() }
+  var tx = saved_state.fake_tx("ann", now)
+  decline(edit from, edit tx)
+  sign_up(edit from, "ann", :yes(none), 0, 3000)
+  broken = broken_by_signup(from, :accepted, delay)
+  expect if has_backed_out and delay.abs() < 240 {
+    broken.contains("backed out of")
+  } else {
+    broken == ""
+  }
+}
+
+test "backing out is recorded, and no other decline passes for it" {
+  expect broken_by("ann", from: each(plant(), accepted()), change: (state, tx) => {
+    decline(edit state, edit tx)
+    _ = state.offers.update(("p", "ann"), offer => {
+      offer.is_backed_out = not offer.is_backed_out
+    })
+  }).contains("keeps its terms")
 }
 
 test "a sign-up only answers hours that could be worked, and haven't begun" {

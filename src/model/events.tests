@@ -497,3 +497,30 @@ test "once everyone has asked late, a station is only empty if all who could wor
     }
   }
 }
+
+test "a worker who backs out of whatever their yes accepts is charged for no minute twice" {
+  var rng = random.new(each(0..100)), plant = sunday_plant(edit rng, 1 + rng.below(3))
+  line = plant.model.line()
+  for name in line { plant.say_yes(name) }
+
+  var charged = List<(Text, Span)>()
+  for step in 0..12 {
+    start = sunday_noon + about(edit rng, rng.below(6))
+    hours = span(start, start + about(edit rng, 1 + rng.below(3)))
+    needs = [Need { station: one_of(edit rng, stations), places: 1 + rng.below(2) }]
+    plant.post_for_plant("posting {step}", hours, needs, one_of(edit rng, [0, 60]))
+
+    // Sometimes they wait, so that a posting finds them busy and is left to a retry.
+    if rng.below(2) == 0 { continue }
+    while plant.model.offers.keys().first_where(key => plant.model.offers[key].status == :accepted)
+        is some((id, name)) {
+      taken = plant.model.postings[id].hours
+      expect not charged.any(((other, earlier)) => other == name and earlier.overlaps(taken))
+      charged.push((name, taken))
+      plant.decline(id, name)
+      plant.catch_up()
+    }
+
+    plant.check()
+  }
+}

@@ -146,7 +146,7 @@ pub fn Model.first_status(self, name: Str, id: Str) -> Status {
   for entry in @members[name].signups {
     if entry.answer == :no and share_a_minute(hours, entry.hours) { return :declined }
     :yes(limit) = entry.answer else continue
-    if not is_inside(hours, entry.hours) { continue }
+    if not is_inside(hours, entry.hours) or @has_backed_out(name, hours) { continue }
 
     var total = hours.end - hours.start
     for (other, worker), offer in @offers {
@@ -162,6 +162,12 @@ pub fn Model.first_status(self, name: Str, id: Str) -> Status {
   }
 
   if @postings[id].answer_minutes == 0 { :lapsed } else { :open }
+}
+
+fn Model.has_backed_out(self, name: Str, hours: Span) -> Bool {
+  @offers.any(
+    (key, offer) => key.1 == name and offer.is_backed_out and share_a_minute(offer.hours, hours)
+  )
 }
 
 // Their no would charge them for a minute that they've declined already.
@@ -246,6 +252,7 @@ pub fn can_all_sit(choices: [List<Station>], places: [Station]) -> Bool {
 pub fn Model.set_status(edit self, id: Str, name: Str, status: Status) {
   edit offer = @offers.get((Text(id), Text(name))) else panic("that's an offer")
   if offer.status is :open | :lapsed { offer.stint = @members[name].stints.size - 1 }
+  offer.is_backed_out = (offer.status, status) is (:accepted, :declined)
   offer.status = status
 }
 
