@@ -26,6 +26,7 @@
 12. A sign-up never charges me for declining a minute that I already stand charged for declining.
 13. However often I change my mind, I'm charged only once for a posting's hours.
 14. An offer that I had no time to answer never costs me the hours I'm owed, unless I take it.
+15. My yes never accepts a minute that I've backed out of, while that offer stands declined.
 
 ## Taking a vacant place late
 - Until the hours begin, a worker can accept their own lapsed or declined offer, even one that they
@@ -50,6 +51,9 @@
   that one entry. With `up_to_minutes`, that posting and the others inside the entry that the worker has
   accepted, by hand or not, have to total at most that. They count at their posted lengths, with or
   without a timesheet, unless they were backed out of, withdrawn or canceled.
+- While an offer that a worker backed out of stands declined, their yes covers no posting that overlaps
+  it by a minute or more. They're treated there as having no sign-up, even as a pick, and can still
+  accept by hand. Other declines don't stop a yes, and nor does backing out under an earlier release.
 - A yes doesn't change the line, or make anyone eligible. An offer that a yes covers is accepted at
   once. One that a no covers is declined and charged at once. These count as any other answers do, and
   the charge is `by` the worker.

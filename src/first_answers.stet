@@ -14,7 +14,8 @@ pub fn State.first_status(self, worker_id: Text, posting: Posting) -> Status {
     return :declined
   }
 
-  if signups.any(signup => @is_yes_to(worker_id, signup, hours)) { return :accepted }
+  has_yes = signups.any(signup => @is_yes_to(worker_id, signup, hours))
+  if has_yes and not @has_backed_out(worker_id, hours) { return :accepted }
   if posting.answer_minutes == 0 { :lapsed } else { :open }
 }
 
