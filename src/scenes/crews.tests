@@ -1,7 +1,7 @@
 import tasks
-import server/scenarios { wait }
+import server/scenarios { move_clock, power_loss, start, wait }
 import ./plant {
-  add_person, add_worker, hours, offers, post, set_terms, tally, transfer, with_plant,
+  User, add_person, add_worker, hours, offers, post, record, set_terms, tally, transfer, with_plant,
 }
 
 with scenarios
@@ -28,6 +28,60 @@ test "hours that clash with the new shift are refunded, to the tally that was ch
     expect offers(sam, tuesday) == "ann withdrawn, bo open"
     expect office.get("/workers/{ann.id}").int_at("stints.0.tally") == 10
     expect tally(ann) == 500 and ann.accept(sunday) == 200 and tally(ann) == 740
+  })
+}
+
+// The tally of each of a worker's stints.
+fn stints(worker: User) -> List<Int> {
+  reply = worker.client.get("/workers/{worker.id}")
+  List.filled_by(reply.int_at("stints.size"), i => reply.int_at("stints.{i}.tally"))
+}
+
+test "hours that a transfer to an empty crew withdraws are refunded to the tally that it carries" {
+  with_plant((office, sam) => {
+    ann = add_worker(office, "ann", 0, cap: 1200)
+    is_empty = each(true, false)
+    if not is_empty { _ = add_worker(office, "eve", 100, crew: "evening") }
+    path = post(sam, hours(2, 14, 18))
+    expect ann.accept(path) == 200 and transfer(office, ann, "evening") == 200
+    expect offers(sam, path) == "ann withdrawn"
+    expect stints(ann) == if is_empty { [240, 0] } else { [0, 100] }
+    if not is_empty { return }
+
+    expect office.get("/workers/{ann.id}").int_at("stints.1.starting_minutes") == 240
+    charges = office.get("/workers/{ann.id}/charges")
+    expect (charges.int_at("items.1.stint"), charges.int_at("items.1.minutes")) == (1, -240)
+    expect tally(add_worker(office, "flo", crew: "evening")) == 0
+  })
+}
+
+test "a correction or a refund follows a tally that's carried twice, even after a restart" {
+  with_plant((office, sam) => {
+    ann = add_worker(office, "ann", 0, cap: 1200)
+    path = post(sam, hours(7, 8, 16))
+    expect ann.accept(path) == 200
+    expect transfer(office, ann, "evening") == 200 and transfer(office, ann, "night") == 200
+    power_loss()
+    start([])
+
+    if each(false, true) {
+      expect sam.post("{path}/cancel", "").status() == 200 and stints(ann) == [480, 480, 0]
+    } else {
+      move_clock(7 * 24h)
+      expect record(sam, path, ann, hours(7, 8, 16).replace("T16:00", "T16:30")) == 200
+      expect stints(ann) == [480, 480, 510]
+    }
+  })
+}
+
+test "a refund follows a tally only as far as it was carried" {
+  with_plant((office, sam) => {
+    ann = add_worker(office, "ann", 0, cap: 1200)
+    _ = add_worker(office, "ned", 100, crew: "night", stations: ["paint"])
+    expect ann.decline(post(sam, hours(7, 8, 16))) == 200
+    for crew in ["evening", "night", "day"] { expect transfer(office, ann, crew) == 200 }
+    set_terms(office, ann, "\{\"leave\":[{hours(7, 0, 24)}]}")
+    expect stints(ann) == [480, 0, 100, 100]
   })
 }
 
