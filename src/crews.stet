@@ -45,11 +45,19 @@ pub fn transfer(edit state: State, edit tx: Tx, id: Str, crew: Crew) {
       )
   }
 
+  claim if succeeds {
+    state.workers.row(id) is some(moved)
+      and state.tallies.row((id, moved.stint())) is some(tally)
+      and tally.is_carried == (tallies_in(old state, crew).size == 0)
+      and (not tally.is_carried or tally.starting_minutes == lines.tally(old state, id))
+  }
+
   var worker = error.found(state.workers.get(id))
   if worker.has_left { fail error.conflict(code: "has_left") }
   if worker.crew == crew { fail error.conflict(code: "same_crew") }
 
-  minutes = average_of(state, crew) else state.rank(id).tally
+  average = average_of(state, crew)
+  minutes = average else state.rank(id).tally
   worker.past_crews.push(PastCrew { crew: worker.crew, until: minute_of(tx.now) })
   worker.crew = crew
   state.tallies.insert((id, worker.stint()), Tally {
@@ -57,6 +65,7 @@ pub fn transfer(edit state: State, edit tx: Tx, id: Str, crew: Crew) {
     since: tx.now,
     starting_minutes: minutes,
     minutes,
+    is_carried: average is none,
   })
 
   save(edit state, edit tx, id, worker)

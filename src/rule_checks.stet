@@ -77,6 +77,12 @@ fn State.is_declined_on_leave(self, worker_id: Str, offer: Offer) -> Bool {
   offer.status is :declined and @worker(worker_id).terms.leave.any(it => it.overlaps(offer.hours))
 }
 
+// If this stint's tally was carried, whether nothing has been left behind on the one before.
+fn State.is_carried_whole(self, worker_id: Str, stint: Int) -> Bool {
+  tally = @tallies.get((worker_id, stint)) else return true
+  not tally.is_carried or @tallies.get((worker_id, stint - 1))?.minutes == tally.starting_minutes
+}
+
 // Whether a posting is full, is past filling, or is going to be tried again.
 fn State.is_in_hand(self, id: Str, now: Moment) -> Bool {
   if @retries.has(id) { return true }

@@ -205,11 +205,20 @@ pub State is saved_state.Stored {
 
     history_is_fixed = charges.all_old_rows(before.charges, _ => false)
       and tallies.all_changes(before.tallies, (_, old_tally, new_tally) => {
-        old_tally is none or new_tally?.starting_minutes == old_tally?.starting_minutes
+        was = old_tally else return true
+        new_tally is some(tally)
+          and tally.starting_minutes == was.starting_minutes
+          and tally.is_carried == was.is_carried
       })
 
     kept_history = tx.keeps_rule("a charge or a starting value never changes", history_is_fixed)
     proved require kept_history
+
+    carried_whole = tallies.all_changes(before.tallies, ((worker, stint), _, _) => {
+      after.is_carried_whole(worker, stint) and after.is_carried_whole(worker, stint + 1)
+    })
+
+    tx.guard_rule("a carried tally starts where the one before it stays", carried_whole)
 
     charges_match_offers = charges.totals_match(
       before.charges,

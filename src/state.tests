@@ -373,6 +373,24 @@ test "tallies, charges and offers have to agree, and the past is fixed" {
   }).contains("never changes")
 }
 
+test "a tally is carried whole, and nothing is refunded to the one that it leaves" {
+  expect broken_by("office", from: declined(), change: (state, _) => {
+    state.tallies.insert(("ann", 1), Tally { ..state.tally("bo", 0), is_carried: true })
+  }).contains("carried tally")
+
+  var carried = declined(), moving = saved_state.fake_tx("office", now)
+  crews.transfer(edit carried, edit moving, "ann", :night) catch _ { panic("that crew is empty") }
+  expect broken_by("office", from: copy carried, change: (state, _) => {
+    _ = state.tallies.update(("ann", 1), tally => { tally.is_carried = false })
+  }).contains("never changes")
+
+  expect broken_by("office", from: carried, change: (state, _) => {
+    charge = state.charges.all().values()[0]
+    state.charges.insert(("ann", "refund"), Charge { ..charge, minutes: -240 })
+    _ = state.tallies.update(("ann", 0), tally => { tally.minutes = 0 })
+  }).contains("carried tally")
+}
+
 test "nobody is taken off the stewards' list" {
   expect broken_by("sam", (state, _) => state.skips.remove(("p", "cy"))).contains("stewards' list")
 }

@@ -2,8 +2,13 @@
 import ./offers { Status }
 import ./timetable { Crew }
 
-pub data Tally { crew: Crew, since: Moment, starting_minutes: Int, minutes: Int }
-  where starting_minutes >= 0 and minutes >= 0
+pub data Tally {
+  crew: Crew,
+  since: Moment,
+  starting_minutes: Int,
+  minutes: Int,
+  is_carried: Bool = false,  // it took over from the stint before, charges and all
+} where starting_minutes >= 0 and minutes >= 0
 
 // A worker's place in line. The lower tally goes first, and then whoever was enrolled first.
 pub data Rank { tally: Int, seniority: Int }

@@ -65,7 +65,7 @@ data WorkerView is Json {
 fn view(state: State, id: Str) -> WorkerView {
   worker = error.found(state.workers.get(id))
   stints = state.tallies.all().under(id).map(row => {
-    Tally { crew, since, starting_minutes, minutes } = row.value()
+    Tally { crew, since, starting_minutes, minutes, .. } = row.value()
     StintView { stint: row.key().1, crew, since, starting_minutes, tally: minutes }
   })
 

@@ -183,7 +183,8 @@ fn Plant.transfer(edit self, name: Str, crew: Crew) {
   is_allowed = not @model.members[name].has_left and @model.members[name].crew() != crew
   if is_allowed {
     starting = @model.average(crew) else @model.tally(name)
-    @model.members[name].stints.push(Stint { crew, since: @now, starting })
+    is_carried = @model.average(crew) is none
+    @model.members[name].stints.push(Stint { crew, since: @now, starting, is_carried })
     @model.withdraw_unworkable(name, @now)
   }
 
@@ -522,5 +523,22 @@ test "a worker who backs out of whatever their yes accepts is charged for no min
     }
 
     plant.check()
+  }
+}
+
+test "a worker who only moves between empty crews stands at just what their offers cost" {
+  var rng = random.new(each(0..60)), plant = sunday_plant(edit rng, 1)
+  name = plant.model.line()[0]
+  for step in 0..60 {
+    match rng.below(10) {
+      0..=2 => plant.post(edit rng, "posting {step}")
+      3 => plant.now = plant.hours_on(edit rng, 1 + rng.below(24))
+      4 | 5 => plant.transfer(name, one_of(edit rng, Crew.all))
+      6 => plant.give_leave(edit rng, name)
+      else => plant.act_on_offer(edit rng)
+    }
+
+    plant.catch_up()
+    expect plant.state.rank(name).tally == plant.state.offers.all().values().sum(it => it.charge())
   }
 }

@@ -10,7 +10,7 @@ import ../timetable { Crew, Shift }
 import ../workers { Station, Terms }
 import ./calendar { Calendar }
 
-pub data Stint { crew: Crew, since: Int, starting: Int }
+pub data Stint { crew: Crew, since: Int, starting: Int, is_carried: Bool = false }
 
 pub data Member {
   stints: List<Stint>,
@@ -199,10 +199,17 @@ fn cost(offer: Offer) -> Int {
   }
 }
 
+// Stints that were joined by carrying a tally count as one. The last has the total, and the others
+// stay as they were left.
 pub fn Model.tally_of(self, name: Str, stint: Int) -> Int {
-  var tally = @members[name].stints[stint].starting
+  stints = @members[name].stints
+  if stints.get(stint + 1) is some(next) and next.is_carried { return next.starting }
+
+  var first = stint
+  while stints[first].is_carried { first -= 1 }
+  var tally = stints[first].starting
   for (_, worker), offer in @offers {
-    if worker == name and offer.stint == stint { tally += cost(offer) }
+    if worker == name and first <= offer.stint <= stint { tally += cost(offer) }
   }
 
   tally
