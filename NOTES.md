@@ -10,8 +10,8 @@
 1. Nobody is offered a station that they aren't qualified for, or hours that would break their cap or
    their rest between shifts. Nor can they take such a station or such hours late.
 2. A worker is never charged for an offer they weren't eligible to accept.
-3. Each tally equals its starting value plus the recorded charges, to the minute, and no charge is
-   ever edited or removed.
+3. Each tally equals its starting value plus the recorded charges, to the minute, and no charge or
+   starting value is ever edited or removed.
 4. Hours go to the lowest tally first. Apart from picks, nobody goes without an offer while a higher
    tally gets one, if seating the new offers differently would fit them in instead. Anyone who is
    passed over for a station that they're qualified for is on the stewards' list.
@@ -38,7 +38,7 @@
   their cap and rest. If there's such a station but they aren't eligible, they get 409 `not_eligible`,
   as they do if the only place for them is at their own, and they're no longer qualified for it.
   Otherwise the refusal is 409 `not_open`, as it is for a withdrawn or canceled offer.
-- A lapsed offer is charged to their present tally. A declined one stays charged to the tally that it
+- A lapsed offer is charged to their present tally. A declined one stays charged where it
   was, and its charge still reads `declined`.
 - It's an answer by hand, so their sign-ups have no say in it, and `by_signup` stays as it was.
 - From then on it's like any other accepted offer. A pick's is still a pick's, so hours are owed for
@@ -116,7 +116,10 @@
 - A supervisor who is also a worker may pick themselves, or cancel a posting that they declined.
 - A new worker starts at their crew's average too, unless the office gives a tally, and at 0 in an
   empty crew. A transfer to an empty crew keeps their tally. Tallies are never reset.
-- A transfer takes effect at once. A later refund or correction goes to the tally that was charged.
+- A transfer takes effect at once. A later refund or correction goes to the tally that was charged. But
+  once a tally is carried into an empty crew, they go to the new one, including those that the transfer
+  causes, and follow it if it's carried again. A transfer that an earlier release saved isn't followed.
+  Those who have joined at the average meanwhile keep their starting values.
 - A pick has to be eligible. The hours are owed only while a pick has accepted them, and not to
   someone who then gets an offer of that posting, unless it lapses at once. They're owed again if it's
   withdrawn, even after they declined it, since a withdrawn offer isn't a turn. Settling a debt doesn't

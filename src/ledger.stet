@@ -7,8 +7,6 @@ import ./tallies { Charge, Tally }
 pub fn set_status(edit state: State, edit tx: Tx, posting: Str, worker: Str, status: Status) {
   was = state.offer((posting, worker))
 
-  // All of an offer's charges go to one tally, so a refund after a transfer leaves the new one
-  // alone.
   stint = if was.is_unanswered() { state.worker(worker).stint() } else { was.stint }
   is_backed_out = was.status is :accepted and status is :declined
   offer = Offer { ..was, status, stint, is_backed_out }
@@ -17,13 +15,21 @@ pub fn set_status(edit state: State, edit tx: Tx, posting: Str, worker: Str, sta
   minutes = offer.charge() - was.charge()
   add(edit state, edit tx, Charge {
     worker,
-    stint,
+    stint: if was.is_unanswered() { stint } else { carried_to(state, worker, stint) },
     posting,
     minutes,
     status,
     at: tx.now,
     by: tx.user_id,
   })
+}
+
+// The stint whose tally now has what was charged in `stint`. A transfer at an average leaves the
+// charges behind, so a later refund leaves that new tally alone.
+fn carried_to(state: State, worker: Str, stint: Int) -> Int {
+  var last = stint
+  while state.tallies.get((worker, last + 1)) is some(next) and next.is_carried { last += 1 }
+  last
 }
 
 // Charges these workers' new offers, if their sign-ups have answered them. Such an answer is the
