@@ -96,6 +96,8 @@
 - An offer is open for 60 minutes unless the posting says otherwise, and never once its hours begin.
 - A vacant place is tried again each minute until its hours begin. Places whose offers lapse at the
   same time are offered together.
+- Once a fast clock is put right, a vacant place is tried within two minutes, with or without a restart.
+  Offers that lapsed meanwhile stay lapsed, and those that were made meanwhile keep their `answer_by`.
 - Accepting is charged at once. A worker may back out until the hours begin, and stays charged.
 - A timesheet's hours replace the accepted ones for the cap and for rest, even if they broke either.
   Extra minutes are charged. Missed ones stay charged unless they're excused. A second timesheet

@@ -23,6 +23,12 @@ pub data Posting {
   is_canceled: Bool = false,
 }
 
+pub data PostingIndexes { start: store.Index<Int> }
+
+pub PostingIndexes is store.Indexes<Text, Posting> {
+  fn add_keys(edit self, _id: Text, posting: Posting) { @start.add(posting.hours.start) }
+}
+
 // A posting with a vacant place has a time at which the service next looks for someone to fill it.
 pub data RetryIndexes { due: store.Due }
 

@@ -11,7 +11,7 @@ import ./offers { Offer }
 import ./postings { Need, Places, Posting }
 import ./seating { Seat }
 import ./skips { Reason, Skip }
-import ./spans { moment_of }
+import ./spans { minute_of, moment_of }
 import ./state { State }
 import ./tallies { Rank }
 import ./turns
@@ -81,6 +81,16 @@ fn vacant_needs(state: State, id: Str, posting: Posting) -> List<Need> {
 
 // Has `fill` run straight after this change. That keeps a change short if it frees many places.
 pub fn fill_soon(edit state: State, now: Moment, id: Str) { state.retries.put(id, now) }
+
+// The postings that have a vacant place, and aren't due to be tried as soon as they should be. That
+// follows a clock that ran fast, which puts their retries off, or ends them before the hours begin.
+pub fn overlooked(state: State, now: Moment) -> List<Text> {
+  state.postings.all_by(it => it.start).after(Int(minute_of(now))).keys().filter(id => {
+    if state.retries.get(id) is some(due) { return due > now + retry_interval }
+    posting = state.posting(id)
+    not posting.is_canceled and not vacant_needs(state, id, posting).is_empty()
+  })
+}
 
 // Each of `needs` has a vacant place.
 fn offer_places(

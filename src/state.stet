@@ -6,7 +6,7 @@ import server/store
 import ./cap
 import ./eligibility { Obstacle }
 import ./offers { Offer, OfferIndexes, Status }
-import ./postings { Need, Posting, RetryIndexes }
+import ./postings { Need, Posting, PostingIndexes, RetryIndexes }
 import ./signups { Sheet, Signup }
 import ./skips { Skip, SkipIndexes }
 import ./spans { Span, day, week }
@@ -31,7 +31,7 @@ pub type State {
 
   pub tallies: store.Table<(Text, Int), Tally> = store.Table(),    // by worker and stint
   pub charges: store.Table<(Text, Text), Charge> = store.Table(),  // by worker and id
-  pub postings: store.Table<Text, Posting> = store.Table(),
+  pub postings: store.Table<Text, Posting, store.InMemory, PostingIndexes> = store.Table(),
   pub retries: store.Table<Text, Moment, store.InMemory, RetryIndexes> = store.Table(),
 
   // These two are by posting and worker.
