@@ -1,5 +1,5 @@
 // Times postings that all of a full plant decline by their sign-ups, or let lapse at short notice,
-// and taking their places late.
+// with or without picks, and taking their places late.
 import exec
 import json { Json }
 import tasks
@@ -13,9 +13,12 @@ import ../src/state { database }
 import ./shared/built { Created, Invited, Need, invite, join, log_in, start, timed }
 
 const plant_size = 10_000
+const max_picks = 20
 
-data Offer is Json { status: Text }
+data Offer is Json { status: Text, station: Text }
 data Posting is Json { offers: List<Offer> }
+data Skip is Json { minutes_owed: Int }
+data Skips is Json { items: List<Skip>, next: Text? }
 data Worker is Json { tally: Int }
 
 // Eight hours on the Saturday that's this many weeks after the next one.
@@ -37,10 +40,12 @@ fn enroll(office: web.Client, number: Int) -> Invited {
   invited
 }
 
-// Gives everyone 100 noes, up to week 1, which only the first worker lacks. They're written
-// straight to the store, since logging everyone in would take 20,000 password hashes.
+// Gives everyone 100 noes, up to week 1, which only the first worker lacks. Those who will be
+// picked trade their oldest for a yes to week 3. They're written straight to the store, since
+// logging everyone in would take 20,000 password hashes.
 fn sign_up(workers: [Invited]) {
   noes = List.filled_by(100, i => Signup { hours: saturday(i - 98).span(), answer: :no })
+  with_yes = noes[1..] + [Signup { hours: saturday(3).span(), answer: :yes(none) }]
   opened = database.open()
   operator = opened.operator()
   with saved_state.Store = take opened {
@@ -48,7 +53,13 @@ fn sign_up(workers: [Invited]) {
       database.change(rules.no_caller(), (state, tx) => {
         tx.act_for(operator, workers[number].id)
         state.sheets.put(workers[number].id, Sheet {
-          signups: if number == 0 { copy noes[..99] } else { noes },
+          signups: if number == 0 {
+            copy noes[..99]
+          } else if number < plant_size - max_picks {
+            noes
+          } else {
+            with_yes
+          },
         })
       })
     })
@@ -70,8 +81,14 @@ fn post(
   answer_minutes: Int,
   stations: Int = 50,
   places: Int = 10,
+  picks: [Invited] = [],
 ) -> Text {
-  needs = List.filled_by(stations, i => Need { station: "station-{i}", places })
+  needs = List.filled_by(stations, i => Need {
+    station: "station-{i}",
+    places,
+    picks: picks.get(i).map(pick => List.filled(1, pick.id)) else [],
+  })
+
   form = json.object()
     .put("hours", hours)
     .put("stations", needs)
@@ -84,10 +101,19 @@ fn count(supervisor: web.Client, id: Str, status: Str) -> Int {
   supervisor.get_json<Posting>("/postings/{id}").offers.count(it => it.status == status)
 }
 
+fn count_owed(steward: web.Client) -> Int {
+  var owed = 0, from = ""
+  loop {
+    page = steward.get_json<Skips>("/skips?owed=true&limit=500&from={from}")
+    owed += page.items.count(skip => skip.minutes_owed == 480)
+    from = page.next else return owed
+  }
+}
+
 fn main() {
   var running = start()
   office = log_in("office")
-  sam = join("sam", invite(office, "sam", ["supervisor"]))
+  sam = join("sam", invite(office, "sam", ["supervisor", "steward"]))
   workers =
     timed("enrolling", () => tasks.map_index(plant_size, 32, number => enroll(office, number)))
   _ = exec.stop(running, :term, 60s)
@@ -112,6 +138,19 @@ fn main() {
 
   if sam.get_json<Worker>("/workers/{workers[plant_size - 1].id}").tally != plant_size - 1 + 960 {
     panic("a late acceptance wasn't charged just once")
+  }
+
+  picks = workers.last_items(max_picks)
+  picked = post(sam, "all lapse ahead of picks", saturday(3), 0, places: 1, picks: picks)
+  for number in 1..=2 {
+    taker = join("worker{number}", workers[number])
+    taken =
+      promptly("a late accept", () => taker.post_json<Offer>("/postings/{picked}/accept", `{}`))
+    if taken.station != "station-{max_picks + number - 1}" { panic("that's the wrong station") }
+  }
+
+  if timed("the hours owed", () => count_owed(sam)) != plant_size - max_picks - 2 {
+    panic("a debt is lost")
   }
 
   // Here it's a background job that goes down the line, once the only open offer is withdrawn.
