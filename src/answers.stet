@@ -71,8 +71,13 @@ spec fn may_take_late(state: State, now: Moment, key: (Text, Text), offer: Offer
   offer.status is :declined | :lapsed
     and offer.hours == posting.hours
     and now < moment_of(posting.hours.start)
-    and (any need in posting.needs { could_fill(state, key, offer, need) })
+    and could_fill_any(state, key, offer)
     and state.is_available(worker, id, posting)
+}
+
+spec fn could_fill_any(state: State, key: (Text, Text), offer: Offer) -> Bool {
+  state.postings.row(key.0) is some(posting)
+    and any need in posting.needs { could_fill(state, key, offer, need) }
 }
 
 // It has a vacant place, the worker is qualified for it, and a pick was picked for it.
@@ -225,6 +230,12 @@ pub fn refund_declines_on_leave(edit state: State, edit tx: Tx, worker: Str) {
 // A vacant station that the worker is qualified for: their offer's, or else the posting's first. If
 // there's none it's their offer's, and they're refused for that one.
 fn late_station(state: State, key: (Text, Text), offer: Offer) -> Station {
+  claim if could_fill_any(state, key, offer) {
+    is_station_due(state, key, offer, result)
+  } else {
+    result == offer.station
+  }
+
   if offer.is_pick { return offer.station }
 
   (posting, worker) = key

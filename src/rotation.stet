@@ -2,8 +2,9 @@
 import error
 import server/saved_state { Tx }
 import ./fairness {
-  are_newly_offered, asks_someone, charges_no_minute_twice, goes_in_turn, is_listed_for_picks,
-  is_picked_over, keeps_skips, lists_just_the_passed_over, only_makes_offers,
+  are_newly_offered, asks_someone, charges_no_minute_twice, goes_in_turn, has_jumped,
+  is_listed_if_lapsed, is_listed_for_picks, is_picked_over, keeps_skips, lists_just_the_passed_over,
+  only_makes_offers,
 }
 import ./ledger
 import ./lines { Candidate, is_line, line_for }
@@ -210,18 +211,28 @@ fn new_offer(state: State, now: Moment, posting: Posting, worker: Text, station:
 fn list_lapsed(edit state: State, now: Moment, id: Str, offered: [Text], picked_for: [Need]) {
   claim keeps_skips(old state, state)
   claim every key: (Text, Text) {
-    fairness.is_listed_if_lapsed(old state, id, offered, picked_for, key, state.skips.row(key))
+    is_listed_if_lapsed(old state, id, offered, picked_for, key, state.skips.row(key))
   }
 
   picks = picks_of(state, picked_for)
-  for worker in offered {
+  for done, worker in offered {
+    invariant keeps_skips(old state, state)
+    invariant every key: (Text, Text) {
+      is_listed_if_lapsed(old state, id, offered[..done], picked_for, key, state.skips.row(key))
+    }
+
     offer = state.offer((id, worker))
     if offer.status is not :lapsed { continue }
 
     behind = picks_behind(state, worker, picked_for, picks)
+    names = behind.map(pick => pick.id)
+    prove every pick: Text {
+      names.has(pick) == has_jumped(old state, picked_for, pick, worker)
+    }
+
     if behind.first() is some(first) {
-      reason = Reason.out_of_turn(behind.map(pick => pick.id))
-      record_skip(edit state, now, id, worker, picked_for[first.at].station, reason)
+      prove names.has(first.id)
+      record_skip(edit state, now, id, worker, picked_for[first.at].station, :out_of_turn(names))
     } else {
       record_skip(edit state, now, id, worker, offer.station, :no_answer)
     }
