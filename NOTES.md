@@ -1,10 +1,9 @@
 # Notes
 
 ## Open questions
-1. **Should a late acceptance wait for someone who is about to be offered the place?** A vacant place
-   is tried again each minute, and just after a lapse or a withdrawal. Until then it goes to whoever
-   asks first, even if a lower tally who hasn't had their turn could now work it. That worker isn't
-   listed as skipped, since no offer went past them.
+1. **Should an offer that's made on a fast clock be cut short once that's put right?** It keeps the
+   `answer_by` that its worker was shown. So if the clock was five hours ahead, a silent worker can hold
+   the place for six hours, though never past its start.
 
 ## Rules that must always hold
 1. Nobody is offered a station that they aren't qualified for, or hours that would break their cap or
@@ -38,6 +37,9 @@
   their cap and rest. If there's such a station but they aren't eligible, they get 409 `not_eligible`,
   as they do if the only place for them is at their own, and they're no longer qualified for it.
   Otherwise the refusal is 409 `not_open`, as it is for a withdrawn or canceled offer.
+- It doesn't wait for someone who has just become eligible, even with a lower tally. That worker isn't
+  listed as skipped, since no offer went past them.
+- A no that was charged when someone backed out stays charged if they take the place again.
 - A lapsed offer is charged to their present tally. A declined one stays charged where it
   was, and its charge still reads `declined`.
 - It's an answer by hand, so their sign-ups have no say in it, and `by_signup` stays as it was.
@@ -96,13 +98,15 @@
 - An offer is open for 60 minutes unless the posting says otherwise, and never once its hours begin.
 - A vacant place is tried again each minute until its hours begin. Places whose offers lapse at the
   same time are offered together.
+- Open offers don't move to another station to fill a place.
 - Once a fast clock is put right, a vacant place is tried within two minutes, with or without a restart.
   Offers that lapsed meanwhile stay lapsed, and those that were made meanwhile keep their `answer_by`.
 - Accepting is charged at once. A worker may back out until the hours begin, and stays charged.
 - A timesheet's hours replace the accepted ones for the cap and for rest, even if they broke either.
-  Extra minutes are charged. Missed ones stay charged unless they're excused. A second timesheet
-  corrects the first. Nothing else undoes one, even if the machine's clock is set back. Minutes that
-  move from one posting to the next are excused by hand.
+  It's charged by its total, so extra minutes make up for missed ones. A total that falls short is
+  charged as the posted length, unless it's excused. A second timesheet corrects the first. Nothing else
+  undoes one, even if the machine's clock is set back. Minutes that move from one posting to the next
+  are excused by hand, and so are those that are charged twice by correcting an absence.
 - A timesheet gets 409 `on_duty` if any of its minutes outside the posting's hours are in the worker's
   regular shift, or in other hours that they've accepted and that have no timesheet yet. Touching end
   to end is fine. Its other refusals come first, and timesheets that are already saved stay.
@@ -113,7 +117,7 @@
 - Whenever the office sends a worker's leave, even unchanged, each of their declines that overlaps it
   by a minute or more is withdrawn and refunded. That includes backing out, and hours that are past.
   Removing the leave doesn't charge them again, though they may then be offered a place that's still
-  vacant. Other terms, transfers and leaving refund no decline.
+  vacant. Other terms, transfers, leaving and a new timetable refund no decline.
 - Canceling a posting refunds everyone, including those who declined. It can't be done once it begins.
 - A supervisor who is also a worker may pick themselves, or cancel a posting that they declined.
 - A new worker starts at their crew's average too, unless the office gives a tally, and at 0 in an
@@ -140,8 +144,9 @@
   timesheets of a posting that had begun, it only changes the shifts that weren't over.
 - Shifts go by the plant's clock, so one is an hour longer or shorter when the clocks change. A change
   of shift in the hour that's skipped or repeated happens as if the clocks hadn't changed yet.
-- The office hands out each person's code, so it could sign in as them. Someone who has been removed
-  can't be brought back, and needs a new name. The office's own account has no `/me`.
+- The office hands out each person's code, so it can sign in as anyone. A start with a new `OFFICE_NAME`
+  adds an office account, and the old one stays, with all its rights. An office account has no `/me`.
+- Someone who has been removed can't be brought back, and needs a new name.
 - A code lasts a week. Inviting a name that anyone has, in any letter case, gets 409 `taken`.
 - A plant has at most 10,000 workers, each with 100 stations and 100 periods of leave. A posting has
   at most 50 stations, 500 places and 20 picks, and begins within 366 days.
