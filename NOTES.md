@@ -1,10 +1,5 @@
 # Notes
 
-## Open questions
-1. **Should an offer that's made on a fast clock be cut short once that's put right?** It keeps the
-   `answer_by` that its worker was shown. So if the clock was five hours ahead, a silent worker can hold
-   the place for six hours, though never past its start.
-
 ## Rules that must always hold
 1. Nobody is offered a station that they aren't qualified for, or hours that would break their cap or
    their rest between shifts. Nor can they take such a station or such hours late.
@@ -100,7 +95,7 @@
   same time are offered together.
 - Open offers don't move to another station to fill a place.
 - Once a fast clock is put right, a vacant place is tried within two minutes, with or without a restart.
-  Offers that lapsed meanwhile stay lapsed, and those that were made meanwhile keep their `answer_by`.
+  Offers that lapsed meanwhile stay lapsed.
 - Accepting is charged at once. A worker may back out until the hours begin, and stays charged.
 - A timesheet's hours replace the accepted ones for the cap and for rest, even if they broke either.
   It's charged by its total, so extra minutes make up for missed ones. A total that falls short is

@@ -104,6 +104,15 @@ The stewards' list is kept in memory. With 10,000 workers, a pick from the end o
 that name that pick, and one for each other combination of picks, which can take 20 ms for a posting
 with picks at 20 stations.
 
+## Limits
+
+**Keep the machine's clock right.** Two effects of a fast clock outlast its correction:
+- An offer that was made while the clock was fast keeps its `answer_by`. If the clock was five hours
+  ahead, a silent worker can hold a place for six hours, though never past its start.
+- If the server starts on a new timetable while its clock is fast, postings that seemed to have begun
+  can keep their old shifts. A worker can then be offered hours inside their new shift. **Restart the
+  server once the clock is right,** which cures it.
+
 ## How sure it is
 
 The proofs take the store's own code on trust. Those about eligibility and turns suppose that no
