@@ -1,7 +1,8 @@
 import tasks
 import server/scenarios { move_clock, power_loss, start, wait }
 import ./plant {
-  User, add_person, add_worker, hours, offers, post, record, set_terms, tally, transfer, with_plant,
+  User, add_person, add_worker, hours, offers, post, record, set_leave, set_terms, tally, transfer,
+  with_plant,
 }
 
 with scenarios
@@ -39,7 +40,7 @@ fn stints(worker: User) -> List<Int> {
 
 test "hours that a transfer to an empty crew withdraws are refunded to the tally that it carries" {
   with_plant((office, sam) => {
-    ann = add_worker(office, "ann", 0, cap: 1200)
+    ann = add_worker(office, "ann", 0)
     is_empty = each(true, false)
     if not is_empty { _ = add_worker(office, "eve", 100, crew: "evening") }
     path = post(sam, hours(2, 14, 18))
@@ -57,7 +58,7 @@ test "hours that a transfer to an empty crew withdraws are refunded to the tally
 
 test "a correction or a refund follows a tally that's carried twice, even after a restart" {
   with_plant((office, sam) => {
-    ann = add_worker(office, "ann", 0, cap: 1200)
+    ann = add_worker(office, "ann", 0)
     path = post(sam, hours(7, 8, 16))
     expect ann.accept(path) == 200
     expect transfer(office, ann, "evening") == 200 and transfer(office, ann, "night") == 200
@@ -76,11 +77,11 @@ test "a correction or a refund follows a tally that's carried twice, even after 
 
 test "a refund follows a tally only as far as it was carried" {
   with_plant((office, sam) => {
-    ann = add_worker(office, "ann", 0, cap: 1200)
+    ann = add_worker(office, "ann", 0)
     _ = add_worker(office, "ned", 100, crew: "night", stations: ["paint"])
     expect ann.decline(post(sam, hours(7, 8, 16))) == 200
     for crew in ["evening", "night", "day"] { expect transfer(office, ann, crew) == 200 }
-    set_terms(office, ann, "\{\"leave\":[{hours(7, 0, 24)}]}")
+    set_leave(office, ann, [hours(7, 0, 24)])
     expect stints(ann) == [480, 0, 100, 100]
   })
 }
@@ -137,7 +138,7 @@ test "someone who has left can't be enrolled" {
 test "changing one of a worker's terms keeps the others" {
   with_plant((office, sam) => {
     ann = add_worker(office, "ann")
-    set_terms(office, ann, "\{\"leave\":[{hours(6, 0, 24)}]}")
+    set_leave(office, ann, [hours(6, 0, 24)])
     set_terms(office, ann, `{"rest_minutes":781}`)
     set_terms(office, ann, `{"cap_minutes":239}`)
     set_terms(office, ann, `{"stations":["paint","weld"]}`)

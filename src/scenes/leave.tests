@@ -1,27 +1,24 @@
 import tasks
 import server/scenarios { TestClient, move_clock }
 import ./plant {
-  User, add_worker, charges, hours, offers, post, set_terms, tally, transfer, with_plant,
+  add_worker, charges, hours, leave, offers, post, set_leave, set_terms, tally, transfer,
+  with_plant,
 }
 
 with scenarios
 
-// `periods` is JSON for some hours, with commas between them.
-fn set_leave(office: TestClient, worker: User, periods: Str) {
-  set_terms(office, worker, "\{\"leave\":[{periods}]}")
-}
-
 test "leave that's entered late refunds a decline that it overlaps, once and for good" {
   with_plant((office, sam) => {
-    (ann, bob) = (add_worker(office, "ann", 0, cap: 1200), add_worker(office, "bob", 10, cap: 1200))
+    (ann, bob) = (add_worker(office, "ann", 0), add_worker(office, "bob", 10))
     path = post(sam, hours(6, 8, 16))
     expect ann.decline(path) == 200 and bob.accept(path) == 200 and tally(bob) == 490
-    set_leave(office, ann, hours(6, 16, 24))
+    set_leave(office, ann, [hours(6, 16, 24)])
     expect tally(ann) == 480
 
     overlapping = hours(6, 16, 24).replace("T16:00", "T15:59")
-    for leave in [overlapping, overlapping, ""] {
-      set_leave(office, ann, leave)
+    sent: List<List<Text>> = [[overlapping], [overlapping], []]
+    for periods in sent {
+      set_leave(office, ann, periods)
       expect offers(sam, path) == "ann withdrawn, bob accepted"
       expect tally(ann) == 0 and charges(ann) == [480, -480]
     }
@@ -30,15 +27,15 @@ test "leave that's entered late refunds a decline that it overlaps, once and for
 
 test "only leave refunds backing out, even once it's past, and to the tally that was charged" {
   with_plant((office, sam) => {
-    ann = add_worker(office, "ann", 0, cap: 1200)
+    ann = add_worker(office, "ann", 0)
     path = post(sam, hours(6, 8, 16))
     expect ann.accept(path) == 200 and ann.decline(path) == 200
     set_terms(office, ann, `{"cap_minutes":0}`)
-    _ = add_worker(office, "eve", 1000, crew: "evening", cap: 1200)
+    _ = add_worker(office, "eve", 1000, crew: "evening")
     expect transfer(office, ann, "evening") == 200 and charges(ann) == [480]
 
     move_clock(24h * 7)
-    set_leave(office, ann, hours(6, 0, 24))
+    set_leave(office, ann, [hours(6, 0, 24)])
     expect office.get("/workers/{ann.id}").int_at("stints.0.tally") == 0 and tally(ann) == 1000
   })
 }
@@ -49,7 +46,7 @@ test "leave doesn't refund hours that have begun, unless the clock lets the work
     path = post(sam, hours(1, 14, 16))
     expect ann.accept(path) == 200
     move_clock(6h)
-    set_leave(office, ann, hours(1, 14, 24))
+    set_leave(office, ann, [hours(1, 14, 24)])
     expect offers(sam, path) == "ann accepted" and tally(ann) == 120
 
     move_clock(-2h)
@@ -63,7 +60,7 @@ test "a decline that races leave costs nothing" {
     path = post(sam, hours(6, 8, 12))
     statuses = simulate(only: [], () => tasks.map_index(2, i => {
       if i == 0 { return ann.decline(path) }
-      office.patch("/workers/{ann.id}/terms", "\{\"leave\":[{hours(6, 0, 24)}]}").status()
+      office.patch("/workers/{ann.id}/terms", leave([hours(6, 0, 24)])).status()
     }))
 
     expect statuses[1] == 200 and offers(sam, path) == "ann withdrawn" and tally(ann) == 0

@@ -32,6 +32,10 @@ pub fn add_person(office: TestClient, name: Str, roles: List<Text> = []) -> User
   User { id: invited.text_at("id"), client: join(name, invited.text_at("code")) }
 }
 
+pub fn add_steward(office: TestClient) -> TestClient {
+  add_person(office, "stu", ["steward"]).client
+}
+
 // Enrolls a worker, who has 11 hours of rest. With no `tally`, they start at their crew's average.
 pub fn add_worker(
   office: TestClient,
@@ -39,13 +43,15 @@ pub fn add_worker(
   tally: Int? = none,
   crew: Str = "day",
   stations: List<Text> = ["weld"],
-  cap: Int = 720,
+  cap: Int = 1200,
+  signups: [Text] = [],
 ) -> User {
   user = add_person(office, name)
   terms = json.object().put("stations", stations).put("cap_minutes", cap).put("rest_minutes", 660)
   var form = json.object().put("person", user.id).put("crew", crew).object("terms", terms)
   if tally is some(minutes) { form = form.put("starting_minutes", minutes) }
   expect office.post("/workers", form.finish()).status() == 201
+  if not signups.is_empty() { sign_up(user, signups) }
   user
 }
 
@@ -68,6 +74,14 @@ pub fn with_plant(scene: fn(TestClient, TestClient)) {
 pub fn hours(date: Int, from: Int, to: Int) -> Text {
   midnight = time.parse("2027-03-{date.zero_pad(2)}T00:00:00Z") else panic("that's a date")
   json.object().put("start", midnight + 1h * from).put("end", midnight + 1h * to).finish()
+}
+
+pub const weld_and_paint = `[{"station":"weld"},{"station":"paint"}]`
+pub const short_notice = `,"answer_minutes":0`
+
+// One of a posting's stations, with a pick, as JSON.
+pub fn picking(worker: User, places: Int = 1, station: Str = "weld") -> Text {
+  json.object().put("station", station).put("places", places).put("picks", [worker.id]).finish()
 }
 
 // `more` is JSON for any other fields, after a comma.
@@ -121,6 +135,13 @@ pub fn give_role(office: TestClient, user: User, role: Text) {
 
 pub fn set_terms(office: TestClient, worker: User, changes: Str) {
   expect office.patch("/workers/{worker.id}/terms", changes).status() == 200
+}
+
+// A change of terms that sends just this leave, as JSON.
+pub fn leave(periods: [Text]) -> Text { "\{\"leave\":[{periods.join(",")}]}" }
+
+pub fn set_leave(office: TestClient, worker: User, periods: [Text]) {
+  set_terms(office, worker, leave(periods))
 }
 
 pub fn transfer(office: TestClient, worker: User, crew: Str) -> Int {

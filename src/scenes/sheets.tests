@@ -8,7 +8,7 @@ with scenarios
 
 test "saving a no leaves an offer open that was already made" {
   with_plant((office, sam) => {
-    ann = add_worker(office, "ann", 0, cap: 1200)
+    ann = add_worker(office, "ann", 0)
     path = post(sam, hours(6, 8, 16))
     sign_up(ann, [no()])
     expect offers(sam, path) == "ann open" and ann.accept(path) == 200 and tally(ann) == 480

@@ -1,26 +1,12 @@
 // What sign-ups do to offers.
-import json
 import tasks
 import server/scenarios { TestClient, move_clock, wait }
 import ./plant {
-  User, add_person, add_worker, hours, no, offers, post, posting, record, set_terms, sign_up, skips,
-  tally, with_plant, yes,
+  User, add_steward, add_worker, hours, no, offers, picking, post, posting, record, set_leave,
+  set_terms, short_notice, sign_up, skips, tally, with_plant, yes,
 }
 
 with scenarios
-
-fn signed_up(
-  office: TestClient,
-  name: Str,
-  starting: Int,
-  signups: [Text],
-  stations: List<Text> = ["weld"],
-  cap: Int = 1200,
-) -> User {
-  worker = add_worker(office, name, starting, stations: stations, cap: cap)
-  sign_up(worker, signups)
-  worker
-}
 
 // A field of the worker's offer for the latest hours, as JSON.
 fn latest(worker: User, field: Str) -> Text {
@@ -31,15 +17,9 @@ fn station(worker: User) -> Text {
   worker.client.get("/workers/{worker.id}/offers").text_at("items.0.station")
 }
 
-const short_notice = `,"answer_minutes":0`
-
-fn picking(worker: User) -> Text {
-  "[{json.object().put("station", "weld").put("picks", [worker.id]).finish()}]"
-}
-
 test "a yes accepts at once, if the posting lies wholly inside that one entry" {
   with_plant((office, sam) => {
-    ann = signed_up(office, "ann", 0, [])
+    ann = add_worker(office, "ann", 0)
     for signups in [
       List.filled(1, yes(hours(6, 8, 20).replace("T08:00", "T08:01"))),
       [yes(hours(6, 0, 16).replace("T16:00", "T15:59"))],
@@ -59,7 +39,7 @@ test "a yes accepts at once, if the posting lies wholly inside that one entry" {
 
 test "a yes stops at its limit, and hours that were backed out of don't count" {
   with_plant((office, sam) => {
-    ann = signed_up(office, "ann", 0, [yes(up_to: 480)])
+    ann = add_worker(office, "ann", 0, signups: [yes(up_to: 480)])
     (saturday, sunday) = (post(sam, hours(6, 8, 16)), post(sam, hours(7, 8, 16)))
     expect offers(sam, saturday) == "ann accepted" and offers(sam, sunday) == "ann open"
     expect tally(ann) == 480 and ann.decline(saturday) == 200
@@ -73,7 +53,7 @@ test "a yes stops at its limit, and hours that were backed out of don't count" {
 
 test "a limit counts the posted length of hours inside its entry, by hand or on a timesheet" {
   with_plant((office, sam) => {
-    ann = signed_up(office, "ann", 0, [])
+    ann = add_worker(office, "ann", 0)
     (straddling, inside) = (post(sam, hours(6, 8, 10)), post(sam, hours(6, 10, 12)))
     expect ann.accept(straddling) == 200 and ann.accept(inside) == 200
     move_clock(124h)
@@ -89,7 +69,7 @@ test "a limit counts the posted length of hours inside its entry, by hand or on 
 
 test "postings at the same time can't together pass a limit" {
   with_plant((office, sam) => {
-    ann = signed_up(office, "ann", 0, [yes(up_to: 480)])
+    ann = add_worker(office, "ann", 0, signups: [yes(up_to: 480)])
     paths = simulate(only: [], () => tasks.map_index(2, i => post(sam, hours(6 + i, 8, 16))))
     expect paths.map(path => offers(sam, path)).sorted() == ["ann accepted", "ann open"]
     expect tally(ann) == 480
@@ -98,7 +78,7 @@ test "postings at the same time can't together pass a limit" {
 
 test "a yes makes nobody eligible, and answers a retry" {
   with_plant((office, sam) => {
-    ann = signed_up(office, "ann", 0, [yes()], cap: 479)
+    ann = add_worker(office, "ann", 0, cap: 479, signups: [yes()])
     path = post(sam, hours(6, 8, 16))
     expect offers(sam, path) == ""
     set_terms(office, ann, `{"cap_minutes":480}`)
@@ -109,7 +89,7 @@ test "a yes makes nobody eligible, and answers a retry" {
 
 test "a sign-up's charge is by the worker, and doesn't name the workmate who declined" {
   with_plant((office, sam) => {
-    (ann, bob) = (signed_up(office, "ann", 0, []), signed_up(office, "bob", 10, [yes()]))
+    (ann, bob) = (add_worker(office, "ann", 0), add_worker(office, "bob", 10, signups: [yes()]))
     expect ann.decline(post(sam, hours(6, 8, 16))) == 200
     expect bob.client.get("/workers/{bob.id}/charges").text_at("items.0.by") == bob.id
   })
@@ -117,11 +97,11 @@ test "a sign-up's charge is by the worker, and doesn't name the workmate who dec
 
 test "a yes accepts for a pick, which skips only those who were ahead before the charge" {
   with_plant((office, sam) => {
-    stu = add_person(office, "stu", ["steward"]).client
-    _ = signed_up(office, "bob", 10, [])
-    cyd = signed_up(office, "cyd", 20, [yes()])
-    _ = signed_up(office, "dee", 30, [])
-    expect offers(sam, post(sam, hours(6, 8, 16), picking(cyd))) == "cyd accepted"
+    stu = add_steward(office)
+    _ = add_worker(office, "bob", 10)
+    cyd = add_worker(office, "cyd", 20, signups: [yes()])
+    _ = add_worker(office, "dee", 30)
+    expect offers(sam, post(sam, hours(6, 8, 16), "[{picking(cyd)}]")) == "cyd accepted"
     expect tally(cyd) == 500 and skips(stu) == "bob out_of_turn"
     expect stu.get("/skips?owed=true").int_at("items.0.minutes_owed") == 480
   })
@@ -129,8 +109,9 @@ test "a yes accepts for a pick, which skips only those who were ahead before the
 
 test "a no that overlaps by a minute declines at once, and the place goes on down the line" {
   with_plant((office, sam) => {
-    ann = signed_up(office, "ann", 0, [no(hours(6, 16, 20).replace("T16:00", "T15:59"))])
-    (bob, cyd) = (signed_up(office, "bob", 10, [yes()]), signed_up(office, "cyd", 20, [no()]))
+    ann = add_worker(office, "ann", 0, signups: [no(hours(6, 16, 20).replace("T16:00", "T15:59"))])
+    bob = add_worker(office, "bob", 10, signups: [yes()])
+    cyd = add_worker(office, "cyd", 20, signups: [no()])
     expect offers(sam, post(sam, hours(6, 8, 16))) == "ann declined, bob accepted"
     expect [ann, bob, cyd].map(tally) == [480, 490, 20]
     expect latest(ann, "by_signup") == "true" and latest(bob, "by_signup") == "true"
@@ -140,18 +121,20 @@ test "a no that overlaps by a minute declines at once, and the place goes on dow
 test "an offer that no entry covers stays open, ahead of those who said yes" {
   with_plant((office, sam) => {
     signup = each(no(hours(6, 16, 20)), yes(hours(6, 8, 20).replace("T08:00", "T08:01")))
-    ann = signed_up(office, "ann", 0, [signup])
-    _ = (signed_up(office, "bob", 10, [yes()]), signed_up(office, "cyd", 20, [no()]))
+    ann = add_worker(office, "ann", 0, signups: [signup])
+    _ = add_worker(office, "bob", 10, signups: [yes()])
+    _ = add_worker(office, "cyd", 20, signups: [no()])
     expect offers(sam, post(sam, hours(6, 8, 16))) == "ann open" and tally(ann) == 0
   })
 }
 
 test "those who aren't eligible are passed over uncharged, whatever they said" {
   with_plant((office, sam) => {
-    stu = add_person(office, "stu", ["steward"]).client
-    ann = signed_up(office, "ann", 0, [yes()], cap: 479)
-    (bob, cyd) = (signed_up(office, "bob", 10, [no()]), signed_up(office, "cyd", 20, [yes()]))
-    set_terms(office, bob, "\{\"leave\":[{hours(6, 0, 24)}]}")
+    stu = add_steward(office)
+    ann = add_worker(office, "ann", 0, cap: 479, signups: [yes()])
+    bob = add_worker(office, "bob", 10, signups: [no()])
+    cyd = add_worker(office, "cyd", 20, signups: [yes()])
+    set_leave(office, bob, [hours(6, 0, 24)])
     expect offers(sam, post(sam, hours(6, 8, 16))) == "cyd accepted"
     expect [ann, bob, cyd].map(tally) == [0, 10, 500] and skips(stu) == "ann cap, bob on_leave"
   })
@@ -159,10 +142,10 @@ test "those who aren't eligible are passed over uncharged, whatever they said" {
 
 test "everyone is seated as if those who said no weren't there" {
   with_plant((office, sam) => {
-    ann = signed_up(office, "ann", 0, [yes()], ["weld", "paint"])
-    bob = signed_up(office, "bob", 10, [no()])
-    cyd = signed_up(office, "cyd", 20, [yes()], ["paint"])
-    dee = signed_up(office, "dee", 30, [no()])
+    ann = add_worker(office, "ann", 0, stations: ["weld", "paint"], signups: [yes()])
+    bob = add_worker(office, "bob", 10, signups: [no()])
+    cyd = add_worker(office, "cyd", 20, stations: ["paint"], signups: [yes()])
+    dee = add_worker(office, "dee", 30, signups: [no()])
     path = post(sam, hours(6, 8, 16), `[{"station":"paint"},{"station":"weld"}]`)
     expect offers(sam, path) == "ann accepted, bob declined, cyd accepted"
     expect [ann, bob, cyd].map(station) == ["weld", "weld", "paint"]
@@ -172,9 +155,10 @@ test "everyone is seated as if those who said no weren't there" {
 
 test "a no isn't charged twice for the same minutes, and leave refunds it" {
   with_plant((office, sam) => {
-    stu = add_person(office, "stu", ["steward"]).client
-    ann = signed_up(office, "ann", 0, [no()])
-    (bob, cyd) = (signed_up(office, "bob", 1000, [yes()]), signed_up(office, "cyd", 1010, [yes()]))
+    stu = add_steward(office)
+    ann = add_worker(office, "ann", 0, signups: [no()])
+    bob = add_worker(office, "bob", 1000, signups: [yes()])
+    cyd = add_worker(office, "cyd", 1010, signups: [yes()])
     expect offers(sam, post(sam, hours(6, 8, 16))) == "ann declined, bob accepted"
     expect offers(sam, post(sam, hours(6, 12, 20))) == "cyd accepted"
       and skips(stu) == "ann said_no"
@@ -183,14 +167,14 @@ test "a no isn't charged twice for the same minutes, and leave refunds it" {
     sunday = post(sam, hours(7, 8, 16))
     expect offers(sam, sunday) == "ann declined, bob accepted"
     expect [ann, bob].map(tally) == [960, 1960]
-    set_terms(office, ann, "\{\"leave\":[{hours(7, 0, 24)}]}")
+    set_leave(office, ann, [hours(7, 0, 24)])
     expect offers(sam, sunday) == "ann withdrawn, bob accepted" and tally(ann) == 480
   })
 }
 
 test "postings of the same hours at the same time charge a no once" {
   with_plant((office, sam) => {
-    ann = signed_up(office, "ann", 0, [no()])
+    ann = add_worker(office, "ann", 0, signups: [no()])
     paths = simulate(only: [], () => tasks.map_index(2, _ => post(sam, hours(6, 8, 16))))
     wait(65s)
     expect paths.map(path => offers(sam, path)).sorted() == ["", "ann declined"]
@@ -200,17 +184,17 @@ test "postings of the same hours at the same time charge a no once" {
 
 test "a pick has to be able to accept, and a no is owed nothing for one" {
   with_plant((office, sam) => {
-    stu = add_person(office, "stu", ["steward"]).client
-    (ann, bob) = (signed_up(office, "ann", 0, [no()]), signed_up(office, "bob", 10, []))
-    cyd = signed_up(office, "cyd", 20, [yes()])
+    stu = add_steward(office)
+    (ann, bob) = (add_worker(office, "ann", 0, signups: [no()]), add_worker(office, "bob", 10))
+    cyd = add_worker(office, "cyd", 20, signups: [yes()])
     for (pick, more) in [(ann, ""), (bob, short_notice)] {
-      refused = sam.post("/postings", posting(hours(6, 8, 16), picking(pick), more))
+      refused = sam.post("/postings", posting(hours(6, 8, 16), "[{picking(pick)}]", more))
       expect refused.status() == 409 and refused.text_at("error") == "not_eligible"
     }
 
     expect sam.get("/postings").int_at("items.size") == 0
 
-    expect offers(sam, post(sam, hours(6, 8, 16), picking(cyd))) == "cyd accepted"
+    expect offers(sam, post(sam, hours(6, 8, 16), "[{picking(cyd)}]")) == "cyd accepted"
     expect skips(stu) == "ann said_no, bob out_of_turn" and [ann, cyd].map(tally) == [0, 500]
     owed = stu.get("/skips?owed=true")
     expect owed.int_at("items.size") == 1 and owed.text_at("items.0.name") == "bob"
@@ -220,10 +204,10 @@ test "a pick has to be able to accept, and a no is owed nothing for one" {
 
 test "at short notice only the sheet counts, and an offer that it doesn't cover lapses at once" {
   with_plant((office, sam) => {
-    stu = add_person(office, "stu", ["steward"]).client
-    (ann, bob) = (add_worker(office, "ann", 0, cap: 1200), signed_up(office, "bob", 10, [yes()]))
-    cyd = add_worker(office, "cyd", 20, cap: 1200)
-    dee = signed_up(office, "dee", 30, [yes()], cap: 0)
+    stu = add_steward(office)
+    (ann, bob) = (add_worker(office, "ann", 0), add_worker(office, "bob", 10, signups: [yes()]))
+    cyd = add_worker(office, "cyd", 20)
+    dee = add_worker(office, "dee", 30, cap: 0, signups: [yes()])
     path = post(sam, hours(6, 8, 16), more: short_notice)
     expect offers(sam, path) == "ann lapsed, bob accepted" and skips(stu) == "ann no_answer"
     expect latest(ann, "by_signup") == "false" and tally(bob) == 490
@@ -242,9 +226,10 @@ test "at short notice only the sheet counts, and an offer that it doesn't cover 
 
 test "at short notice, a yes that's past its limit lapses and can't be picked" {
   with_plant((office, sam) => {
-    ann = signed_up(office, "ann", 0, [yes(up_to: 480)])
-    expect offers(sam, post(sam, hours(6, 8, 16), picking(ann), short_notice)) == "ann accepted"
-    expect sam.post("/postings", posting(hours(7, 8, 9), picking(ann), short_notice)).status()
+    ann = add_worker(office, "ann", 0, signups: [yes(up_to: 480)])
+    expect offers(sam, post(sam, hours(6, 8, 16), "[{picking(ann)}]", short_notice))
+      == "ann accepted"
+    expect sam.post("/postings", posting(hours(7, 8, 9), "[{picking(ann)}]", short_notice)).status()
       == 409
     expect offers(sam, post(sam, hours(7, 8, 9), more: short_notice)) == "ann lapsed"
     expect sam.post("/postings", posting(hours(7, 8, 9), more: `,"answer_minutes":-1`)).status()
@@ -254,7 +239,7 @@ test "at short notice, a yes that's past its limit lapses and can't be picked" {
 
 test "a yes doesn't take hours that its worker has backed out of, and still takes others" {
   with_plant((office, sam) => {
-    ann = signed_up(office, "ann", 0, [yes()])
+    ann = add_worker(office, "ann", 0, signups: [yes()])
     (more, status) = each(("", "open"), (short_notice, "lapsed"))
     (first, second) = (post(sam, hours(6, 8, 16)), post(sam, hours(6, 8, 16), more: more))
     expect offers(sam, first) == "ann accepted" and ann.decline(first) == 200
@@ -267,7 +252,7 @@ test "a yes doesn't take hours that its worker has backed out of, and still take
 
 test "backing out stops a yes from one shared minute, for as long as it stands declined" {
   with_plant((office, sam) => {
-    ann = signed_up(office, "ann", 0, [yes()])
+    ann = add_worker(office, "ann", 0, signups: [yes()])
     first = post(sam, hours(6, 8, 12))
     expect ann.decline(first) == 200
     overlapping = hours(6, 12, 16).replace("T12:00", "T11:59")
@@ -276,7 +261,8 @@ test "backing out stops a yes from one shared minute, for as long as it stands d
       expect offers(sam, path) == expected and sam.post("{path}/cancel", "").status() == 200
     }
 
-    expect sam.post("/postings", posting(overlapping, picking(ann), short_notice)).status() == 409
+    expect sam.post("/postings", posting(overlapping, "[{picking(ann)}]", short_notice)).status()
+      == 409
     expect sam.post("{first}/cancel", "").status() == 200
     expect offers(sam, post(sam, overlapping)) == "ann accepted"
   })
@@ -284,7 +270,7 @@ test "backing out stops a yes from one shared minute, for as long as it stands d
 
 test "a decline that wasn't backing out doesn't stop a yes" {
   with_plant((office, sam) => {
-    ann = signed_up(office, "ann", 0, [])
+    ann = add_worker(office, "ann", 0)
     signups = [no(hours(6, 0, 12)), yes(hours(6, 12, 48))]
     is_by_hand = each(false, true)
     if not is_by_hand { sign_up(ann, signups) }

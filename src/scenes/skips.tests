@@ -1,15 +1,14 @@
-import json
 import server/scenarios { TestClient, wait }
 import ./plant {
-  User, add_person, add_worker, give_role, hours, offers, post, posting, set_terms, sign_up, skips,
-  tally, with_plant, yes,
+  add_steward, add_worker, give_role, hours, offers, picking, post, posting, set_leave, set_terms,
+  short_notice, skips, tally, with_plant, yes,
 }
 
 with scenarios
 
 test "stewards see who was passed over, and why" {
   with_plant((office, sam) => {
-    stu = add_person(office, "stu", ["steward"]).client
+    stu = add_steward(office)
     _ = add_worker(office, "ann", 0, cap: 60)
     _ = add_worker(office, "bo", 1, crew: "night")
     _ = add_worker(office, "cy", 2, stations: ["paint"])
@@ -23,10 +22,6 @@ test "stewards see who was passed over, and why" {
     expect skips(stu) == "ann cap, bo rest, di no_answer"
     expect sam.get("/skips").status() == 403
   })
-}
-
-fn picking(worker: User, places: Int = 1, station: Str = "weld") -> Text {
-  json.object().put("station", station).put("places", places).put("picks", [worker.id]).finish()
 }
 
 // Who is owed what, as in "ann 240".
@@ -43,7 +38,7 @@ fn owed(steward: TestClient) -> Text {
 
 test "those who were skipped for a pick are owed the hours, until a steward settles them" {
   with_plant((office, sam) => {
-    stu = add_person(office, "stu", ["steward"]).client
+    stu = add_steward(office)
     (ann, _) = (add_worker(office, "ann", 0), add_worker(office, "bo", 1, cap: 0))
     (cy, di) = (add_worker(office, "cy", 2), add_worker(office, "di", 3))
     (ed, _) = (add_worker(office, "ed", 4), add_worker(office, "flo", 5))
@@ -66,8 +61,8 @@ test "those who were skipped for a pick are owed the hours, until a steward sett
 
 test "a steward can't settle their own debt" {
   with_plant((office, sam) => {
-    stu = add_person(office, "stu", ["steward"]).client
-    (ann, bob) = (add_worker(office, "ann", 0, cap: 1200), add_worker(office, "bob", 10, cap: 1200))
+    stu = add_steward(office)
+    (ann, bob) = (add_worker(office, "ann", 0), add_worker(office, "bob", 10))
     give_role(office, ann, "steward")
     path = post(sam, hours(6, 8, 16), "[{picking(bob)}]")
     expect bob.accept(path) == 200
@@ -80,22 +75,21 @@ test "a steward can't settle their own debt" {
 
 test "a debt survives leave, and comes back if leave withdraws a decline" {
   with_plant((office, sam) => {
-    stu = add_person(office, "stu", ["steward"]).client
+    stu = add_steward(office)
     (ann, bo) = (add_worker(office, "ann", 0), add_worker(office, "bo", 1))
     (cy, di) = (add_worker(office, "cy", 2), add_worker(office, "di", 3))
     path = post(sam, hours(6, 8, 12), "[{picking(di, places: 2)}]")
     expect di.accept(path) == 200 and ann.decline(path) == 200
-    leave = "\{\"leave\":[{hours(6, 0, 24)}]}"
-    set_terms(office, cy, leave)
+    set_leave(office, cy, [hours(6, 0, 24)])
     expect bo.decline(path) == 200 and owed(stu) == "cy 240"
-    set_terms(office, bo, leave)
+    set_leave(office, bo, [hours(6, 0, 24)])
     expect owed(stu) == "bo 240, cy 240"
   })
 }
 
 test "hours are owed once, if any pick takes them, and not if the posting is canceled" {
   with_plant((office, sam) => {
-    stu = add_person(office, "stu", ["steward"]).client
+    stu = add_steward(office)
     _ = add_worker(office, "ann", 0, stations: ["weld", "paint"])
     (bo, cy) = (add_worker(office, "bo", 1), add_worker(office, "cy", 2, stations: ["paint"]))
     path = post(sam, hours(6, 8, 12), "[{picking(bo)},{picking(cy, station: "paint")}]")
@@ -107,7 +101,7 @@ test "hours are owed once, if any pick takes them, and not if the posting is can
 
 test "someone who loses their turn to a pick at another station is owed the hours" {
   with_plant((office, sam) => {
-    stu = add_person(office, "stu", ["steward"]).client
+    stu = add_steward(office)
     _ = add_worker(office, "ann", 0, stations: ["weld", "paint"])
     _ = add_worker(office, "bo", 10, stations: ["paint"])
     _ = add_worker(office, "cy", 20, stations: ["paint"])
@@ -137,7 +131,7 @@ test "a pick has to be eligible, and fills one place" {
 
 test "nothing is owed for a pick who was withdrawn, and later had an ordinary turn" {
   with_plant((office, sam) => {
-    stu = add_person(office, "stu", ["steward"]).client
+    stu = add_steward(office)
     (ann, bo) = (add_worker(office, "ann", 0), add_worker(office, "bo", 60))
     path = post(sam, hours(6, 8, 12), "[{picking(bo)}]")
     expect bo.accept(path) == 200 and owed(stu) == "ann 240"
@@ -151,18 +145,10 @@ test "nothing is owed for a pick who was withdrawn, and later had an ordinary tu
 
 // ## Picks at short notice
 
-const short_notice = `,"answer_minutes":0`
-
-fn with_yes(office: TestClient, name: Str, starting: Int) -> User {
-  worker = add_worker(office, name, starting, cap: 1200)
-  sign_up(worker, [yes()])
-  worker
-}
-
 test "a pick who backs out and accepts again is still owed for, unless the place was taken" {
   with_plant((office, sam) => {
-    stu = add_person(office, "stu", ["steward"]).client
-    (ann, bob) = (add_worker(office, "ann", 0, cap: 1200), with_yes(office, "bob", 10))
+    stu = add_steward(office)
+    (ann, bob) = (add_worker(office, "ann", 0), add_worker(office, "bob", 10, signups: [yes()]))
     path = post(sam, hours(6, 8, 16), "[{picking(bob)}]", short_notice)
     expect offers(sam, path) == "bob accepted" and tally(bob) == 490
     expect skips(stu) == "ann out_of_turn" and owed(stu) == "ann 480"
@@ -183,9 +169,10 @@ test "a pick who backs out and accepts again is still owed for, unless the place
 
 test "a debt outlasts an offer that lapses at once, until that's taken" {
   with_plant((office, sam) => {
-    stu = add_person(office, "stu", ["steward"]).client
-    (dee, ann) = (with_yes(office, "dee", 0), add_worker(office, "ann", 10, cap: 1200))
-    (bob, cyd) = (with_yes(office, "bob", 20), with_yes(office, "cyd", 30))
+    stu = add_steward(office)
+    (dee, ann) = (add_worker(office, "dee", 0, signups: [yes()]), add_worker(office, "ann", 10))
+    bob = add_worker(office, "bob", 20, signups: [yes()])
+    cyd = add_worker(office, "cyd", 30, signups: [yes()])
     path = post(sam, hours(6, 8, 16), "[{picking(bob, places: 2)}]", short_notice)
     expect offers(sam, path) == "bob accepted, dee accepted" and owed(stu) == "ann 480"
 
@@ -201,10 +188,11 @@ test "a debt outlasts an offer that lapses at once, until that's taken" {
 
 test "someone who could have had a pick's place is owed the hours, if they had no time to answer" {
   with_plant((office, sam) => {
-    stu = add_person(office, "stu", ["steward"]).client
-    _ = add_worker(office, "ann", 0, cap: 1200)
-    _ = add_worker(office, "eve", 5, stations: ["paint"], cap: 1200)
-    (_, cyd) = (with_yes(office, "bob", 10), with_yes(office, "cyd", 20))
+    stu = add_steward(office)
+    _ = add_worker(office, "ann", 0)
+    _ = add_worker(office, "eve", 5, stations: ["paint"])
+    _ = add_worker(office, "bob", 10, signups: [yes()])
+    cyd = add_worker(office, "cyd", 20, signups: [yes()])
     stations = `[PICK,{"station":"paint"}]`.replace("PICK", picking(cyd, places: 2))
     has_time = each(false, true)
     path = post(sam, hours(6, 8, 16), stations, if has_time { "" } else { short_notice })

@@ -1,11 +1,11 @@
 // Who is offered what, when a posting has several stations.
-import json
 import server/scenarios { TestClient, wait }
-import ./plant { User, add_person, add_worker, hours, post, set_terms, skips, tally, with_plant }
+import ./plant {
+  User, add_steward, add_worker, hours, picking, post, set_leave, skips, tally, weld_and_paint,
+  with_plant,
+}
 
 with scenarios
-
-const weld_and_paint = `[{"station":"weld"},{"station":"paint"}]`
 
 // A posting's open offers, as in "ann paint, bo weld", in the order of the workers' names.
 fn seats(supervisor: TestClient, path: Str) -> Text {
@@ -17,8 +17,6 @@ fn seats(supervisor: TestClient, path: Str) -> Text {
     .sorted()
     .join(", ")
 }
-
-fn add_steward(office: TestClient) -> TestClient { add_person(office, "stu", ["steward"]).client }
 
 // Ann can work both stations, Bo can weld, and two painters are far behind. Returns Ann and Bo.
 fn add_four(office: TestClient, painters_crew: Str = "day") -> (User, User) {
@@ -83,8 +81,7 @@ test "an open offer keeps its station when another is declined" {
 test "a pick keeps their station" {
   with_plant((office, sam) => {
     (ann, _) = add_four(office)
-    weld = json.object().put("station", "weld").put("picks", [ann.id]).finish()
-    path = post(sam, hours(6, 8, 12), weld_and_paint.replace(`{"station":"weld"}`, weld))
+    path = post(sam, hours(6, 8, 12), weld_and_paint.replace(`{"station":"weld"}`, picking(ann)))
     expect seats(sam, path) == "ann weld, cy paint"
     expect skips(add_steward(office)) == ""
   })
@@ -93,7 +90,7 @@ test "a pick keeps their station" {
 test "someone on leave is listed, with nothing owed, when their station goes past them" {
   with_plant((office, sam) => {
     _ = add_four(office)
-    set_terms(office, add_worker(office, "ed", 5), "\{\"leave\":[{hours(6, 0, 24)}]}")
+    set_leave(office, add_worker(office, "ed", 5), [hours(6, 0, 24)])
     expect seats(sam, post(sam, hours(6, 8, 12), weld_and_paint)) == "ann paint, bo weld"
 
     stu = add_steward(office)

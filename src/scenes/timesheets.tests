@@ -64,7 +64,7 @@ test "a timesheet is for accepted hours that are over, and no minute is on two" 
 
 test "a timesheet can't run into other accepted hours, until theirs leaves room" {
   with_plant((office, sam) => {
-    ann = add_worker(office, "ann", cap: 1200)
+    ann = add_worker(office, "ann")
     (first, second) = (post(sam, hours(6, 8, 12)), post(sam, hours(6, 12, 16)))
     expect ann.accept(first) == 200 and ann.accept(second) == 200
     move_clock(130h)
@@ -76,7 +76,7 @@ test "a timesheet can't run into other accepted hours, until theirs leaves room"
 
 test "a timesheet can touch a regular shift, but not run into it" {
   with_plant((office, sam) => {
-    ann = add_worker(office, "ann", cap: 1200)
+    ann = add_worker(office, "ann")
     path = post(sam, hours(2, 4, 6))
     expect ann.accept(path) == 200
     move_clock(30h)
@@ -121,7 +121,7 @@ test "timesheets at the same time can't both have an hour" {
 
 test "a supervisor can't record or correct their own timesheet" {
   with_plant((office, sam) => {
-    ann = add_worker(office, "ann", cap: 1200)
+    ann = add_worker(office, "ann")
     give_role(office, ann, "supervisor")
     path = post(sam, hours(6, 8, 16))
     expect ann.accept(path) == 200

@@ -4,17 +4,11 @@ import tasks
 import time
 import server/scenarios { TestClient, checkpoint, move_clock, power_loss, start, wait }
 import ./plant {
-  User, add_person, add_worker, charges, hours, no, offers, post, record, set_terms, sign_up, skips,
-  tally, transfer, with_plant,
+  User, add_steward, add_worker, charges, hours, no, offers, picking, post, record, set_leave,
+  set_terms, short_notice, sign_up, skips, tally, transfer, weld_and_paint, with_plant,
 }
 
 with scenarios
-
-fn worker(office: TestClient, name: Str, starting: Int, stations: List<Text> = ["weld"]) -> User {
-  add_worker(office, name, starting, stations: stations, cap: 1200)
-}
-
-const short_notice = `,"answer_minutes":0`
 
 // The reply to accepting, as in "accepted weld 480 false" or "409 not_open". Those are the offer's
 // status, station, `charged_minutes` and `by_signup`.
@@ -31,7 +25,7 @@ fn tally_of(user: User, stint: Int) -> Int {
 
 test "a lapsed offer can be taken and is charged, and stays on the stewards' list" {
   with_plant((office, sam) => {
-    (stu, ann) = (add_person(office, "stu", ["steward"]).client, worker(office, "ann", 0))
+    (stu, ann) = (add_steward(office), add_worker(office, "ann", 0))
     path = post(sam, hours(6, 8, 16), more: short_notice)
     expect offers(sam, path) == "ann lapsed" and ann.decline(path) == 409 and tally(ann) == 0
     expect ask(ann, path) == "accepted weld 480 false" and tally(ann) == 480
@@ -45,7 +39,7 @@ test "a lapsed offer can be taken and is charged, and stays on the stewards' lis
 
 test "however often a worker changes their mind they're charged once, whatever their sheet says" {
   with_plant((office, sam) => {
-    ann = worker(office, "ann", 0)
+    ann = add_worker(office, "ann", 0)
     sign_up(ann, [no(hours(6, 0, 24))])
     path = post(sam, hours(6, 8, 16))
     expect offers(sam, path) == "ann declined" and tally(ann) == 480
@@ -61,7 +55,7 @@ test "however often a worker changes their mind they're charged once, whatever t
 
 test "a place that an open or accepted offer holds isn't vacant" {
   with_plant((office, sam) => {
-    (ann, bob) = (worker(office, "ann", 0), worker(office, "bob", 10))
+    (ann, bob) = (add_worker(office, "ann", 0), add_worker(office, "bob", 10))
     path = post(sam, hours(6, 8, 16))
     expect ann.decline(path) == 200 and offers(sam, path) == "ann declined, bob open"
     expect ask(ann, path) == "409 not_open"
@@ -71,8 +65,6 @@ test "a place that an open or accepted offer holds isn't vacant" {
   })
 }
 
-const weld_and_paint = `[{"station":"weld"},{"station":"paint"}]`
-
 fn station(worker: User) -> Text {
   worker.client.get("/workers/{worker.id}/offers").text_at("items.0.station")
 }
@@ -80,8 +72,9 @@ fn station(worker: User) -> Text {
 test "once their own station is full, a late taker gets another that they're qualified for" {
   with_plant((office, sam) => {
     both: List<Text> = ["weld", "paint"]
-    (ann, bob) = (worker(office, "ann", 0, both), worker(office, "bob", 10, both))
-    (cyd, dee) = (worker(office, "cyd", 20, both), worker(office, "dee", 30))
+    ann = add_worker(office, "ann", 0, stations: both)
+    bob = add_worker(office, "bob", 10, stations: both)
+    (cyd, dee) = (add_worker(office, "cyd", 20, stations: both), add_worker(office, "dee", 30))
     path = post(sam, hours(6, 8, 16), weld_and_paint, short_notice)
     expect offers(sam, path) == "ann lapsed, bob lapsed, cyd lapsed, dee lapsed"
     expect [ann, bob, cyd, dee].map(station) == ["weld", "weld", "weld", "weld"]
@@ -101,11 +94,13 @@ test "once their own station is full, a late taker gets another that they're qua
 
 test "another station is charged once and moves nobody, and isn't for a pick or the ineligible" {
   with_plant((office, sam) => {
-    (ann, bob) = (worker(office, "ann", 0, ["weld", "paint"]), worker(office, "bob", 10, ["paint"]))
-    cyd = worker(office, "cyd", 20)
+    ann = add_worker(office, "ann", 0, stations: ["weld", "paint"])
+    bob = add_worker(office, "bob", 10, stations: ["paint"])
+    cyd = add_worker(office, "cyd", 20)
     (is_pick, cap) = each((false, 1200), (false, 0), (true, 1200))
-    picks = if is_pick { `"weld","picks":["ID"]`.replace("ID", ann.id) } else { `"weld"` }
-    path = post(sam, hours(6, 8, 16), weld_and_paint.replace(`"weld"`, picks))
+    weld = `{"station":"weld"}`
+    stations = weld_and_paint.replace(weld, if is_pick { picking(ann) } else { weld })
+    path = post(sam, hours(6, 8, 16), stations)
     expect ann.decline(path) == 200 and bob.decline(path) == 200
     expect offers(sam, path) == "ann declined, bob declined, cyd open"
     set_terms(office, ann, json.object().put("cap_minutes", cap).finish())
@@ -124,7 +119,7 @@ test "another station is charged once and moves nobody, and isn't for a pick or 
 
 test "a late taker's own station comes first, and then the posting's order" {
   with_plant((office, sam) => {
-    ann = worker(office, "ann", 0, ["weld"])
+    ann = add_worker(office, "ann", 0, stations: ["weld"])
     stations = `[{"station":"trim"},{"station":"paint"},{"station":"weld"}]`
     path = post(sam, hours(6, 8, 16), stations, short_notice)
     (qualified, reply) = each(
@@ -140,7 +135,8 @@ test "a late taker's own station comes first, and then the posting's order" {
 
 test "of three who ask for two stations at the same moment, two get one each" {
   with_plant((office, sam) => {
-    crew = ["ann", "bob", "cyd"].map(name => worker(office, name, 0, ["weld", "paint"]))
+    crew =
+      ["ann", "bob", "cyd"].map(name => add_worker(office, name, 0, stations: ["weld", "paint"]))
     path = post(sam, hours(6, 8, 16), weld_and_paint, short_notice)
     replies = simulate(only: [], () => tasks.map_index(3, i => ask(crew[i], path)))
     expect replies.sorted()
@@ -150,8 +146,8 @@ test "of three who ask for two stations at the same moment, two get one each" {
 
 test "a decline that's taken back after a transfer moves neither tally" {
   with_plant((office, sam) => {
-    ann = worker(office, "ann", 0)
-    eve = add_worker(office, "eve", 100, crew: "evening", stations: ["paint"], cap: 1200)
+    ann = add_worker(office, "ann", 0)
+    eve = add_worker(office, "eve", 100, crew: "evening", stations: ["paint"])
     path = post(sam, hours(7, 8, 16))
     expect ann.decline(path) == 200 and transfer(office, ann, "evening") == 200
     expect eve.accept(path) == 404 and ask(ann, path) == "accepted weld 480 false"
@@ -164,8 +160,8 @@ test "a decline that's taken back after a transfer moves neither tally" {
 
 test "a lapsed offer that's taken after a transfer is charged to the new tally" {
   with_plant((office, sam) => {
-    ann = worker(office, "ann", 0)
-    eve = add_worker(office, "eve", 100, crew: "evening", stations: ["paint"], cap: 1200)
+    ann = add_worker(office, "ann", 0)
+    eve = add_worker(office, "eve", 100, crew: "evening", stations: ["paint"])
     path = post(sam, hours(7, 8, 16), more: short_notice)
     expect transfer(office, ann, "evening") == 200 and tally(ann) == 100
     expect eve.accept(path) == 404 and ann.accept(path) == 200
@@ -184,7 +180,7 @@ fn move_to_saturday(time_of_day: Duration) {
 
 test "a place can be taken in its last minute, and then gets a timesheet like any other" {
   with_plant((office, sam) => {
-    ann = worker(office, "ann", 0)
+    ann = add_worker(office, "ann", 0)
     path = post(sam, hours(6, 8, 16))
     wait(61m)
     move_to_saturday(7h + 59m)
@@ -198,7 +194,7 @@ test "a place can be taken in its last minute, and then gets a timesheet like an
 
 test "a place can't be taken once its hours have begun" {
   with_plant((office, sam) => {
-    (ann, bob) = (worker(office, "ann", 0), worker(office, "bob", 10))
+    (ann, bob) = (add_worker(office, "ann", 0), add_worker(office, "bob", 10))
     sign_up(bob, [no()])
     path = post(sam, hours(6, 8, 16), more: short_notice)
     move_to_saturday(8h)
@@ -209,7 +205,7 @@ test "a place can't be taken once its hours have begun" {
 
 test "of two who ask at the same moment just one gets the place, and a restart keeps that" {
   with_plant((office, sam) => {
-    crew = [worker(office, "ann", 0), worker(office, "bob", 10)]
+    crew = [add_worker(office, "ann", 0), add_worker(office, "bob", 10)]
     path = post(sam, hours(6, 8, 16), more: short_notice)
     replies = simulate(only: [], () => tasks.map_index(2, i => ask(crew[i], path)))
     expect replies.sorted() == ["409 not_open", "accepted weld 480 false"]
@@ -239,9 +235,9 @@ test "two places that are asked for at the same moment can't together break a ca
 
 test "a lapsed offer isn't charged for hours in leave, and a full place is refused first" {
   with_plant((office, sam) => {
-    (ann, bob) = (worker(office, "ann", 0), worker(office, "bob", 10))
+    (ann, bob) = (add_worker(office, "ann", 0), add_worker(office, "bob", 10))
     path = post(sam, hours(6, 8, 16), more: short_notice)
-    set_terms(office, ann, "\{\"leave\":[{hours(6, 0, 24)}]}")
+    set_leave(office, ann, [hours(6, 0, 24)])
     expect ask(ann, path) == "409 not_eligible"
     expect bob.accept(path) == 200 and ask(ann, path) == "409 not_open"
     expect offers(sam, path) == "ann lapsed, bob accepted" and tally(ann) == 0
@@ -250,7 +246,7 @@ test "a lapsed offer isn't charged for hours in leave, and a full place is refus
 
 test "a vacant place is refused to someone who can't now work it" {
   with_plant((office, sam) => {
-    (ann, status) = (worker(office, "ann", 0), each("declined", "lapsed"))
+    (ann, status) = (add_worker(office, "ann", 0), each("declined", "lapsed"))
     path = post(sam, hours(6, 8, 16), more: `,"crew":"day"`)
     if status == "declined" { expect ann.decline(path) == 200 } else { wait(61m) }
     match each(0..6) {
@@ -273,7 +269,7 @@ test "a vacant place is refused to someone who can't now work it" {
 
 test "a place that's taken late holds its hours, and once it's withdrawn it can't be taken again" {
   with_plant((office, sam) => {
-    ann = worker(office, "ann", 0)
+    ann = add_worker(office, "ann", 0)
     path = post(sam, hours(6, 8, 16))
     expect ann.decline(path) == 200 and ann.accept(path) == 200
     expect offers(sam, post(sam, hours(6, 15, 17))) == ""
@@ -287,10 +283,9 @@ test "a place that's taken late holds its hours, and once it's withdrawn it can'
 
 test "hours are owed for a pick who takes them late" {
   with_plant((office, sam) => {
-    stu = add_person(office, "stu", ["steward"]).client
-    (ann, bob) = (worker(office, "ann", 0), worker(office, "bob", 10))
-    picked = json.object().put("station", "weld").put("picks", [bob.id]).finish()
-    path = post(sam, hours(6, 8, 16), "[{picked}]")
+    stu = add_steward(office)
+    (ann, bob) = (add_worker(office, "ann", 0), add_worker(office, "bob", 10))
+    path = post(sam, hours(6, 8, 16), "[{picking(bob)}]")
     set_terms(office, ann, `{"cap_minutes":0}`)
     expect bob.decline(path) == 200 and stu.get("/skips?owed=true").int_at("items.size") == 0
     expect bob.accept(path) == 200

@@ -5,8 +5,8 @@ import server/access_test { Customer }
 import server/request_search
 import server/scenarios { TestClient, checkpoint, move_clock }
 import ./plant {
-  add_person, add_worker, hours, log_in, offers, post, posting, record, set_terms, sign_up, tally,
-  transfer, no, yes, with_plant, with_server,
+  add_person, add_worker, hours, log_in, no, offers, post, posting, record, set_terms, sign_up,
+  tally, transfer, with_plant, with_server, yes,
 }
 
 with scenarios
@@ -53,8 +53,8 @@ fn set_up(name: Str) -> Customer {
   office = log_in("office")
   sam = add_person(office, "{name}-sam", ["supervisor"]).client
   stu = add_person(office, "{name}-stu", ["steward"]).client
-  ann = add_worker(office, "{name}-ann", 0, crew: "evening", stations: [name])
-  bo = add_worker(office, "{name}-bo", 6000, stations: [name])
+  ann = add_worker(office, "{name}-ann", 0, crew: "evening", stations: [name], cap: 720)
+  bo = add_worker(office, "{name}-bo", 6000, stations: [name], cap: 720)
   passwords = json.object().put("password", "{name}-cy password").put("new_password", "a new one")
   expect add_person(office, "{name}-cy").client.put("/me/password", passwords.finish()).status()
     == 200

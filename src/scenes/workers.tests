@@ -1,5 +1,5 @@
 import server/scenarios
-import ./plant { add_person, add_worker, log_in, tally, with_server }
+import ./plant { add_person, add_steward, add_worker, log_in, tally, with_server }
 
 with scenarios
 
@@ -21,10 +21,9 @@ test "a new worker starts at their crew's average, unless they carry a tally ove
 test "a worker's terms are hidden from other workers" {
   with_server(() => {
     office = log_in("office")
-    (ann, bo) = (add_worker(office, "ann"), add_worker(office, "bo"))
+    (ann, bo) = (add_worker(office, "ann", cap: 720), add_worker(office, "bo"))
     expect bo.client.get("/workers/{ann.id}").status() == 403
-    steward = add_person(office, "stu", ["steward"])
-    expect steward.client.get("/workers/{ann.id}").int_at("terms.cap_minutes") == 720
+    expect add_steward(office).get("/workers/{ann.id}").int_at("terms.cap_minutes") == 720
   })
 }
 
