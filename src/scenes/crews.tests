@@ -1,8 +1,8 @@
 import tasks
 import server/scenarios { move_clock, power_loss, start, wait }
 import ./plant {
-  User, add_person, add_worker, hours, offers, post, record, set_leave, set_terms, tally, transfer,
-  with_plant,
+  add_person, add_worker, exact_hours, hours, offers, post, record, set_leave, set_terms, stints,
+  tally, transfer, with_plant,
 }
 
 with scenarios
@@ -30,12 +30,6 @@ test "hours that clash with the new shift are refunded, to the tally that was ch
     expect office.get("/workers/{ann.id}").int_at("stints.0.tally") == 10
     expect tally(ann) == 500 and ann.accept(sunday) == 200 and tally(ann) == 740
   })
-}
-
-// The tally of each of a worker's stints.
-fn stints(worker: User) -> List<Int> {
-  reply = worker.client.get("/workers/{worker.id}")
-  List.filled_by(reply.int_at("stints.size"), i => reply.int_at("stints.{i}.tally"))
 }
 
 test "hours that a transfer to an empty crew withdraws are refunded to the tally that it carries" {
@@ -69,7 +63,7 @@ test "a correction or a refund follows a tally that's carried twice, even after 
       expect sam.post("{path}/cancel", "").status() == 200 and stints(ann) == [480, 480, 0]
     } else {
       move_clock(7 * 24h)
-      expect record(sam, path, ann, hours(7, 8, 16).replace("T16:00", "T16:30")) == 200
+      expect record(sam, path, ann, exact_hours(7, 8h, 16h + 30m)) == 200
       expect stints(ann) == [480, 480, 510]
     }
   })

@@ -1,8 +1,8 @@
 import tasks
 import server/scenarios { TestClient, move_clock }
 import ./plant {
-  add_worker, charges, hours, leave, offers, post, set_leave, set_terms, tally, transfer,
-  with_plant,
+  add_worker, charges, exact_hours, hours, leave, offers, post, set_leave, set_terms, tally,
+  transfer, with_plant,
 }
 
 with scenarios
@@ -15,7 +15,7 @@ test "leave that's entered late refunds a decline that it overlaps, once and for
     set_leave(office, ann, [hours(6, 16, 24)])
     expect tally(ann) == 480
 
-    overlapping = hours(6, 16, 24).replace("T16:00", "T15:59")
+    overlapping = exact_hours(6, 15h + 59m, 24h)
     sent: List<List<Text>> = [[overlapping], [overlapping], []]
     for periods in sent {
       set_leave(office, ann, periods)

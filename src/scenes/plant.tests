@@ -2,7 +2,7 @@
 // begins on Monday 2027-03-01, just after 09:00 UTC.
 import json
 import time
-import server/scenarios { TestClient, anonymous, as_user }
+import server/scenarios { Reply, TestClient, anonymous, as_user }
 import ../main
 
 pub fn with_server(scene: fn()) {
@@ -12,6 +12,16 @@ pub fn with_server(scene: fn()) {
     scene,
   )
 }
+
+// Runs a scene with the office and a supervisor logged in.
+pub fn with_plant(scene: fn(TestClient, TestClient)) {
+  with_server(() => {
+    office = log_in("office")
+    scene(office, add_person(office, "sam", ["supervisor"]).client)
+  })
+}
+
+// ## People and workers
 
 pub fn log_in(name: Str) -> TestClient {
   as_user(name)
@@ -55,26 +65,40 @@ pub fn add_worker(
   user
 }
 
-pub fn tally(worker: User) -> Int { worker.client.get("/workers/{worker.id}").int_at("tally") }
-
-pub fn charges(worker: User) -> List<Int> {
-  reply = worker.client.get("/workers/{worker.id}/charges")
-  List.filled_by(reply.int_at("items.size"), i => reply.int_at("items.{i}.minutes"))
+pub fn give_role(office: TestClient, user: User, role: Text) {
+  form = json.object().put("roles", [role]).finish()
+  expect office.put("/people/{user.id}/roles", form).status() == 200
 }
 
-// Runs a scene with the office and a supervisor logged in.
-pub fn with_plant(scene: fn(TestClient, TestClient)) {
-  with_server(() => {
-    office = log_in("office")
-    scene(office, add_person(office, "sam", ["supervisor"]).client)
-  })
+pub fn set_terms(office: TestClient, worker: User, changes: Str) {
+  expect office.patch("/workers/{worker.id}/terms", changes).status() == 200
 }
 
-// Hours on a day of March 2027, as JSON. The 6th is a Saturday.
-pub fn hours(date: Int, from: Int, to: Int) -> Text {
+// A change of terms that sends just this leave, as JSON.
+pub fn leave(periods: [Text]) -> Text { "\{\"leave\":[{periods.join(",")}]}" }
+
+pub fn set_leave(office: TestClient, worker: User, periods: [Text]) {
+  set_terms(office, worker, leave(periods))
+}
+
+pub fn transfer(office: TestClient, worker: User, crew: Str) -> Int {
+  office.post("/workers/{worker.id}/transfer", json.object().put("crew", crew).finish()).status()
+}
+
+// ## Hours and postings
+
+// A time on a day of March 2027. The 6th is a Saturday.
+pub fn moment(date: Int, time_of_day: Duration) -> Moment {
   midnight = time.parse("2027-03-{date.zero_pad(2)}T00:00:00Z") else panic("that's a date")
-  json.object().put("start", midnight + 1h * from).put("end", midnight + 1h * to).finish()
+  midnight + time_of_day
 }
+
+// Hours on such a day, as JSON.
+pub fn exact_hours(date: Int, from: Duration, to: Duration) -> Text {
+  json.object().put("start", moment(date, from)).put("end", moment(date, to)).finish()
+}
+
+pub fn hours(date: Int, from: Int, to: Int) -> Text { exact_hours(date, 1h * from, 1h * to) }
 
 pub const weld_and_paint = `[{"station":"weld"},{"station":"paint"}]`
 pub const short_notice = `,"answer_minutes":0`
@@ -101,52 +125,8 @@ pub fn post(
   "/postings/{reply.text_at("id")}"
 }
 
-// A posting's offers, as in "ann declined, bo open", in the order of the workers' names.
-pub fn offers(supervisor: TestClient, path: Str) -> Text {
-  reply = supervisor.get(path)
-  List
-    .filled_by(
-      reply.int_at("offers.size"),
-      i => "{reply.text_at("offers.{i}.name")} {reply.text_at("offers.{i}.status")}",
-    )
-    .sorted()
-    .join(", ")
-}
-
-// The stewards' list, as in "ann cap, bo rest", in the order of the workers' names.
-pub fn skips(steward: TestClient) -> Text {
-  reply = steward.get("/skips")
-  List
-    .filled_by(
-      reply.int_at("items.size"),
-      i => "{reply.text_at("items.{i}.name")} {reply.text_at("items.{i}.reason")}",
-    )
-    .sorted()
-    .join(", ")
-}
-
 pub fn User.accept(self, path: Str) -> Int { @client.post("{path}/accept", "").status() }
 pub fn User.decline(self, path: Str) -> Int { @client.post("{path}/decline", "").status() }
-
-pub fn give_role(office: TestClient, user: User, role: Text) {
-  form = json.object().put("roles", [role]).finish()
-  expect office.put("/people/{user.id}/roles", form).status() == 200
-}
-
-pub fn set_terms(office: TestClient, worker: User, changes: Str) {
-  expect office.patch("/workers/{worker.id}/terms", changes).status() == 200
-}
-
-// A change of terms that sends just this leave, as JSON.
-pub fn leave(periods: [Text]) -> Text { "\{\"leave\":[{periods.join(",")}]}" }
-
-pub fn set_leave(office: TestClient, worker: User, periods: [Text]) {
-  set_terms(office, worker, leave(periods))
-}
-
-pub fn transfer(office: TestClient, worker: User, crew: Str) -> Int {
-  office.post("/workers/{worker.id}/transfer", json.object().put("crew", crew).finish()).status()
-}
 
 // `worked` is JSON for some hours, or null.
 pub fn record(
@@ -175,4 +155,56 @@ pub fn sheet(signups: [Text]) -> Text { "\{\"signups\":[{signups.join(",")}]}" }
 
 pub fn sign_up(worker: User, signups: [Text]) {
   expect worker.client.put("/workers/{worker.id}/signups", sheet(signups)).status() == 200
+}
+
+// ## Reading back
+
+// One field of each item in one of a reply's lists.
+fn numbers(reply: Reply, list: Str, field: Str) -> List<Int> {
+  List.filled_by(reply.int_at("{list}.size"), i => reply.int_at("{list}.{i}.{field}"))
+}
+
+// Each item's name and one of its fields, in the order of the names. With a `status`, it leaves out
+// the items that have another.
+fn summary(reply: Reply, list: Str, field: Str, status: Str? = none) -> Text {
+  List
+    .filled_by(reply.int_at("{list}.size"), i => "{list}.{i}")
+    .filter(item => status is not some(wanted) or reply.text_at("{item}.status") == wanted)
+    .map(item => "{reply.text_at("{item}.name")} {reply.text_at("{item}.{field}")}")
+    .sorted()
+    .join(", ")
+}
+
+// A posting's offers, as in "ann declined, bo open".
+pub fn offers(supervisor: TestClient, path: Str) -> Text {
+  summary(supervisor.get(path), "offers", "status")
+}
+
+// The stations of a posting's open offers, as in "ann paint, bo weld".
+pub fn seats(supervisor: TestClient, path: Str) -> Text {
+  summary(supervisor.get(path), "offers", "station", status: "open")
+}
+
+// The stewards' list, as in "ann cap, bo rest".
+pub fn skips(steward: TestClient) -> Text { summary(steward.get("/skips"), "items", "reason") }
+
+// Who is owed what, as in "ann 240".
+pub fn owed(steward: TestClient) -> Text {
+  summary(steward.get("/skips?owed=true"), "items", "minutes_owed")
+}
+
+pub fn tally(worker: User) -> Int { worker.client.get("/workers/{worker.id}").int_at("tally") }
+
+// The tally of each of a worker's stints.
+pub fn stints(worker: User) -> List<Int> {
+  numbers(worker.client.get("/workers/{worker.id}"), "stints", "tally")
+}
+
+pub fn charges(worker: User) -> List<Int> {
+  numbers(worker.client.get("/workers/{worker.id}/charges"), "items", "minutes")
+}
+
+// The station of the worker's offer for the latest hours.
+pub fn station(worker: User) -> Text {
+  worker.client.get("/workers/{worker.id}/offers").text_at("items.0.station")
 }

@@ -1,5 +1,5 @@
 import server/scenarios { kill, move_clock, start, wait }
-import ./plant { add_worker, hours, offers, post, posting, tally, with_plant }
+import ./plant { add_worker, exact_hours, hours, offers, post, posting, tally, with_plant }
 
 with scenarios
 
@@ -126,7 +126,7 @@ test "the plant's zone and its day shift's start decide who is on duty, to the m
 
     // Her shift ends at 20:01 UTC.
     expect offers(sam, post(sam, hours(2, 20, 22))) == ""
-    expect ann.accept(post(sam, hours(2, 20, 22).replace("T20:00", "T20:01"))) == 200
+    expect ann.accept(post(sam, exact_hours(2, 20h + 1m, 22h))) == 200
     expect tally(ann) == 119
   })
 }

@@ -1,7 +1,8 @@
 // Writing and reading a sign-up sheet.
 import server/scenarios { kill, start }
 import ./plant {
-  add_person, add_worker, hours, no, offers, post, sheet, sign_up, tally, with_plant, yes,
+  add_person, add_worker, exact_hours, hours, no, offers, post, sheet, sign_up, tally, with_plant,
+  yes,
 }
 
 with scenarios
@@ -46,7 +47,7 @@ test "a sheet is replaced whole or not at all, and reads earliest first after a 
     (day, night) = (yes(hours(7, 8, 16)), no(hours(7, 0, 8)))
     too_many = List.filled_by(101, i => no(hours(8, i, i + 1)))
     for bad in [
-      sheet([day, night.replace("T08:00", "T08:01")]),
+      sheet([day, no(exact_hours(7, 0h, 8h + 1m))]),
       sheet([day, no(hours(9, 0, 1)), day]),
       sheet([day, yes()]),
       sheet(too_many),

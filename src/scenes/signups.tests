@@ -2,8 +2,8 @@
 import tasks
 import server/scenarios { TestClient, move_clock, wait }
 import ./plant {
-  User, add_steward, add_worker, hours, no, offers, picking, post, posting, record, set_leave,
-  set_terms, short_notice, sign_up, skips, tally, with_plant, yes,
+  User, add_steward, add_worker, exact_hours, hours, no, offers, picking, post, posting, record,
+  set_leave, set_terms, short_notice, sign_up, skips, station, tally, with_plant, yes,
 }
 
 with scenarios
@@ -13,16 +13,12 @@ fn latest(worker: User, field: Str) -> Text {
   worker.client.get("/workers/{worker.id}/offers").json_at("items.0.{field}")
 }
 
-fn station(worker: User) -> Text {
-  worker.client.get("/workers/{worker.id}/offers").text_at("items.0.station")
-}
-
 test "a yes accepts at once, if the posting lies wholly inside that one entry" {
   with_plant((office, sam) => {
     ann = add_worker(office, "ann", 0)
     for signups in [
-      List.filled(1, yes(hours(6, 8, 20).replace("T08:00", "T08:01"))),
-      [yes(hours(6, 0, 16).replace("T16:00", "T15:59"))],
+      List.filled(1, yes(exact_hours(6, 8h + 1m, 20h))),
+      [yes(exact_hours(6, 0h, 15h + 59m))],
       [yes(hours(6, 0, 12)), yes(hours(6, 12, 24))],
     ] {
       sign_up(ann, signups)
@@ -109,7 +105,7 @@ test "a yes accepts for a pick, which skips only those who were ahead before the
 
 test "a no that overlaps by a minute declines at once, and the place goes on down the line" {
   with_plant((office, sam) => {
-    ann = add_worker(office, "ann", 0, signups: [no(hours(6, 16, 20).replace("T16:00", "T15:59"))])
+    ann = add_worker(office, "ann", 0, signups: [no(exact_hours(6, 15h + 59m, 20h))])
     bob = add_worker(office, "bob", 10, signups: [yes()])
     cyd = add_worker(office, "cyd", 20, signups: [no()])
     expect offers(sam, post(sam, hours(6, 8, 16))) == "ann declined, bob accepted"
@@ -120,7 +116,7 @@ test "a no that overlaps by a minute declines at once, and the place goes on dow
 
 test "an offer that no entry covers stays open, ahead of those who said yes" {
   with_plant((office, sam) => {
-    signup = each(no(hours(6, 16, 20)), yes(hours(6, 8, 20).replace("T08:00", "T08:01")))
+    signup = each(no(hours(6, 16, 20)), yes(exact_hours(6, 8h + 1m, 20h)))
     ann = add_worker(office, "ann", 0, signups: [signup])
     _ = add_worker(office, "bob", 10, signups: [yes()])
     _ = add_worker(office, "cyd", 20, signups: [no()])
@@ -255,7 +251,7 @@ test "backing out stops a yes from one shared minute, for as long as it stands d
     ann = add_worker(office, "ann", 0, signups: [yes()])
     first = post(sam, hours(6, 8, 12))
     expect ann.decline(first) == 200
-    overlapping = hours(6, 12, 16).replace("T12:00", "T11:59")
+    overlapping = exact_hours(6, 11h + 59m, 16h)
     for (when, expected) in [(overlapping, "ann open"), (hours(6, 12, 16), "ann accepted")] {
       path = post(sam, when)
       expect offers(sam, path) == expected and sam.post("{path}/cancel", "").status() == 200

@@ -1,7 +1,7 @@
 import server/scenarios { TestClient, wait }
 import ./plant {
-  add_steward, add_worker, give_role, hours, offers, picking, post, posting, set_leave, set_terms,
-  short_notice, skips, tally, with_plant, yes,
+  add_steward, add_worker, give_role, hours, offers, owed, picking, post, posting, set_leave,
+  set_terms, short_notice, skips, tally, with_plant, yes,
 }
 
 with scenarios
@@ -22,18 +22,6 @@ test "stewards see who was passed over, and why" {
     expect skips(stu) == "ann cap, bo rest, di no_answer"
     expect sam.get("/skips").status() == 403
   })
-}
-
-// Who is owed what, as in "ann 240".
-fn owed(steward: TestClient) -> Text {
-  reply = steward.get("/skips?owed=true")
-  List
-    .filled_by(
-      reply.int_at("items.size"),
-      i => "{reply.text_at("items.{i}.name")} {reply.int_at("items.{i}.minutes_owed")}",
-    )
-    .sorted()
-    .join(", ")
 }
 
 test "those who were skipped for a pick are owed the hours, until a steward settles them" {

@@ -1,22 +1,11 @@
 // Who is offered what, when a posting has several stations.
 import server/scenarios { TestClient, wait }
 import ./plant {
-  User, add_steward, add_worker, hours, picking, post, set_leave, skips, tally, weld_and_paint,
-  with_plant,
+  User, add_steward, add_worker, hours, picking, post, seats, set_leave, skips, tally,
+  weld_and_paint, with_plant,
 }
 
 with scenarios
-
-// A posting's open offers, as in "ann paint, bo weld", in the order of the workers' names.
-fn seats(supervisor: TestClient, path: Str) -> Text {
-  reply = supervisor.get(path)
-  List
-    .filled_by(reply.int_at("offers.size"), i => "offers.{i}")
-    .filter(offer => reply.text_at("{offer}.status") == "open")
-    .map(offer => "{reply.text_at("{offer}.name")} {reply.text_at("{offer}.station")}")
-    .sorted()
-    .join(", ")
-}
 
 // Ann can work both stations, Bo can weld, and two painters are far behind. Returns Ann and Bo.
 fn add_four(office: TestClient, painters_crew: Str = "day") -> (User, User) {

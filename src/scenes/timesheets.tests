@@ -1,7 +1,8 @@
 import tasks
 import server/scenarios { TestClient, kill, move_clock, start }
 import ./plant {
-  User, add_worker, give_role, hours, offers, post, record, set_terms, tally, with_plant,
+  User, add_worker, exact_hours, give_role, hours, offers, post, record, set_terms, tally,
+  with_plant,
 }
 
 with scenarios
@@ -80,12 +81,12 @@ test "a timesheet can touch a regular shift, but not run into it" {
     path = post(sam, hours(2, 4, 6))
     expect ann.accept(path) == 200
     move_clock(30h)
-    for worked in [hours(2, 4, 14), hours(2, 4, 6).replace("T06:00", "T06:01")] {
+    for worked in [hours(2, 4, 14), exact_hours(2, 4h, 6h + 1m)] {
       expect refusal(sam, path, ann, worked) == "409 on_duty" and tally(ann) == 120
     }
 
     expect refusal(sam, path, ann, hours(2, 4, 16)) == "409 too_early"
-    expect record(sam, path, ann, hours(2, 4, 6).replace("T04:00", "T03:30")) == 200
+    expect record(sam, path, ann, exact_hours(2, 3h + 30m, 6h)) == 200
     expect tally(ann) == 150
   })
 }

@@ -4,8 +4,9 @@ import tasks
 import time
 import server/scenarios { TestClient, checkpoint, move_clock, power_loss, start, wait }
 import ./plant {
-  User, add_steward, add_worker, charges, hours, no, offers, picking, post, record, set_leave,
-  set_terms, short_notice, sign_up, skips, tally, transfer, weld_and_paint, with_plant,
+  User, add_steward, add_worker, charges, exact_hours, hours, moment, no, offers, picking, post,
+  record, set_leave, set_terms, short_notice, sign_up, skips, station, stints, tally, transfer,
+  weld_and_paint, with_plant,
 }
 
 with scenarios
@@ -17,10 +18,6 @@ fn ask(user: User, path: Str) -> Text {
   if reply.status() != 200 { return "{reply.status()} {reply.text_at("error")}" }
   (minutes, by_signup) = (reply.int_at("charged_minutes"), reply.json_at("by_signup"))
   "{reply.text_at("status")} {reply.text_at("station")} {minutes} {by_signup}"
-}
-
-fn tally_of(user: User, stint: Int) -> Int {
-  user.client.get("/workers/{user.id}").int_at("stints.{stint}.tally")
 }
 
 test "a lapsed offer can be taken and is charged, and stays on the stewards' list" {
@@ -63,10 +60,6 @@ test "a place that an open or accepted offer holds isn't vacant" {
     expect ask(bob, path) == "accepted weld 480 false" and ask(ann, path) == "409 not_open"
     expect offers(sam, path) == "ann declined, bob accepted" and [ann, bob].map(tally) == [480, 490]
   })
-}
-
-fn station(worker: User) -> Text {
-  worker.client.get("/workers/{worker.id}/offers").text_at("items.0.station")
 }
 
 test "once their own station is full, a late taker gets another that they're qualified for" {
@@ -151,10 +144,10 @@ test "a decline that's taken back after a transfer moves neither tally" {
     path = post(sam, hours(7, 8, 16))
     expect ann.decline(path) == 200 and transfer(office, ann, "evening") == 200
     expect eve.accept(path) == 404 and ask(ann, path) == "accepted weld 480 false"
-    expect tally_of(ann, 0) == 480 and tally(ann) == 100
+    expect stints(ann) == [480, 100] and tally(ann) == 100
 
     expect sam.post("{path}/cancel", "").status() == 200
-    expect tally_of(ann, 0) == 0 and tally(ann) == 100
+    expect stints(ann) == [0, 100] and tally(ann) == 100
   })
 }
 
@@ -165,17 +158,16 @@ test "a lapsed offer that's taken after a transfer is charged to the new tally" 
     path = post(sam, hours(7, 8, 16), more: short_notice)
     expect transfer(office, ann, "evening") == 200 and tally(ann) == 100
     expect eve.accept(path) == 404 and ann.accept(path) == 200
-    expect tally_of(ann, 0) == 0 and tally(ann) == 580
+    expect stints(ann) == [0, 580] and tally(ann) == 580
 
     expect sam.post("{path}/cancel", "").status() == 200
-    expect tally_of(ann, 0) == 0 and tally(ann) == 100
+    expect stints(ann) == [0, 100] and tally(ann) == 100
   })
 }
 
 // Moves the clock to this long after Saturday begins.
 fn move_to_saturday(time_of_day: Duration) {
-  midnight = time.parse("2027-03-06T00:00:00Z") else panic("that's a date")
-  move_clock(midnight + time_of_day - Moment.from_ms(checkpoint().at))
+  move_clock(moment(6, time_of_day) - Moment.from_ms(checkpoint().at))
 }
 
 test "a place can be taken in its last minute, and then gets a timesheet like any other" {
@@ -187,7 +179,7 @@ test "a place can be taken in its last minute, and then gets a timesheet like an
     expect offers(sam, path) == "ann lapsed" and ann.accept(path) == 200 and tally(ann) == 480
 
     move_to_saturday(17h)
-    expect record(sam, path, ann, hours(6, 8, 16).replace("T16:00", "T16:30")) == 200
+    expect record(sam, path, ann, exact_hours(6, 8h, 16h + 30m)) == 200
     expect tally(ann) == 510
   })
 }
