@@ -1,5 +1,5 @@
 import json
-import server/scenarios { anonymous, move_clock }
+import server/scenarios { anonymous, as_user, kill, move_clock, start }
 import ./plant { add_person, join, log_in, with_server }
 
 with scenarios
@@ -123,5 +123,18 @@ test "someone who has been removed can't get back in, by an old code or a new on
     form = json.object().put("code", invited.text_at("code")).put("password", "bo password")
     expect anonymous().post("/join", form.finish()).status() == 403
     expect ann.client.get("/me").status() == 401
+  })
+}
+
+test "a new name for the office adds an account, and the old one keeps its rights" {
+  with_server(() => {
+    kill()
+    start(["OFFICE_NAME=desk"])
+    for name in ["office", "desk"] {
+      login = anonymous().post("/login", "name={name}&password=office+password", :form)
+      client = as_user(name).with_login(login)
+      invited = client.post("/people", json.object().put("name", "guest of {name}").finish())
+      expect invited.status() == 201 and client.get("/me").status() == 404
+    }
   })
 }

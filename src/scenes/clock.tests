@@ -36,6 +36,43 @@ test "an offer that lapsed on a fast clock stays lapsed, and its place goes down
   })
 }
 
+test "an offer that's made on a fast clock keeps its time to answer" {
+  with_plant((office, sam) => {
+    for (name, starting) in [("ann", 0), ("bob", 10), ("cyd", 20)] {
+      _ = add_worker(office, name, starting)
+    }
+
+    path = post(sam, hours(6, 8, 16))
+    expect offers(sam, path) == "ann open"
+    run_fast(5h, is_restarted: false)
+    expect offers(sam, path) == "ann lapsed, bob open"
+    wait(5h + 50m)
+    expect offers(sam, path) == "ann lapsed, bob open"
+    wait(15m)
+    expect offers(sam, path) == "ann lapsed, bob lapsed, cyd open"
+  })
+}
+
+test "a restart gives a posting the new timetable that a fast clock kept from it" {
+  with_plant((office, sam) => {
+    ann = add_worker(office, "ann", 0, cap: 0)
+    path = post(sam, hours(1, 15, 17))
+    kill()
+    move_clock(20h)
+    start(["DAY_SHIFT_STARTS=10:00"])
+    move_clock(-20h)
+
+    // Her shift now runs until 18:00. README.md gives this offer as a limit, and the restart as its
+    // cure.
+    set_terms(office, ann, `{"cap_minutes":600}`)
+    wait(2m)
+    expect offers(sam, path) == "ann open"
+    kill()
+    start(["DAY_SHIFT_STARTS=10:00"])
+    expect offers(sam, path) == "ann withdrawn"
+  })
+}
+
 // Each move is by seconds, minutes or days, either way, and may come while the server is down.
 fn upset_clock(edit rng: Rng) {
   var error = 0s

@@ -69,6 +69,19 @@ test "a correction or a refund follows a tally that's carried twice, even after 
   })
 }
 
+test "a refund to a carried tally leaves alone someone who has since joined at the average" {
+  with_plant((office, sam) => {
+    ann = add_worker(office, "ann", 0)
+    path = post(sam, hours(7, 8, 16))
+    expect ann.accept(path) == 200 and transfer(office, ann, "evening") == 200
+    flo = add_worker(office, "flo", crew: "evening")
+    expect [ann, flo].map(tally) == [480, 480]
+
+    expect sam.post("{path}/cancel", "").status() == 200 and [ann, flo].map(tally) == [0, 480]
+    expect sam.get("/crews/evening").int_at("average") == 240
+  })
+}
+
 test "a refund follows a tally only as far as it was carried" {
   with_plant((office, sam) => {
     ann = add_worker(office, "ann", 0)

@@ -1,5 +1,5 @@
 import server/scenarios { kill, move_clock, start, wait }
-import ./plant { add_worker, exact_hours, hours, offers, post, posting, tally, with_plant }
+import ./plant { add_worker, exact_hours, hours, offers, picking, post, posting, tally, with_plant }
 
 with scenarios
 
@@ -66,6 +66,29 @@ test "only a supervisor posts, and only hours that someone could work" {
     ] {
       expect sam.post("/postings", bad).status() == 400
     }
+  })
+}
+
+test "a posting that's refused says why, and isn't saved" {
+  with_plant((office, sam) => {
+    ann = add_worker(office, "ann", 0, stations: ["weld", "paint"])
+    saturday = hours(6, 8, 16)
+    for (bad, code) in [
+      (posting(hours(1, 8, 16)), "too_late"),
+      (posting(exact_hours(1, 367 * 24h + 9h, 367 * 24h + 17h)), "too_early"),
+      (posting(exact_hours(6, 8h, 8h + 721m)), "too_long"),
+      (posting(saturday, `[{"station":"weld"},{"station":"weld"}]`), "repeated_station"),
+      (
+        posting(saturday, `[{"station":"weld","places":500},{"station":"paint"}]`),
+        "too_many_places",
+      ),
+      (posting(saturday, "[{picking(ann)},{picking(ann, station: "paint")}]"), "repeated_pick"),
+    ] {
+      refused = sam.post("/postings", bad)
+      expect refused.status() == 400 and refused.text_at("error") == code
+    }
+
+    expect sam.get("/postings").int_at("items.size") == 0
   })
 }
 

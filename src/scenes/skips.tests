@@ -194,3 +194,21 @@ test "someone who could have had a pick's place is owed the hours, if they had n
     }
   })
 }
+
+test "someone who had no time to answer isn't owed for a pick whose station they can't work" {
+  with_plant((office, sam) => {
+    (stu, ann) = (add_steward(office), add_worker(office, "ann", 0))
+    bob = add_worker(office, "bob", 10, signups: [yes()])
+    cyd = add_worker(office, "cyd", 20, stations: ["paint"], signups: [yes()])
+    stations = "[{picking(bob, places: 2)},{picking(cyd, station: "paint")}]"
+    path = post(sam, hours(6, 8, 16), stations, short_notice)
+    expect offers(sam, path) == "ann lapsed, bob accepted, cyd accepted"
+    expect skips(stu) == "ann out_of_turn" and owed(stu) == "ann 480"
+
+    expect bob.decline(path) == 200
+    expect offers(sam, path) == "ann lapsed, bob declined, cyd accepted"
+    expect owed(stu) == "" and stu.get("/skips").int_at("items.0.minutes_owed") == 0
+    refused = stu.post("{path}/skips/{ann.id}/settle", `{"note":"paid"}`)
+    expect refused.status() == 409 and refused.text_at("error") == "nothing_owed"
+  })
+}

@@ -1,7 +1,7 @@
 import tasks
 import server/scenarios { TestClient, kill, move_clock, start }
 import ./plant {
-  User, add_worker, exact_hours, give_role, hours, offers, post, record, set_terms, tally,
+  User, add_worker, charges, exact_hours, give_role, hours, offers, post, record, set_terms, tally,
   with_plant,
 }
 
@@ -24,6 +24,19 @@ test "missed hours free the cap, and stay charged unless they're excused" {
 
     expect offers(sam, post(sam, hours(6, 8, 12))) == ""
     expect offers(sam, post(sam, hours(6, 8, 11))) == "ann open"
+  })
+}
+
+test "a timesheet is charged by its total, and a correction by the difference" {
+  with_plant((office, sam) => {
+    ann = add_worker(office, "ann", 0)
+    path = post(sam, hours(6, 8, 16))
+    expect ann.accept(path) == 200 and tally(ann) == 480
+    move_clock(130h)
+    expect record(sam, path, ann, hours(6, 9, 17)) == 200 and tally(ann) == 480
+    expect record(sam, path, ann, hours(6, 9, 18)) == 200 and tally(ann) == 540
+    expect record(sam, path, ann, hours(6, 10, 17), is_excused: true) == 200 and tally(ann) == 420
+    expect charges(ann) == [480, 60, -120]
   })
 }
 

@@ -6,7 +6,7 @@ import server/scenarios { TestClient, checkpoint, move_clock, power_loss, start,
 import ./plant {
   User, add_steward, add_worker, charges, exact_hours, hours, moment, no, offers, picking, post,
   record, set_leave, set_terms, short_notice, sign_up, skips, station, stints, tally, transfer,
-  weld_and_paint, with_plant,
+  weld_and_paint, with_plant, yes,
 }
 
 with scenarios
@@ -123,6 +123,37 @@ test "a late taker's own station comes first, and then the posting's order" {
     )
     set_terms(office, ann, "\{\"stations\":{qualified}}")
     expect ask(ann, path) == reply
+  })
+}
+
+test "a pick who has lost their station can't have another, and is told why while it's vacant" {
+  with_plant((office, sam) => {
+    ann = add_worker(office, "ann", 0, stations: ["weld", "paint"])
+    bob = add_worker(office, "bob", 10)
+    stations = weld_and_paint.replace(`{"station":"weld"}`, picking(ann))
+    path = post(sam, hours(6, 8, 16), stations)
+    expect ann.decline(path) == 200 and tally(ann) == 480
+    expect bob.decline(path) == 200 and tally(bob) == 490
+
+    set_terms(office, ann, `{"stations":["paint"]}`)
+    expect ask(ann, path) == "409 not_eligible" and sam.get(path).int_at("stations.1.vacant") == 1
+    expect ask(bob, path) == "accepted weld 480 false" and tally(bob) == 490
+    expect ask(ann, path) == "409 not_open"
+    expect offers(sam, path) == "ann declined, bob accepted"
+    expect station(ann) == "weld" and tally(ann) == 480
+  })
+}
+
+test "a no that was charged when someone backed out stays charged if they take the place again" {
+  with_plant((office, sam) => {
+    ann = add_worker(office, "ann", 0, signups: [yes()])
+    bob = add_worker(office, "bob", 10, signups: [no()])
+    path = post(sam, hours(6, 8, 16))
+    expect offers(sam, path) == "ann accepted" and [ann, bob].map(tally) == [480, 10]
+    expect ann.decline(path) == 200
+    expect offers(sam, path) == "ann declined, bob declined" and tally(bob) == 490
+    expect ann.accept(path) == 200
+    expect offers(sam, path) == "ann accepted, bob declined" and [ann, bob].map(tally) == [480, 490]
   })
 }
 
