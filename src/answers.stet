@@ -1,14 +1,12 @@
-// What becomes of an offer.
+// Accepting an offer, declining it, and letting it lapse.
 import error
 import server/saved_state { Tx }
-import ./eligibility
 import ./ledger
 import ./offers { Offer }
-import ./postings { Need, Posting }
+import ./postings { Need }
 import ./rotation
-import ./spans { Minute, day, minute_of, moment_of }
+import ./spans { moment_of }
 import ./state { State }
-import ./timetable { Shift, Timetable }
 import ./workers { Station }
 
 // A worker who has declined, or let their offer lapse, can still take a place that's vacant until
@@ -142,89 +140,6 @@ pub fn lapse(edit state: State, edit tx: Tx, key: (Text, Text)) {
   }
 
   rotation.fill_soon(edit state, tx.now, posting)
-}
-
-// Declines are refunded too, or posting and canceling would push up the tallies of those who said
-// no.
-pub fn cancel(edit state: State, edit tx: Tx, id: Str) {
-  posting = error.found(state.postings.get(id))
-  if posting.is_canceled { fail error.conflict(code: "already_canceled") }
-
-  // A timesheet shows that they've begun, even if the clock has since been set back.
-  has_timesheet = state.offers.all().under(id).any(row => row.value().status is :recorded(_))
-  if has_timesheet or tx.now >= moment_of(posting.hours.start) {
-    fail error.conflict("the hours have begun", code: "too_late")
-  }
-
-  state.postings.put(id, Posting { ..posting, is_canceled: true })
-  state.retries.remove(id)
-  for (_, worker) in state.offers.all().under(id).keys() {
-    ledger.set_status(edit state, edit tx, id, worker, :canceled)
-  }
-}
-
-// The timetable is a setting, so it may have changed since the last start. This saves it, brings
-// the postings' shifts up to date with it, and withdraws what it has made unworkable.
-pub fn follow_timetable(edit state: State, edit tx: Tx, timetable: Timetable) {
-  state.timetable = match state.timetable {
-    some(earlier) => timetable.replacing(earlier, minute_of(tx.now))
-    none => timetable
-  }
-
-  var affected = Set<Text>()
-  for id in state.postings.all().keys() {
-    posting = state.posting(id)
-    shifts = shifts_for(state, posting, minute_of(tx.now))
-    if shifts == posting.shifts { continue }
-
-    state.postings.put(id, Posting { ..posting, shifts })
-    rotation.fill_soon(edit state, tx.now, id)
-    for (_, worker) in state.offers.all().under(id).keys() { affected.add(worker) }
-  }
-
-  for worker in affected { withdraw_unworkable(edit state, edit tx, worker) }
-}
-
-// A posting that has begun only needs its shifts for timesheets, which can run on for a day. So it
-// keeps those that have begun, and takes only those that aren't over from the new timetable.
-fn shifts_for(state: State, posting: Posting, now: Minute) -> List<Shift> {
-  if now >= posting.hours.end + day { return posting.shifts }
-  latest = state.shifts_near(posting.hours)
-  if now < posting.hours.start { return latest }
-
-  begun = posting.shifts.filter(it => it.hours.start <= now)
-  begun + latest.filter(it => now < it.hours.end and not begun.has(it))
-}
-
-// Call this whenever a worker may have become ineligible for something. It withdraws and refunds
-// the hours to come that they can no longer work. Accepted hours are kept before offered ones, and
-// earlier before later.
-pub fn withdraw_unworkable(edit state: State, edit tx: Tx, worker_id: Str) {
-  to_come = state.offers_to_come(worker_id, tx.now).sorted_by(((_, offer)) => offer.status is :open)
-
-  // Each is judged beside only those that have been kept, so that none goes needlessly.
-  var undecided = Set.of(to_come.map(((key, _)) => key.0))
-  for ((posting_id, _), offer) in to_come {
-    posting = state.posting(posting_id)
-    overtime = state.overtime_near(worker_id, posting.hours, except: undecided)
-    _ = undecided.swap_remove(posting_id)
-    if eligibility.obstacle(state.worker(worker_id), posting, offer.station, overtime) is none {
-      continue
-    }
-
-    ledger.set_status(edit state, edit tx, posting_id, worker_id, :withdrawn)
-    rotation.fill_soon(edit state, tx.now, posting_id)
-  }
-}
-
-// Withdraws and refunds each of a worker's declines that overlaps their leave, even if it's past.
-pub fn refund_declines_on_leave(edit state: State, edit tx: Tx, worker: Str) {
-  terms = state.worker(worker).terms
-  for ((posting, _), offer) in state.offers.all_by(it => it.worker).under(worker).to_list() {
-    if offer.status is :declined and terms.is_on_leave(offer.hours) {
-      ledger.set_status(edit state, edit tx, posting, worker, :withdrawn)
-    }
-  }
 }
 
 // A vacant station that the worker is qualified for: their offer's, or else the posting's first. If

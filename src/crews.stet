@@ -1,12 +1,12 @@
 // Changes to who is in each crew, and on what terms.
 import error
 import server/saved_state { Tx }
-import ./answers
 import ./lines
 import ./spans { minute_of }
 import ./state { State }
 import ./tallies { Tally }
 import ./timetable { Crew }
+import ./withdrawals
 import ./workers { PastCrew, Terms, Worker }
 
 const max_workers = 10_000
@@ -30,7 +30,9 @@ pub fn enroll(edit state: State, tx: Tx, id: Str, crew: Crew, terms: Terms, carr
 // some charged. Leave that's only carried along with other terms doesn't.
 pub fn set_terms(edit state: State, edit tx: Tx, id: Str, terms: Terms, is_leave_sent: Bool) {
   save(edit state, edit tx, id, Worker { ..error.found(state.workers.get(id)), terms })
-  if is_leave_sent { answers.refund_declines_on_leave(edit state, edit tx, id) }
+  if is_leave_sent {
+    withdrawals.refund_declines_on_leave(edit state, edit tx, id)
+  }
 }
 
 // The old tally is kept, and a new one starts at the new crew's average. A crew with nobody in it
@@ -80,7 +82,7 @@ pub fn retire(edit state: State, edit tx: Tx, id: Str) {
 
 fn save(edit state: State, edit tx: Tx, id: Str, worker: Worker) {
   state.workers.put(id, worker)
-  answers.withdraw_unworkable(edit state, edit tx, id)
+  withdrawals.withdraw_unworkable(edit state, edit tx, id)
 }
 
 fn average_of(state: State, crew: Crew) -> Int? {

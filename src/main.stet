@@ -20,6 +20,7 @@ import ./signup_routes
 import ./skip_routes
 import ./state { database, office_role }
 import ./timetable
+import ./timetable_changes
 import ./worker_routes
 
 fn add_routes(edit router: http.Router<Text>) {
@@ -81,7 +82,7 @@ fn main() {
     members.add_admin_from_env("OFFICE_NAME", "OFFICE_PASSWORD", database, role: office_role)
     database.change(rules.no_caller(), (state, tx) => {
       tx.allow_when_full()
-      answers.follow_timetable(edit state, edit tx, shifts)
+      timetable_changes.apply(edit state, edit tx, shifts)
     })
 
     cores.each(config.core_count(port), _ => {

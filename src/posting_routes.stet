@@ -5,7 +5,6 @@ import json { Json }
 import server/http { Request, Response, SignedIn }
 import server/verbs { Verbs }
 import ./access
-import ./answers
 import ./offer_routes { OfferView }
 import ./pages { Page }
 import ./postings { AnswerMinutes, Need, Places, Posting, max_places }
@@ -14,6 +13,7 @@ import ./rotation
 import ./spans { Hours }
 import ./state { State, database }
 import ./timetable { Crew }
+import ./withdrawals
 import ./workers { Station }
 
 pub fn add_routes(edit router: http.Router<Text>) {
@@ -97,7 +97,7 @@ fn post(caller: SignedIn<Text>, request: Request, new: NewPosting) -> Response {
 fn cancel(caller: SignedIn<Text>, request: Request, id: Str) -> Response {
   database.write(request, caller, (state, tx) => {
     access.require_role(state, tx.user_id, :supervisor)
-    answers.cancel(edit state, edit tx, id)
+    withdrawals.cancel(edit state, edit tx, id)
     http.json_of(200, view(state, id, state.posting(id)))
   })
 }

@@ -1,11 +1,11 @@
 // Recording what was really worked, which then takes the place of the accepted hours.
 import error
 import server/saved_state { Tx }
-import ./answers
 import ./ledger
 import ./offers { Timesheet }
 import ./spans { Span, day, moment_of }
 import ./state { State }
+import ./withdrawals
 
 // Hours that broke a cap are recorded all the same, since they were worked. What they leave no room
 // for is then withdrawn. A second timesheet corrects the first.
@@ -41,7 +41,7 @@ pub fn record(edit state: State, edit tx: Tx, posting: Str, worker: Str, timeshe
   }
 
   ledger.set_status(edit state, edit tx, posting, worker, :recorded(timesheet))
-  answers.withdraw_unworkable(edit state, edit tx, worker)
+  withdrawals.withdraw_unworkable(edit state, edit tx, worker)
 }
 
 fn is_on_another_timesheet(state: State, posting: Str, worker: Str, worked: Span) -> Bool {

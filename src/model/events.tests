@@ -13,6 +13,8 @@ import ../spans { Span }
 import ../state { Person }
 import ../timesheets
 import ../timetable { Crew, Shift, Timetable }
+import ../timetable_changes
+import ../withdrawals
 import ../workers { CapMinutes, RestMinutes, Station, Terms }
 import ./calendar { Calendar, fall, moment, spring }
 import ./plant { Plant }
@@ -176,7 +178,7 @@ fn Plant.change_timetable(edit self, edit rng: Rng) {
 
 fn Plant.start(edit self) {
   shifts = @timetable()
-  @change("", (state, tx) => answers.follow_timetable(edit state, edit tx, shifts))
+  @change("", (state, tx) => timetable_changes.apply(edit state, edit tx, shifts))
 }
 
 fn Plant.transfer(edit self, name: Str, crew: Crew) {
@@ -203,7 +205,7 @@ fn Plant.decline(edit self, id: Str, name: Str) {
 
 fn Plant.cancel(edit self, id: Str) {
   is_allowed = @model.cancel(id, @now)
-  @change("sam", (state, tx) => answers.cancel(edit state, edit tx, id), is_allowed)
+  @change("sam", (state, tx) => withdrawals.cancel(edit state, edit tx, id), is_allowed)
 }
 
 fn Plant.record(edit self, edit rng: Rng, id: Str, name: Str) {
