@@ -50,18 +50,91 @@ pub fn accept(edit state: State, edit tx: Tx, posting: Str) {
   worker = tx.user_id
   var offer = error.found(state.offers.get((posting, worker)))
   if offer.is_passed_up() {
-    offer.station = late_station(state, (posting, worker), offer)
-  }
-
-  if can_take_late(state, tx.now, posting, offer) {
-    require_eligible(state, (posting, worker), offer)
+    offer.station = require_late_place(state, tx.now, (posting, worker), offer)
   } else {
-    require_answerable(state, tx.now, (posting, worker))
+    require_open(offer, tx.now)
   }
 
-  state.offers.put((posting, worker), offer)
-  ledger.set_status(edit state, edit tx, posting, worker, :accepted)
+  require_eligible(state, (posting, worker), offer)
+  ledger.set_status(edit state, edit tx, posting, worker, :accepted, station: offer.station)
 }
+
+// Returns the station at which a declined or lapsed offer can be taken, or refuses it.
+fn require_late_place(state: State, now: Moment, key: (Text, Text), offer: Offer) -> Station {
+  claim succeeds == (now < moment_of(offer.hours.start) and could_fill_any(state, key, offer))
+  claim if succeeds { is_station_due(state, key, offer, result) }
+
+  if now >= moment_of(offer.hours.start) { fail not_open() }
+
+  (posting, worker) = key
+  qualified = state.worker(worker).terms.stations
+  vacant = state.vacant_needs(posting, state.posting(posting))
+  is_own_vacant = vacant.any(need => need.station == offer.station)
+  if is_own_vacant and qualified.has(offer.station) { return offer.station }
+
+  // Anyone but a pick can have another, in the posting's order.
+  if not offer.is_pick and vacant.first_where(need => qualified.has(need.station)) is some(need) {
+    return need.station
+  }
+
+  fail if is_own_vacant { not_eligible() } else { not_open() }
+}
+
+fn require_open(offer: Offer, now: Moment) {
+  if offer.status is not :open { fail not_open() }
+  if now >= offer.answer_by {
+    fail error.conflict("the time to answer is over", code: "too_late")
+  }
+}
+
+// An open offer is withdrawn as soon as it can't be worked. One that was passed up has held no
+// hours since, so its worker may have taken others, or be on new terms.
+fn require_eligible(state: State, key: (Text, Text), offer: Offer) {
+  if not state.may_work(key, offer) { fail not_eligible() }
+}
+
+fn not_open() -> error.Error {
+  error.conflict("the offer is no longer open", code: "not_open")
+}
+
+fn not_eligible() -> error.Error { error.conflict(code: "not_eligible") }
+
+// A worker who has accepted can still back out until the hours begin, and stays charged for them.
+pub fn decline(edit state: State, edit tx: Tx, posting: Str) {
+  worker = tx.user_id
+  offer = error.found(state.offers.get((posting, worker)))
+  is_backing_out = offer.status is :accepted and tx.now < moment_of(offer.hours.start)
+  if not is_backing_out {
+    require_open(offer, tx.now)
+    require_eligible(state, (posting, worker), offer)
+  }
+
+  // Leave doesn't withdraw hours that have begun, and the clock may have been set back since.
+  is_on_leave = state.worker(worker).terms.is_on_leave(offer.hours)
+  ledger.set_status(
+    edit state,
+    edit tx,
+    posting,
+    worker,
+    if is_on_leave { :withdrawn } else { :declined },
+  )
+  rotation.fill(edit state, edit tx, posting)
+}
+
+// Silence isn't charged, since the worker may never have seen the offer. All of the posting's
+// overdue offers lapse along with this one, so that their places are offered together.
+pub fn lapse(edit state: State, edit tx: Tx, key: (Text, Text)) {
+  (posting, _) = key
+  for ((_, worker), offer) in state.offers.all_by(it => it.place).under(posting).to_list() {
+    if offer.status is not :open or tx.now < offer.answer_by { continue }
+    ledger.set_status(edit state, edit tx, posting, worker, :lapsed)
+    rotation.record_skip(edit state, tx.now, posting, worker, offer.station, :no_answer)
+  }
+
+  rotation.fill_soon(edit state, tx.now, posting)
+}
+
+// ## What the claims mean
 
 spec fn may_take_late(state: State, now: Moment, key: (Text, Text), offer: Offer) -> Bool {
   (id, worker) = key
@@ -108,84 +181,4 @@ spec fn is_charged(before: State, after: State, worker_id: Text, minutes: Int) -
   key = (worker_id, worker.past_crews.size)
   (some(was), some(tally)) = (before.tallies.row(key), after.tallies.row(key)) else return false
   tally.minutes == was.minutes + minutes and after.tallies.differs_only_at(before.tallies, key)
-}
-
-// A worker who has accepted can still back out until the hours begin, and stays charged for them.
-pub fn decline(edit state: State, edit tx: Tx, posting: Str) {
-  worker = tx.user_id
-  offer = error.found(state.offers.get((posting, worker)))
-  is_backing_out = offer.status is :accepted and tx.now < moment_of(offer.hours.start)
-  if not is_backing_out { require_answerable(state, tx.now, (posting, worker)) }
-
-  // Leave doesn't withdraw hours that have begun, and the clock may have been set back since.
-  is_on_leave = state.worker(worker).terms.is_on_leave(offer.hours)
-  ledger.set_status(
-    edit state,
-    edit tx,
-    posting,
-    worker,
-    if is_on_leave { :withdrawn } else { :declined },
-  )
-  rotation.fill(edit state, edit tx, posting)
-}
-
-// Silence isn't charged, since the worker may never have seen the offer. All of the posting's
-// overdue offers lapse along with this one, so that their places are offered together.
-pub fn lapse(edit state: State, edit tx: Tx, key: (Text, Text)) {
-  (posting, _) = key
-  for ((_, worker), offer) in state.offers.all_by(it => it.place).under(posting).to_list() {
-    if offer.status is not :open or tx.now < offer.answer_by { continue }
-    ledger.set_status(edit state, edit tx, posting, worker, :lapsed)
-    rotation.record_skip(edit state, tx.now, posting, worker, offer.station, :no_answer)
-  }
-
-  rotation.fill_soon(edit state, tx.now, posting)
-}
-
-// A vacant station that the worker is qualified for: their offer's, or else the posting's first. If
-// there's none it's their offer's, and they're refused for that one.
-fn late_station(state: State, key: (Text, Text), offer: Offer) -> Station {
-  claim if could_fill_any(state, key, offer) {
-    is_station_due(state, key, offer, result)
-  } else {
-    result == offer.station
-  }
-
-  if offer.is_pick { return offer.station }
-
-  (posting, worker) = key
-  qualified = state.worker(worker).terms.stations
-  free = state.posting(posting).needs.filter(need => {
-    qualified.has(need.station) and state.vacant_places(posting, need) > 0
-  })
-
-  if free.any(need => need.station == offer.station) { return offer.station }
-  free.first()?.station else offer.station
-}
-
-fn can_take_late(state: State, now: Moment, posting: Str, offer: Offer) -> Bool {
-  offer.is_passed_up()
-    and now < moment_of(offer.hours.start)
-    and state.posting(posting).needs.any(need => {
-      need.station == offer.station and state.vacant_places(posting, need) > 0
-    })
-}
-
-fn require_answerable(state: State, now: Moment, key: (Text, Text)) {
-  offer = error.found(state.offers.get(key))
-  if offer.status is not :open {
-    fail error.conflict("the offer is no longer open", code: "not_open")
-  }
-
-  if now >= offer.answer_by {
-    fail error.conflict("the time to answer is over", code: "too_late")
-  }
-
-  require_eligible(state, key, offer)
-}
-
-// An open offer is withdrawn as soon as it can't be worked. One that was passed up has held no
-// hours since, so its worker may have taken others, or be on new terms.
-fn require_eligible(state: State, key: (Text, Text), offer: Offer) {
-  if not state.may_work(key, offer) { fail error.conflict(code: "not_eligible") }
 }

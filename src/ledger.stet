@@ -3,13 +3,22 @@ import server/saved_state { Tx }
 import ./offers { Offer, Status }
 import ./state { State }
 import ./tallies { Charge, Tally }
+import ./workers { Station }
 
-pub fn set_status(edit state: State, edit tx: Tx, posting: Str, worker: Str, status: Status) {
+// The offer keeps its station unless it's given another, as it may be when it's taken late.
+pub fn set_status(
+  edit state: State,
+  edit tx: Tx,
+  posting: Str,
+  worker: Str,
+  status: Status,
+  station: Station? = none,
+) {
   was = state.offer((posting, worker))
 
   stint = if was.is_unanswered() { state.worker(worker).stint() } else { was.stint }
   is_backed_out = was.status is :accepted and status is :declined
-  offer = Offer { ..was, status, stint, is_backed_out }
+  offer = Offer { ..was, station: station else was.station, status, stint, is_backed_out }
   state.offers.put((posting, worker), offer)
 
   minutes = offer.charge() - was.charge()

@@ -54,7 +54,7 @@ fn make_offers(edit state: State, now: Moment, id: Str) -> List<Text> {
       and lists_just_the_passed_over(old state, state, id, posted)
       and (posted.is_canceled
         or now >= moment_of(posted.hours.start)
-        or every need in vacant_needs(old state, id, posted) {
+        or every need in (old state).vacant_needs(id, posted) {
           asks_someone(old state, state, id, posted, need.station)
         })
   }
@@ -65,7 +65,7 @@ fn make_offers(edit state: State, now: Moment, id: Str) -> List<Text> {
     return []
   }
 
-  needs = vacant_needs(state, id, posting)
+  needs = state.vacant_needs(id, posting)
   offered = offer_places(edit state, now, id, posting, needs)
   if needs.any(need => state.vacant_places(id, need) > 0) {
     state.retries.put(id, now + retry_interval)
@@ -74,10 +74,6 @@ fn make_offers(edit state: State, now: Moment, id: Str) -> List<Text> {
   }
 
   offered
-}
-
-fn vacant_needs(state: State, id: Str, posting: Posting) -> List<Need> {
-  posting.needs.filter(need => state.vacant_places(id, need) > 0)
 }
 
 // Has `fill` run straight after this change. That keeps a change short if it frees many places.
@@ -89,7 +85,7 @@ pub fn overlooked(state: State, now: Moment) -> List<Text> {
   state.postings.all_by(it => it.start).after(Int(minute_of(now))).keys().filter(id => {
     if state.retries.get(id) is some(due) { return due > now + retry_interval }
     posting = state.posting(id)
-    not posting.is_canceled and not vacant_needs(state, id, posting).is_empty()
+    not posting.is_canceled and not state.vacant_needs(id, posting).is_empty()
   })
 }
 

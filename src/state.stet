@@ -319,6 +319,10 @@ pub fn State.vacant_places(self, posting_id: Str, need: Need) -> Int {
   need.places - @offers.count_by(it => it.place, (posting_id, need.station))
 }
 
+pub fn State.vacant_needs(self, posting_id: Str, posting: Posting) -> List<Need> {
+  posting.needs.filter(need => @vacant_places(posting_id, need) > 0)
+}
+
 // An offer that was withdrawn doesn't use up a turn, so it can be made again.
 pub fn State.has_had_turn(self, posting_id: Str, worker_id: Str) -> Bool {
   @offers.get((posting_id, worker_id)) is some(offer) and offer.status is not :withdrawn
