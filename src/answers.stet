@@ -4,6 +4,7 @@ import server/saved_state { Tx }
 import ./ledger
 import ./offers { Offer }
 import ./postings { Need }
+import ./retries
 import ./rotation
 import ./spans { moment_of }
 import ./state { State }
@@ -131,7 +132,7 @@ pub fn lapse(edit state: State, edit tx: Tx, key: (Text, Text)) {
     rotation.record_skip(edit state, tx.now, posting, worker, offer.station, :no_answer)
   }
 
-  rotation.fill_soon(edit state, tx.now, posting)
+  retries.try_soon(edit state, tx.now, posting)
 }
 
 // ## What the claims mean

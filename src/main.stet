@@ -3,7 +3,6 @@
 import cores
 import settings
 import system
-import tasks
 import server/auth
 import server/config
 import server/http
@@ -15,6 +14,7 @@ import ./accounts
 import ./answers
 import ./offer_routes
 import ./posting_routes
+import ./retries
 import ./rotation
 import ./signup_routes
 import ./skip_routes
@@ -46,23 +46,7 @@ fn add_routes(edit router: http.Router<Text>) {
       (state, tx, id) => rotation.fill(edit state, edit tx, id),
     )
   )
-  router.background(resume_retries)
-}
-
-// This sleeps where a job would wait for a time, so that the machine's clock can't put it off too.
-// A retry that it passes is due within a minute, so none is two minutes late.
-fn resume_retries() {
-  loop {
-    (saved, now) = (database.state(), Clock.now())
-    ids = cores.compute(() => rotation.overlooked(saved, now)) else return
-    if not ids.is_empty() {
-      database.change(rules.no_caller(), (state, tx) => {
-        for id in ids { rotation.fill_soon(edit state, tx.now, id) }
-      })
-    }
-
-    if tasks.sleep(30s) is not :woke { return }
-  }
+  router.background(retries.watch_for_overlooked)
 }
 
 fn sign_in(request: http.SignInRequest) -> auth.SignIn<Text> {

@@ -1,6 +1,6 @@
 // What's stored about posted overtime.
 import server/store
-import ./spans { Span }
+import ./spans { Span, moment_of }
 import ./timetable { Crew, Shift }
 import ./workers { Station }
 
@@ -21,6 +21,10 @@ pub data Posting {
   shifts: List<Shift>,  // the regular shifts around its hours, from the timetable
   posted_by: Text,
   is_canceled: Bool = false,
+}
+
+pub fn Posting.can_be_offered(self, now: Moment) -> Bool {
+  not @is_canceled and now < moment_of(@hours.start)
 }
 
 pub data PostingIndexes { start: store.Index<Int> }

@@ -10,17 +10,14 @@ import ./ledger
 import ./lines { Candidate, is_line, line_for }
 import ./offers { Offer }
 import ./postings { Need, Places, Posting }
+import ./retries
 import ./seating { Seat }
 import ./skips { Reason, Skip }
-import ./spans { minute_of, moment_of }
+import ./spans { moment_of }
 import ./state { State }
 import ./tallies { Rank }
 import ./turns
 import ./workers { Station }
-
-// Someone may become eligible for a vacant place in many ways, such as by training, a higher cap or
-// declining other hours. Trying again this often covers them all.
-const retry_interval = 1m
 
 pub fn post(edit state: State, edit tx: Tx, id: Str, posting: Posting) {
   state.postings.insert(id, posting)
@@ -60,33 +57,14 @@ fn make_offers(edit state: State, now: Moment, id: Str) -> List<Text> {
   }
 
   posting = state.posting(id)
-  if posting.is_canceled or now >= moment_of(posting.hours.start) {
-    state.retries.remove(id)
-    return []
-  }
-
-  needs = state.vacant_needs(id, posting)
-  offered = offer_places(edit state, now, id, posting, needs)
-  if needs.any(need => state.vacant_places(id, need) > 0) {
-    state.retries.put(id, now + retry_interval)
+  offered = if posting.can_be_offered(now) {
+    offer_places(edit state, now, id, posting, state.vacant_needs(id, posting))
   } else {
-    state.retries.remove(id)
+    List<Text>()
   }
 
+  retries.schedule(edit state, now, id, posting)
   offered
-}
-
-// Has `fill` run straight after this change. That keeps a change short if it frees many places.
-pub fn fill_soon(edit state: State, now: Moment, id: Str) { state.retries.put(id, now) }
-
-// The postings that have a vacant place, and aren't due to be tried as soon as they should be. That
-// follows a clock that ran fast, which puts their retries off, or ends them before the hours begin.
-pub fn overlooked(state: State, now: Moment) -> List<Text> {
-  state.postings.all_by(it => it.start).after(Int(minute_of(now))).keys().filter(id => {
-    if state.retries.get(id) is some(due) { return due > now + retry_interval }
-    posting = state.posting(id)
-    not posting.is_canceled and not state.vacant_needs(id, posting).is_empty()
-  })
 }
 
 // Each of `needs` has a vacant place.

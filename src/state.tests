@@ -3,6 +3,7 @@
 import ./crews
 import ./ledger
 import ./offers { Status, Timesheet }
+import ./retries
 import ./rotation
 import ./signups { Answer, Signup }
 import ./skips { Settlement }
@@ -50,7 +51,7 @@ fn broken_by(
 
 fn decline(edit state: State, edit tx: Tx) {
   ledger.set_status(edit state, edit tx, "p", "ann", :declined)
-  rotation.fill_soon(edit state, tx.now, "p")
+  retries.try_soon(edit state, tx.now, "p")
 }
 
 fn lower_cap(edit state: State, edit _tx: Tx) {
@@ -150,7 +151,7 @@ fn answer_for_ann(edit state: State, edit tx: Tx, status: Status, delay: Int = 1
     rotation.record_skip(edit state, tx.now, "q", name, "weld", :ineligible(:cap))
   }
 
-  rotation.fill_soon(edit state, tx.now, "q")
+  retries.try_soon(edit state, tx.now, "q")
 }
 
 fn broken_by_signup(from: State, status: Status, delay: Int = 1440, user: Str = "sam") -> Text {
@@ -442,7 +443,7 @@ test "an offer only takes certain steps, and only accepted hours get a timesheet
       broken = broken_by(user, from: copy from, at: now + 1s, change: (state, tx) => {
         ledger.set_status(edit state, edit tx, "p", "ann", second)
         rotation.record_skip(edit state, tx.now, "p", "ann", "weld", :no_answer)
-        rotation.fill_soon(edit state, tx.now, "p")
+        retries.try_soon(edit state, tx.now, "p")
       })
 
       if first != second and broken == "" { allowed.push("{first.word()} {second.word()}") }

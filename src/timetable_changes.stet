@@ -1,7 +1,7 @@
 // What a new timetable does to the postings that are already saved.
 import server/saved_state { Tx }
 import ./postings { Posting }
-import ./rotation
+import ./retries
 import ./spans { Minute, day, minute_of }
 import ./state { State }
 import ./timetable { Shift, Timetable }
@@ -22,7 +22,7 @@ pub fn apply(edit state: State, edit tx: Tx, timetable: Timetable) {
     if shifts == posting.shifts { continue }
 
     state.postings.put(id, Posting { ..posting, shifts })
-    rotation.fill_soon(edit state, tx.now, id)
+    retries.try_soon(edit state, tx.now, id)
     for (_, worker) in state.offers.all().under(id).keys() { affected.add(worker) }
   }
 

@@ -4,7 +4,7 @@ import server/saved_state { Tx }
 import ./eligibility
 import ./ledger
 import ./postings { Posting }
-import ./rotation
+import ./retries
 import ./spans { moment_of }
 import ./state { State }
 
@@ -21,7 +21,7 @@ pub fn cancel(edit state: State, edit tx: Tx, id: Str) {
   }
 
   state.postings.put(id, Posting { ..posting, is_canceled: true })
-  state.retries.remove(id)
+  retries.stop(edit state, id)
   for (_, worker) in state.offers.all().under(id).keys() {
     ledger.set_status(edit state, edit tx, id, worker, :canceled)
   }
@@ -44,7 +44,7 @@ pub fn withdraw_unworkable(edit state: State, edit tx: Tx, worker_id: Str) {
     }
 
     ledger.set_status(edit state, edit tx, posting_id, worker_id, :withdrawn)
-    rotation.fill_soon(edit state, tx.now, posting_id)
+    retries.try_soon(edit state, tx.now, posting_id)
   }
 }
 
