@@ -8,6 +8,7 @@ import ./retries
 import ./rotation
 import ./spans { moment_of }
 import ./state { State }
+import ./stewards_list
 import ./workers { Station }
 
 // A worker who has declined, or let their offer lapse, can still take a place that's vacant until
@@ -129,7 +130,7 @@ pub fn lapse(edit state: State, edit tx: Tx, key: (Text, Text)) {
   for ((_, worker), offer) in state.offers.all_by(it => it.place).under(posting).to_list() {
     if offer.status is not :open or tx.now < offer.answer_by { continue }
     ledger.set_status(edit state, edit tx, posting, worker, :lapsed)
-    rotation.record_skip(edit state, tx.now, posting, worker, offer.station, :no_answer)
+    stewards_list.record(edit state, tx.now, posting, worker, offer.station, :no_answer)
   }
 
   retries.try_soon(edit state, tx.now, posting)

@@ -1,5 +1,5 @@
 // What workers can count on when places are offered, in terms of the rows that are stored `before`
-// and `after`. None of this runs. rotation.stet claims it.
+// and `after`. None of this runs. rotation.stet and its helpers claim it.
 import ./lines { Candidate, is_ahead, is_line, is_waiting }
 import ./offers { Offer }
 import ./postings { Need, Posting }

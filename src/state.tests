@@ -7,6 +7,7 @@ import ./retries
 import ./rotation
 import ./signups { Answer, Signup }
 import ./skips { Settlement }
+import ./stewards_list
 import ./workers { CapMinutes, Terms }
 
 const now = Moment.epoch()
@@ -148,7 +149,7 @@ fn answer_for_ann(edit state: State, edit tx: Tx, status: Status, delay: Int = 1
 
   ledger.charge_new_offers(edit state, edit tx, "q", ["ann"])
   for name in ["cy", "bo"] {
-    rotation.record_skip(edit state, tx.now, "q", name, "weld", :ineligible(:cap))
+    stewards_list.record(edit state, tx.now, "q", name, "weld", :ineligible(:cap))
   }
 
   retries.try_soon(edit state, tx.now, "q")
@@ -261,7 +262,7 @@ fn declined() -> State {
 fn lapsed() -> State {
   var state = plant(), tx = saved_state.fake_tx("", now)
   ledger.set_status(edit state, edit tx, "p", "ann", :lapsed)
-  rotation.record_skip(edit state, now, "p", "ann", "weld", :no_answer)
+  stewards_list.record(edit state, now, "p", "ann", "weld", :no_answer)
   state
 }
 
@@ -442,7 +443,7 @@ test "an offer only takes certain steps, and only accepted hours get a timesheet
       user = if second == recorded { "sam" } else { "ann" }
       broken = broken_by(user, from: copy from, at: now + 1s, change: (state, tx) => {
         ledger.set_status(edit state, edit tx, "p", "ann", second)
-        rotation.record_skip(edit state, tx.now, "p", "ann", "weld", :no_answer)
+        stewards_list.record(edit state, tx.now, "p", "ann", "weld", :no_answer)
         retries.try_soon(edit state, tx.now, "p")
       })
 
@@ -475,7 +476,7 @@ test "an offer only lapses as it's made if there was no time to answer" {
   broken = broken_by("sam", (state, _) => {
     offer = Offer { ..state.offer(("p", "ann")), status: :lapsed, answer_by: now + time_to_answer }
     state.offers.put(("p", "bo"), offer)
-    rotation.record_skip(edit state, now, "p", "bo", "weld", :no_answer)
+    stewards_list.record(edit state, now, "p", "bo", "weld", :no_answer)
   })
 
   expect if time_to_answer == 0s { broken == "" } else { broken.contains("begins open") }
@@ -530,7 +531,7 @@ test "whoever is passed over, or doesn't answer, has to be listed" {
     state.postings.insert("q", state.posting("p"))
     state.offers.insert(("q", "bo"), state.offer(("p", "ann")))
     for name in listed {
-      rotation.record_skip(edit state, now, "q", name, "weld", :ineligible(:cap))
+      stewards_list.record(edit state, now, "q", name, "weld", :ineligible(:cap))
     }
   })
 
