@@ -93,34 +93,22 @@ pub spec fn are_newly_offered(before: State, after: State, id: Str, offered: [Te
 }
 
 // `skip` is the row that `key` should have once the offers that lapsed at once are accounted for.
-// It names just the picks who jumped the worker at their own stations, or else is `no_answer`.
 pub spec fn is_listed_if_lapsed(
   before: State,
   id: Str,
   offered: [Text],
-  needs: [Need],
   key: (Text, Text),
   skip: Skip?,
 ) -> Bool {
-  (posting_id, worker) = key
-  has_lapsed =
-    posting_id == id and offered.has(worker) and before.offers.row(key)?.status is some(:lapsed)
-  if before.skips.row(key) is not none or not has_lapsed { return skip == before.skips.row(key) }
-
-  listed = skip else return false
-  if not any pick: Text { has_jumped(before, needs, pick, worker) } {
-    return listed.reason is :no_answer
-  }
-
-  :out_of_turn(picks) = listed.reason else return false
-  listed.settlement is none
-    and every pick: Text { picks.has(pick) == has_jumped(before, needs, pick, worker) }
+  if not has_lapsed_unlisted(before, id, offered, key) { return skip == before.skips.row(key) }
+  skip?.reason is some(:no_answer)
 }
 
-pub spec fn has_jumped(state: State, needs: [Need], pick: Text, worker: Text) -> Bool {
-  lines.outranks(state, worker, pick) and any need in needs {
-    need.picks.has(pick) and state.is_qualified(worker, need.station)
-  }
+spec fn has_lapsed_unlisted(state: State, id: Str, offered: [Text], key: (Text, Text)) -> Bool {
+  key.0 == id
+    and offered.has(key.1)
+    and state.offers.row(key)?.status is some(:lapsed)
+    and state.skips.row(key) is none
 }
 
 pub spec fn keeps_skips(before: State, after: State) -> Bool {
@@ -187,10 +175,49 @@ spec fn went_to(before: State, after: State, id: Str, worker: Text, other: Text)
 
 // ## Picks
 
-// `skip` is the row that `key` should have once a posting's picks are accounted for. Anyone who was
-// jumped is listed. If they're eligible and haven't said no, the row names just the picks who
-// jumped them. `due` has those who would have had an offer without the picks.
-pub spec fn is_listed_for_picks(
+// The pick is behind the worker in the line, and has a station that the worker is qualified for.
+pub spec fn is_jumped_at_own_station(
+  state: State,
+  needs: [Need],
+  worker: Text,
+  pick: Text,
+) -> Bool {
+  lines.outranks(state, worker, pick) and any need in needs {
+    need.picks.has(pick) and state.is_qualified(worker, need.station)
+  }
+}
+
+// The same, except that the pick's station doesn't matter if the worker is `due`, which means that
+// they'd have had an offer without the picks. A pick can push a lower tally into their place.
+pub spec fn is_jumped_or_displaced(
+  state: State,
+  needs: [Need],
+  due: Set<Text>,
+  worker: Text,
+  pick: Text,
+) -> Bool {
+  lines.outranks(state, worker, pick) and any need in needs {
+    need.picks.has(pick) and (due.has(worker) or state.is_qualified(worker, need.station))
+  }
+}
+
+// The worker is still waiting for an offer, and some pick has jumped or displaced them.
+spec fn is_left_out_by_picks(
+  state: State,
+  id: Str,
+  posting: Posting,
+  due: Set<Text>,
+  worker: Text,
+) -> Bool {
+  lines.is_wanted(state, id, posting, posting.needs, worker) and any pick: Text {
+    is_jumped_or_displaced(state, posting.needs, due, worker, pick)
+  }
+}
+
+// `skip` is the row that `key` should have once a posting's picks are accounted for. Anyone whom
+// they left out is listed. If that worker is eligible and hasn't said no, the row names just the
+// picks who jumped or displaced them.
+pub spec fn is_listed_if_left_out(
   before: State,
   id: Str,
   posting: Posting,
@@ -201,7 +228,7 @@ pub spec fn is_listed_for_picks(
   (posting_id, worker) = key
   if before.skips.row(key) is not none
       or posting_id != id
-      or not was_jumped(before, id, posting, due, worker) {
+      or not is_left_out_by_picks(before, id, posting, due, worker) {
     return skip == before.skips.row(key)
   }
 
@@ -210,30 +237,30 @@ pub spec fn is_listed_for_picks(
   if before.says_no(worker, posting.hours) { return listed.reason is :said_no }
   :out_of_turn(picks) = listed.reason else return false
   listed.settlement is none and every pick: Text {
-    picks.has(pick) == is_picked_over(before, posting.needs, due, worker, pick)
+    picks.has(pick) == is_jumped_or_displaced(before, posting.needs, due, worker, pick)
   }
 }
 
-pub spec fn was_jumped(
-  state: State,
+// As `is_listed_if_lapsed`, except that the row names just the picks who jumped the worker at their
+// own stations, if there are any.
+pub spec fn is_listed_if_lapsed_with_picks(
+  before: State,
   id: Str,
-  posting: Posting,
-  due: Set<Text>,
-  worker: Text,
-) -> Bool {
-  lines.is_wanted(state, id, posting, posting.needs, worker)
-    and any pick: Text { is_picked_over(state, posting.needs, due, worker, pick) }
-}
-
-pub spec fn is_picked_over(
-  state: State,
+  offered: [Text],
   needs: [Need],
-  due: Set<Text>,
-  worker: Text,
-  pick: Text,
+  key: (Text, Text),
+  skip: Skip?,
 ) -> Bool {
-  lines.outranks(state, worker, pick) and any need in needs {
-    need.picks.has(pick) and (due.has(worker) or state.is_qualified(worker, need.station))
+  if not has_lapsed_unlisted(before, id, offered, key) { return skip == before.skips.row(key) }
+
+  listed = skip else return false
+  if not any pick: Text { is_jumped_at_own_station(before, needs, key.1, pick) } {
+    return listed.reason is :no_answer
+  }
+
+  :out_of_turn(picks) = listed.reason else return false
+  listed.settlement is none and every pick: Text {
+    picks.has(pick) == is_jumped_at_own_station(before, needs, key.1, pick)
   }
 }
 

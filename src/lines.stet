@@ -47,6 +47,21 @@ pub fn line_for(state: State, id: Str, posting: Posting, needs: [Need]) -> List<
   line
 }
 
+// These workers as a line would have them, even if they've had their turn.
+pub fn candidates(state: State, workers: [Text], needs: [Need]) -> List<Candidate> {
+  claim result.size == workers.size
+  claim every at, candidate in result {
+    candidate.id == workers[at] and is_accurate(state, needs, candidate)
+  }
+
+  positions = positions_of(needs)
+  workers.map(id => Candidate {
+    id,
+    rank: state.rank(id),
+    is_qualified: qualifications(state.worker(id).terms.stations, needs, positions),
+  })
+}
+
 fn positions_of(needs: [Need]) -> Map<Text, Size> {
   claim are_positions(result, needs)
 
@@ -144,8 +159,11 @@ spec fn belongs(
   needs: [Need],
   candidate: Candidate,
 ) -> Bool {
-  is_waiting(state, id, posting, candidate.id)
-    and is_rank(state, candidate.id, candidate.rank)
+  is_waiting(state, id, posting, candidate.id) and is_accurate(state, needs, candidate)
+}
+
+pub spec fn is_accurate(state: State, needs: [Need], candidate: Candidate) -> Bool {
+  is_rank(state, candidate.id, candidate.rank)
     and candidate.is_qualified.size == needs.size
     and every at, need in needs {
       candidate.is_qualified[at] == state.is_qualified(candidate.id, need.station)

@@ -1,7 +1,7 @@
 // Picks, who are the workers that a supervisor names for places, whatever their tallies.
 import error
 import ./fairness { only_makes_offers }
-import ./lines { line_for }
+import ./lines { Candidate, line_for }
 import ./new_offers { new_offer }
 import ./offers { Offer }
 import ./postings { Need, Posting }
@@ -80,12 +80,11 @@ pub fn picks_of(state: State, needs: [Need]) -> List<Pick> {
   picks
 }
 
-// The picks who are behind a worker, at stations that the worker is qualified for.
-pub fn picks_behind(state: State, worker: Text, needs: [Need], picks: [Pick]) -> List<Pick> {
-  if picks.is_empty() { return [] }  // A worker's row is slow to read.
-
-  (stations, rank) = (state.worker(worker).terms.stations, state.rank(worker))
-  picks.filter(pick => stations.has(needs[pick.at].station) and rank < pick.rank)
+// The picks who are behind a worker in the line, at stations that the worker is qualified for. A
+// pick can push a lower tally over to another station, so any station counts if the worker
+// `was_due` an offer without the picks, and has none.
+pub inline fn picks_behind(candidate: Candidate, picks: [Pick], was_due: Bool) -> List<Pick> {
+  picks.filter(pick => (was_due or candidate.is_qualified[pick.at]) and candidate.rank < pick.rank)
 }
 
 pub spec fn is_pick(state: State, needs: [Need], pick: Pick) -> Bool {

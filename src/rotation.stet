@@ -23,8 +23,8 @@ pub fn post(edit state: State, edit tx: Tx, id: Str, posting: Posting) {
   due = picking.due_without_picks(state, id, posting)
   picking.offer_to_picks(edit state, tx.now, id, posting)
   others = make_offers(edit state, tx.now, id)
-  stewards_list.list_out_of_turn(edit state, tx.now, id, posting, due)
-  stewards_list.list_lapsed(edit state, tx.now, id, others, picked_for: posting.needs)
+  stewards_list.list_left_out(edit state, tx.now, id, posting, due)
+  stewards_list.list_lapsed_with_picks(edit state, tx.now, id, posting.needs, others)
 
   // This comes last, since a pick who is charged would seem to have jumped more of the line.
   ledger.charge_new_offers(edit state, edit tx, id, picks + others)
@@ -32,7 +32,7 @@ pub fn post(edit state: State, edit tx: Tx, id: Str, posting: Posting) {
 
 pub fn fill(edit state: State, edit tx: Tx, id: Str) {
   offered = make_offers(edit state, tx.now, id)
-  stewards_list.list_lapsed(edit state, tx.now, id, offered, picked_for: [])
+  stewards_list.list_lapsed(edit state, tx.now, id, offered)
   ledger.charge_new_offers(edit state, edit tx, id, offered)
 }
 

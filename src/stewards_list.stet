@@ -1,6 +1,7 @@
 // Putting workers on the stewards' list when their turn goes by.
 import ./fairness {
-  has_jumped, is_listed_for_picks, is_listed_if_lapsed, is_picked_over, keeps_skips,
+  is_jumped_at_own_station, is_jumped_or_displaced, is_listed_if_lapsed,
+  is_listed_if_lapsed_with_picks, is_listed_if_left_out, keeps_skips,
 }
 import ./lines { Candidate, line_for }
 import ./picking { picks_behind, picks_of }
@@ -75,47 +76,91 @@ fn station_gone_past(reached: [Int], position: Size, is_qualified: [Bool]) -> Si
   none
 }
 
-// Lists those of the `offered` whose offers lapsed at once. That was no chance to work, so it
-// doesn't make up for a pick who jumped them. `picked_for` is empty unless picks are being made.
-pub fn list_lapsed(edit state: State, now: Moment, id: Str, offered: [Text], picked_for: [Need]) {
+// Lists those of the `offered` whose offers lapsed at once.
+pub fn list_lapsed(edit state: State, now: Moment, id: Str, offered: [Text]) {
   claim keeps_skips(old state, state)
   claim every key: (Text, Text) {
-    is_listed_if_lapsed(old state, id, offered, picked_for, key, state.skips.row(key))
+    is_listed_if_lapsed(old state, id, offered, key, state.skips.row(key))
   }
 
-  picks = picks_of(state, picked_for)
   for done, worker in offered {
     invariant keeps_skips(old state, state)
     invariant every key: (Text, Text) {
-      is_listed_if_lapsed(old state, id, offered[..done], picked_for, key, state.skips.row(key))
+      is_listed_if_lapsed(old state, id, offered[..done], key, state.skips.row(key))
     }
 
     offer = state.offer((id, worker))
-    if offer.status is not :lapsed { continue }
-
-    behind = picks_behind(state, worker, picked_for, picks)
-    names = behind.map(pick => pick.id)
-    prove every pick: Text {
-      names.has(pick) == has_jumped(old state, picked_for, pick, worker)
-    }
-
-    if behind.first() is some(first) {
-      prove names.has(first.id)
-      record(edit state, now, id, worker, picked_for[first.at].station, :out_of_turn(names))
-    } else {
+    if offer.status is :lapsed {
       record(edit state, now, id, worker, offer.station, :no_answer)
     }
   }
 }
 
-// Lists those who were ahead of a pick, and didn't get one of the posting's other places. A pick
-// can push a lower tally over to another station, so those who were `due` a place are listed even
-// if they couldn't have worked the pick's.
-pub fn list_out_of_turn(edit state: State, now: Moment, id: Str, posting: Posting, due: Set<Text>) {
+// ## As hours are posted with picks
+
+// This takes the place of `list_lapsed`. An offer that lapses at once was no chance to work, so it
+// doesn't make up for a pick who jumped its worker.
+pub fn list_lapsed_with_picks(
+  edit state: State,
+  now: Moment,
+  id: Str,
+  needs: [Need],
+  offered: [Text],
+) {
+  claim keeps_skips(old state, state)
+  claim every key: (Text, Text) {
+    is_listed_if_lapsed_with_picks(old state, id, offered, needs, key, state.skips.row(key))
+  }
+
+  picks = picks_of(state, needs)
+  lapsed = lapsed_among(state, id, offered)
+  for done, candidate in lines.candidates(state, lapsed, needs) {
+    invariant keeps_skips(old state, state)
+    invariant every key: (Text, Text) {
+      is_listed_if_lapsed_with_picks(
+        old state,
+        id,
+        lapsed[..done],
+        needs,
+        key,
+        state.skips.row(key),
+      )
+    }
+
+    worker = candidate.id
+    prove worker == lapsed[done] and lines.is_accurate(old state, needs, candidate)
+    prove (old state).offers.row((id, worker))?.status is some(:lapsed)
+    behind = picks_behind(candidate, picks, was_due: false)
+    names = behind.map(pick => pick.id)
+    prove every pick: Text {
+      names.has(pick) == is_jumped_at_own_station(old state, needs, worker, pick)
+    }
+
+    if behind.first() is some(first) {
+      prove names.has(first.id)
+      record(edit state, now, id, worker, needs[first.at].station, :out_of_turn(names))
+    } else {
+      record(edit state, now, id, worker, state.offer((id, worker)).station, :no_answer)
+    }
+  }
+}
+
+fn lapsed_among(state: State, id: Str, offered: [Text]) -> List<Text> {
+  claim every worker: Text {
+    result.has(worker)
+      == (offered.has(worker) and state.offers.row((id, worker))?.status is some(:lapsed))
+  }
+
+  offered.filter(worker => state.offers.get((id, worker))?.status is some(:lapsed))
+}
+
+// Lists those who were ahead of a pick, and didn't get one of the posting's other places. `due` has
+// those who would have had an offer without the picks.
+pub fn list_left_out(edit state: State, now: Moment, id: Str, posting: Posting, due: Set<Text>) {
   claim keeps_skips(old state, state)
   claim if (old state).has_short_duties() {
     every key: (Text, Text) {
-      is_listed_for_picks(old state, id, posting, due, key, state.skips.row(key))
+      is_listed_if_left_out(old state, id, posting, due, key, state.skips.row(key))
     }
   }
 
@@ -127,20 +172,24 @@ pub fn list_out_of_turn(edit state: State, now: Moment, id: Str, posting: Postin
     invariant every key: (Text, Text) {
       if key.0 == id and lines.is_in(line[..done], key.1) {
         not (old state).has_short_duties()
-          or is_listed_for_picks(old state, id, posting, due, key, state.skips.row(key))
+          or is_listed_if_left_out(old state, id, posting, due, key, state.skips.row(key))
       } else {
         state.skips.row(key) == (old state).skips.row(key)
       }
     }
 
     prove not lines.is_in(line[..done], candidate.id)
-    was_due = due.has(candidate.id)
-    behind = picks.filter(
-      pick => (was_due or candidate.is_qualified[pick.at]) and candidate.rank < pick.rank
-    )
+    prove lines.is_accurate(old state, needs, candidate)
+    behind = picks_behind(candidate, picks, was_due: due.has(candidate.id))
+    prove every pick in behind {
+      is_jumped_or_displaced(old state, needs, due, candidate.id, pick.id)
+    } by {
+      prove picking.is_pick(old state, needs, pick)
+    }
+
     names = behind.map(pick => pick.id)
     prove every pick: Text {
-      names.has(pick) == is_picked_over(old state, needs, due, candidate.id, pick)
+      names.has(pick) == is_jumped_or_displaced(old state, needs, due, candidate.id, pick)
     }
 
     first = behind.first() else continue
