@@ -1,8 +1,6 @@
 // The stewards' list of who was skipped, and the hours that they're owed.
-import error
 import json { Json }
 import server/http { Request, Response, SignedIn }
-import server/saved_state { Tx }
 import server/verbs { Verbs }
 import ./access
 import ./debts
@@ -41,7 +39,7 @@ fn view(state: State, key: (Text, Text), skip: Skip) -> SkipView {
     tally: skip.tally,
     reason: skip.reason.word(),
     at: skip.at,
-    minutes_owed: state.minutes_owed(key, skip),
+    minutes_owed: debts.minutes_owed(state, key, skip),
     settlement: skip.settlement,
     offer: state.offers.get(key).map(offer => Text(offer.status.word())),
   }
@@ -78,17 +76,7 @@ fn settle(
 ) -> Response {
   database.write(request, caller, (state, tx) => {
     access.require_approver(state, tx.user_id, :steward, worker)
-    skip = settle_debt(edit state, tx, (id, worker), form.note)
+    skip = debts.settle(edit state, tx, (id, worker), form.note)
     http.json_of(200, view(state, (id, worker), skip))
   })
-}
-
-// The remedy, such as pay or a make-up shift, is agreed elsewhere. It doesn't change a tally.
-pub fn settle_debt(edit state: State, tx: Tx, key: (Text, Text), note: Str) -> Skip {
-  var skip = error.found(state.skips.get(key))
-  if state.minutes_owed(key, skip) == 0 { fail error.conflict(code: "nothing_owed") }
-
-  skip.settlement = Settlement { note, by: tx.user_id, at: tx.now }
-  state.skips.put(key, skip)
-  skip
 }

@@ -328,46 +328,6 @@ pub fn State.has_had_turn(self, posting_id: Str, worker_id: Str) -> Bool {
   @offers.get((posting_id, worker_id)) is some(offer) and offer.status is not :withdrawn
 }
 
-// A posting's hours are owed to someone who was skipped for a pick, once that pick has taken them.
-// Nothing is owed if they came to have their own turn after all, unless it gave no time to answer.
-pub fn State.minutes_owed(self, key: (Text, Text), skip: Skip) -> Int {
-  claim (result != 0) == any pick: Text { @is_owed_for(key, skip, pick) }
-  claim result == 0 or any pick: Text {
-    @is_owed_for(key, skip, pick)
-      and @offers.row((key.0, pick)) is some(offer)
-      and result == offer.hours.end - offer.hours.start
-  }
-
-  (posting_id, worker_id) = key
-  :out_of_turn(picks) = skip.reason else return 0
-  if skip.settlement is not none { return 0 }
-  if @has_had_turn(posting_id, worker_id) and not @offer(key).lapsed_at_once() { return 0 }
-
-  taken = picks
-    .map(pick => @offer((posting_id, pick)))
-    .filter(offer => offer.is_pick and offer.is_taken())
-  taken.first()?.hours.minutes() else 0
-}
-
-spec fn State.is_owed_for(self, key: (Text, Text), skip: Skip, pick: Text) -> Bool {
-  skip.reason is :out_of_turn(picks)
-    and picks.has(pick)
-    and skip.settlement is none
-    and not had_a_chance(@offers.row(key))
-    and @offers.row((key.0, pick))
-      is some(Offer { is_pick: true, status: :accepted | :recorded(_), .. })
-}
-
-// Their offer stands, and they've answered it or been given some time to.
-spec fn had_a_chance(own: Offer?) -> Bool {
-  offer = own else return false
-  match offer.status {
-    :withdrawn => false
-    :lapsed => offer.answer_by != offer.offered_at
-    else => true
-  }
-}
-
 pub fn State.may_work(self, key: (Text, Text), offer: Offer) -> Bool {
   (posting_id, worker_id) = key
   posting = @postings.get(posting_id) else return false

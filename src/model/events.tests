@@ -3,11 +3,11 @@ import random { Rng }
 import time
 import ../answers
 import ../crews
+import ../debts
 import ../offers { Timesheet }
 import ../postings { AnswerMinutes, Need, Posting }
 import ../rotation
 import ../signups { Answer, Sheet, Signup, UpToMinutes }
-import ../skip_routes
 import ../skips { Settlement }
 import ../spans { Span }
 import ../state { Person }
@@ -231,7 +231,7 @@ fn Plant.settle(edit self, edit rng: Rng) {
   (id, name) = one_of(edit rng, keys)
   is_allowed = @model.settle(id, name, Settlement { note: "paid", by: "stu", at: @clock() })
   @change("stu", (state, tx) => {
-    _ = skip_routes.settle_debt(edit state, tx, (id, name), "paid")
+    _ = debts.settle(edit state, tx, (id, name), "paid")
   }, is_allowed)
 }
 
@@ -453,7 +453,7 @@ test "whoever had no time to answer is owed for a pick behind them, until they t
 
       key = (Text("p"), name)
       if is_jumped {
-        expect plant.state.minutes_owed(key, plant.state.skip(key)) == 240
+        expect debts.minutes_owed(plant.state, key, plant.state.skip(key)) == 240
       }
     }
 

@@ -207,7 +207,7 @@ pub fn Plant.check(self) {
   }
 
   for (id, name), skip in @model.skips {
-    expect @state.minutes_owed((id, name), skip) == @model.minutes_owed(id, name)
+    expect debts.minutes_owed(@state, (id, name), skip) == @model.minutes_owed(id, name)
   }
 
   @check_debts()
