@@ -11,8 +11,16 @@ import ./workers { PastCrew, Terms, Worker }
 
 const max_workers = 10_000
 
-// `carried_over` is for a tally that the plant kept before it had this service.
-pub fn enroll(edit state: State, tx: Tx, id: Str, crew: Crew, terms: Terms, carried_over: Int?) {
+// A new worker starts at their crew's average, unless the office gives `starting_minutes`, as it
+// may for a tally that the plant kept before it had this service.
+pub fn enroll(
+  edit state: State,
+  tx: Tx,
+  id: Str,
+  crew: Crew,
+  terms: Terms,
+  starting_minutes: Int?,
+) {
   if not state.people.has(id) { fail error.not_found("there's no such person") }
   if tx.members.get(id)?.disabled == true { fail error.conflict(code: "has_left") }
   if state.workers.has(id) { fail error.conflict(code: "already_enrolled") }
@@ -21,13 +29,13 @@ pub fn enroll(edit state: State, tx: Tx, id: Str, crew: Crew, terms: Terms, carr
     fail error.conflict("the plant has {max_workers} workers already", code: "too_many_workers")
   }
 
-  minutes = carried_over else average_of(state, crew) else 0
+  minutes = starting_minutes else average_of(state, crew) else 0
   state.workers.insert(id, Worker { seniority: state.workers.size(), crew, terms })
   state.tallies.insert((id, 0), Tally { crew, since: tx.now, starting_minutes: minutes, minutes })
 }
 
 // Leave refunds declines whenever it's sent, even unchanged, since an earlier release may have left
-// some charged. Leave that's only carried along with other terms doesn't.
+// some charged. A change that only sends other terms doesn't.
 pub fn set_terms(edit state: State, edit tx: Tx, id: Str, terms: Terms, is_leave_sent: Bool) {
   save(edit state, edit tx, id, Worker { ..error.found(state.workers.get(id)), terms })
   if is_leave_sent {
@@ -36,7 +44,7 @@ pub fn set_terms(edit state: State, edit tx: Tx, id: Str, terms: Terms, is_leave
 }
 
 // The old tally is kept, and a new one starts at the new crew's average. A crew with nobody in it
-// has no average, so the first to join it brings their own tally.
+// has no average, so the first to join it carries their own tally.
 pub fn transfer(edit state: State, edit tx: Tx, id: Str, crew: Crew) {
   claim if succeeds and tallies_in(old state, crew).size > 0 {
     state.workers.row(id) is some(moved)

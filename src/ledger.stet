@@ -16,21 +16,26 @@ pub fn set_status(
 ) {
   was = state.offer((posting, worker))
 
-  stint = if was.is_unanswered() { state.worker(worker).stint() } else { was.stint }
-  is_backed_out = was.status is :accepted and status is :declined
-  offer = Offer { ..was, station: station else was.station, status, stint, is_backed_out }
-  state.offers.put((posting, worker), offer)
+  // A first answer is charged to the worker's present tally. Whatever comes later follows that
+  // charge, to wherever it has been carried.
+  (answered_in, charged_to) = if was.is_unanswered() {
+    present = state.worker(worker).stint()
+    (present, present)
+  } else {
+    (was.stint, carried_to(state, worker, was.stint))
+  }
 
-  minutes = offer.charge() - was.charge()
-  add(edit state, edit tx, Charge {
-    worker,
-    stint: if was.is_unanswered() { stint } else { carried_to(state, worker, stint) },
-    posting,
-    minutes,
+  offer = Offer {
+    ..was,
+    station: station else was.station,
     status,
-    at: tx.now,
-    by: tx.user_id,
-  })
+    stint: answered_in,
+    is_backed_out: was.status is :accepted and status is :declined,
+  }
+
+  state.offers.put((posting, worker), offer)
+  minutes = offer.charge() - was.charge()
+  charge(edit state, edit tx, posting, worker, charged_to, minutes, status, by: tx.user_id)
 }
 
 // The stint whose tally now has what was charged in `stint`. A transfer at an average leaves the
@@ -46,24 +51,26 @@ fn carried_to(state: State, worker: Str, stint: Int) -> Int {
 pub fn charge_new_offers(edit state: State, edit tx: Tx, posting: Str, workers: [Text]) {
   for worker in workers {
     offer = state.offer((posting, worker))
-    (stint, status, minutes) = (offer.stint, offer.status, offer.charge())
-    add(edit state, edit tx, Charge {
-      worker,
-      stint,
-      posting,
-      minutes,
-      status,
-      at: tx.now,
-      by: worker,
-    })
+    (stint, minutes) = (offer.stint, offer.charge())
+    charge(edit state, edit tx, posting, worker, stint, minutes, offer.status, by: worker)
   }
 }
 
-fn add(edit state: State, edit tx: Tx, charge: Charge) {
-  Charge { worker, stint, minutes, .. } = charge
+// Moves a tally, and records why.
+fn charge(
+  edit state: State,
+  edit tx: Tx,
+  posting: Str,
+  worker: Str,
+  stint: Int,
+  minutes: Int,
+  status: Status,
+  by: Text,
+) {
   if minutes == 0 { return }
 
   tally = state.tally(worker, stint)
   state.tallies.put((worker, stint), Tally { ..tally, minutes: tally.minutes + minutes })
-  state.charges.insert((worker, tx.new_id()), charge)
+  entry = Charge { worker, stint, posting, minutes, status, at: tx.now, by }
+  state.charges.insert((worker, tx.new_id()), entry)
 }

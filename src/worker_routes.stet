@@ -102,10 +102,18 @@ fn change_terms(
 ) -> Response {
   database.write(request, office, (state, tx) => {
     current = form_of(error.found(state.workers.get(id)).terms)
-    is_leave_sent = not patch.applied_to(TermsForm { ..current, leave: [] }).leave.is_empty()
-    crews.set_terms(edit state, edit tx, id, patch.applied_to(current).terms(), is_leave_sent)
+    terms = patch.applied_to(current).terms()
+    crews.set_terms(edit state, edit tx, id, terms, is_leave_sent: sends_leave(patch, current))
     http.json_of(200, view(state, id))
   })
+}
+
+// A patch doesn't say which fields it has, and leave that's sent unchanged looks like leave that
+// was left out. So this applies it to terms with no leave: any that they then have came from the
+// patch. Sending an empty list counts as sending none, which is harmless, since it could refund
+// nothing.
+fn sends_leave(patch: http.Patch<TermsForm>, current: TermsForm) -> Bool {
+  not patch.applied_to(TermsForm { ..current, leave: [] }).leave.is_empty()
 }
 
 data Transfer is Json { crew: Crew }

@@ -49,12 +49,12 @@ fn any_terms(edit rng: Rng) -> Terms {
   }
 }
 
-fn Plant.enroll(edit self, name: Str, crew: Crew, terms: Terms, carried_over: Int?) {
-  starting = carried_over else @model.average(crew) else 0
+fn Plant.enroll(edit self, name: Str, crew: Crew, terms: Terms, starting_minutes: Int?) {
+  starting = starting_minutes else @model.average(crew) else 0
   @model.members[name] = Member { stints: [Stint { crew, since: 0, starting }], terms }
   @change("office", (state, tx) => {
     state.people.insert(name, Person { name, roles: [] })
-    crews.enroll(edit state, tx, name, crew, terms, carried_over)
+    crews.enroll(edit state, tx, name, crew, terms, starting_minutes)
   })
 }
 

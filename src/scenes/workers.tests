@@ -3,7 +3,7 @@ import ./plant { add_person, add_steward, add_worker, log_in, tally, with_server
 
 with scenarios
 
-test "a new worker starts at their crew's average, unless they carry a tally over" {
+test "a new worker starts at their crew's average, unless the office gives a tally" {
   with_server(() => {
     office = log_in("office")
     expect tally(add_worker(office, "ann", 301)) == 301
