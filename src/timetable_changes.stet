@@ -10,6 +10,8 @@ import ./withdrawals
 // The timetable is a setting, so it may have changed since the last start. This saves it, brings
 // the postings' shifts up to date with it, and withdraws what it has made unworkable.
 pub fn apply(edit state: State, edit tx: Tx, timetable: Timetable) {
+  claim withdrawals.only_withdraws(old state, state)
+
   state.timetable = match state.timetable {
     some(earlier) => timetable.replacing(earlier, minute_of(tx.now))
     none => timetable

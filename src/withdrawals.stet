@@ -31,6 +31,8 @@ pub fn cancel(edit state: State, edit tx: Tx, id: Str) {
 // the hours to come that they can no longer work. Accepted hours are kept before offered ones, and
 // earlier before later.
 pub fn withdraw_unworkable(edit state: State, edit tx: Tx, worker_id: Str) {
+  claim only_withdraws(old state, state)
+
   to_come = state.offers_to_come(worker_id, tx.now).sorted_by(((_, offer)) => offer.status is :open)
 
   // Each is judged beside only those that have been kept, so that none goes needlessly.
@@ -50,10 +52,20 @@ pub fn withdraw_unworkable(edit state: State, edit tx: Tx, worker_id: Str) {
 
 // Withdraws and refunds each of a worker's declines that overlaps their leave, even if it's past.
 pub fn refund_declines_on_leave(edit state: State, edit tx: Tx, worker: Str) {
+  claim only_withdraws(old state, state)
+
   terms = state.worker(worker).terms
   for ((posting, _), offer) in state.offers.all_by(it => it.worker).under(worker).to_list() {
     if offer.status is :declined and terms.is_on_leave(offer.hours) {
       ledger.set_status(edit state, edit tx, posting, worker, :withdrawn)
     }
+  }
+}
+
+// No offer is made, and any that changes is withdrawn. So nobody's offer is answered for them.
+pub spec fn only_withdraws(before: State, after: State) -> Bool {
+  every key: (Text, Text) {
+    after.offers.row(key) == before.offers.row(key)
+      or (before.offers.row(key) is not none and after.offers.row(key)?.status is some(:withdrawn))
   }
 }
