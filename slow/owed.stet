@@ -1,32 +1,15 @@
 // Times the list of the hours owed, behind two million entries for which nothing is. It takes about
 // a minute and 2 GB, so the gate leaves it out. README.md says how to run it.
 import exec
-import json { Json }
 import tasks
-import time
 import web
-import ../test/shared/built { Created, Invited, Need, invite, join, log_in, start, timed }
-
-data Skip is Json { worker: Text, minutes_owed: Int }
-data Skips is Json { items: List<Skip> }
-
-fn enroll(office: web.Client, number: Int) -> Invited {
-  invited = invite(office, "worker{number}")
-  stations: List<Text> = ["weld"]
-  terms = json.object().put("stations", stations).put("cap_minutes", 1200).put("rest_minutes", 660)
-  form = json.object().put("person", invited.id).put("crew", "day").put("starting_minutes", number)
-  _ = office.post("/workers", :json(form.object("terms", terms).finish()))
-  invited
+import ../test/shared/built {
+  Invited, Need, Skip, Skips, enroll, invite, join, log_in, next_week, post, start, timed,
 }
 
-// Posts eight hours on a day of next week, with a place for each pick.
-fn post(supervisor: web.Client, weekday: Int, picks: [Invited]) -> Text {
-  date = time.date(Clock.now()).monday().plus_days(6 + weekday) else panic("that's a date")
-  from = date.start_of_day() + 13h
-  needs: List<Need> = [Need { station: "weld", places: picks.size, picks: picks.map(it => it.id) }]
-  hours = json.object().put("start", from).put("end", from + 8h)
-  form = json.object().object("hours", hours).put("stations", needs).finish()
-  supervisor.post_json<Created>("/postings", form).id
+// A welding place for each pick.
+fn places_for(picks: [Invited]) -> List<Need> {
+  [Need { station: "weld", places: picks.size, picks: picks.map(it => it.id) }]
 }
 
 fn is_quick(steward: web.Client, owed: Invited) -> Bool {
@@ -40,12 +23,13 @@ fn main() {
   var running = start()
   office = log_in("office")
   sam = join("sam", invite(office, "sam", ["supervisor", "steward"]))
-  workers = tasks.map_index(10_000, 32, number => enroll(office, number))
-  _ = join("worker1", workers[1])
-    .post("/postings/{post(sam, 6, workers[1..2])}/accept", :json(`{}`))
+  workers = tasks.map_index(10_000, 32, number => enroll(office, number, ["weld"]))
+  taken = post(sam, next_week(6, 13h, 8h), places_for(workers[1..2]))
+  _ = join("worker1", workers[1]).post("/postings/{taken}/accept", :json(`{}`))
   timed("posting and canceling", () => {
     for _ in 0..200 {
-      _ = sam.post("/postings/{post(sam, 7, workers.last_items(20))}/cancel", :json(`{}`))
+      id = post(sam, next_week(7, 13h, 8h), places_for(workers.last_items(20)))
+      _ = sam.post("/postings/{id}/cancel", :json(`{}`))
     }
   })
 
