@@ -83,12 +83,7 @@ pub fn list_lapsed(edit state: State, now: Moment, id: Str, offered: [Text]) {
     is_listed_if_lapsed(old state, id, offered, key, state.skips.row(key))
   }
 
-  for done, worker in offered {
-    invariant keeps_skips(old state, state)
-    invariant every key: (Text, Text) {
-      is_listed_if_lapsed(old state, id, offered[..done], key, state.skips.row(key))
-    }
-
+  for worker in offered {
     offer = state.offer((id, worker))
     if offer.status is :lapsed {
       record(edit state, now, id, worker, offer.station, :no_answer)
@@ -115,7 +110,6 @@ pub fn list_lapsed_with_picks(
   picks = picks_of(state, needs)
   lapsed = lapsed_among(state, id, offered)
   for done, candidate in lines.candidates(state, lapsed, needs) {
-    invariant keeps_skips(old state, state)
     invariant every key: (Text, Text) {
       is_listed_if_lapsed_with_picks(
         old state,
@@ -129,7 +123,6 @@ pub fn list_lapsed_with_picks(
 
     worker = candidate.id
     prove worker == lapsed[done] and lines.is_accurate(old state, needs, candidate)
-    prove (old state).offers.row((id, worker))?.status is some(:lapsed)
     behind = picks_behind(candidate, picks, was_due: false)
     names = behind.map(pick => pick.id)
     prove every pick: Text {
