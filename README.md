@@ -2,8 +2,8 @@
 
 This is an HTTP service that spreads a car plant's overtime evenly over the crews of its three
 shifts. A supervisor posts extra hours, and the service offers them to the qualified workers who
-have had the least overtime so far. It never offers hours that would break a worker's cap or their
-rest. Union stewards can see who was skipped, and what hours they're owed.
+have accepted or declined the fewest hours so far. It doesn't offer hours that would break a
+worker's cap or their rest. Union stewards can see who was skipped, and what hours they're owed.
 
 ## How it works
 
